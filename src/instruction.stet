@@ -1,0 +1,68 @@
+// The instruction set of a snail's brain.
+//
+// A brain has 32 slots, which each hold a 16-bit number: 8 registers, then 8 senses, then 16
+// constants. An instruction can read any slot, but can only write a register. There are no jumps,
+// so any list of instructions is a valid program, and it ends after one pass.
+
+pub const register_count = 8
+pub const sense_count = 8
+pub const first_sense = register_count
+pub const first_constant = first_sense + sense_count
+pub const slot_count = 32
+
+pub type Slot = u8 where it < slot_count
+pub type Register = u8 where it < register_count
+
+// Registers start a race at 0, and keep their values from one tick to the next. The snail moves by
+// what's in these two when a tick ends.
+pub const pace_register: Register = 0
+pub const turn_register: Register = 1
+
+const register_names: [Str; register_count] = ["pace", "turn", "a", "b", "c", "d", "e", "f"]
+
+pub type Sense = slope | damp | damp_left | damp_right | lettuce | scent | energy | lane
+
+pub fn Sense.slot(self) -> Slot { Slot(first_sense + Int(self)) }
+
+pub const constants: [i16; slot_count - first_constant] = [
+  -10, -3, -2, -1, 0, 1, 2, 3, 4, 5, 6, 8, 10, 20, 50, 100,
+]
+
+// Arithmetic stops at the ends of the 16-bit range. Division rounds toward 0, and dividing by 0
+// gives 0.
+//
+// A condition that's false skips the next assignment, so the assignment after a run of conditions
+// happens only if all of them hold. A skip never carries over into the next tick.
+pub table Operation | symbol: Str | is_condition: Bool {
+  add               | "+"         | false
+  subtract          | "-"         | false
+  multiply          | "*"         | false
+  divide            | "/"         | false
+  minimum           | "min"       | false
+  maximum           | "max"       | false
+  if_less           | "<"         | true
+  if_equal          | "=="        | true
+}
+
+// A condition ignores its target, but still carries one, which a mutation may bring into use.
+pub data Instruction { operation: Operation, target: Register, left: Slot, right: Slot }
+
+pub fn Instruction.is_condition(self) -> Bool { @operation.is_condition }
+
+pub Instruction is Shown {
+  fn text(self) -> Text {
+    (target, left, right) = (slot_name(@target), slot_name(@left), slot_name(@right))
+    symbol = @operation.symbol
+    match @operation {
+      :add | :subtract | :multiply | :divide => "{target} = {left} {symbol} {right}"
+      :minimum | :maximum => "{target} = {symbol}({left}, {right})"
+      :if_less | :if_equal => "if {left} {symbol} {right}"
+    }
+  }
+}
+
+pub fn slot_name(slot: Slot) -> Text {
+  if slot < first_sense { return register_names[slot] }
+  if slot < first_constant { return Sense.all[slot - first_sense].name }
+  "{constants[slot - first_constant]}"
+}
