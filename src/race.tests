@@ -1,0 +1,69 @@
+import random
+import ./assembler { assemble }
+import ./gardens { even_course }
+import ./junk
+import ./plain_race { plain_time }
+
+fn time_on(course: Course, source: Str) -> Int {
+  Track.new(List.filled(heat_count, course)).time(assemble(source)) / heat_count
+}
+
+test "a snail is faster on damp ground and downhill" {
+  expect time_on(even_course(0, 7), "pace = 4 + 0") == 196   // 84 steps a tick
+  expect time_on(even_course(0, 4), "pace = 4 + 0") == 274   // 60
+  expect time_on(even_course(-3, 7), "pace = 4 + 0") == 152  // 108
+}
+
+test "a snail that runs out of time is charged for the distance that's left" {
+  expect time_on(even_course(0, 7), "") == 400 + 256
+  expect time_on(even_course(0, 7), "pace = -10 + 0") == 400 + 256
+  expect time_on(even_course(3, 0), "pace = 4 + 0") == 400 + 231
+}
+
+test "turning halves a move, even against the wall" {
+  expect time_on(even_course(0, 7), "pace = 4 + 0; turn = 50 + 0") == 391  // 42 steps a tick
+}
+
+test "a sprinter stalls, and loses to a steady snail" {
+  course = even_course(0, 7)
+  expect time_on(course, "pace = 100 + 0") > time_on(course, "pace = 4 + 0")
+}
+
+test "a lettuce can only be eaten once" {
+  var course = even_course(3, 0)
+  course.columns[1].lettuce = 3
+  track = Track.new(List.filled(heat_count, course))
+  var race = Race.new(), meals = 0
+  for _ in 0..time_limit {
+    before = race.energy[0]
+    race.tick(track, assemble("pace = 6 + 3"))
+    if race.energy[0] > before + energy_per_tick { meals += 1 }
+  }
+
+  expect meals == 1
+}
+
+fn random_track(seed: u64) -> Track {
+  var rng = random.new(seed)
+  Track.new(List.filled_by(heat_count, _ => Course.random(edit rng)))
+}
+
+// Random code seldom gets far, so it's added to a snail that does.
+const forager =
+  "pace = energy / 10; turn = damp_right - damp_left; if 3 < scent; turn = lettuce + 0"
+
+test "stripped code gets the time that the whole genome gets in the plain race" (
+  extra: List<Instruction>,
+  seed: u64,
+) {
+  track = random_track(seed)
+  genome = assemble(forager) + extra
+  expect track.time(junk.strip(genome)) == plain_time(track.courses, genome)
+}
+
+test "each sense reaches the brain" {
+  track = random_track(1)
+  sense = each(instruction.Sense.all)
+  code = assemble("{forager}; pace = {sense.name} + 2")
+  expect track.time(code) == plain_time(track.courses, code)
+}
