@@ -1,0 +1,66 @@
+import random
+import ./assembler { assemble }
+import ./junk
+
+type GenomeSize = Int where 1 <= it <= max_genome_size
+
+// Each instruction says which parent it's from, and where it was.
+fn labeled(parent: Register, size: GenomeSize) -> Genome {
+  List.filled_by(size, at => Instruction {
+    operation: :add,
+    target: parent,
+    left: Slot(at / 32),
+    right: Slot(at % 32),
+  })
+}
+
+test "a crossover swaps one stretch of the mother for one of the father" (
+  mother_size: GenomeSize,
+  father_size: GenomeSize,
+  seed: u64,
+) {
+  (mother, father) = (labeled(0, mother_size), labeled(1, father_size))
+  var rng = random.new(seed)
+  genome = crossover(mother, father, edit rng)
+  start = genome.find_where(gene => gene.target == 1) else panic("nothing from the father")
+  end = start + genome.count(gene => gene.target == 1)
+  from = father.find(genome[start]) else panic("not the father's")
+  removed = mother.size - start - (genome.size - end)
+  expect 1 <= removed <= max_stretch_size and end - start <= max_stretch_size
+  expect genome == mother[..start] + father[from..from + end - start] + mother[start + removed..]
+}
+
+test "the smallest and largest parents have valid children" {
+  mother = labeled(0, each(1, 2, max_genome_size - 1, max_genome_size))
+  father = labeled(1, each(1, 2, max_genome_size))
+  var rng = random.new(1)
+  for _ in 0..200 {
+    expect 1 <= child(mother, father, edit rng).size <= max_genome_size
+  }
+}
+
+test "junk is inherited from both parents" {
+  mother = assemble("a = damp + 1; pace = 4 + 0; a = damp + 1")
+  father = assemble("b = scent * 2; pace = 4 + 0; b = scent * 2")
+  expect junk.mark(mother) == [false, true, false] and junk.mark(father) == [false, true, false]
+  var rng = random.new(1)
+  children = List.filled_by(100, _ => child(mother, father, edit rng))
+  expect children.count(genome => genome.has(mother[0]) and genome.has(father[0])) >= 20
+}
+
+test "mutation can bring in every operation, target and operand" {
+  parent = assemble("pace = 4 + 0")
+  var rng = random.new(1)
+  genes = List.filled_by(5000, _ => child(parent, parent, edit rng)[0])
+  expect Set.of(genes.map(gene => gene.operation)).size == Operation.all.size
+  expect Set.of(genes.map(gene => gene.target)).size == register_count
+  expect Set.of(genes.map(gene => gene.left)).size == slot_count
+  expect Set.of(genes.map(gene => gene.right)).size == slot_count
+}
+
+test "without selection, genomes don't tend to grow" {
+  parent = labeled(0, 20)
+  var rng = random.new(1), growth = 0
+  for _ in 0..10_000 { growth += child(parent, parent, edit rng).size - parent.size }
+  expect growth.abs() < 1000  // That's three standard deviations.
+}
