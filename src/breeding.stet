@@ -8,9 +8,9 @@ import ./instruction {
 // This is all that fits in a snail's head.
 pub const max_genome_size = 256
 
-const max_founder_size = 8
-const max_stretch_size = 8
-const max_mutations = 2
+const max_founder_size = 16
+const max_stretch_size = 6
+const max_mutations = 4
 
 pub type Genome = List<Instruction> where 1 <= it.size <= max_genome_size
 
@@ -19,7 +19,7 @@ pub fn founder(edit rng: Rng) -> Genome {
 }
 
 // A child is its mother's genome, with one stretch swapped for a stretch of its father's, and up to
-// two mutations.
+// four mutations.
 pub fn child(mother: Genome, father: Genome, edit rng: Rng) -> Genome {
   var genome = crossover(mother, father, edit rng)
   for _ in 0..rng.between(0, max_mutations) {

@@ -62,5 +62,5 @@ test "without selection, genomes don't tend to grow" {
   parent = labeled(0, 20)
   var rng = random.new(1), growth = 0
   for _ in 0..10_000 { growth += child(parent, parent, edit rng).size - parent.size }
-  expect growth.abs() < 1000  // That's three standard deviations.
+  expect growth.abs() < 750  // That's three standard deviations.
 }

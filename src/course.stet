@@ -36,7 +36,7 @@ pub fn Course.random(edit rng: Rng) -> Course {
     }
 
     for lane in 0..lane_count {
-      column.damp[lane] = max(max_damp - 3 * (lane - streak).abs() - rng.below(2), 0)
+      column.damp[lane] = max(max_damp - 2 * (lane - streak).abs() - rng.below(2), 0)
     }
 
     slope = (slope + rng.between(-1, 1)).clamp(-max_slope, max_slope)

@@ -33,7 +33,7 @@ fn plain_heat(course: Course, code: [Instruction]) -> Int {
     pace = min(pace_output, 9)
     if pace > 0 and pace * pace <= energy {
       steps = pace * (7 + 2 * ground.damp[lane] - 2 * ground.slope)
-      position += if turn_output == 0 { steps } else { steps / 2 }
+      position += if turn_output == 0 { steps } else { (3 * steps + 3) / 4 }
       if turn_output < 0 and lane > 0 { lane -= 1 }
       if turn_output > 0 and lane < 6 { lane += 1 }
       energy -= pace * pace

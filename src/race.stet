@@ -135,8 +135,9 @@ inline fn Race.tick(edit self, track: Track, code: [Instruction]) {
     turn = if pace > 0 { turns[heat].sign() } else { 0 }
     steps = pace * (7 + 2 * (damp[heat] - slope[heat]))
 
-    // Turning halves a move, even if the wall is in the way.
-    @position[heat] = min(@position[heat] + if turn == 0 { steps } else { steps / 2 }, finish_line)
+    // Turning costs a quarter of a move, even if the wall is in the way.
+    @position[heat] =
+      min(@position[heat] + if turn == 0 { steps } else { steps - steps / 4 }, finish_line)
     @lane[heat] = (@lane[heat] + turn).clamp(0, lane_count - 1)
     @energy[heat] = min(@energy[heat] - pace * pace + energy_per_tick, full_energy)
     @ticks[heat] += 1

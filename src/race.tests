@@ -20,8 +20,8 @@ test "a snail that runs out of time is charged for the distance that's left" {
   expect time_on(even_course(3, 0), "pace = 4 + 0") == 400 + 231
 }
 
-test "turning halves a move, even against the wall" {
-  expect time_on(even_course(0, 7), "pace = 4 + 0; turn = 50 + 0") == 391  // 42 steps a tick
+test "turning costs a quarter of a move, even against the wall" {
+  expect time_on(even_course(0, 7), "pace = 4 + 0; turn = 50 + 0") == 261  // 63 steps a tick
 }
 
 test "a sprinter stalls, and loses to a steady snail" {
