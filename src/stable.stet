@@ -23,7 +23,7 @@ pub type Snail {
 
 pub fn Snail.junk_size(self) -> Int { @genome.size - @code.size }
 
-fn Snail.raced(take genome: Genome, track: Track) -> Snail {
+pub fn Snail.raced(take genome: Genome, track: Track) -> Snail {
   code = junk.strip(genome)
   time = track.time(code)
   Snail { genome, code, time }

@@ -1,0 +1,53 @@
+// Shows champions, with their junk marked.
+import ./census { Census }
+import ./ink { Ink, Line }
+import ./junk
+import ./machine { heat_count }
+import ./stable { Snail }
+
+// With the figures beside them, this many marks make a line of 80 columns.
+const marks_per_line = 47
+
+pub fn table_heading() -> List<Line> {
+  var title = Line.of(:heading, "Champions")
+  title.add(:plain, ", with a mark for each instruction: ")
+  title.add(:working, "█ working  ")
+  title.add(:junk, "░ junk")
+  [title, Line.of(:plain, figures("gen", "time", "size", "junk", "stable") + "genome")]
+}
+
+// The champion's junk share is shown beside that of the whole stable.
+pub fn table_row(generation: Int, champion: Snail, stable: Census) -> List<Line> {
+  own = Census.of([champion])
+  label = figures(
+    "{generation}",
+    mean_time(champion),
+    "{own.size()}",
+    "{own.junk_percent()}%",
+    "{stable.junk_percent()}%",
+  )
+  is_working = junk.mark(champion.genome)
+  var lines = List<Line>()
+  for marks in is_working.chunks(marks_per_line) {
+    var line = Line.of(:plain, if lines.is_empty() { label } else { " ".repeat(label.size) })
+    for works in marks { line.add(ink_for(works), mark_for(works)) }
+    lines.push(line)
+  }
+
+  lines
+}
+
+fn figures(generation: Str, time: Str, size: Str, own_share: Str, stable_share: Str) -> Text {
+  "{generation.pad_start(5)} {time.pad_start(7)} {size.pad_start(4)} {own_share.pad_start(5)} {stable_share.pad_start(6)}  "
+}
+
+// Two places are enough to show a gain of one tick in one heat.
+fn mean_time(snail: Snail) -> Text { (F64(snail.time) / F64(heat_count)).to_fixed(2) }
+
+fn ink_for(works: Bool) -> Ink {
+  if works { :working } else { :junk }
+}
+
+fn mark_for(works: Bool) -> Str {
+  if works { "█" } else { "░" }
+}
