@@ -1,12 +1,14 @@
 // Shows champions, with their junk marked.
 import ./census { Census }
 import ./ink { Ink, Line }
+import ./instruction { Instruction }
 import ./junk
 import ./machine { heat_count }
 import ./stable { Snail }
 
 // With the figures beside them, this many marks make a line of 80 columns.
 const marks_per_line = 47
+const listing_column_width = 40
 
 pub fn table_heading() -> List<Line> {
   var title = Line.of(:heading, "Champions")
@@ -50,4 +52,38 @@ fn ink_for(works: Bool) -> Ink {
 
 fn mark_for(works: Bool) -> Str {
   if works { "█" } else { "░" }
+}
+
+// Lists the whole genome in two columns, which are read down the left and then down the right.
+pub fn listing(generation: Int, champion: Snail) -> List<Line> {
+  own = Census.of([champion])
+  var title = Line.of(:heading, "Champion of generation {generation}")
+  title.add(:plain, ": {own.working} working and {own.junk} junk (left column first)")
+
+  is_working = junk.mark(champion.genome)
+  entries = List.filled_by(
+    own.size(),
+    at => "{mark_for(is_working[at])} {source_line(champion.genome, at)}",
+  )
+  height = entries.size.ceil_div(2)
+  var lines: List<Line> = [title]
+  for left in 0..height {
+    var line = Line.of(ink_for(is_working[left]), entries[left])
+    right = left + height
+    if right < entries.size {
+      line.add(:plain, " ".repeat(listing_column_width - entries[left].char_count()))
+      line.add(ink_for(is_working[right]), entries[right])
+    }
+
+    lines.push(line)
+  }
+
+  lines
+}
+
+// Shows what a condition governs: a further condition is joined to it, and an assignment indented.
+fn source_line(genome: [Instruction], at: Size) -> Text {
+  text = "{genome[at]}"
+  if at == 0 or not genome[at - 1].is_condition() { return text }
+  if text.strip_prefix("if ") is some(test) { "and {test}" } else { "  {text}" }
 }

@@ -18,3 +18,18 @@ test "a long genome goes on below, within 80 columns" {
   expect ink.render(row, :plain).lines()
     == ["    0  196.00   49   98%    63%  " + "░".repeat(47), " ".repeat(33) + "░█"]
 }
+
+test "a listing marks each instruction, and shows what the conditions govern" {
+  champion = snail("if damp < 3; if 0 < slope; pace = 4 + 0; if scent == 0; a = min(a, lane)")
+  expect ink.render(listing(7, champion), :plain).lines() == [
+    "Champion of generation 7: 3 working and 2 junk (left column first)",
+    "█ if damp < 3                           ░ if scent == 0",
+    "█ and 0 < slope                         ░   a = min(a, lane)",
+    "█   pace = 4 + 0",
+  ]
+}
+
+test "the widest instructions fit side by side" {
+  champion = snail("if a < b; turn = min(damp_right, damp_right);".repeat(2))
+  expect ink.render(listing(0, champion), :plain).lines().all(line => line.char_count() <= 80)
+}

@@ -1,4 +1,4 @@
-// snails [--seed N] [--snails N] [--generations N]
+// snails [--seed N] [--snails N] [--generations N] [--listings]
 //
 // Breeds racing snails, and shows how much of each champion's code does nothing.
 import cli
@@ -15,10 +15,14 @@ data Options {
   seed: u64?,                      // repeat the run that had this seed
   snails: Population = 300,        // how many race in each generation
   generations: Generations = 300,  // how many to breed after the founders
+  listings: Bool,                  // list every champion's code, and not just the last one's
 }
 
 Options is cli.Cli {
-  seed as "-s --seed", snails as "-n --snails", generations as "-g --generations"
+  seed as "-s --seed",
+  snails as "-n --snails",
+  generations as "-g --generations",
+  listings as "-l --listings"
 }
 
 fn main() -> u8 {
@@ -38,13 +42,18 @@ fn run(options: Options, seed: u64, show: fn([Line])) uses nothing {
   ])
   show(champions.table_heading())
 
-  var stable = Stable.new(seed, options.snails), record: Int? = none
+  var stable = Stable.new(seed, options.snails), record: Int? = none, crowned_in = 0
   for generation in 0..=options.generations {
     if generation > 0 { stable.breed() }
     champion = stable.champion()
     if champion.time != record {
-      record = champion.time
+      (record, crowned_in) = (champion.time, generation)
       show(champions.table_row(generation, champion, Census.of(stable.snails)))
+      if options.listings { show(champions.listing(generation, champion) + [Line {}]) }
     }
+  }
+
+  if not options.listings {
+    show([Line {}] + champions.listing(crowned_in, stable.champion()))
   }
 }

@@ -22,11 +22,7 @@ test "the table has a row for each new champion, and no others" with scenarios {
 
   expect 1 < expected.size < 11
   with_tool(() => {
-    output = run_command("-s 1 -n 20 -g 10").stdout
-    rows = output.lines()
-      .map(line => line.words().list())
-      .filter(words => words.size == 6 and words[4].ends_with("%"))
-    expect rows.map(words => "{words[0]}") == expected
+    expect champion_generations(run_command("-s 1 -n 20 -g 10").stdout) == expected
   })
 }
 
@@ -41,5 +37,31 @@ test "a bad option is refused before anything is bred" with scenarios {
   with_tool(() => {
     result = run_command(each("-n 1", "-n many", "-g -1", "--seed -1", "--slugs"))
     expect result.exit_code == 2 and result.stdout == "" and result.stderr.starts_with("snails: ")
+  })
+}
+
+test "the last champion is listed, or with --listings each of them" with scenarios {
+  with_tool(() => {
+    brief = run_command("-s 1 -n 20 -g 10").stdout
+    full = run_command("-s 1 -n 20 -g 10 --listings").stdout
+    generations = champion_generations(brief)
+    expect generations.size > 1 and champion_generations(full) == generations
+    expect listed_generations(brief) == generations.last_items(1)
+    expect listed_generations(full) == generations
+  })
+}
+
+// Returns the first column of the table of champions.
+fn champion_generations(output: Str) -> List<Text> {
+  output.lines().filter_map(line => {
+    [generation, _, _, _, stable_share, _] = line.words().list() else return none
+    if stable_share.ends_with("%") { "{generation}" } else { none }
+  })
+}
+
+fn listed_generations(output: Str) -> List<Text> {
+  output.lines().filter_map(line => {
+    rest = try line.strip_prefix("Champion of generation ")
+    "{rest.cut(':').0}"
   })
 }
