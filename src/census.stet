@@ -11,11 +11,21 @@ pub fn Census.of(snails: [Snail]) -> Census {
   }
 }
 
+pub fn Census.total(parts: [Census]) -> Census {
+  Census {
+    snails: parts.sum(part => part.snails),
+    working: parts.sum(part => part.working),
+    junk: parts.sum(part => part.junk),
+  }
+}
+
 pub fn Census.size(self) -> Int { @working + @junk }
 
-// Rounds to the nearest percent.
-pub fn Census.junk_percent(self) -> Int {
-  require @size() > 0
+pub fn Census.junk_percent(self) -> Int { rounded(100 * @junk, @size()) }
 
-  (200 * @junk + @size()) / (2 * @size())
+// Divides, and rounds to the nearest whole number.
+pub fn rounded(amount: Int, divisor: Int) -> Int {
+  require amount >= 0, divisor > 0
+
+  (2 * amount + divisor) / (2 * divisor)
 }

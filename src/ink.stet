@@ -7,6 +7,7 @@ pub table Ink | style: Style {
   heading     | Style { bold: true }
   working     | Style { color: :green }
   junk        | Style { dim: true }
+  share       | Style { color: :yellow }
 }
 
 pub data Line { runs: List<Run> = [] }

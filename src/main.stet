@@ -5,6 +5,7 @@ import cli
 import terminal
 import ./census { Census }
 import ./champions
+import ./charts
 import ./ink { Line }
 import ./stable { Population, Stable }
 
@@ -43,12 +44,14 @@ fn run(options: Options, seed: u64, show: fn([Line])) uses nothing {
   show(champions.table_heading())
 
   var stable = Stable.new(seed, options.snails), record: Int? = none, crowned_in = 0
+  var history = List<Census>()
   for generation in 0..=options.generations {
     if generation > 0 { stable.breed() }
+    history.push(Census.of(stable.snails))
     champion = stable.champion()
     if champion.time != record {
       (record, crowned_in) = (champion.time, generation)
-      show(champions.table_row(generation, champion, Census.of(stable.snails)))
+      show(champions.table_row(generation, champion, history[generation]))
       if options.listings { show(champions.listing(generation, champion) + [Line {}]) }
     }
   }
@@ -56,4 +59,7 @@ fn run(options: Options, seed: u64, show: fn([Line])) uses nothing {
   if not options.listings {
     show([Line {}] + champions.listing(crowned_in, stable.champion()))
   }
+
+  show([Line {}] + charts.junk_share(history))
+  show([Line {}] + charts.genome_size(history))
 }

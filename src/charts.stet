@@ -1,0 +1,76 @@
+// Charts of the stable's history, which has a census for each generation.
+import ./census { Census, rounded }
+import ./ink { Ink, Line }
+
+const width = 72
+const height = 8
+const label_width = 5
+const eighths: [Literal; 8] = ["▁", "▂", "▃", "▄", "▅", "▆", "▇", "█"]
+
+pub fn junk_share(history: [Census]) -> List<Line> {
+  require history.size > 0
+
+  var title = Line.of(:heading, "Junk share of the whole stable")
+  (first, last) = (history[0], history[history.size - 1])
+  title.add(:plain, ": from {first.junk_percent()}% to {last.junk_percent()}%")
+  [title] + plot(history, "100%", "50%", (census, row) => {
+    bar = rounded(8 * height * census.junk, census.size())
+    if bar > 8 * row { (:share, eighths[min(bar - 8 * row, 8) - 1]) } else { (:plain, " ") }
+  })
+}
+
+// The junk is stacked on the working code.
+pub fn genome_size(history: [Census]) -> List<Line> {
+  require history.size > 0
+
+  var title = Line.of(:heading, "Average genome")
+  (first, last) = (history[0], history[history.size - 1])
+  title.add(:plain, ": from {mean_size(first)} to {mean_size(last)} instructions  ")
+  title.add(:working, "█ working  ")
+  title.add(:junk, "░ junk")
+
+  var per_row = 1
+  for census in history {
+    per_row = max(per_row, census.size().ceil_div(height * census.snails))
+  }
+
+  [title] + plot(history, "{height * per_row}", "{height / 2 * per_row}", (census, row) => {
+    if row < rounded(census.working, per_row * census.snails) { return (:working, "█") }
+    if row < rounded(census.size(), per_row * census.snails) { (:junk, "░") } else { (:plain, " ") }
+  })
+}
+
+fn mean_size(census: Census) -> Int { rounded(census.size(), census.snails) }
+
+// Draws the axes, and asks `cell` what goes in each row of each column. Row 0 is at the bottom.
+fn plot(
+  history: [Census],
+  top: Str,
+  middle: Str,
+  cell: fn(Census, Int) -> (Ink, Literal),
+) -> List<Line> {
+  columns = List.filled_by(width, column => pooled(history, column))
+  var lines = List<Line>()
+  for row in reverse 0..height {
+    label = if row == height - 1 { top } else if row == height / 2 - 1 { middle } else { "" }
+    var line = Line.of(:plain, "{label.pad_start(label_width)} │")
+    for census in columns {
+      (ink, text) = cell(census, row)
+      line.add(ink, text)
+    }
+
+    lines.push(line)
+  }
+
+  lines.push(Line.of(:plain, "{"0".pad_start(label_width)} └{"─".repeat(width)}"))
+  end = "generation {history.size - 1}"
+  lines.push(Line.of(:plain, "{" ".repeat(label_width + 2)}0{end.pad_start(width - 1)}"))
+  lines
+}
+
+// Adds up the generations that fall in a column. A short history is stretched to fill the chart.
+fn pooled(history: [Census], column: Int) -> Census {
+  start = column * history.size / width
+  end = max((column + 1) * history.size / width, start + 1)
+  Census.total(history[start..end])
+}

@@ -1,0 +1,41 @@
+fn census(working: Size, junk: Size) -> Census {
+  Census { snails: 10, working: 10 * working, junk: 10 * junk }
+}
+
+// Returns a column of the chart, from the bottom up.
+fn bar(chart: [Line], column: Int) -> Text {
+  rows = ink.render(chart[1..1 + height], :plain)
+    .lines()
+    .map(row => "{row.pad_end(80).char_list()[7 + column]}")
+  rows.reversed().join("").trim_end()
+}
+
+test "a bar's height is the junk share" {
+  chart = junk_share([census(4, 0), census(2, 2), census(7, 9), census(0, 3)])
+  expect [0, 18, 36, 71].map(column => bar(chart, column)) == ["", "████", "████▄", "████████"]
+  lines = ink.render(chart, :plain).lines().map(line => "{line}")
+  expect lines[0] == "Junk share of the whole stable: from 0% to 100%"
+  expect lines[1].starts_with(" 100% │") and lines[5].starts_with("  50% │")
+  expect lines[10].ends_with("generation 3")
+}
+
+test "junk is stacked on working code, on a scale that fits the largest genomes" {
+  chart = genome_size([census(10, 10), census(20, 60), census(30, 30)])
+  expect [0, 24, 71].map(column => bar(chart, column)) == ["█░", "██░░░░░░", "███░░░"]
+  lines = ink.render(chart, :plain).lines().map(line => "{line}")
+  expect lines[0].starts_with("Average genome: from 20 to 60 instructions")
+  expect lines[1].starts_with("   80 │") and lines[5].starts_with("   40 │")
+}
+
+test "a long history has each generation in exactly one column" {
+  history = List.filled_by(each(72, 73, 301, 1000), generation => census(1, generation))
+  expect Census.total(List.filled_by(width, column => pooled(history, column)))
+    == Census.total(history)
+}
+
+test "charts fit in 80 columns" {
+  history = List.filled(each(1, 2, 71, 301), census(1, 255))
+  for line in ink.render(junk_share(history) + genome_size(history), :plain).lines() {
+    expect line.char_count() <= 80
+  }
+}
