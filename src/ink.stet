@@ -8,6 +8,9 @@ pub table Ink | style: Style {
   working     | Style { color: :green }
   junk        | Style { dim: true }
   share       | Style { color: :yellow }
+  trail       | Style { color: :yellow, bold: true }
+  lettuce     | Style { color: :green, bold: true }
+  water       | Style { color: :blue }
 }
 
 pub data Line { runs: List<Run> = [] }

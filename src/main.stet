@@ -6,6 +6,7 @@ import terminal
 import ./census { Census }
 import ./champions
 import ./charts
+import ./course_map
 import ./ink { Line }
 import ./stable { Population, Stable }
 
@@ -60,6 +61,9 @@ fn run(options: Options, seed: u64, show: fn([Line])) uses nothing {
     show([Line {}] + champions.listing(crowned_in, stable.champion()))
   }
 
+  trail = stable.track.trail(stable.champion().code, 0)
+  show([Line {}, Line.of(:heading, "The last champion's trail in its first heat")])
+  show(course_map.draw(stable.track.courses[0], trail))
   show([Line {}] + charts.junk_share(history))
   show([Line {}] + charts.genome_size(history))
 }

@@ -5,13 +5,18 @@ import ./instruction { Instruction }
 import ./plain_brain { PlainBrain }
 
 pub fn plain_time(courses: [Course], code: [Instruction]) -> Int {
-  courses.sum(course => plain_heat(course, code))
+  courses.sum(course => plain_heat(course, code).time)
 }
 
-fn plain_heat(course: Course, code: [Instruction]) -> Int {
+// The trail has the column and the lane at the start of each tick.
+pub data Heat { time: Int, trail: List<(Int, Int)> }
+
+pub fn plain_heat(course: Course, code: [Instruction]) -> Heat {
+  var trail = List<(Int, Int)>()
   var garden = copy course, brain = PlainBrain {}, position = 0, lane = 3, energy = 400
   for tick in 1..=400 {
     column = position / 256
+    trail.push((column, lane))
     if garden.columns[column].lettuce == lane {
       garden.columns[column].lettuce = none
       energy = min(energy + 160, 400)
@@ -40,8 +45,8 @@ fn plain_heat(course: Course, code: [Instruction]) -> Int {
     }
 
     energy = min(energy + 16, 400)
-    if position >= 64 * 256 { return tick }
+    if position >= 64 * 256 { return Heat { time: tick, trail } }
   }
 
-  400 + (64 * 256 - position + 63) / 64
+  Heat { time: 400 + (64 * 256 - position + 63) / 64, trail }
 }

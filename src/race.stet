@@ -82,6 +82,21 @@ pub simd fn Track.time(self, code: [Instruction]) -> Int {
   total
 }
 
+pub data Place { column: Int, lane: Int }
+
+// Runs the race again, and returns where the snail was at the start of each tick of one heat.
+pub fn Track.trail(self, code: [Instruction], heat: Size) -> List<Place> {
+  require heat < heat_count
+
+  var race = Race.new(), trail = List<Place>()
+  while trail.size < time_limit and race.position[heat] < finish_line {
+    trail.push(Place { column: race.position[heat] / steps_per_patch, lane: race.lane[heat] })
+    race.tick(self, code)
+  }
+
+  trail
+}
+
 const zeros: Row = [0; heat_count]
 
 type Race {

@@ -2,7 +2,7 @@ import random
 import ./assembler { assemble }
 import ./gardens { even_course }
 import ./junk
-import ./plain_race { plain_time }
+import ./plain_race { plain_heat, plain_time }
 
 fn time_on(course: Course, source: Str) -> Int {
   Track.new(List.filled(heat_count, course)).time(assemble(source)) / heat_count
@@ -66,4 +66,20 @@ test "each sense reaches the brain" {
   sense = each(instruction.Sense.all)
   code = assemble("{forager}; pace = {sense.name} + 2")
   expect track.time(code) == plain_time(track.courses, code)
+}
+
+test "a trail has the snail's place at each tick of one heat" {
+  track = random_track(1)
+  heat = each(0..heat_count)
+  trail = track.trail(assemble(forager), heat)
+  expect trail.map(place => (place.column, place.lane))
+    == plain_heat(track.courses[heat], assemble(forager)).trail
+  for tick in 1..trail.size {
+    (from, to) = (trail[tick - 1], trail[tick])
+    expect 0 <= to.column - from.column <= 1 and (to.lane - from.lane).abs() <= 1
+  }
+}
+
+test "a snail that never moves leaves its trail at the start" {
+  expect random_track(1).trail([], 0) == List.filled(time_limit, Place { column: 0, lane: 3 })
 }
