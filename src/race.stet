@@ -1,8 +1,10 @@
 // The rules of crawling. A snail races alone against the clock, in one heat on each course, and the
 // heats run side by side.
+import cpu/simd
 import ./course { Course, Lane, column_count, lane_count }
 import ./instruction { Instruction }
 import ./machine { Machine, Row, heat_count }
+import ./patch { Patch }
 
 // Distance is counted in steps. No move is as long as a patch, so a snail visits every column.
 const steps_per_patch = 256
@@ -18,17 +20,6 @@ const energy_per_lettuce = 160
 pub const time_limit = 400
 const steps_per_penalty_tick = 64
 
-// All that a snail can find on one patch, worked out ahead of the races.
-data Patch {
-  slope: i8 = 0,
-  damp: i8 = 0,
-  damp_left: i8 = 0,
-  damp_right: i8 = 0,
-  lettuce: i8 = 0,
-  scent: i8 = 0,
-  has_lettuce: Bool = false,
-}
-
 // Each heat has an extra column of blank patches, where a snail waits once it has finished.
 const patches_per_heat = (column_count + 1) * lane_count
 
@@ -41,35 +32,21 @@ pub fn Track.new(take courses: List<Course>) -> Track {
   var patches = List<Patch>()
   for course in courses {
     for column in 0..column_count {
-      for lane in 0..lane_count { patches.push(patch_at(course, column, lane)) }
+      for lane in 0..lane_count { patches.push(Patch.at(course, column, lane)) }
     }
 
-    patches.grow_by(lane_count, Patch {})
+    patches.grow_by(lane_count, patch.blank)
   }
 
   Track { courses, patches }
 }
 
-// Beyond the outer lanes is a wall, which feels dry.
-fn patch_at(course: Course, column: Size, lane: Lane) -> Patch {
-  ground = course.columns[column]
-  scent = course.scent(column, lane)
-  Patch {
-    slope: i8(ground.slope),
-    damp: i8(ground.damp[lane]),
-    damp_left: i8(ground.damp.get(lane - 1) else 0),
-    damp_right: i8(ground.damp.get(lane + 1) else 0),
-    lettuce: i8(scent.offset),
-    scent: i8(scent.strength),
-    has_lettuce: ground.lettuce == lane,
-  }
-}
-
 // Returns the total of the snail's times in all the heats, in ticks.
 pub simd fn Track.time(self, code: [Instruction]) -> Int {
+  simd.enable_gathers()
   var race = Race.new()
-  for _ in 0..time_limit {
-    race.tick(self, code)
+  for tick in 1..=time_limit {
+    race.tick(self, code, Ticks(tick))
     if race.is_over() { break }
   }
 
@@ -90,71 +67,85 @@ pub fn Track.trail(self, code: [Instruction], heat: Size) -> List<Place> {
 
   var race = Race.new(), trail = List<Place>()
   while trail.size < time_limit and race.position[heat] < finish_line {
-    trail.push(Place { column: race.position[heat] / steps_per_patch, lane: race.lane[heat] })
-    race.tick(self, code)
+    trail.push(Place { column: race.column(heat), lane: race.lane[heat] })
+    race.tick(self, code, Ticks(trail.size))
   }
 
   trail
 }
 
-const zeros: Row = [0; heat_count]
+// These ranges let the loops below run with no guards, and so as vectors.
+type Position = i16 where 0 <= it <= finish_line
+type RaceLane = i16 where 0 <= it < lane_count
+type Energy = i16 where 0 <= it <= full_energy
+type Ticks = i16 where 0 <= it <= time_limit
 
 type Race {
   brain: Machine,
-  position: Row = zeros,
-  lane: Row = [lane_count / 2; heat_count],
-  energy: Row = [full_energy; heat_count],
+  position: [Position; heat_count] = [0; heat_count],
+  lane: [RaceLane; heat_count] = [lane_count / 2; heat_count],
+  energy: [Energy; heat_count] = [full_energy; heat_count],
   // A snail never goes backward, so this one column says which lettuce it has already eaten.
   last_meal: Row = [-1; heat_count],
-  ticks: Row = zeros,
+  ticks: [Ticks; heat_count] = [0; heat_count],
 }
 
 fn Race.new() -> Race { Race { brain: Machine.new() } }
 
 inline fn Race.is_over(self) -> Bool { @position == [finish_line; heat_count] }
 
-inline fn Race.tick(edit self, track: Track, code: [Instruction]) {
-  var slope = zeros, damp = zeros, damp_left = zeros, damp_right = zeros
-  var lettuce = zeros, scent = zeros, energy = zeros
-  for heat in 0..heat_count {
-    column = @position[heat] / steps_per_patch
-    patch = track.patches[heat * patches_per_heat + column * lane_count + @lane[heat]]
-    if patch.has_lettuce and @last_meal[heat] != column {
-      @last_meal[heat] = column
-      @energy[heat] = min(@energy[heat] + energy_per_lettuce, full_energy)
-    }
+inline fn Race.column(self, heat: Size) -> i16 { @position[heat] / steps_per_patch }
 
-    (slope[heat], damp[heat]) = (patch.slope, patch.damp)
-    (damp_left[heat], damp_right[heat]) = (patch.damp_left, patch.damp_right)
-    (lettuce[heat], scent[heat]) = (patch.lettuce, patch.scent)
-    energy[heat] = @energy[heat] / (full_energy / 100)
+// The ticks are numbered from 1.
+inline fn Race.tick(edit self, track: Track, code: [Instruction], tick: Ticks) {
+  var here = [patch.blank; heat_count]
+  for heat in 0..heat_count {
+    here[heat] =
+      track.patches[i32(heat * patches_per_heat) + i32(@column(heat) * lane_count + @lane[heat])]
   }
 
-  @brain.feel(:slope, slope)
-  @brain.feel(:damp, damp)
-  @brain.feel(:damp_left, damp_left)
-  @brain.feel(:damp_right, damp_right)
-  @brain.feel(:lettuce, lettuce)
-  @brain.feel(:scent, scent)
-  @brain.feel(:energy, energy)
-  @brain.feel(:lane, @lane)
+  @eat(here)
+  @brain.feel(:slope, row(heat => here[heat].slope()))
+  @brain.feel(:damp, row(heat => here[heat].damp()))
+  @brain.feel(:damp_left, row(heat => here[heat].damp_left()))
+  @brain.feel(:damp_right, row(heat => here[heat].damp_right()))
+  @brain.feel(:lettuce, row(heat => here[heat].lettuce_offset()))
+  @brain.feel(:scent, row(heat => here[heat].scent()))
+  @brain.feel(:energy, row(heat => @energy[heat] / (full_energy / 100)))
+  @brain.feel(:lane, row(heat => @lane[heat]))
   @brain.tick(code)
+  @crawl(here, tick)
+}
 
+inline fn Race.eat(edit self, here: [Patch; heat_count]) {
+  for heat in 0..heat_count {
+    eats = here[heat].has_lettuce() & (@last_meal[heat] != @column(heat))
+    @last_meal[heat] = if eats { @column(heat) } else { @last_meal[heat] }
+    @energy[heat] = min(@energy[heat] + if eats { energy_per_lettuce } else { 0 }, full_energy)
+  }
+}
+
+inline fn Race.crawl(edit self, here: [Patch; heat_count], tick: Ticks) {
   (paces, turns) = (@brain.pace(), @brain.turn())
   for heat in 0..heat_count {
-    if @position[heat] == finish_line { continue }
+    @ticks[heat] = if @position[heat] < finish_line { tick } else { @ticks[heat] }
 
     // A snail that asks for more than it has the energy for stalls.
     wanted = paces[heat].clamp(0, max_pace)
     pace = if wanted * wanted <= @energy[heat] { wanted } else { 0 }
     turn = if pace > 0 { turns[heat].sign() } else { 0 }
-    steps = pace * (7 + 2 * (damp[heat] - slope[heat]))
+    steps = pace * here[heat].glide()
 
     // Turning costs a quarter of a move, even if the wall is in the way.
     @position[heat] =
       min(@position[heat] + if turn == 0 { steps } else { steps - steps / 4 }, finish_line)
     @lane[heat] = (@lane[heat] + turn).clamp(0, lane_count - 1)
     @energy[heat] = min(@energy[heat] - pace * pace + energy_per_tick, full_energy)
-    @ticks[heat] += 1
   }
+}
+
+inline fn row(value: fn(Size) -> i16) -> Row {
+  var values = [i16(0); heat_count]
+  for heat in 0..heat_count { values[heat] = value(heat) }
+  values
 }

@@ -34,9 +34,9 @@ test "a lettuce can only be eaten once" {
   course.columns[1].lettuce = 3
   track = Track.new(List.filled(heat_count, course))
   var race = Race.new(), meals = 0
-  for _ in 0..time_limit {
+  for tick in 1..=time_limit {
     before = race.energy[0]
-    race.tick(track, assemble("pace = 6 + 3"))
+    race.tick(track, assemble("pace = 6 + 3"), Ticks(tick))
     if race.energy[0] > before + energy_per_tick { meals += 1 }
   }
 
