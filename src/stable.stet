@@ -29,6 +29,14 @@ pub fn Snail.raced(take genome: Genome, track: Track) -> Snail {
   Snail { genome, code, time }
 }
 
+// Many children differ from their mother only in junk. They would make her moves, so they get her
+// time without racing.
+fn Snail.offspring(self, take genome: Genome, track: Track) -> Snail {
+  code = junk.strip(genome)
+  time = if code == @code { @time } else { track.time(code) }
+  Snail { genome, code, time }
+}
+
 // The courses never change, so times from different generations can be compared.
 pub type Stable { pub readonly track: Track, pub readonly snails: List<Snail>, rng: Rng }
   where snails.size >= 2
@@ -59,7 +67,7 @@ pub fn Stable.breed(edit self) {
     var own_rng = random.stream(brood_seed, stall)
     mother = @snails[@pick_parent(edit own_rng)]
     father = @snails[@pick_parent(edit own_rng)]
-    Snail.raced(breeding.child(mother.genome, father.genome, edit own_rng), @track)
+    mother.offspring(breeding.child(mother.genome, father.genome, edit own_rng), @track)
   })
 }
 

@@ -1,3 +1,4 @@
+import ./assembler { assemble }
 import ./plain_race { plain_time }
 
 fn bred(seed: u64, population: Population, generations: Int) -> Stable {
@@ -34,4 +35,11 @@ test "selection makes the whole stable faster" {
   (first, later) = (bred(1, 40, 0), bred(1, 40, 10))
   expect later.champion().time < first.champion().time
   expect later.snails.count(snail => snail.time <= first.champion().time) >= 10
+}
+
+test "a child has its own time, whether it differs from its mother in junk or in working code" {
+  track = Stable.new(1, 2).track
+  mother = Snail.raced(assemble("a = damp + 1; pace = 4 + 0"), track)
+  genome = assemble(each("b = lane * lane; pace = 4 + 0", "a = damp + 1; pace = 3 + 0"))
+  expect mother.offspring(genome, track) == Snail.raced(genome, track)
 }
