@@ -1,5 +1,8 @@
 // Finds the instructions that could affect a snail's moves. The rest are junk.
-import ./instruction { Instruction, Slot, pace_register, turn_register }
+part junk_proof
+
+import ./instruction { Instruction, Slot, pace_register, slot_count, turn_register }
+import ./meaning { Senses, State, Values }
 
 // A set of slots, with one bit for each.
 type Slots = u32
@@ -8,50 +11,91 @@ const outputs: Slots = just(pace_register) | just(turn_register)
 
 // Returns the genome without its junk.
 pub fn strip(genome: [Instruction]) -> List<Instruction> {
-  is_working = mark(genome)
+  // Whatever the snail has sensed, for however many ticks, it makes the same move.
+  claim every start: Values, history: List<Senses> {
+    meaning.move(result, start, history) == meaning.move(genome, start, history)
+  }
+
+  claim never panics
+  claim terminates
+
+  (is_working, carried) = analyze(genome)
   var code = List<Instruction>()
   for at, instruction in genome {
+    invariant code == kept(genome, carried, at)
+
     if is_working[at] { code.push(instruction) }
+  }
+
+  prove every start: Values, history: List<Senses> {
+    meaning.move(code, start, history) == meaning.move(genome, start, history)
+  } by {
+    same_after_ticks(genome, carried, start, history)
   }
 
   code
 }
 
 // Returns true for each instruction that's working code, and false for each that's junk.
-pub fn mark(genome: [Instruction]) -> List<Bool> {
-  var is_working = List.filled(genome.size, false), needed_at_end = outputs
+pub fn mark(genome: [Instruction]) -> List<Bool> { analyze(genome).0 }
+
+// Returns the marks, and the slots that each tick has to leave right for the move and the next
+// tick.
+fn analyze(genome: [Instruction]) -> (List<Bool>, Slots) {
+  claim are_marks(result.0, genome, result.1) and is_enough(genome, result.1)
+  claim never panics
+  claim terminates
+
+  var is_working = List.filled(genome.size, false), carried = outputs
   loop {
+    invariant is_working.size == genome.size and (outputs & ~carried) == 0
+    decreases u32.max_value() - carried
+
     // What a tick needs when it starts is what the tick before has to leave behind. That can bring
     // more code to life, so go around until nothing more is needed.
-    needed_at_start = pass_backward(genome, needed_at_end, edit is_working)
-    if (needed_at_start & ~needed_at_end) == 0 { return is_working }
-    needed_at_end |= needed_at_start
+    needed_at_start = pass_backward(genome, carried, edit is_working)
+    if (needed_at_start & ~carried) == 0 { return (is_working, carried) }
+    carried |= needed_at_start
   }
 }
 
 // Marks the code that one tick needs in order to leave the right values in these slots, and returns
 // the slots whose earlier values that code reads.
-fn pass_backward(genome: [Instruction], needed_at_end: Slots, edit is_working: [Bool]) -> Slots {
+fn pass_backward(genome: [Instruction], carried: Slots, edit is_working: [Bool]) -> Slots {
   require is_working.size == genome.size
+  claim are_marks(is_working, genome, carried) and result == need_at(genome, carried, 0).slots
 
-  var needed = needed_at_end, works = false
+  var need = Need { slots: carried, works: false }
   for at in reverse 0..genome.size {
-    instruction = genome[at]
-
-    // A condition works just when the assignment that it guards does, so it leaves `works` alone.
-    if not instruction.is_condition() {
-      works = (needed & just(instruction.target)) != 0
-
-      // An assignment that may be skipped may leave the old value, so that is still needed.
-      is_guarded = at > 0 and genome[at - 1].is_condition()
-      if not is_guarded { needed &= ~just(instruction.target) }
+    invariant need == need_at(genome, carried, at)
+    invariant every done in at..genome.size {
+      is_working[done] == need_at(genome, carried, done).works
     }
 
-    if works { needed |= just(instruction.left) | just(instruction.right) }
-    is_working[at] = works
+    need = need.before(genome[at], at > 0 and genome[at - 1].is_condition())
+    is_working[at] = need.works
   }
 
-  needed
+  need.slots
+}
+
+// At one instruction: the slots whose values matter from there on, and whether it's working code.
+data Need { slots: Slots, works: Bool }
+
+// Takes one step backward, over this instruction.
+inline fn Need.before(self, instruction: Instruction, is_guarded: Bool) -> Need {
+  var slots = @slots, works = @works
+
+  // A condition works just when the assignment that it guards does, so it leaves `works` alone.
+  if not instruction.is_condition() {
+    works = (slots & just(instruction.target)) != 0
+
+    // An assignment that may be skipped may leave the old value, so that is still needed.
+    if not is_guarded { slots &= ~just(instruction.target) }
+  }
+
+  if works { slots |= just(instruction.left) | just(instruction.right) }
+  Need { slots, works }
 }
 
 inline fn just(slot: Slot) -> Slots { u32(1) << slot }

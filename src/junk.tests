@@ -85,6 +85,13 @@ test "it marks just the code whose values can reach a move" (genes: List<Gene>) 
   expect mark(genome) == plain_mark(genome)
 }
 
-test "stripped code has no junk left" (genes: List<Gene>) {
-  expect not mark(strip(genome_of(genes))).has(false)
+test "stripped code is just what's marked as working, and has no junk left" (genes: List<Gene>) {
+  genome = genome_of(genes)
+  var marked = List<Instruction>()
+  for at, works in mark(genome) {
+    if works { marked.push(genome[at]) }
+  }
+
+  expect strip(genome) == marked
+  expect not mark(marked).has(false)
 }
