@@ -4,6 +4,7 @@
 import ./instruction {
   Instruction, Sense, constants, first_constant, pace_register, slot_count, turn_register,
 }
+import ./meaning { Values }
 
 // Sixteen 16-bit numbers fill one AVX2 register.
 pub const heat_count = 16
@@ -27,9 +28,22 @@ pub inline fn Machine.turn(self) -> Row { @slots[turn_register] }
 
 // Runs the code once, in every heat. Call it from a `simd fn`, to get the wide vectors.
 pub inline fn Machine.tick(edit self, code: [Instruction]) {
+  // Each heat gets just what the program means, and is never affected by another.
+  claim every heat in 0..heat_count {
+    values_in(@slots, heat) == meaning.run(code, values_in(old @slots, heat)).values
+  }
+
+  claim never panics
+  claim terminates
+
   // This is -1 in each heat that will carry out the next assignment, and 0 in those that skip it.
   var enabled = [i16(-1); heat_count]
-  for instruction in code {
+  for at, instruction in code {
+    invariant every heat in 0..heat_count {
+      meaning.run(code[..at], values_in(old @slots, heat))
+        == meaning.State { values: values_in(@slots, heat), is_enabled: enabled[heat] != 0 }
+    }
+
     (left, right) = (@slots[instruction.left], @slots[instruction.right])
     var value = [i16(0); heat_count]
     match instruction.operation {
@@ -75,13 +89,30 @@ inline fn product(a: i16, b: i16) -> i16 {
   i16((i32(a) * i32(b)).clamp(i16.min_value(), i16.max_value()))
 }
 
-// Processors can divide a vector of floats, but not one of integers. The answer is exact: a
-// quotient that isn't whole is at least 1/|b| from a whole number, and rounding to an F32 moves it
-// by less than 1/(256 |b|).
+// Processors can divide a vector of floats, but not one of integers. The dividend is stretched by
+// more than rounding can take back, but by less than 1, so the whole part of the ratio is exact.
 inline fn quotient(a: i16, b: i16) -> i16 {
-  if b == 0 {
-    0
-  } else {
-    i16((F32(a) / F32(b)).to_int_clamped(i16.min_value(), i16.max_value()))
-  }
+  claim result == meaning.calculated(:divide, a, b)
+
+  if b == 0 { return 0 }
+  ratio = F32(a) * 1.00001 / F32(b)
+  spec whole = ratio.to_int_clamped(-40_000, 40_000)
+  prove if a > 0 { F64(a) <= F64(ratio) * F64(b) < F64(a) + 0.5 }
+  prove if a < 0 { F64(a) >= F64(ratio) * F64(b) > F64(a) - 0.5 }
+  prove if a > 0 and b > 0 { whole * b <= a < whole * b + b }
+  prove if a > 0 and b < 0 { whole * b <= a < whole * b - b }
+  prove if a < 0 and b > 0 { whole * b >= a > whole * b - b }
+  prove if a < 0 and b < 0 { whole * b >= a > whole * b + b }
+  prove whole == Int(a) / b
+  i16(ratio.to_int_clamped(i16.min_value(), i16.max_value()))
+}
+
+// What the slots hold in one heat.
+spec fn values_in(slots: [Row; slot_count], heat: Int) -> Values {
+  require 0 <= heat < heat_count
+  claim every slot in 0..slot_count { result[slot] == slots[slot][heat] }
+
+  var values = [i16(0); slot_count]
+  for slot in 0..slot_count { values[slot] = slots[slot][heat] }
+  values
 }
