@@ -15,12 +15,16 @@ const max_mutations = 4
 pub type Genome = List<Instruction> where 1 <= it.size <= max_genome_size
 
 pub fn founder(edit rng: Rng) -> Genome {
+  claim never panics
+
   List.filled_by(rng.between(1, max_founder_size), _ => random_instruction(edit rng))
 }
 
 // A child is its mother's genome, with one stretch swapped for a stretch of its father's, and up to
 // four mutations.
 pub fn child(mother: Genome, father: Genome, edit rng: Rng) -> Genome {
+  claim never panics
+
   var genome = crossover(mother, father, edit rng)
   for _ in 0..rng.between(0, max_mutations) {
     at = rng.below(genome.size)

@@ -43,6 +43,9 @@ pub fn Track.new(take courses: List<Course>) -> Track {
 
 // Returns the total of the snail's times in all the heats, in ticks.
 pub simd fn Track.time(self, code: [Instruction]) -> Int {
+  claim never panics
+  claim terminates
+
   simd.enable_gathers()
   var race = Race.new()
   for tick in 1..=time_limit {

@@ -55,12 +55,19 @@ pub fn Stable.new(seed: u64, population: Population) -> Stable {
 
 // A tie goes to the earlier stall, and the last champion is in the first.
 pub fn Stable.champion(self) -> read Snail {
+  claim @snails.has(result) and every snail in @snails { result.time <= snail.time }
+  claim result == @snails[0] or result.time < @snails[0].time
+
   @snails.min_by(snail => snail.time) else panic("a stable is never empty")
 }
 
 // Replaces every snail but the champion with a child. Each stall has its own random numbers, so the
 // result doesn't depend on which core breeds it.
 pub fn Stable.breed(edit self) {
+  // The champion stays the champion unless it's beaten, on the same courses.
+  claim @champion() == (old self).champion() or @champion().time < (old self).champion().time
+  claim @track == old @track
+
   brood_seed = @rng.next()
   @snails = parallel.filled_by(@snails.size, stall => {
     if stall == 0 { return @champion() }
@@ -69,6 +76,8 @@ pub fn Stable.breed(edit self) {
     father = @snails[@pick_parent(edit own_rng)]
     mother.offspring(breeding.child(mother.genome, father.genome, edit own_rng), @track)
   })
+
+  prove @snails[0] == (old self).champion()
 }
 
 // Only the time counts. Size is neither rewarded nor punished.
