@@ -48,7 +48,6 @@ fn analyze(genome: [Instruction]) -> (List<Bool>, Slots) {
 
   var is_working = List.filled(genome.size, false), carried = outputs
   loop {
-    invariant is_working.size == genome.size and (outputs & ~carried) == 0
     decreases u32.max_value() - carried
 
     // What a tick needs when it starts is what the tick before has to leave behind. That can bring

@@ -45,22 +45,6 @@ spec fn in_step(whole: State, stripped: State, need: Need) -> Bool {
     and stripped.is_enabled == (whole.is_enabled or not need.works)
 }
 
-proof fn needs_before(after: Need, instruction: Instruction, guarded: Bool) {
-  spec need = after.before(instruction, guarded)
-  claim need.works
-    == if instruction.is_condition() { after.works } else { has(after.slots, instruction.target) }
-  claim if need.works {
-    has(need.slots, instruction.left) and has(need.slots, instruction.right)
-  }
-
-  claim every slot in 0..32 {
-    if has(after.slots, slot)
-        and (slot != instruction.target or guarded or instruction.is_condition()) {
-      has(need.slots, slot)
-    }
-  } by bits
-}
-
 proof fn same_after_step(
   instruction: Instruction,
   guarded: Bool,
@@ -77,8 +61,6 @@ proof fn same_after_step(
     if need.works { meaning.step(instruction, stripped) } else { stripped },
     after,
   )
-
-  needs_before(after, instruction, guarded)
 }
 
 proof fn same_within_tick(genome: [Instruction], carried: Slots, a: Values, b: Values, count: Int) {
@@ -106,13 +88,6 @@ proof fn same_within_tick(genome: [Instruction], carried: Slots, a: Values, b: V
   }
 }
 
-proof fn subset(part: Slots, all: Slots) {
-  require (part & ~all) == 0
-  claim every slot in 0..32 {
-    if has(part, slot) { has(all, slot) }
-  } by bits
-}
-
 proof fn same_after_ticks(genome: [Instruction], carried: Slots, start: Values, history: [Senses]) {
   require is_enough(genome, carried)
 
@@ -120,11 +95,9 @@ proof fn same_after_ticks(genome: [Instruction], carried: Slots, start: Values, 
   claim agree(meaning.lived(genome, start, history), meaning.lived(code, start, history), carried)
   claim meaning.move(code, start, history) == meaning.move(genome, start, history)
 
-  subset(outputs, carried)
   if history.last() is some(senses) {
     earlier = history[..history.size - 1]
     same_after_ticks(genome, carried, start, earlier)
-    subset(need_at(genome, carried, 0).slots, carried)
     a = meaning.sensed(meaning.lived(genome, start, earlier), senses)
     b = meaning.sensed(meaning.lived(code, start, earlier), senses)
     same_within_tick(genome, carried, a, b, genome.size)

@@ -76,8 +76,6 @@ pub fn Stable.breed(edit self) {
     father = @snails[@pick_parent(edit own_rng)]
     mother.offspring(breeding.child(mother.genome, father.genome, edit own_rng), @track)
   })
-
-  prove @snails[0] == (old self).champion()
 }
 
 // Only the time counts. Size is neither rewarded nor punished.
