@@ -17,7 +17,7 @@
 - Without `--seed`, a random seed is chosen, and printed on the first line.
 - A seed's champions depend on `--snails` too. More `--generations` only carry the same run further.
 - The founders are generation 0, and have 1 to 16 random instructions.
-- A stable needs at least 2 snails. A bad option exits with 2.
+- A stable needs at least 2 snails, and only memory limits how many. A bad option exits with 2.
 - A swap that would pass 256 instructions takes less from the father, so in a long run the genomes level off just below that.
 - The stable's junk share is its junk instructions over all its instructions, so a long genome counts for more than a short one.
 - A snail that turns against a wall stays in its lane, and still loses a quarter of its move.
