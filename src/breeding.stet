@@ -5,8 +5,7 @@ import ./instruction {
   slot_count,
 }
 
-// This is all that fits in a snail's head.
-pub const max_genome_size = 256
+pub const max_genome_size = instruction.max_code_size
 
 const max_founder_size = 16
 const max_stretch_size = 6

@@ -10,6 +10,9 @@ pub const first_sense = register_count
 pub const first_constant = first_sense + sense_count
 pub const slot_count = 32
 
+// This is all that fits in a snail's head.
+pub const max_code_size = 256
+
 pub type Slot = u8 where it < slot_count
 pub type Register = u8 where it < register_count
 

@@ -1,15 +1,19 @@
-import random
+import random { Rng }
 import ./assembler { assemble }
-import ./instruction { register_count, sense_count }
+import ./breeding
+import ./compiler { compile }
+import ./instruction { Instruction, max_code_size, sense_count, slot_name }
 import ./plain_brain { PlainBrain }
+import ./span { Span }
 
 // Returns the pace after each tick, for a snail that feels these slopes in turn.
 fn paces(source: Str, slopes: [i16]) -> List<i16> {
+  program = compile(assemble(source), [span.anything; sense_count])
   var machine = Machine.new()
+  machine.load(program, blank_registers)
   slopes.map(slope => {
     machine.feel(:slope, [slope; heat_count])
-    machine.tick(assemble(source))
-    machine.pace()[0]
+    machine.tick(program).0[0]
   })
 }
 
@@ -38,43 +42,65 @@ test "a condition at the end skips nothing in the next tick" {
   expect paces("pace = pace + 1; if 1 == 2", [0, 0]) == [1, 2]
 }
 
-test "each heat runs as the plain interpreter would run it alone" (
-  code: List<Instruction>,
-  seed: u64,
-) {
-  var rng = random.new(seed), machine = Machine.new(), brains = [PlainBrain {}; heat_count]
+test "registers can trade values between ticks" {
+  expect paces("c = a + 0; a = b + 0; b = c + slope; pace = c + 0", [1, 2, 3, 4, 5])
+    == [0, 0, 1, 2, 4]
+}
+
+fn expect_plain_moves(code: [Instruction], spans: [Span; sense_count], edit rng: Rng) {
+  program = compile(code, spans)
+  var machine = Machine.new(), brains = [PlainBrain {}; heat_count]
+  machine.load(program, blank_registers)
   for _ in 0..4 {
     var senses = [[i16(0); sense_count]; heat_count]
-    for sense in Sense.all {
-      var row = [i16(0); heat_count]
+    for at, sense in Sense.all {
       for heat in 0..heat_count {
-        // The shift makes small numbers, and so ties and zeros, as likely as large ones.
-        row[heat] = i16.wrap(rng.next()) >> rng.below(16)
-        senses[heat][Int(sense)] = row[heat]
+        senses[heat][at] = any_number(edit rng).clamp(spans[at].low, spans[at].high)
       }
 
-      machine.feel(sense, row)
+      machine.feel(sense, row(heat => senses[heat][at]))
     }
 
-    machine.tick(code)
+    (paces, turns) = machine.tick(program)
     for heat in 0..heat_count {
-      move = brains[heat].tick(code, senses[heat])
-      expect move == (Int(machine.pace()[heat]), Int(machine.turn()[heat]))
-      for register in 0..register_count {
-        expect machine.slots[register][heat] == brains[heat].registers[register]
-      }
+      expect brains[heat].tick(code, senses[heat]) == (Int(paces[heat]), Int(turns[heat]))
     }
   }
 }
 
-// Rounding could only matter next to a multiple of the divisor, and most where that is largest.
-test "dividing as floats is exact for every divisor, around its largest multiples" {
-  for divisor in 1..=32_768 {
-    multiple = 32_768 / divisor * divisor
-    for a in [multiple - 1, multiple, -multiple, 1 - multiple].filter_map(n => i16.of(n)) {
-      for b in [divisor, -divisor].filter_map(n => i16.of(n)) {
-        expect quotient(a, b) == min(Int(a) / b, 32_767)
-      }
-    }
+// The shift makes small numbers, and so ties and zeros, as likely as large ones.
+fn any_number(edit rng: Rng) -> i16 { i16.wrap(rng.next()) >> rng.below(16) }
+
+test "each heat runs as the plain interpreter would run it alone" (
+  code: List<Instruction>,
+  seed: u64,
+) {
+  var rng = random.new(seed)
+
+  // Only the pace and the turn come out, so each register is copied to the pace in turn.
+  for register in 0..register_count {
+    shown = code.first_items(max_code_size - 1) + assemble("pace = {slot_name(u8(register))} + 0")
+    expect_plain_moves(shown, [span.anything; sense_count], edit rng)
   }
+}
+
+test "a program makes the plain moves for any senses within the spans that it was compiled for" (
+  seed: u64,
+) {
+  var rng = random.new(seed), code = List<Instruction>(), spans = [span.anything; sense_count]
+  for _ in 0..rng.between(1, 6) { code.extend(breeding.founder(edit rng)) }
+  for edit sense in spans {
+    sense = Span.of(any_number(edit rng) >> 6).joined(Span.of(any_number(edit rng) >> 6))
+  }
+
+  expect_plain_moves(code, spans, edit rng)
+}
+
+test "the longest program fits, even if it uses every constant" {
+  var code = List<Instruction>(), rng = random.new(1)
+  for at in 0..max_code_size {
+    code.push(Instruction { operation: :subtract, target: 0, left: u8(at % 32), right: 0 })
+  }
+
+  expect_plain_moves(code, [span.anything; sense_count], edit rng)
 }

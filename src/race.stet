@@ -1,9 +1,13 @@
 // The rules of crawling. A snail races alone against the clock, in one heat on each course, and the
 // heats run side by side.
 import cpu/simd
-import ./course { Course, Lane, column_count, lane_count }
-import ./instruction { Instruction }
-import ./machine { Machine, Row, heat_count }
+import cpu/simd512
+import ./course { Course, Lane, column_count, lane_count, max_damp, max_slope, scent_range }
+import ./instruction { Instruction, sense_count }
+import ./machine { Machine, Row, heat_count, row }
+import ./compiler
+import ./program { Program }
+import ./span { Span }
 import ./patch { Patch }
 
 // Distance is counted in steps. No move is as long as a patch, so a snail visits every column.
@@ -13,12 +17,27 @@ const max_pace = 9
 
 // A move costs the square of its pace, so a snail can keep up a pace of 4 without eating.
 const full_energy = 400
+const energy_per_percent = full_energy / 100
 const energy_per_tick = 16
 const energy_per_lettuce = 160
 
 // A snail that runs out of time is charged for the distance that's left, so that the nearest wins.
 pub const time_limit = 400
 const steps_per_penalty_tick = 64
+
+// What each sense can read while a snail is on its course.
+const sense_spans: [Span; sense_count] = [
+  Span { low: -max_slope, high: max_slope },
+  Span { low: 0, high: max_damp },
+  Span { low: 0, high: max_damp },
+  Span { low: 0, high: max_damp },
+  Span { low: 1 - lane_count, high: lane_count - 1 },
+  Span { low: 0, high: scent_range },
+  Span { low: energy_per_tick / energy_per_percent, high: 100 },
+  Span { low: 0, high: lane_count - 1 },
+]
+
+pub fn compile(code: [Instruction]) -> Program { compiler.compile(code, sense_spans) }
 
 // Each heat has an extra column of blank patches, where a snail waits once it has finished.
 const patches_per_heat = (column_count + 1) * lane_count
@@ -42,14 +61,16 @@ pub fn Track.new(take courses: List<Course>) -> Track {
 }
 
 // Returns the total of the snail's times in all the heats, in ticks.
-pub simd fn Track.time(self, code: [Instruction]) -> Int {
-  claim never panics
+pub simd fn Track.time(self, program: Program) -> Int {
+  tested claim never panics
   claim terminates
 
   simd.enable_gathers()
-  var race = Race.new()
+  simd512.enable()
+  var race = Race {}, brain = Machine.new()
+  brain.load(program, machine.blank_registers)
   for tick in 1..=time_limit {
-    race.tick(self, code, Ticks(tick))
+    race.tick(self, edit brain, program, Ticks(tick))
     if race.is_over() { break }
   }
 
@@ -65,13 +86,14 @@ pub simd fn Track.time(self, code: [Instruction]) -> Int {
 pub data Place { column: Int, lane: Int }
 
 // Runs the race again, and returns where the snail was at the start of each tick of one heat.
-pub fn Track.trail(self, code: [Instruction], heat: Size) -> List<Place> {
+pub fn Track.trail(self, program: Program, heat: Size) -> List<Place> {
   require heat < heat_count
 
-  var race = Race.new(), trail = List<Place>()
+  var race = Race {}, brain = Machine.new(), trail = List<Place>()
+  brain.load(program, machine.blank_registers)
   while trail.size < time_limit and race.position[heat] < finish_line {
     trail.push(Place { column: race.column(heat), lane: race.lane[heat] })
-    race.tick(self, code, Ticks(trail.size))
+    race.tick(self, edit brain, program, Ticks(trail.size))
   }
 
   trail
@@ -84,7 +106,6 @@ type Energy = i16 where 0 <= it <= full_energy
 type Ticks = i16 where 0 <= it <= time_limit
 
 type Race {
-  brain: Machine,
   position: [Position; heat_count] = [0; heat_count],
   lane: [RaceLane; heat_count] = [lane_count / 2; heat_count],
   energy: [Energy; heat_count] = [full_energy; heat_count],
@@ -93,14 +114,12 @@ type Race {
   ticks: [Ticks; heat_count] = [0; heat_count],
 }
 
-fn Race.new() -> Race { Race { brain: Machine.new() } }
-
 inline fn Race.is_over(self) -> Bool { @position == [finish_line; heat_count] }
 
 inline fn Race.column(self, heat: Size) -> i16 { @position[heat] / steps_per_patch }
 
 // The ticks are numbered from 1.
-inline fn Race.tick(edit self, track: Track, code: [Instruction], tick: Ticks) {
+inline fn Race.tick(edit self, track: Track, edit brain: Machine, program: Program, tick: Ticks) {
   var here = [patch.blank; heat_count]
   for heat in 0..heat_count {
     here[heat] =
@@ -108,16 +127,16 @@ inline fn Race.tick(edit self, track: Track, code: [Instruction], tick: Ticks) {
   }
 
   @eat(here)
-  @brain.feel(:slope, row(heat => here[heat].slope()))
-  @brain.feel(:damp, row(heat => here[heat].damp()))
-  @brain.feel(:damp_left, row(heat => here[heat].damp_left()))
-  @brain.feel(:damp_right, row(heat => here[heat].damp_right()))
-  @brain.feel(:lettuce, row(heat => here[heat].lettuce_offset()))
-  @brain.feel(:scent, row(heat => here[heat].scent()))
-  @brain.feel(:energy, row(heat => @energy[heat] / (full_energy / 100)))
-  @brain.feel(:lane, row(heat => @lane[heat]))
-  @brain.tick(code)
-  @crawl(here, tick)
+  brain.feel(:slope, row(heat => here[heat].slope()))
+  brain.feel(:damp, row(heat => here[heat].damp()))
+  brain.feel(:damp_left, row(heat => here[heat].damp_left()))
+  brain.feel(:damp_right, row(heat => here[heat].damp_right()))
+  brain.feel(:lettuce, row(heat => here[heat].lettuce_offset()))
+  brain.feel(:scent, row(heat => here[heat].scent()))
+  brain.feel(:energy, row(heat => @energy[heat] / energy_per_percent))
+  brain.feel(:lane, row(heat => @lane[heat]))
+  (paces, turns) = brain.tick(program)
+  @crawl(here, paces, turns, tick)
 }
 
 inline fn Race.eat(edit self, here: [Patch; heat_count]) {
@@ -128,8 +147,7 @@ inline fn Race.eat(edit self, here: [Patch; heat_count]) {
   }
 }
 
-inline fn Race.crawl(edit self, here: [Patch; heat_count], tick: Ticks) {
-  (paces, turns) = (@brain.pace(), @brain.turn())
+inline fn Race.crawl(edit self, here: [Patch; heat_count], paces: Row, turns: Row, tick: Ticks) {
   for heat in 0..heat_count {
     @ticks[heat] = if @position[heat] < finish_line { tick } else { @ticks[heat] }
 
@@ -145,10 +163,4 @@ inline fn Race.crawl(edit self, here: [Patch; heat_count], tick: Ticks) {
     @lane[heat] = (@lane[heat] + turn).clamp(0, lane_count - 1)
     @energy[heat] = min(@energy[heat] - pace * pace + energy_per_tick, full_energy)
   }
-}
-
-inline fn row(value: fn(Size) -> i16) -> Row {
-  var values = [i16(0); heat_count]
-  for heat in 0..heat_count { values[heat] = value(heat) }
-  values
 }

@@ -5,7 +5,7 @@ import ./junk
 import ./plain_race { plain_heat, plain_time }
 
 fn time_on(course: Course, source: Str) -> Int {
-  Track.new(List.filled(heat_count, course)).time(assemble(source)) / heat_count
+  Track.new(List.filled(heat_count, course)).time(compile(assemble(source))) / heat_count
 }
 
 test "a snail is faster on damp ground and downhill" {
@@ -33,10 +33,12 @@ test "a lettuce can only be eaten once" {
   var course = even_course(3, 0)
   course.columns[1].lettuce = 3
   track = Track.new(List.filled(heat_count, course))
-  var race = Race.new(), meals = 0
+  program = compile(assemble("pace = 6 + 3"))
+  var race = Race {}, brain = Machine.new(), meals = 0
+  brain.load(program, machine.blank_registers)
   for tick in 1..=time_limit {
     before = race.energy[0]
-    race.tick(track, assemble("pace = 6 + 3"), Ticks(tick))
+    race.tick(track, edit brain, program, Ticks(tick))
     if race.energy[0] > before + energy_per_tick { meals += 1 }
   }
 
@@ -57,21 +59,21 @@ test "stripped code gets the time that the whole genome gets in the plain race" 
   seed: u64,
 ) {
   track = random_track(seed)
-  genome = assemble(forager) + extra
-  expect track.time(junk.strip(genome)) == plain_time(track.courses, genome)
+  genome = (assemble(forager) + extra).first_items(instruction.max_code_size)
+  expect track.time(compile(junk.strip(genome))) == plain_time(track.courses, genome)
 }
 
 test "each sense reaches the brain" {
   track = random_track(1)
   sense = each(instruction.Sense.all)
   code = assemble("{forager}; pace = {sense.name} + 2")
-  expect track.time(code) == plain_time(track.courses, code)
+  expect track.time(compile(code)) == plain_time(track.courses, code)
 }
 
 test "a trail has the snail's place at each tick of one heat" {
   track = random_track(1)
   heat = each(0..heat_count)
-  trail = track.trail(assemble(forager), heat)
+  trail = track.trail(compile(assemble(forager)), heat)
   expect trail.map(place => (place.column, place.lane))
     == plain_heat(track.courses[heat], assemble(forager)).trail
   for tick in 1..trail.size {
@@ -81,5 +83,6 @@ test "a trail has the snail's place at each tick of one heat" {
 }
 
 test "a snail that never moves leaves its trail at the start" {
-  expect random_track(1).trail([], 0) == List.filled(time_limit, Place { column: 0, lane: 3 })
+  expect random_track(1).trail(compile([]), 0)
+    == List.filled(time_limit, Place { column: 0, lane: 3 })
 }

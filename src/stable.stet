@@ -25,7 +25,7 @@ pub fn Snail.junk_size(self) -> Int { @genome.size - @code.size }
 
 pub fn Snail.raced(take genome: Genome, track: Track) -> Snail {
   code = junk.strip(genome)
-  time = track.time(code)
+  time = track.time(race.compile(code))
   Snail { genome, code, time }
 }
 
@@ -33,7 +33,7 @@ pub fn Snail.raced(take genome: Genome, track: Track) -> Snail {
 // time without racing.
 fn Snail.offspring(self, take genome: Genome, track: Track) -> Snail {
   code = junk.strip(genome)
-  time = if code == @code { @time } else { track.time(code) }
+  time = if code == @code { @time } else { track.time(race.compile(code)) }
   Snail { genome, code, time }
 }
 

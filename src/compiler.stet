@@ -1,0 +1,235 @@
+// Turns working code into a program that makes the same moves in fewer steps.
+//
+// Evolved code is full of sums of constants, conditions that always hold and values that are worked
+// out twice. The compiler follows one tick, and notes which value each register holds and what span
+// it lies in. It then keeps only the values that a move depends on.
+import ./instruction {
+  Instruction, Operation, constants, first_constant, first_sense, max_code_size, pace_register,
+  register_count, sense_count, slot_count, turn_register,
+}
+import ./program { Cell, Kind, Program, Step, cell_count, small_dividend, small_divisor }
+import ./span { Span }
+
+// The program is only right for senses that stay within these spans.
+pub fn compile(code: [Instruction], senses: [Span; sense_count]) -> Program {
+  require code.size <= max_code_size
+
+  var tick = Tick {}
+  tick.start(senses)
+  var held = held_at_start(code), first_condition = 0
+  for at, instruction in code {
+    if instruction.is_condition() { continue }
+    var value =
+      tick.calculate(instruction.operation, held[instruction.left], held[instruction.right])
+    for condition in code[first_condition..at] {
+      (left, right) = (held[condition.left], held[condition.right])
+      value = tick.choose(condition.operation, left, right, value, held[instruction.target])
+    }
+
+    held[instruction.target] = value
+    first_condition = at + 1
+  }
+
+  tick.program(held)
+}
+
+const zero = Cell(first_constant + (constants.find(0) else panic("0 is a constant")))
+
+// Returns the value that each slot holds when a tick starts. A register that's never written is 0.
+inline fn held_at_start(code: [Instruction]) -> [Cell; slot_count] {
+  var written: u32 = 0, held: [Cell; slot_count] = [0; slot_count]
+  for instruction in code {
+    written |= u32(Int(not instruction.is_condition())) << instruction.target
+  }
+
+  for slot in 0..slot_count { held[slot] = Cell(slot) }
+  for register in 0..register_count {
+    held[register] = if (written >> register) & 1 == 1 { Cell(register) } else { zero }
+  }
+
+  held
+}
+
+const no_step = Step { kind: :add, left: 0, right: 0, chosen: 0, otherwise: 0 }
+const bucket_bits = 8
+
+// The values of one tick. The first are those of the slots. A value whose span is fixed is a
+// constant, and has no step.
+type Tick {
+  size: Size = slot_count,
+  steps: [Step; cell_count] = [no_step; cell_count],
+  spans: [Span; cell_count] = [Span.of(0); cell_count],
+  // The latest value with each hash. A collision only means that a value is worked out twice.
+  recent: [Cell; 1 << bucket_bits] = [0; 1 << bucket_bits],
+}
+
+inline fn Tick.start(edit self, senses: [Span; sense_count]) {
+  for register in 0..register_count { @spans[register] = span.anything }
+  for at, sense in senses { @spans[first_sense + at] = sense }
+  for at, constant in constants {
+    @spans[first_constant + at] = Span.of(constant)
+    @recent[bucket(u64.wrap(constant))] = Cell(first_constant + at)
+  }
+}
+
+inline fn Tick.calculate(edit self, operation: Operation, left: Cell, right: Cell) -> Cell {
+  (a, b) = (@spans[left], @spans[right])
+  result = Span.after(operation, a, b)
+  if result.is_fixed() { return @constant(result.low) }
+  kind: Kind = match operation {
+    :add if a.is_just(0) => return right
+    :add | :subtract if b.is_just(0) => return left
+    :add => :add
+    :subtract if left == right => return @constant(0)
+    :subtract => :subtract
+    :multiply if a.is_just(1) => return right
+    :multiply | :divide if b.is_just(1) => return left
+    :multiply => if result.reach() < i16.max_value() { :multiply_small } else { :multiply }
+    :divide => if is_small_division(a, b) { :divide_small } else { :divide }
+    :minimum | :maximum if left == right => return left
+    :minimum if a.high <= b.low => return left
+    :minimum if b.high <= a.low => return right
+    :minimum => :minimum
+    :maximum if a.low >= b.high => return left
+    :maximum if b.low >= a.high => return right
+    :maximum => :maximum
+    :if_less | :if_equal => panic("a condition has no value of its own")
+  }
+
+  @add(Step { kind, left, right, chosen: 0, otherwise: 0 }, result)
+}
+
+// A dividend that's below the small divisors gives 0 for all the larger ones too.
+inline fn is_small_division(dividend: Span, divisor: Span) -> Bool {
+  dividend.reach() < small_divisor
+    or (dividend.reach() <= small_dividend and divisor.reach() <= small_divisor)
+}
+
+inline fn Tick.choose(
+  edit self,
+  condition: Operation,
+  left: Cell,
+  right: Cell,
+  chosen: Cell,
+  otherwise: Cell,
+) -> Cell {
+  if left == right {
+    return if condition is :if_equal { chosen } else { otherwise }
+  }
+
+  verdict = Span.after(condition, @spans[left], @spans[right])
+  if verdict.is_fixed() {
+    return if verdict.low == 1 { chosen } else { otherwise }
+  }
+
+  // A choice within another that has the same condition goes the same way.
+  kind: Kind = if condition is :if_equal { :choose_equal } else { :choose_less }
+  var step = Step { kind, left, right, chosen, otherwise }
+  if test_alike(@steps[chosen], step) { step.chosen = @steps[chosen].chosen }
+  if test_alike(@steps[otherwise], step) { step.otherwise = @steps[otherwise].otherwise }
+  if step.chosen == step.otherwise { return step.chosen }
+
+  result = @spans[step.chosen].joined(@spans[step.otherwise])
+  if result.is_fixed() { @constant(result.low) } else { @add(step, result) }
+}
+
+inline fn test_alike(a: Step, b: Step) -> Bool {
+  (a.kind == b.kind) & (a.left == b.left) & (a.right == b.right)
+}
+
+inline fn Tick.constant(edit self, value: i16) -> Cell {
+  at = bucket(u64.wrap(value))
+  if not @spans[@recent[at]].is_just(value) { @recent[at] = @push(no_step, Span.of(value)) }
+  @recent[at]
+}
+
+inline fn Tick.add(edit self, step: Step, result: Span) -> Cell {
+  operands =
+    u64(step.left) | u64(step.right) << 16 | u64(step.chosen) << 32 | u64(step.otherwise) << 48
+  at = bucket(operands +% (u64(Int(step.kind)) << 10))
+  known = @recent[at]
+  if known < slot_count or @steps[known] != step or @spans[known] != result {
+    @recent[at] = @push(step, result)
+  }
+
+  @recent[at]
+}
+
+inline fn Tick.push(edit self, step: Step, result: Span) -> Cell {
+  cell = Cell(@size)
+  (@steps[cell], @spans[cell]) = (step, result)
+  @size += 1
+  cell
+}
+
+inline fn bucket(key: u64) -> Size { Int((key *% 0x9e37_79b9_7f4a_7c15) >> (64 - bucket_bits)) }
+
+// Marks the values that a move depends on, in this tick or a later one. Also returns a bit for each
+// register that has to be remembered.
+inline fn Tick.needs(self, held: [Cell; slot_count]) -> ([Bool; cell_count], u32) {
+  var is_needed = [false; cell_count], remembered: u32 = 0
+  (is_needed[held[pace_register]], is_needed[held[turn_register]]) = (true, true)
+  loop {
+    decreases u32.max_value() - remembered
+
+    for cell in reverse slot_count..@size {
+      (step, needed) = (@steps[cell], is_needed[cell] & (not @spans[cell].is_fixed()))
+      is_choice = Int(step.kind) >= Int(Kind.choose_less)
+      is_needed[step.left] |= needed
+      is_needed[step.right] |= needed
+      is_needed[step.chosen] |= needed & is_choice
+      is_needed[step.otherwise] |= needed & is_choice
+    }
+
+    before = remembered
+    for register in 0..register_count {
+      if is_needed[register] {
+        remembered |= u32(1) << register
+        is_needed[held[register]] = true
+      }
+    }
+
+    if remembered == before { return (is_needed, remembered) }
+  }
+}
+
+// Keeps the values that are needed, and gives them cells with no gaps.
+inline fn Tick.program(self, held: [Cell; slot_count]) -> Program {
+  (is_needed, remembered) = @needs(held)
+  var renamed: [Cell; cell_count] = [0; cell_count], values = List<i16>(), steps = List<Step>()
+  for slot in 0..first_constant { renamed[slot] = Cell(slot) }
+  for cell in first_constant..@size {
+    if is_needed[cell] and @spans[cell].is_fixed() {
+      renamed[cell] = Cell(first_constant + values.size)
+      values.push(@spans[cell].low)
+    }
+  }
+
+  steps.reserve(@size - slot_count)
+  for cell in slot_count..@size {
+    if is_needed[cell] and not @spans[cell].is_fixed() {
+      step = @steps[cell]
+      renamed[cell] = Cell(first_constant + values.size + steps.size)
+      steps.push(Step {
+        kind: step.kind,
+        left: renamed[step.left],
+        right: renamed[step.right],
+        chosen: renamed[step.chosen],
+        otherwise: renamed[step.otherwise],
+      })
+    }
+  }
+
+  var memory: [Cell; register_count] = [0; register_count]
+  for register in 0..register_count {
+    if (remembered >> register) & 1 == 1 { memory[register] = renamed[held[register]] }
+  }
+
+  Program {
+    constants: values,
+    steps,
+    pace: renamed[held[pace_register]],
+    turn: renamed[held[turn_register]],
+    memory: if remembered == 0 { none } else { memory },
+  }
+}
