@@ -7,23 +7,12 @@ import ./instruction { Instruction, sense_count }
 import ./machine { Machine, Row, heat_count, row }
 import ./compiler
 import ./program { Program }
+import ./rules {
+  energy_per_lettuce, energy_per_percent, energy_per_tick, finish_line, full_energy, max_pace,
+  steps_per_patch, steps_per_penalty_tick, time_limit,
+}
 import ./span { Span }
 import ./patch { Patch }
-
-// Distance is counted in steps. No move is as long as a patch, so a snail visits every column.
-const steps_per_patch = 256
-const finish_line = column_count * steps_per_patch
-const max_pace = 9
-
-// A move costs the square of its pace, so a snail can keep up a pace of 4 without eating.
-const full_energy = 400
-const energy_per_percent = full_energy / 100
-const energy_per_tick = 16
-const energy_per_lettuce = 160
-
-// A snail that runs out of time is charged for the distance that's left, so that the nearest wins.
-pub const time_limit = 400
-const steps_per_penalty_tick = 64
 
 // What each sense can read while a snail is on its course.
 const sense_spans: [Span; sense_count] = [
