@@ -108,6 +108,12 @@ inline fn Machine.put(edit self, cell: Size, values: Row) {
   for k in 0..heat_count { @cells[cell * heat_count + k] = values[k] }
 }
 
+pub inline fn Machine.registers(self) -> Registers {
+  var registers = blank_registers
+  for at in 0..register_count { registers[at] = @get(offset(Cell(at))) }
+  registers
+}
+
 pub inline fn Machine.feel(edit self, sense: Sense, values: Row) { @put(sense.slot(), values) }
 
 // Runs the loaded program once in every heat, and returns the paces and the turns. Call it from a

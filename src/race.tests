@@ -34,11 +34,11 @@ test "a lettuce can only be eaten once" {
   course.columns[1].lettuce = 3
   track = Track.new(List.filled(heat_count, course))
   program = compile(assemble("pace = 6 + 3"))
-  var race = Race {}, brain = Machine.new(), meals = 0
+  var race = Heats {}, brain = Machine.new(), meals = 0
   brain.load(program, machine.blank_registers)
-  for tick in 1..=time_limit {
+  for _ in 0..time_limit {
     before = race.energy[0]
-    race.tick(track, edit brain, program, Ticks(tick))
+    race.tick(track, edit brain, program)
     if race.energy[0] > before + energy_per_tick { meals += 1 }
   }
 
@@ -48,6 +48,16 @@ test "a lettuce can only be eaten once" {
 fn random_track(seed: u64) -> Track {
   var rng = random.new(seed)
   Track.new(List.filled_by(heat_count, _ => Course.random(edit rng)))
+}
+
+// A par takes a while in a test build, so this track has just two different courses.
+fn track_with_pars(seed: u64) -> (Track, List<Par>) {
+  courses = copy random_track(seed).courses[..2]
+  pars = courses.map(course => Par.of(course))
+  (
+    Track.new(List.filled_by(heat_count, heat => courses[heat % 2])),
+    List.filled_by(heat_count, heat => pars[heat % 2]),
+  )
 }
 
 // Random code seldom gets far, so it's added to a snail that does.
@@ -61,6 +71,30 @@ test "stripped code gets the time that the whole genome gets in the plain race" 
   track = random_track(seed)
   genome = (assemble(forager) + extra).first_items(instruction.max_code_size)
   expect track.time(compile(junk.strip(genome))) == plain_time(track.courses, genome)
+}
+
+test "a race that's called off is never charged too much, and can be taken up again" (
+  extra: List<Instruction>,
+  stride: u8,
+  seed: u64,
+) {
+  (track, pars) = track_with_pars(seed)
+  genome = (assemble(forager) + extra).first_items(instruction.max_code_size)
+  (program, time) = (compile(genome), plain_time(track.courses, genome))
+  var race = Race.new()
+  while not race.is_over() {
+    race.run(track, pars, program, race.time + stride)
+    expect race.time <= time
+  }
+
+  expect race.time == time
+}
+
+test "the pars call off a snail that never moves within 64 ticks" {
+  (track, pars) = track_with_pars(2)
+  var race = Race.new()
+  race.run(track, pars, compile([]), 220 * heat_count)
+  expect race.time > 220 * heat_count and race.heats.clock <= 64
 }
 
 test "each sense reaches the brain" {

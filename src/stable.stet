@@ -1,4 +1,9 @@
 // A population of snails, and how one generation leads to the next.
+//
+// A slow snail's exact time seldom matters, since it loses its tournaments either way. So its race
+// is called off once it's sure to miss a cutoff, and only taken up again by a tournament that can't
+// be decided without it.
+import arrays
 import parallel
 import random { Rng }
 import ./breeding { Genome }
@@ -6,40 +11,52 @@ import ./course { Course }
 import ./instruction { Instruction }
 import ./junk
 import ./machine { heat_count }
-import ./race { Track }
+import ./par { Par }
+import ./program { Program }
+import ./race { Race, Track }
 
 // Each parent is the fastest of this many snails, drawn at random.
 const tournament_size = 4
 
+// The rest of these only affect how long breeding takes.
+const cutoff_sample_size = 64
+const cutoff_percentile = 65
+const snails_before_pars = 1000
+const lead_margin = 32  // A snail in a race-off gets this far behind before another takes a turn.
+
 // There has to be room for the champion and a challenger.
 pub type Population = Int where it >= 2, "needs at least 2 snails"
 
-// The code is the genome without its junk, and the time is its total over all the heats.
+// The code is the genome without its junk, and the time is its total over all the heats. If its
+// race was called off, the time is the least that it could have come to.
 pub type Snail {
   pub readonly genome: Genome,
   pub readonly code: List<Instruction>,
+  pub readonly program: Program,
   pub readonly time: Int,
+  unfinished: Box<Race>?,
 }
 
 pub fn Snail.junk_size(self) -> Int { @genome.size - @code.size }
 
 pub fn Snail.raced(take genome: Genome, track: Track) -> Snail {
   code = junk.strip(genome)
-  time = track.time(race.compile(code))
-  Snail { genome, code, time }
+  program = race.compile(code)
+  time = track.time(program)
+  Snail { genome, code, program, time, unfinished: none }
 }
 
-// Many children differ from their mother only in junk. They would make her moves, so they get her
-// time without racing.
-fn Snail.offspring(self, take genome: Genome, track: Track) -> Snail {
-  code = junk.strip(genome)
-  time = if code == @code { @time } else { track.time(race.compile(code)) }
-  Snail { genome, code, time }
-}
+// A tournament's winner, with its exact time.
+data Parent { stall: Size, time: Int }
 
 // The courses never change, so times from different generations can be compared.
-pub type Stable { pub readonly track: Track, pub readonly snails: List<Snail>, rng: Rng }
-  where snails.size >= 2
+pub type Stable {
+  pub readonly track: Track,
+  pub readonly snails: List<Snail>,
+  rng: Rng,
+  pars: List<Par> = [],
+  snails_bred: Int = 0,
+} where snails.size >= 2
 
 pub fn Stable.new(seed: u64, population: Population) -> Stable {
   var rng = random.new(seed)
@@ -65,26 +82,99 @@ pub fn Stable.champion(self) -> read Snail {
 // result doesn't depend on which core breeds it.
 pub fn Stable.breed(edit self) {
   // The champion stays the champion unless it's beaten, on the same courses.
-  claim @champion() == (old self).champion() or @champion().time < (old self).champion().time
+  tested claim @champion() == (old self).champion() or @champion().time < (old self).champion().time
   claim @track == old @track
 
-  brood_seed = @rng.next()
+  // The pars take as long as a few hundred races, so a short run is quicker without them.
+  if @pars.is_empty() {
+    @snails_bred += @snails.size
+    if @snails_bred >= snails_before_pars { @pars = @track.pars() }
+  }
+
+  (brood_seed, cutoff) = (@rng.next(), @cutoff())
   @snails = parallel.filled_by(@snails.size, stall => {
     if stall == 0 { return @champion() }
     var own_rng = random.stream(brood_seed, stall)
-    mother = @snails[@pick_parent(edit own_rng)]
-    father = @snails[@pick_parent(edit own_rng)]
-    mother.offspring(breeding.child(mother.genome, father.genome, edit own_rng), @track)
+    mother = @pick_parent(edit own_rng)
+    father = @pick_parent(edit own_rng)
+    genome =
+      breeding.child(@snails[mother.stall].genome, @snails[father.stall].genome, edit own_rng)
+    @offspring(mother, genome, cutoff)
   })
 }
 
-// Only the time counts. Size is neither rewarded nor punished.
-fn Stable.pick_parent(self, edit rng: Rng) -> Size {
-  var winner = rng.below(@snails.size)
-  for _ in 1..tournament_size {
-    rival = rng.below(@snails.size)
-    if @snails[rival].time < @snails[winner].time { winner = rival }
+// It's never below the champion's time, so a snail that's called off can't be the next champion.
+fn Stable.cutoff(self) -> Int {
+  var times = @snails.first_items(cutoff_sample_size).map(snail => snail.time)
+  times.sort()
+  times[times.size * cutoff_percentile / 100]
+}
+
+// Many children differ from their mother only in junk, or in code that compiles to nothing. They
+// would make her moves, so they get her time without racing.
+fn Stable.offspring(self, parent: Parent, take genome: Genome, cutoff: Int) -> Snail {
+  mother = @snails[parent.stall]
+  code = junk.strip(genome)
+  program = if code == mother.code { copy mother.program } else { race.compile(code) }
+  if program == mother.program {
+    return Snail { genome, code, program, time: parent.time, unfinished: none }
   }
 
-  winner
+  var race = Race.new()
+  race.run(@track, @pars, program, cutoff)
+  time = race.time
+  Snail {
+    genome,
+    code,
+    program,
+    time,
+    unfinished: if race.is_over() { none } else { Box.of(race) },
+  }
+}
+
+// Only the time counts. Size is neither rewarded nor punished.
+fn Stable.pick_parent(self, edit rng: Rng) -> Parent {
+  var stalls: [Size; tournament_size] = [0; tournament_size], times = [0; tournament_size]
+  for at in 0..tournament_size {
+    stalls[at] = rng.below(@snails.size)
+    times[at] = @snails[stalls[at]].time
+  }
+
+  leader = first_lowest(times)
+  if @snails[stalls[leader]].unfinished is none {
+    return Parent { stall: stalls[leader], time: times[leader] }
+  }
+
+  @race_off(stalls, times)
+}
+
+// Lets whichever snail is ahead crawl on, until one has finished and is still ahead.
+fn Stable.race_off(
+  self,
+  stalls: [Size; tournament_size],
+  take times: [Int; tournament_size],
+) -> Parent {
+  var races = arrays.map(stalls, stall => @snails[stall].unfinished.map(race => race.value))
+  loop {
+    leader = first_lowest(times)
+    edit race = races[leader] else break
+    if race.is_over() { break }
+    times[leader] = Int.max_value()
+    runner_up = times[first_lowest(times)]
+    race.run(@track, @pars, @snails[stalls[leader]].program, runner_up + lead_margin)
+    times[leader] = race.time
+  }
+
+  winner = first_lowest(times)
+  Parent { stall: stalls[winner], time: times[winner] }
+}
+
+inline fn first_lowest(times: [Int; tournament_size]) -> Size {
+  var lowest = times[0], place = 0
+  for at in 1..tournament_size {
+    place = if times[at] < lowest { at } else { place }
+    lowest = min(lowest, times[at])
+  }
+
+  place
 }

@@ -24,10 +24,62 @@ test "a champion keeps its title until it's beaten" {
 }
 
 test "evolved snails have the times that their whole genomes get in the plain race" {
-  stable = bred(3, 24, 12)
+  set_time_limit(120s)
+  stable = each(bred(3, 24, 12), bred(3, 60, 25))
   expect stable.snails.any(snail => snail.junk_size() > 0 and snail.code.size > 0)
   for snail in stable.snails {
-    expect snail.time == plain_time(stable.track.courses, snail.genome)
+    time = plain_time(stable.track.courses, snail.genome)
+    race = snail.unfinished else {
+      expect snail.time == time
+      continue
+    }
+
+    var resumed = copy race.value
+    resumed.run(stable.track, stable.pars, snail.program, Int.max_value())
+    expect stable.champion().time < snail.time <= time and resumed.time == time
+  }
+}
+
+// Breeds as README.md says, and races every snail to the end. Returns the last generation.
+fn plainly_bred(seed: u64, population: Population, generations: Int) -> List<Genome> {
+  var rng = random.new(seed)
+  track = Track.new(List.filled_by(heat_count, _ => Course.random(edit rng)))
+  founders_seed = rng.next()
+  var genomes = List.filled_by(population, stall => {
+    var own_rng = random.stream(founders_seed, stall)
+    breeding.founder(edit own_rng)
+  })
+
+  for _ in 0..generations {
+    times = genomes.map(genome => track.time(race.compile(genome)))
+    brood_seed = rng.next()
+    genomes = List.filled_by(population, stall => {
+      if stall == 0 {
+        return genomes[times.find_min_by(time => time) else panic("no snails")]
+      }
+
+      var own_rng = random.stream(brood_seed, stall)
+      mother = plain_winner(times, edit own_rng)
+      father = plain_winner(times, edit own_rng)
+      breeding.child(genomes[mother], genomes[father], edit own_rng)
+    })
+  }
+
+  genomes
+}
+
+fn plain_winner(times: [Int], edit rng: Rng) -> Int {
+  List.filled_by(4, _ => rng.below(times.size)).min_by(stall => times[stall]) else panic("none")
+}
+
+test "the shortcuts breed the snails that racing each to the end would" {
+  set_time_limit(120s)
+  (seed, population, generations) = each((u64(1), 2, 30), (2, 5, 30), (3, 60, 25))
+  stable = bred(seed, population, generations)
+  expect stable.snails.map(snail => snail.genome) == plainly_bred(seed, population, generations)
+  if population == 60 {
+    expect stable.pars.size == heat_count
+    expect stable.snails.any(snail => snail.unfinished is not none)
   }
 }
 
@@ -38,8 +90,11 @@ test "selection makes the whole stable faster" {
 }
 
 test "a child has its own time, whether it differs from its mother in junk or in working code" {
-  track = Stable.new(1, 2).track
+  var stable = Stable.new(1, 2)
+  track = copy stable.track
   mother = Snail.raced(assemble("a = damp + 1; pace = 4 + 0"), track)
   genome = assemble(each("b = lane * lane; pace = 4 + 0", "a = damp + 1; pace = 3 + 0"))
-  expect mother.offspring(genome, track) == Snail.raced(genome, track)
+  stable.snails[0] = mother
+  expect stable.offspring(Parent { stall: 0, time: mother.time }, genome, Int.max_value())
+    == Snail.raced(genome, track)
 }
