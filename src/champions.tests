@@ -1,6 +1,6 @@
 import ./assembler { assemble }
 import ./gardens { even_course }
-import ./race { Track }
+import ./track { Track }
 
 fn snail(source: Str) -> Snail {
   Snail.raced(assemble(source), Track.new(List.filled(heat_count, even_course(0, 7))))

@@ -8,6 +8,7 @@ import ./champions
 import ./charts
 import ./course_map
 import ./ink { Line }
+import ./race
 import ./stable { Population, Stable }
 
 type Generations = Int where it >= 0, "can't be negative"
@@ -61,7 +62,7 @@ fn run(options: Options, seed: u64, show: fn([Line])) uses nothing {
     show([Line {}] + champions.listing(crowned_in, stable.champion()))
   }
 
-  trail = stable.track.trail(stable.champion().program, 0)
+  trail = race.trail(stable.track, stable.champion().program, 0)
   show([Line {}, Line.of(:heading, "The last champion's trail in its first heat")])
   show(course_map.draw(stable.track.courses[0], trail))
   show([Line {}] + charts.junk_share(history))

@@ -1,11 +1,13 @@
 import random
 import ./assembler { assemble }
+import ./course { Course }
 import ./gardens { even_course }
 import ./junk
 import ./plain_race { plain_heat, plain_time }
+import ./rules { energy_per_tick }
 
 fn time_on(course: Course, source: Str) -> Int {
-  Track.new(List.filled(heat_count, course)).time(compile(assemble(source))) / heat_count
+  full_time(Track.new(List.filled(heat_count, course)), compile(assemble(source))) / heat_count
 }
 
 test "a snail is faster on damp ground and downhill" {
@@ -34,11 +36,11 @@ test "a lettuce can only be eaten once" {
   course.columns[1].lettuce = 3
   track = Track.new(List.filled(heat_count, course))
   program = compile(assemble("pace = 6 + 3"))
-  var race = Heats {}, brain = Machine.new(), meals = 0
+  var race = Heats.new(), brain = Machine.new(), meals = 0
   brain.load(program, machine.blank_registers)
   for _ in 0..time_limit {
     before = race.energy[0]
-    race.tick(track, edit brain, program)
+    tick(edit race, track, edit brain, program)
     if race.energy[0] > before + energy_per_tick { meals += 1 }
   }
 
@@ -70,7 +72,7 @@ test "stripped code gets the time that the whole genome gets in the plain race" 
 ) {
   track = random_track(seed)
   genome = (assemble(forager) + extra).first_items(instruction.max_code_size)
-  expect track.time(compile(junk.strip(genome))) == plain_time(track.courses, genome)
+  expect full_time(track, compile(junk.strip(genome))) == plain_time(track.courses, genome)
 }
 
 test "a race that's called off is never charged too much, and can be taken up again" (
@@ -94,29 +96,29 @@ test "the pars call off a snail that never moves within 64 ticks" {
   (track, pars) = track_with_pars(2)
   var race = Race.new()
   race.run(track, pars, compile([]), 220 * heat_count)
-  expect race.time > 220 * heat_count and race.heats.clock <= 64
+  expect race.time > 220 * heat_count and race.legs_run * leg_ticks <= 64
 }
 
 test "each sense reaches the brain" {
   track = random_track(1)
   sense = each(instruction.Sense.all)
   code = assemble("{forager}; pace = {sense.name} + 2")
-  expect track.time(compile(code)) == plain_time(track.courses, code)
+  expect full_time(track, compile(code)) == plain_time(track.courses, code)
 }
 
 test "a trail has the snail's place at each tick of one heat" {
   track = random_track(1)
   heat = each(0..heat_count)
-  trail = track.trail(compile(assemble(forager)), heat)
-  expect trail.map(place => (place.column, place.lane))
+  places = trail(track, compile(assemble(forager)), heat)
+  expect places.map(place => (place.column, place.lane))
     == plain_heat(track.courses[heat], assemble(forager)).trail
-  for tick in 1..trail.size {
-    (from, to) = (trail[tick - 1], trail[tick])
+  for at in 1..places.size {
+    (from, to) = (places[at - 1], places[at])
     expect 0 <= to.column - from.column <= 1 and (to.lane - from.lane).abs() <= 1
   }
 }
 
 test "a snail that never moves leaves its trail at the start" {
-  expect random_track(1).trail(compile([]), 0)
+  expect trail(random_track(1), compile([]), 0)
     == List.filled(time_limit, Place { column: 0, lane: 3 })
 }

@@ -13,7 +13,8 @@ import ./junk
 import ./machine { heat_count }
 import ./par { Par }
 import ./program { Program }
-import ./race { Race, Track }
+import ./race { Race }
+import ./track { Track }
 
 // Each parent is the fastest of this many snails, drawn at random.
 const tournament_size = 4
@@ -42,7 +43,7 @@ pub fn Snail.junk_size(self) -> Int { @genome.size - @code.size }
 pub fn Snail.raced(take genome: Genome, track: Track) -> Snail {
   code = junk.strip(genome)
   program = race.compile(code)
-  time = track.time(program)
+  time = race.full_time(track, program)
   Snail { genome, code, program, time, unfinished: none }
 }
 

@@ -51,7 +51,7 @@ fn plainly_bred(seed: u64, population: Population, generations: Int) -> List<Gen
   })
 
   for _ in 0..generations {
-    times = genomes.map(genome => track.time(race.compile(genome)))
+    times = genomes.map(genome => race.full_time(track, race.compile(genome)))
     brood_seed = rng.next()
     genomes = List.filled_by(population, stall => {
       if stall == 0 {
