@@ -14,13 +14,12 @@ fn assemble_line(line: Str) -> Instruction {
     else => panic("not an instruction")
   }
 
-  Instruction {
-    operation: Operation.all.first_where(each => each.symbol == symbol)
-      else panic("no such symbol"),
-    target: Register(slot_named(target)),
-    left: slot_named(left),
-    right: slot_named(right),
-  }
+  Instruction(
+    Operation.all.first_where(each => each.symbol == symbol) else panic("no such symbol"),
+    Register(slot_named(target)),
+    slot_named(left),
+    slot_named(right),
+  )
 }
 
 fn slot_named(name: Str) -> Slot {

@@ -1,9 +1,6 @@
 // Makes genomes. Nothing here knows which code is junk, so junk is inherited like any other code.
 import random { Rng }
-import ./instruction {
-  Instruction, Operation, Register, Slot, first_constant, first_sense, register_count, sense_count,
-  slot_count,
-}
+import ./instruction { Instruction, Operation, Part, Register, Slot, register_count }
 
 pub const max_genome_size = instruction.max_code_size
 
@@ -53,29 +50,20 @@ fn crossover(mother: Genome, father: Genome, edit rng: Rng) -> Genome {
 // Redraws one part of the instruction, or all of it.
 fn mutated(instruction: Instruction, edit rng: Rng) -> Instruction {
   fresh = random_instruction(edit rng)
-  match rng.below(5) {
-    0 => Instruction { ..instruction, operation: fresh.operation }
-    1 => Instruction { ..instruction, target: fresh.target }
-    2 => Instruction { ..instruction, left: fresh.left }
-    3 => Instruction { ..instruction, right: fresh.right }
-    else => fresh
-  }
+  instruction.with_part_of(fresh, Part.all[rng.below(Part.all.size)])
 }
 
 fn random_instruction(edit rng: Rng) -> Instruction {
-  Instruction {
-    operation: Operation.all[rng.below(Operation.all.size)],
-    target: Register(rng.below(register_count)),
-    left: random_operand(edit rng),
-    right: random_operand(edit rng),
-  }
+  Instruction(
+    Operation.all[rng.below(Operation.all.size)],
+    Register(rng.below(register_count)),
+    random_operand(edit rng),
+    random_operand(edit rng),
+  )
 }
 
-// A register, a sense and a constant are equally likely.
-fn random_operand(edit rng: Rng) -> Slot {
-  match rng.below(3) {
-    0 => Slot(rng.below(register_count))
-    1 => Slot(first_sense + rng.below(sense_count))
-    else => Slot(rng.between(first_constant, slot_count - 1))
-  }
+// A register, a sense and a constant are equally likely. Their slots start at 0, 8 and 16.
+inline fn random_operand(edit rng: Rng) -> Slot {
+  first = 8 * rng.below(3)
+  Slot(first + rng.below(max(first, 8)))
 }

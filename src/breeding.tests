@@ -1,17 +1,13 @@
 import random
 import ./assembler { assemble }
+import ./instruction { slot_count }
 import ./junk
 
 type GenomeSize = Int where 1 <= it <= max_genome_size
 
 // Each instruction says which parent it's from, and where it was.
 fn labeled(parent: Register, size: GenomeSize) -> Genome {
-  List.filled_by(size, at => Instruction {
-    operation: :add,
-    target: parent,
-    left: Slot(at / 32),
-    right: Slot(at % 32),
-  })
+  List.filled_by(size, at => Instruction(:add, parent, Slot(at / 32), Slot(at % 32)))
 }
 
 test "a crossover swaps one stretch of the mother for one of the father" (
@@ -22,8 +18,8 @@ test "a crossover swaps one stretch of the mother for one of the father" (
   (mother, father) = (labeled(0, mother_size), labeled(1, father_size))
   var rng = random.new(seed)
   genome = crossover(mother, father, edit rng)
-  start = genome.find_where(gene => gene.target == 1) else panic("nothing from the father")
-  end = start + genome.count(gene => gene.target == 1)
+  start = genome.find_where(gene => gene.target() == 1) else panic("nothing from the father")
+  end = start + genome.count(gene => gene.target() == 1)
   from = father.find(genome[start]) else panic("not the father's")
   removed = mother.size - start - (genome.size - end)
   expect 1 <= removed <= max_stretch_size and end - start <= max_stretch_size
@@ -52,10 +48,10 @@ test "mutation can bring in every operation, target and operand" {
   parent = assemble("pace = 4 + 0")
   var rng = random.new(1)
   genes = List.filled_by(5000, _ => child(parent, parent, edit rng)[0])
-  expect Set.of(genes.map(gene => gene.operation)).size == Operation.all.size
-  expect Set.of(genes.map(gene => gene.target)).size == register_count
-  expect Set.of(genes.map(gene => gene.left)).size == slot_count
-  expect Set.of(genes.map(gene => gene.right)).size == slot_count
+  expect Set.of(genes.map(gene => gene.operation())).size == Operation.all.size
+  expect Set.of(genes.map(gene => gene.target())).size == register_count
+  expect Set.of(genes.map(gene => gene.left())).size == slot_count
+  expect Set.of(genes.map(gene => gene.right())).size == slot_count
 }
 
 test "without selection, genomes don't tend to grow" {

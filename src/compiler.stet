@@ -20,13 +20,13 @@ pub fn compile(code: [Instruction], senses: [Span; sense_count]) -> Program {
   for at, instruction in code {
     if instruction.is_condition() { continue }
     var value =
-      tick.calculate(instruction.operation, held[instruction.left], held[instruction.right])
+      tick.calculate(instruction.operation(), held[instruction.left()], held[instruction.right()])
     for condition in code[first_condition..at] {
-      (left, right) = (held[condition.left], held[condition.right])
-      value = tick.choose(condition.operation, left, right, value, held[instruction.target])
+      (left, right) = (held[condition.left()], held[condition.right()])
+      value = tick.choose(condition.operation(), left, right, value, held[instruction.target()])
     }
 
-    held[instruction.target] = value
+    held[instruction.target()] = value
     first_condition = at + 1
   }
 
@@ -39,7 +39,7 @@ const zero = Cell(first_constant + (constants.find(0) else panic("0 is a constan
 inline fn held_at_start(code: [Instruction]) -> [Cell; slot_count] {
   var written: u32 = 0, held: [Cell; slot_count] = [0; slot_count]
   for instruction in code {
-    written |= u32(Int(not instruction.is_condition())) << instruction.target
+    written |= u32(Int(not instruction.is_condition())) << instruction.target()
   }
 
   for slot in 0..slot_count { held[slot] = Cell(slot) }

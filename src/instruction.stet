@@ -48,15 +48,50 @@ pub table Operation | symbol: Str | is_condition: Bool {
 }
 
 // A condition ignores its target, but still carries one, which a mutation may bring into use.
-pub data Instruction { operation: Operation, target: Register, left: Slot, right: Slot }
+// Every pattern of 16 bits is an instruction.
+pub data Instruction { bits: u16 }
 
-pub fn Instruction.is_condition(self) -> Bool { @operation.is_condition }
+pub table Part | mask: u16 {
+  operation    | 0xe000
+  target       | 0x1c00
+  left         | 0x03e0
+  right        | 0x001f
+  whole        | 0xffff
+}
+
+pub inline fn Instruction.new(
+  operation: Operation,
+  target: Register,
+  left: Slot,
+  right: Slot,
+) -> Instruction {
+  Instruction { bits: u16(Int(operation) * 8192 + Int(target) * 1024 + Int(left) * 32 + right) }
+}
+
+pub inline fn Instruction.operation(self) -> Operation { Operation.all[@bits / 8192] }
+
+pub inline fn Instruction.target(self) -> Register { Register(@bits / 1024 % 8) }
+
+pub inline fn Instruction.left(self) -> Slot { Slot(@bits / 32 % 32) }
+
+pub inline fn Instruction.right(self) -> Slot { Slot(@bits % 32) }
+
+// The conditions are the last two operations.
+pub inline fn Instruction.is_condition(self) -> Bool {
+  claim result == @operation().is_condition
+
+  @bits >= 0xc000
+}
+
+pub inline fn Instruction.with_part_of(self, other: Instruction, part: Part) -> Instruction {
+  Instruction { bits: (@bits & ~part.mask) | (other.bits & part.mask) }
+}
 
 pub Instruction is Shown {
   fn text(self) -> Text {
-    (target, left, right) = (slot_name(@target), slot_name(@left), slot_name(@right))
-    symbol = @operation.symbol
-    match @operation {
+    (target, left, right) = (slot_name(@target()), slot_name(@left()), slot_name(@right()))
+    symbol = @operation().symbol
+    match @operation() {
       :add | :subtract | :multiply | :divide => "{target} = {left} {symbol} {right}"
       :minimum | :maximum => "{target} = {symbol}({left}, {right})"
       :if_less | :if_equal => "if {left} {symbol} {right}"

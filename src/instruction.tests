@@ -1,15 +1,33 @@
 import ./assembler { assemble }
 
 test "an instruction is listed by the names of its slots" {
-  expect "{Instruction { operation: :add, target: 0, left: 2, right: 8 }}" == "pace = a + slope"
-  expect "{Instruction { operation: :minimum, target: 1, left: 15, right: 16 }}"
-    == "turn = min(lane, -10)"
-  expect "{Instruction { operation: :if_less, target: 7, left: 7, right: 31 }}" == "if f < 100"
+  expect "{Instruction(:add, 0, 2, 8)}" == "pace = a + slope"
+  expect "{Instruction(:minimum, 1, 15, 16)}" == "turn = min(lane, -10)"
+  expect "{Instruction(:if_less, 7, 7, 31)}" == "if f < 100"
 }
 
 test "a listing says all that an instruction does" (original: Instruction) {
-  target = if original.is_condition() { pace_register } else { original.target }
-  expect assemble("{original}") == [Instruction { ..original, target }]
+  target = if original.is_condition() { pace_register } else { original.target() }
+  expect assemble("{original}")
+    == [Instruction(original.operation(), target, original.left(), original.right())]
+}
+
+test "an instruction gives back its parts" (
+  operation: Operation,
+  target: Register,
+  left: Slot,
+  right: Slot,
+) {
+  made = Instruction(operation, target, left, right)
+  expect (made.operation(), made.target(), made.left(), made.right())
+    == (operation, target, left, right)
+  expect made.is_condition() == operation.is_condition
+}
+
+test "one part can be taken from another instruction" {
+  [own, other] = assemble("pace = a + 1; f = min(lane, 100)") else panic("two instructions")
+  expect Part.all.map(part => "{own.with_part_of(other, part)}")
+    == ["pace = min(a, 1)", "f = a + 1", "pace = lane + 1", "pace = a + 100", "f = min(lane, 100)"]
 }
 
 test "the senses fill their slots" {

@@ -87,13 +87,16 @@ inline fn Need.before(self, instruction: Instruction, is_guarded: Bool) -> Need 
 
   // A condition works just when the assignment that it guards does, so it leaves `works` alone.
   if not instruction.is_condition() {
-    works = (slots & just(instruction.target)) != 0
+    works = (slots & just(instruction.target())) != 0
 
     // An assignment that may be skipped may leave the old value, so that is still needed.
-    if not is_guarded { slots &= ~just(instruction.target) }
+    if not is_guarded { slots &= ~just(instruction.target()) }
   }
 
-  if works { slots |= just(instruction.left) | just(instruction.right) }
+  if works {
+    slots |= just(instruction.left()) | just(instruction.right())
+  }
+
   Need { slots, works }
 }
 

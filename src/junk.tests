@@ -39,7 +39,7 @@ type NearSlot = u8 where it < 10
 type Gene = (Operation, Register, NearSlot, NearSlot)
 
 fn genome_of(genes: [Gene]) -> List<Instruction> {
-  genes.map(((operation, target, left, right)) => Instruction { operation, target, left, right })
+  genes.map(((operation, target, left, right)) => Instruction(operation, target, left, right))
 }
 
 test "a stripped brain makes the same moves" (genes: List<Gene>, history: [Senses; 12]) {
@@ -54,14 +54,14 @@ test "a stripped brain makes the same moves" (genes: List<Gene>, history: [Sense
 // The plain version follows each assignment's value forward, into the next tick if need be, and
 // asks whether it gets to the end of a tick in an output, or to an instruction known to be working.
 fn is_used(genome: [Instruction], is_working: [Bool], from: Int) -> Bool {
-  register = genome[from].target
+  register = genome[from].target()
   for step in 1..=genome.size {
     at = (from + step) % genome.size
     if at == 0 and register <= 1 { return true }
     next = genome[at]
-    if is_working[at] and (next.left == register or next.right == register) { return true }
+    if is_working[at] and (next.left() == register or next.right() == register) { return true }
     always_runs = at == 0 or not genome[at - 1].is_condition()
-    if always_runs and not next.is_condition() and next.target == register { return false }
+    if always_runs and not next.is_condition() and next.target() == register { return false }
   }
 
   false

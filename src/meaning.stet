@@ -28,12 +28,13 @@ pub spec fn calculated(operation: Operation, a: i16, b: i16) -> i16 {
 
 pub spec fn step(instruction: Instruction, state: State) -> State {
   var values = state.values
-  value = calculated(instruction.operation, values[instruction.left], values[instruction.right])
-  if instruction.operation is :if_less | :if_equal {
+  value =
+    calculated(instruction.operation(), values[instruction.left()], values[instruction.right()])
+  if instruction.operation() is :if_less | :if_equal {
     return State { values, is_enabled: state.is_enabled and value == 1 }
   }
 
-  if state.is_enabled { values[instruction.target] = value }
+  if state.is_enabled { values[instruction.target()] = value }
   State { values, is_enabled: true }
 }
 

@@ -12,8 +12,8 @@ pub fn PlainBrain.tick(edit self, code: [Instruction], senses: Senses) -> (Int, 
   while counter < code.size {
     instruction = code[counter]
     counter += 1
-    (a, b) = (@read(instruction.left, senses), @read(instruction.right, senses))
-    exact = match instruction.operation {
+    (a, b) = (@read(instruction.left(), senses), @read(instruction.right(), senses))
+    exact = match instruction.operation() {
       :add => a + b
       :subtract => a - b
       :multiply => a * b
@@ -21,13 +21,13 @@ pub fn PlainBrain.tick(edit self, code: [Instruction], senses: Senses) -> (Int, 
       :minimum => min(a, b)
       :maximum => max(a, b)
       :if_less | :if_equal => {
-        holds = if instruction.operation is :if_less { a < b } else { a == b }
+        holds = if instruction.operation() is :if_less { a < b } else { a == b }
         if not holds { counter = past_next_assignment(code, counter) }
         continue
       }
     }
 
-    @registers[instruction.target] = exact.clamp(-32_768, 32_767)
+    @registers[instruction.target()] = exact.clamp(-32_768, 32_767)
   }
 
   (@registers[0], @registers[1])
@@ -45,6 +45,6 @@ fn PlainBrain.read(self, slot: Slot, senses: Senses) -> Int {
 
 fn past_next_assignment(code: [Instruction], from: Int) -> Int {
   var at = from
-  while at < code.size and code[at].operation is :if_less | :if_equal { at += 1 }
+  while at < code.size and code[at].operation() is :if_less | :if_equal { at += 1 }
   at + 1
 }
