@@ -14,7 +14,7 @@ fn assemble_line(line: Str) -> Instruction {
     else => panic("not an instruction")
   }
 
-  Instruction(
+  Instruction.from_parts(
     Operation.all.first_where(each => each.symbol == symbol) else panic("no such symbol"),
     Register(slot_named(target)),
     slot_named(left),

@@ -54,7 +54,7 @@ fn mutated(instruction: Instruction, edit rng: Rng) -> Instruction {
 }
 
 fn random_instruction(edit rng: Rng) -> Instruction {
-  Instruction(
+  Instruction.from_parts(
     Operation.all[rng.below(Operation.all.size)],
     Register(rng.below(register_count)),
     random_operand(edit rng),

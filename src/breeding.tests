@@ -7,7 +7,7 @@ type GenomeSize = Int where 1 <= it <= max_genome_size
 
 // Each instruction says which parent it's from, and where it was.
 fn labeled(parent: Register, size: GenomeSize) -> Genome {
-  List.filled_by(size, at => Instruction(:add, parent, Slot(at / 32), Slot(at % 32)))
+  List.filled_by(size, at => Instruction.from_parts(:add, parent, Slot(at / 32), Slot(at % 32)))
 }
 
 test "a crossover swaps one stretch of the mother for one of the father" (

@@ -49,7 +49,7 @@ pub table Operation | symbol: Str | is_condition: Bool {
 
 // A condition ignores its target, but still carries one, which a mutation may bring into use.
 // Every pattern of 16 bits is an instruction.
-pub data Instruction { bits: u16 }
+pub type Instruction = distinct u16
 
 pub table Part | mask: u16 {
   operation    | 0xe000
@@ -59,32 +59,44 @@ pub table Part | mask: u16 {
   whole        | 0xffff
 }
 
-pub inline fn Instruction.new(
+pub inline fn Instruction.from_parts(
   operation: Operation,
   target: Register,
   left: Slot,
   right: Slot,
 ) -> Instruction {
-  Instruction { bits: u16(Int(operation) * 8192 + Int(target) * 1024 + Int(left) * 32 + right) }
+  Instruction(u16(Int(operation) * 8192 + Int(target) * 1024 + Int(left) * 32 + right))
 }
 
-pub inline fn Instruction.operation(self) -> Operation { Operation.all[@bits / 8192] }
+pub inline fn Instruction.operation(self) -> Operation { Operation.all[u16(self) / 8192] }
 
-pub inline fn Instruction.target(self) -> Register { Register(@bits / 1024 % 8) }
+pub inline fn Instruction.target(self) -> Register { Register((u16(self) >> 10) & 7) }
 
-pub inline fn Instruction.left(self) -> Slot { Slot(@bits / 32 % 32) }
+pub inline fn Instruction.left(self) -> Slot { Slot((u16(self) >> 5) & 31) }
 
-pub inline fn Instruction.right(self) -> Slot { Slot(@bits % 32) }
+pub inline fn Instruction.right(self) -> Slot { Slot(u16(self) & 31) }
+
+// These give a register's bit in a set of registers, or 0 for any other slot. They stay in 16 bits,
+// so that a loop over many instructions becomes vector code.
+pub inline fn Instruction.target_bit(self) -> u16 { register_bit((u16(self) >> 10) & 7) }
+
+pub inline fn Instruction.operand_bits(self) -> u16 {
+  register_bit((u16(self) >> 5) & 31) | register_bit(u16(self) & 31)
+}
+
+const register_bits: [u16; 16] = [1, 2, 4, 8, 16, 32, 64, 128, 0, 0, 0, 0, 0, 0, 0, 0]
+
+inline fn register_bit(slot: u16) -> u16 { register_bits[min(slot, 15)] }
 
 // The conditions are the last two operations.
 pub inline fn Instruction.is_condition(self) -> Bool {
   claim result == @operation().is_condition
 
-  @bits >= 0xc000
+  u16(self) >= 0xc000
 }
 
 pub inline fn Instruction.with_part_of(self, other: Instruction, part: Part) -> Instruction {
-  Instruction { bits: (@bits & ~part.mask) | (other.bits & part.mask) }
+  Instruction((u16(self) & ~part.mask) | (u16(other) & part.mask))
 }
 
 pub Instruction is Shown {

@@ -1,15 +1,15 @@
 import ./assembler { assemble }
 
 test "an instruction is listed by the names of its slots" {
-  expect "{Instruction(:add, 0, 2, 8)}" == "pace = a + slope"
-  expect "{Instruction(:minimum, 1, 15, 16)}" == "turn = min(lane, -10)"
-  expect "{Instruction(:if_less, 7, 7, 31)}" == "if f < 100"
+  expect "{Instruction.from_parts(:add, 0, 2, 8)}" == "pace = a + slope"
+  expect "{Instruction.from_parts(:minimum, 1, 15, 16)}" == "turn = min(lane, -10)"
+  expect "{Instruction.from_parts(:if_less, 7, 7, 31)}" == "if f < 100"
 }
 
 test "a listing says all that an instruction does" (original: Instruction) {
   target = if original.is_condition() { pace_register } else { original.target() }
   expect assemble("{original}")
-    == [Instruction(original.operation(), target, original.left(), original.right())]
+    == [Instruction.from_parts(original.operation(), target, original.left(), original.right())]
 }
 
 test "an instruction gives back its parts" (
@@ -18,7 +18,7 @@ test "an instruction gives back its parts" (
   left: Slot,
   right: Slot,
 ) {
-  made = Instruction(operation, target, left, right)
+  made = Instruction.from_parts(operation, target, left, right)
   expect (made.operation(), made.target(), made.left(), made.right())
     == (operation, target, left, right)
   expect made.is_condition() == operation.is_condition

@@ -1,7 +1,8 @@
 // Finds the instructions that could affect a snail's moves. The rest are junk.
-part junk_proof
+part junk_proof, quick_strip
 
-import ./instruction { Instruction, Slot, pace_register, slot_count, turn_register }
+import masks
+import ./instruction { Instruction, Slot, max_code_size, pace_register, slot_count, turn_register }
 import ./meaning { Senses, State, Values }
 
 // A set of slots, with one bit for each.
@@ -9,8 +10,8 @@ type Slots = u32
 
 const outputs: Slots = just(pace_register) | just(turn_register)
 
-// Returns the genome without its junk.
-pub fn strip(genome: [Instruction]) -> List<Instruction> {
+// Returns the genome without its junk. `strip` does the same, several times faster.
+fn plain_strip(genome: [Instruction]) -> List<Instruction> {
   // Whatever the snail has sensed, for however many ticks, it makes the same move.
   claim every start: Values, history: List<Senses> {
     meaning.move(result, start, history) == meaning.move(genome, start, history)

@@ -1,4 +1,6 @@
+import random
 import ./assembler { assemble }
+import ./breeding
 import ./instruction { Operation, Register }
 import ./plain_brain { PlainBrain, Senses }
 
@@ -39,7 +41,9 @@ type NearSlot = u8 where it < 10
 type Gene = (Operation, Register, NearSlot, NearSlot)
 
 fn genome_of(genes: [Gene]) -> List<Instruction> {
-  genes.map(((operation, target, left, right)) => Instruction(operation, target, left, right))
+  genes.map(
+    ((operation, target, left, right)) => Instruction.from_parts(operation, target, left, right)
+  )
 }
 
 test "a stripped brain makes the same moves" (genes: List<Gene>, history: [Senses; 12]) {
@@ -94,4 +98,12 @@ test "stripped code is just what's marked as working, and has no junk left" (gen
 
   expect strip(genome) == marked
   expect not mark(marked).has(false)
+}
+
+test "the quick pass strips what the plain one does, at any size" (seed: u64) {
+  var rng = random.new(seed), genome = List<Instruction>()
+  while genome.size <= max_code_size { genome.extend(breeding.founder(edit rng)) }
+  for size in [0, 1, 15, 16, 17, 64, 65, rng.below(max_code_size), max_code_size, genome.size] {
+    expect strip(genome[..size]) == plain_strip(genome[..size])
+  }
 }

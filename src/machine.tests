@@ -98,7 +98,9 @@ test "a program makes the plain moves for any senses within the spans that it wa
 
 test "the longest program fits, even if it uses every constant" {
   var code = List<Instruction>(), rng = random.new(1)
-  for at in 0..max_code_size { code.push(Instruction(:subtract, 0, u8(at % 32), 0)) }
+  for at in 0..max_code_size {
+    code.push(Instruction.from_parts(:subtract, 0, u8(at % 32), 0))
+  }
 
   expect_plain_moves(code, [span.anything; sense_count], edit rng)
 }
