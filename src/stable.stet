@@ -20,6 +20,7 @@ import ./track { Track }
 const tournament_size = 4
 
 // The rest of these only affect how long breeding takes.
+const batch_size = 4
 const cutoff_sample_size = 64
 const cutoff_percentile = 65
 const snails_before_pars = 1000
@@ -54,6 +55,9 @@ data Parent { stall: Size, time: Int }
 pub type Stable {
   pub readonly track: Track,
   pub readonly snails: List<Snail>,
+  // The generation before. Each core frees these as it overwrites them, and reuses the memory at
+  // once.
+  retired: List<Snail> = [],
   rng: Rng,
   pars: List<Par> = [],
   snails_bred: Int = 0,
@@ -93,15 +97,29 @@ pub fn Stable.breed(edit self) {
   }
 
   (brood_seed, cutoff) = (@rng.next(), @cutoff())
-  @snails = parallel.filled_by(@snails.size, stall => {
-    if stall == 0 { return @champion() }
-    var own_rng = random.stream(brood_seed, stall)
-    mother = @pick_parent(edit own_rng)
-    father = @pick_parent(edit own_rng)
-    genome =
-      breeding.child(@snails[mother.stall].genome, @snails[father.stall].genome, edit own_rng)
-    @offspring(mother, genome, cutoff)
+  var children = replace(edit @retired, [])
+  children.grow_to(@snails.size, @snails[0])
+  parallel.each_index(@snails.size.ceil_div(batch_size), batch => {
+    edit stalls = children.chunk_up_to(batch, batch_size)
+    @breed_batch(batch * batch_size, edit stalls, brood_seed, cutoff)
   })
+
+  @retired = replace(edit @snails, children)
+}
+
+fn Stable.breed_batch(self, first_stall: Size, edit stalls: [Snail], brood_seed: u64, cutoff: Int) {
+  for at in 0..stalls.size {
+    if first_stall + at == 0 {
+      stalls[at] = @champion()
+      continue
+    }
+
+    var rng = random.stream(brood_seed, first_stall + at)
+    mother = @pick_parent(edit rng)
+    father = @pick_parent(edit rng)
+    genome = breeding.child(@snails[mother.stall].genome, @snails[father.stall].genome, edit rng)
+    stalls[at] = @offspring(mother, genome, cutoff)
+  }
 }
 
 // It's never below the champion's time, so a snail that's called off can't be the next champion.
