@@ -1,9 +1,12 @@
 import ./assembler { assemble }
 import ./gardens { even_course }
+import ./race { Meeting }
 import ./track { Track }
 
 fn snail(source: Str) -> Snail {
-  Snail.raced(assemble(source), Track.new(List.filled(heat_count, even_course(0, 7))))
+  Snail.raced(assemble(source), Meeting {
+    track: Track.new(List.filled(heat_count, even_course(0, 7))),
+  })
 }
 
 const stable_census = Census { snails: 2, working: 3, junk: 5 }

@@ -1,16 +1,17 @@
 // The rules of crawling. A snail races alone against the clock, in one heat on each course, and the
 // heats run side by side.
 import ./course { lane_count, max_damp, max_slope, scent_range }
-import ./instruction { Sense, sense_count }
-import ./machine { Row, heat_count, row }
+import ./instruction { sense_count }
+import ./machine { Machine, Row, heat_count, row }
 import ./par { Par }
-import ./patch { Patch }
+import ./patch
+import ./program { Program }
 import ./rules {
   energy_per_lettuce, energy_per_percent, energy_per_tick, finish_line, full_energy, max_pace,
   steps_per_patch, steps_per_penalty_tick, time_limit,
 }
 import ./span { Span }
-import ./track { TrackColumn, TrackLane }
+import ./track { Track, TrackColumn, TrackLane }
 
 // What each sense can read while a snail is on its course.
 pub const sense_spans: [Span; sense_count] = [
@@ -30,8 +31,14 @@ pub type Energy = i16 where 0 <= it <= full_energy
 pub type Pace = i16 where 0 <= it <= max_pace
 pub type Turn = i16 where -1 <= it <= 1
 
-// What the snail does in one tick of each heat.
-pub data Moves { pace: [Pace; heat_count], turn: [Turn; heat_count] }
+// What the snail sensed in one tick of each heat, in the form that `patch.reading` takes, and what
+// it did.
+pub data Tick {
+  grounds: [u16; heat_count],
+  statuses: [u16; heat_count],
+  paces: [Pace; heat_count],
+  turns: [Turn; heat_count],
+}
 
 // A snail that asks for more than it has the energy for stalls.
 pub inline fn actual_pace(output: i16, energy: i16) -> Pace {
@@ -63,54 +70,55 @@ pub inline fn Heats.columns(self) -> [TrackColumn; heat_count] {
   columns
 }
 
-// A snail that has finished has nothing to spend, and so makes no more moves.
-pub inline fn Heats.spendable(self) -> Row {
-  row(heat => if @position[heat] < finish_line { @energy[heat] } else { 0 })
+// Call it from a `simd fn` that enables gathers, with the program loaded.
+pub inline fn Heats.tick(edit self, track: Track, edit brain: Machine, program: Program) -> Tick {
+  columns = @columns()
+  here = track.patches_at(columns, @lane)
+  var grounds = [u16(0); heat_count], highs = [u16(0); heat_count], statuses = [u16(0); heat_count]
+  for heat in 0..heat_count { grounds[heat] = here[heat].low_half() }
+  for heat in 0..heat_count { highs[heat] = here[heat].high_half() }
+  @eat(columns, highs)
+  for heat in 0..heat_count {
+    statuses[heat] = patch.with_energy(highs[heat], @energy[heat])
+  }
+
+  patch.for_each_sense(sense => {
+    brain.feel(sense, row(heat => patch.reading(sense, grounds[heat], statuses[heat])))
+  })
+
+  (wanted_paces, wanted_turns) = brain.tick(program)
+  var paces: [Pace; heat_count] = [0; heat_count], turns: [Turn; heat_count] = [0; heat_count]
+  for heat in 0..heat_count {
+    paces[heat] = actual_pace(wanted_paces[heat], @energy[heat])
+    turns[heat] = actual_turn(wanted_turns[heat], paces[heat])
+  }
+
+  @crawl(highs, paces, turns)
+  Tick { grounds, statuses, paces, turns }
 }
 
-// Starts a tick: the snail eats any lettuce that it's on, and `feel` is given each of its senses.
-pub inline fn Heats.look_around(
+// A snail that has finished is left with no energy, and so makes no more moves.
+inline fn Heats.eat(edit self, columns: [TrackColumn; heat_count], highs: [u16; heat_count]) {
+  for heat in 0..heat_count {
+    eats = patch.has_lettuce(highs[heat]) & (@last_meal[heat] != columns[heat])
+    @last_meal[heat] = if eats { columns[heat] } else { @last_meal[heat] }
+    most = if @position[heat] < finish_line { i16(full_energy) } else { 0 }
+    @energy[heat] = min(@energy[heat] + if eats { energy_per_lettuce } else { 0 }, most)
+  }
+}
+
+inline fn Heats.crawl(
   edit self,
-  columns: [TrackColumn; heat_count],
-  here: [Patch; heat_count],
-  feel: fn(Sense, Row),
+  highs: [u16; heat_count],
+  paces: [Pace; heat_count],
+  turns: [Turn; heat_count],
 ) {
   for heat in 0..heat_count {
-    eats = here[heat].has_lettuce() & (@last_meal[heat] != columns[heat])
-    @last_meal[heat] = if eats { columns[heat] } else { @last_meal[heat] }
-    @energy[heat] = min(@energy[heat] + if eats { energy_per_lettuce } else { 0 }, full_energy)
-  }
-
-  feel(:slope, row(heat => here[heat].slope()))
-  feel(:damp, row(heat => here[heat].damp()))
-  feel(:damp_left, row(heat => here[heat].damp_left()))
-  feel(:damp_right, row(heat => here[heat].damp_right()))
-  feel(:lettuce, row(heat => here[heat].lettuce_offset()))
-  feel(:scent, row(heat => here[heat].scent()))
-  feel(:energy, row(heat => @energy[heat] / energy_per_percent))
-  feel(:lane, row(heat => @lane[heat]))
-}
-
-// Turns the brain's outputs into moves.
-pub inline fn Heats.moves_for(self, paces: Row, turns: Row) -> Moves {
-  var moves = Moves { pace: [0; heat_count], turn: [0; heat_count] }
-  spendable = @spendable()
-  for heat in 0..heat_count {
-    moves.pace[heat] = actual_pace(paces[heat], spendable[heat])
-    moves.turn[heat] = actual_turn(turns[heat], moves.pace[heat])
-  }
-
-  moves
-}
-
-// Ends a tick. A guessed move may cost more than the snail has, and is found out later.
-pub inline fn Heats.crawl(edit self, here: [Patch; heat_count], moves: Moves) {
-  for heat in 0..heat_count {
-    (pace, turn) = (moves.pace[heat], moves.turn[heat])
+    (pace, turn) = (paces[heat], turns[heat])
     @ticks[heat] = @ticks[heat].saturating_add(if @position[heat] < finish_line { 1 } else { 0 })
 
     // Turning costs a quarter of a move, even if the wall is in the way.
-    steps = pace * here[heat].glide()
+    steps = pace * patch.glide(highs[heat])
     @position[heat] =
       min(@position[heat] + if turn == 0 { steps } else { steps - steps / 4 }, finish_line)
     @lane[heat] = (@lane[heat] + turn).clamp(0, lane_count - 1)

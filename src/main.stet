@@ -62,9 +62,9 @@ fn run(options: Options, seed: u64, show: fn([Line])) uses nothing {
     show([Line {}] + champions.listing(crowned_in, stable.champion()))
   }
 
-  trail = race.trail(stable.track, stable.champion().program, 0)
+  trail = race.trail(stable.meeting.track, stable.champion().program, 0)
   show([Line {}, Line.of(:heading, "The last champion's trail in its first heat")])
-  show(course_map.draw(stable.track.courses[0], trail))
+  show(course_map.draw(stable.meeting.track.courses[0], trail))
   show([Line {}] + charts.junk_share(history))
   show([Line {}] + charts.genome_size(history))
 }

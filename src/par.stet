@@ -28,7 +28,9 @@ pub fn Par.of(course: Course) -> Par {
   for column in reverse 0..column_count {
     step_back(edit window, column)
     var glides = [i16(0); lane_count]
-    for lane in 0..lane_count { glides[lane] = Patch.at(course, column, lane).glide() }
+    for lane in 0..lane_count {
+      glides[lane] = patch.glide(Patch.at(course, column, lane).high_half())
+    }
 
     // First find the costs once the column's lettuce is eaten, and then let the other lanes go to
     // it.

@@ -1,8 +1,12 @@
 // All that a snail can find on one patch of a course, worked out ahead of the races. It's packed
 // into one word, so that a single gather fetches it for many heats, and vector shifts unpack it.
 import ./course { Course, Lane, column_count, lane_count, max_slope }
+import ./instruction { Sense }
+import ./rules { energy_per_percent }
 
-// It has eight fields of four bits, each shifted so that it's never negative.
+// Its fields are shifted so that they're never negative. From the lowest bit up, they are the
+// slope, the three damps and the lettuce's offset, which fill one half, and then the scent, the
+// lane, whether there's lettuce, and the glide.
 pub type Patch = distinct u32
 
 pub const blank = Patch(0)
@@ -14,43 +18,66 @@ pub fn Patch.at(course: Course, column: Size, lane: Lane) -> Patch {
   ground = course.columns[column]
   scent = course.scent(column, lane)
   fields = [
-    ground.slope + max_slope,
-    ground.damp[lane],
-    ground.damp.get(lane - 1) else 0,
-    ground.damp.get(lane + 1) else 0,
-    scent.offset + lane_count,
-    scent.strength,
-    Int(ground.lettuce == lane),
-    ground.damp[lane] + max_slope - ground.slope,
+    (ground.slope + max_slope, 3),
+    (ground.damp[lane], 3),
+    (ground.damp.get(lane - 1) else 0, 3),
+    (ground.damp.get(lane + 1) else 0, 3),
+    (scent.offset + lane_count, 4),
+    (scent.strength, 3),
+    (lane, 3),
+    (Int(ground.lettuce == lane), 5),
+    (1 + 2 * (ground.damp[lane] + max_slope - ground.slope), 5),
   ]
 
-  var word: u32 = 0
-  for at, field in fields { word |= u32(field) << (4 * at) }
+  var word: u32 = 0, shift = 0
+  for (field, bits) in fields {
+    word |= u32(field) << shift
+    shift += bits
+  }
+
   Patch(word)
 }
 
-pub inline fn Patch.slope(self) -> i16 { @field(0) - max_slope }
+// Narrowing first puts twice as many heats in each vector instruction.
+pub inline fn Patch.low_half(self) -> u16 { u16.wrap(u32(self)) }
 
-pub inline fn Patch.damp(self) -> i16 { @field(1) }
+pub inline fn Patch.high_half(self) -> u16 { u16.wrap(u32(self) >> 16) }
 
-pub inline fn Patch.damp_left(self) -> i16 { @field(2) }
-
-pub inline fn Patch.damp_right(self) -> i16 { @field(3) }
-
-pub inline fn Patch.lettuce_offset(self) -> i16 { @field(4) - lane_count }
-
-pub inline fn Patch.scent(self) -> i16 { @field(5) }
-
-pub inline fn Patch.has_lettuce(self) -> Bool { @field(6) != 0 }
+pub inline fn has_lettuce(high_half: u16) -> Bool { high_half & 64 != 0 }
 
 // How many steps a snail goes for each unit of its pace: from 1, up a dry hill, to 27, down a wet
 // one.
-pub inline fn Patch.glide(self) -> i16 { 1 + 2 * @field(7) }
+pub inline fn glide(high_half: u16) -> i16 { i16(high_half >> 11) }
 
-inline fn Patch.field(self, at: Size) -> i16 {
-  require at < 8
+// All that a snail senses fits in two numbers: the low half, and this one.
+pub inline fn with_energy(high_half: u16, energy: i16) -> u16 {
+  (high_half & 63) | u16.wrap(energy) <<% 6
+}
 
-  // Narrowing first puts twice as many heats in each vector shift.
-  half = u16.wrap(u32(self) >> (at / 4 * 16))
-  i16((half >> (at % 4 * 4)) & 15)
+pub inline fn energy_in(status: u16) -> i16 { i16(status >> 6) }
+
+// The status is a high half that has been given the energy.
+pub inline fn reading(sense: Sense, low_half: u16, status: u16) -> i16 {
+  match sense {
+    :slope => i16(low_half & 7) - max_slope
+    :damp => i16((low_half >> 3) & 7)
+    :damp_left => i16((low_half >> 6) & 7)
+    :damp_right => i16((low_half >> 9) & 7)
+    :lettuce => i16(low_half >> 12) - lane_count
+    :scent => i16(status & 7)
+    :lane => i16((status >> 3) & 7)
+    :energy => i16(status / (64 * energy_per_percent))
+  }
+}
+
+// Calls `f` for each sense, in a way that lets each call be compiled for its own sense.
+pub inline fn for_each_sense(f: fn(Sense)) {
+  f(:slope)
+  f(:damp)
+  f(:damp_left)
+  f(:damp_right)
+  f(:lettuce)
+  f(:scent)
+  f(:energy)
+  f(:lane)
 }

@@ -5,13 +5,22 @@ test "a patch gives back what was packed into it" (seed: u64) {
   garden = Course.random(edit rng)
   for at, column in garden.columns {
     for lane in 0..lane_count {
-      (patch, scent) = (Patch.at(garden, at, lane), garden.scent(at, lane))
-      expect patch.slope() == column.slope and patch.damp() == column.damp[lane]
-      expect patch.damp_left() == if lane == 0 { 0 } else { column.damp[lane - 1] }
-      expect patch.damp_right() == if lane == 6 { 0 } else { column.damp[lane + 1] }
-      expect patch.lettuce_offset() == scent.offset and patch.scent() == scent.strength
-      expect patch.has_lettuce() == (column.lettuce == lane)
-      expect patch.glide() == 7 + 2 * (column.damp[lane] - column.slope)
+      (patch, scent, energy) =
+        (Patch.at(garden, at, lane), garden.scent(at, lane), i16(rng.below(401)))
+      status = with_energy(patch.high_half(), energy)
+      expect Sense.all.map(sense => Int(reading(sense, patch.low_half(), status))) == [
+        column.slope,
+        column.damp[lane],
+        if lane == 0 { 0 } else { column.damp[lane - 1] },
+        if lane == 6 { 0 } else { column.damp[lane + 1] },
+        scent.offset,
+        scent.strength,
+        energy / 4,
+        lane,
+      ]
+      expect energy_in(status) == energy
+      expect has_lettuce(patch.high_half()) == (column.lettuce == lane)
+      expect glide(patch.high_half()) == 7 + 2 * (column.damp[lane] - column.slope)
     }
   }
 }

@@ -1,69 +1,158 @@
-// Runs a race, a leg at a time.
+// Runs a race, by following replays as far as they go and then a tick at a time.
+import hint
 import cpu/simd
 import cpu/simd512
 import ./compiler
+import ./form_book { Finding, FormBook, Key }
 import ./heats { Heats }
 import ./instruction { Instruction }
 import ./machine { Machine, Registers, heat_count }
 import ./par { Par }
 import ./program { Program }
+import ./quiz { Examiner }
+import ./replay { Progress, Recorder }
 import ./rules { finish_line, time_limit }
 import ./track { Track }
 
 pub fn compile(code: [Instruction]) -> Program { compiler.compile(code, heats.sense_spans) }
 
-// A race can only be called off between legs of this many ticks.
+// A race can only be called off between legs of this many ticks, which divides the time limit.
 const leg_ticks = 8
-const max_legs = time_limit / leg_ticks
+
+// The book's keys could lead around in a circle.
+const max_replays = 32
+
+// All that races share. There's a par for each heat, or for none.
+pub data Meeting { track: Track, pars: List<Par> = [], book: FormBook = FormBook.new() }
+
+// What one core needs for its races.
+pub data Paddock { examiner: Examiner = Examiner.new(), findings: List<Finding> = [] }
 
 // A race that may have been called off, and can be taken up again.
 pub type Race {
-  heats: Heats = Heats.new(),
-  legs_run: Size = 0,
+  pub readonly progress: Progress = Progress {},
   registers: Registers = machine.blank_registers,
-  // The total of the snail's times in all the heats, in ticks. Until the race is over, this is the
-  // least that it can come to.
-  pub readonly time: Int = 0,
+  // Where to look in the form book for what comes next.
+  key: Key = form_book.first_key,
 }
 
 pub fn Race.new() -> Race { Race {} }
 
-pub inline fn Race.is_over(self) -> Bool { @legs_run >= max_legs or @heats.have_finished() }
-
-// Carries on until the race is over, or its time is sure to be above the cutoff. There's a par for
-// each heat, or for none.
-pub simd fn Race.run(edit self, track: Track, pars: [Par], program: Program, cutoff: Int) {
-  tested claim @is_over() or @time > cutoff
+// Carries on until the race is over, or its time is sure to be above the cutoff.
+pub fn Race.run(edit self, meeting: Meeting, program: Program, cutoff: Int, edit paddock: Paddock) {
+  tested claim @progress.is_over or @progress.time > cutoff
   tested claim never panics
 
+  var recorder: Recorder? = none
+  if program.memory is none {
+    @follow_book(meeting.book, program, cutoff, edit paddock)
+    if @should_stop(cutoff) { return }
+    if meeting.book.wants(@key) {
+      recorder = Recorder.new(@progress)
+    } else {
+      paddock.findings.push(:missed(@key))
+    }
+  }
+
+  @crawl(meeting, program, cutoff, edit recorder)
+  if take recorder is some(done) { paddock.findings.push(:recorded(@key, done.finish())) }
+  @key = key_for(@progress, [])
+}
+
+inline fn Race.should_stop(self, cutoff: Int) -> Bool {
+  @progress.is_over or @progress.time > cutoff
+}
+
+fn Race.follow_book(
+  edit self,
+  book: FormBook,
+  program: Program,
+  cutoff: Int,
+  edit paddock: Paddock,
+) {
+  for count in 0..max_replays {
+    if @should_stop(cutoff) { return }
+    replay = book.replay(@key) else return
+    if replay.start().clock != @progress.clock or replay.start().heats != @progress.heats { return }
+    if count == 0 { paddock.examiner.load(program) }
+    paddock.findings.push(:followed(@key))
+    @key = match replay.follow(program, edit paddock.examiner, edit @progress) {
+      some(answers) => key_for(@progress, answers)
+      none => key_for(@progress, [])
+    }
+  }
+}
+
+fn key_for(progress: Progress, answers: [u8]) -> Key {
+  var key = u64(progress.clock)
+  for heat in 0..heat_count {
+    key = mixed(
+      key,
+      u64(progress.heats.position[heat])
+        | u64(progress.heats.energy[heat]) << 16
+        | u64(progress.heats.lane[heat]) << 32,
+    )
+  }
+
+  for at in 0..answers.size / 8 { key = mixed(key, answers.load_le64(8 * at)) }
+  key
+}
+
+inline fn mixed(key: Key, word: u64) -> Key {
+  (key.rotate_left(29) ^ word) *% 0x9e37_79b9_7f4a_7c15
+}
+
+// Runs a tick at a time.
+simd fn Race.crawl(
+  edit self,
+  meeting: Meeting,
+  program: Program,
+  cutoff: Int,
+  edit recorder: Recorder?,
+) {
   simd.enable_gathers()
   simd512.enable()
-  var brain = Machine.new()
+  if @should_stop(cutoff) { return }
+  var brain = Machine.new(), heats = copy @progress.heats, clock = @progress.clock
   brain.load(program, @registers)
-  while @time <= cutoff and not @is_over() {
-    var heats = @heats
-    for _ in 0..leg_ticks { tick(edit heats, track, edit brain, program) }
-    @heats = heats
-    @legs_run += 1
-    @time = heats.least_time(@legs_run * leg_ticks, pars)
+
+  // With a loop for each leg, the compiler would unroll it into eight copies of the interpreter.
+  loop {
+    tick = heats.tick(meeting.track, edit brain, program)
+    if edit recorder is some(open) {
+      hint.cold_path()
+      open.add(tick)
+    }
+
+    clock += 1
+    if clock % leg_ticks != 0 { continue }
+    @progress = Progress {
+      heats,
+      clock,
+      time: heats.least_time(clock, meeting.pars),
+      is_over: clock == time_limit or heats.have_finished(),
+    }
+
+    if edit recorder is some(open) { open.checkpoint(@progress) }
+    if @should_stop(cutoff) { break }
   }
 
   @registers = brain.registers()
 }
 
-inline fn tick(edit heats: Heats, track: Track, edit brain: Machine, program: Program) {
-  columns = heats.columns()
-  here = track.patches_at(columns, heats.lane)
-  heats.look_around(columns, here, (sense, values) => brain.feel(sense, values))
-  (paces, turns) = brain.tick(program)
-  heats.crawl(here, heats.moves_for(paces, turns))
+// Returns the total of the snail's times in all the heats, in ticks.
+pub fn full_time(meeting: Meeting, program: Program) -> Int {
+  var race = Race.new(), recorder: Recorder? = none
+  race.crawl(meeting, program, Int.max_value(), edit recorder)
+  race.progress.time
 }
 
-// Returns the total of the snail's times in all the heats, in ticks.
-pub fn full_time(track: Track, program: Program) -> Int {
-  var race = Race.new()
-  race.run(track, [], program, Int.max_value())
-  race.time
+// Starts a new form book, with this snail's whole race.
+pub fn Meeting.open_book(edit self, program: Program) {
+  var race = Race.new(), recorder: Recorder? = Recorder.new(Progress {})
+  race.crawl(self, program, Int.max_value(), edit recorder)
+  @book = FormBook.new()
+  if take recorder is some(done) { @book.add(:recorded(form_book.first_key, done.finish())) }
 }
 
 pub data Place { column: Int, lane: Int }
@@ -76,7 +165,7 @@ pub fn trail(track: Track, program: Program, heat: Size) -> List<Place> {
   brain.load(program, machine.blank_registers)
   while places.size < time_limit and heats.position[heat] < finish_line {
     places.push(Place { column: heats.columns()[heat], lane: heats.lane[heat] })
-    tick(edit heats, track, edit brain, program)
+    _ = heats.tick(track, edit brain, program)
   }
 
   places

@@ -1,5 +1,6 @@
 import random
 import ./assembler { assemble }
+import ./breeding
 import ./course { Course }
 import ./gardens { even_course }
 import ./junk
@@ -7,7 +8,10 @@ import ./plain_race { plain_heat, plain_time }
 import ./rules { energy_per_tick }
 
 fn time_on(course: Course, source: Str) -> Int {
-  full_time(Track.new(List.filled(heat_count, course)), compile(assemble(source))) / heat_count
+  full_time(
+    Meeting { track: Track.new(List.filled(heat_count, course)) },
+    compile(assemble(source)),
+  ) / heat_count
 }
 
 test "a snail is faster on damp ground and downhill" {
@@ -40,7 +44,7 @@ test "a lettuce can only be eaten once" {
   brain.load(program, machine.blank_registers)
   for _ in 0..time_limit {
     before = race.energy[0]
-    tick(edit race, track, edit brain, program)
+    _ = race.tick(track, edit brain, program)
     if race.energy[0] > before + energy_per_tick { meals += 1 }
   }
 
@@ -52,14 +56,14 @@ fn random_track(seed: u64) -> Track {
   Track.new(List.filled_by(heat_count, _ => Course.random(edit rng)))
 }
 
-// A par takes a while in a test build, so this track has just two different courses.
-fn track_with_pars(seed: u64) -> (Track, List<Par>) {
+// A par takes a while in a test build, so this meeting has just two different courses.
+fn meeting_with_pars(seed: u64) -> Meeting {
   courses = copy random_track(seed).courses[..2]
   pars = courses.map(course => Par.of(course))
-  (
-    Track.new(List.filled_by(heat_count, heat => courses[heat % 2])),
-    List.filled_by(heat_count, heat => pars[heat % 2]),
-  )
+  Meeting {
+    track: Track.new(List.filled_by(heat_count, heat => courses[heat % 2])),
+    pars: List.filled_by(heat_count, heat => pars[heat % 2]),
+  }
 }
 
 // Random code seldom gets far, so it's added to a snail that does.
@@ -72,7 +76,8 @@ test "stripped code gets the time that the whole genome gets in the plain race" 
 ) {
   track = random_track(seed)
   genome = (assemble(forager) + extra).first_items(instruction.max_code_size)
-  expect full_time(track, compile(junk.strip(genome))) == plain_time(track.courses, genome)
+  expect full_time(Meeting { track }, compile(junk.strip(genome)))
+    == plain_time(track.courses, genome)
 }
 
 test "a race that's called off is never charged too much, and can be taken up again" (
@@ -80,30 +85,73 @@ test "a race that's called off is never charged too much, and can be taken up ag
   stride: u8,
   seed: u64,
 ) {
-  (track, pars) = track_with_pars(seed)
+  meeting = meeting_with_pars(seed)
   genome = (assemble(forager) + extra).first_items(instruction.max_code_size)
-  (program, time) = (compile(genome), plain_time(track.courses, genome))
-  var race = Race.new()
-  while not race.is_over() {
-    race.run(track, pars, program, race.time + stride)
-    expect race.time <= time
+  (program, time) = (compile(genome), plain_time(meeting.track.courses, genome))
+  var race = Race.new(), paddock = Paddock {}
+  while not race.progress.is_over {
+    race.run(meeting, program, race.progress.time + stride, edit paddock)
+    expect race.progress.time <= time
   }
 
-  expect race.time == time
+  expect race.progress.time == time
 }
 
 test "the pars call off a snail that never moves within 64 ticks" {
-  (track, pars) = track_with_pars(2)
-  var race = Race.new()
-  race.run(track, pars, compile([]), 220 * heat_count)
-  expect race.time > 220 * heat_count and race.legs_run * leg_ticks <= 64
+  var race = Race.new(), paddock = Paddock {}
+  race.run(meeting_with_pars(2), compile([]), 220 * heat_count, edit paddock)
+  expect race.progress.time > 220 * heat_count and race.progress.clock <= 64
+}
+
+// Races to the end in two stages, adds what was found to the book, and returns the time and whether
+// any of it had to be crawled.
+fn race_by_book(edit meeting: Meeting, program: Program, cutoff: Int) -> (Int, Bool) {
+  var race = Race.new(), paddock = Paddock {}
+  race.run(meeting, program, cutoff, edit paddock)
+  race.run(meeting, program, Int.max_value(), edit paddock)
+  has_crawled = paddock.findings.any(finding => finding is not :followed(_))
+  for finding in take paddock.findings { meeting.book.add(finding) }
+  (race.progress.time, has_crawled)
+}
+
+test "other code that makes the champion's moves needn't race" {
+  var meeting = Meeting { track: random_track(1) }
+  meeting.open_book(compile(assemble(forager)))
+  twin = assemble("{forager}; turn = turn * 5; pace = min(pace, 10)")
+  expect race_by_book(edit meeting, compile(twin), Int.max_value())
+    == (plain_time(meeting.track.courses, twin), false)
+}
+
+test "a way that's often taken gets into the book, and drops out when it isn't" {
+  var meeting = Meeting { track: random_track(1) }
+  meeting.open_book(compile(assemble(forager)))
+  code = assemble("{forager}; {each("turn = 0 + 0", "if lane == 6; if scent == 1; pace = 1 + 0")}")
+  (program, time) = (compile(code), plain_time(meeting.track.courses, code))
+  results = List.filled_by(8, _ => race_by_book(edit meeting, program, Int.max_value()))
+  expect results == List.filled(6, (time, true)) + List.filled(2, (time, false))
+  for _ in 0..30 { meeting.book.end_generation() }
+  expect race_by_book(edit meeting, program, Int.max_value()) == (time, true)
+}
+
+test "a snail gets its own time, whatever its relatives have put in the book" (seed: u64) {
+  set_time_limit(120s)
+  var rng = random.new(seed), meeting = Meeting { track: random_track(seed) }
+  parent = assemble(forager) + breeding.founder(edit rng)
+  meeting.open_book(compile(parent))
+  programs = List.filled_by(4, _ => compile(breeding.child(parent, parent, edit rng)))
+  times = programs.map(program => full_time(meeting, program))
+  for round in 0..8 {
+    for at, program in programs {
+      expect race_by_book(edit meeting, program, 1000 * (1 + at + round / 7)).0 == times[at]
+    }
+  }
 }
 
 test "each sense reaches the brain" {
   track = random_track(1)
   sense = each(instruction.Sense.all)
   code = assemble("{forager}; pace = {sense.name} + 2")
-  expect full_time(track, compile(code)) == plain_time(track.courses, code)
+  expect full_time(Meeting { track }, compile(code)) == plain_time(track.courses, code)
 }
 
 test "a trail has the snail's place at each tick of one heat" {

@@ -3,28 +3,27 @@
 // A slow snail's exact time seldom matters, since it loses its tournaments either way. So its race
 // is called off once it's sure to miss a cutoff, and only taken up again by a tournament that can't
 // be decided without it.
-import arrays
 import parallel
 import random { Rng }
 import ./breeding { Genome }
 import ./course { Course }
+import ./form_book { Finding }
 import ./instruction { Instruction }
 import ./junk
 import ./machine { heat_count }
-import ./par { Par }
 import ./program { Program }
-import ./race { Race }
+import ./race { Meeting, Paddock, Race }
 import ./track { Track }
 
 // Each parent is the fastest of this many snails, drawn at random.
 const tournament_size = 4
 
 // The rest of these only affect how long breeding takes.
-const batch_size = 4
+const batch_size = 6
+const book_life = 128  // After this many generations, the form book starts again from the champion.
 const cutoff_sample_size = 64
 const cutoff_percentile = 65
 const snails_before_pars = 1000
-const lead_margin = 32  // A snail in a race-off gets this far behind before another takes a turn.
 
 // There has to be room for the champion and a challenger.
 pub type Population = Int where it >= 2, "needs at least 2 snails"
@@ -41,10 +40,10 @@ pub type Snail {
 
 pub fn Snail.junk_size(self) -> Int { @genome.size - @code.size }
 
-pub fn Snail.raced(take genome: Genome, track: Track) -> Snail {
+pub fn Snail.raced(take genome: Genome, meeting: Meeting) -> Snail {
   code = junk.strip(genome)
   program = race.compile(code)
-  time = race.full_time(track, program)
+  time = race.full_time(meeting, program)
   Snail { genome, code, program, time, unfinished: none }
 }
 
@@ -53,26 +52,25 @@ data Parent { stall: Size, time: Int }
 
 // The courses never change, so times from different generations can be compared.
 pub type Stable {
-  pub readonly track: Track,
+  pub readonly meeting: Meeting,
   pub readonly snails: List<Snail>,
   // The generation before. Each core frees these as it overwrites them, and reuses the memory at
   // once.
   retired: List<Snail> = [],
   rng: Rng,
-  pars: List<Par> = [],
   snails_bred: Int = 0,
 } where snails.size >= 2
 
 pub fn Stable.new(seed: u64, population: Population) -> Stable {
   var rng = random.new(seed)
-  track = Track.new(List.filled_by(heat_count, _ => Course.random(edit rng)))
+  meeting = Meeting { track: Track.new(List.filled_by(heat_count, _ => Course.random(edit rng))) }
   brood_seed = rng.next()
   snails = parallel.filled_by(population, stall => {
     var own_rng = random.stream(brood_seed, stall)
-    Snail.raced(breeding.founder(edit own_rng), track)
+    Snail.raced(breeding.founder(edit own_rng), meeting)
   })
 
-  Stable { track, snails, rng }
+  Stable { meeting, snails, rng }
 }
 
 // A tie goes to the earlier stall, and the last champion is in the first.
@@ -88,26 +86,41 @@ pub fn Stable.champion(self) -> read Snail {
 pub fn Stable.breed(edit self) {
   // The champion stays the champion unless it's beaten, on the same courses.
   tested claim @champion() == (old self).champion() or @champion().time < (old self).champion().time
-  claim @track == old @track
+  claim @meeting.track == old @meeting.track
 
   // The pars take as long as a few hundred races, so a short run is quicker without them.
-  if @pars.is_empty() {
+  if @meeting.pars.is_empty() {
     @snails_bred += @snails.size
-    if @snails_bred >= snails_before_pars { @pars = @track.pars() }
+    if @snails_bred >= snails_before_pars { @meeting.pars = @meeting.track.pars() }
   }
+
+  if @meeting.book.age % book_life == 0 { @meeting.open_book(copy @champion().program) }
 
   (brood_seed, cutoff) = (@rng.next(), @cutoff())
   var children = replace(edit @retired, [])
+  var findings = List.filled(@snails.size.ceil_div(batch_size), List<Finding>())
   children.grow_to(@snails.size, @snails[0])
-  parallel.each_index(@snails.size.ceil_div(batch_size), batch => {
+  parallel.each_index(findings.size, batch => {
     edit stalls = children.chunk_up_to(batch, batch_size)
-    @breed_batch(batch * batch_size, edit stalls, brood_seed, cutoff)
+    findings[batch] = @breed_batch(batch * batch_size, edit stalls, brood_seed, cutoff)
   })
 
   @retired = replace(edit @snails, children)
+  for found in take findings {
+    for finding in take found { @meeting.book.add(finding) }
+  }
+
+  @meeting.book.end_generation()
 }
 
-fn Stable.breed_batch(self, first_stall: Size, edit stalls: [Snail], brood_seed: u64, cutoff: Int) {
+fn Stable.breed_batch(
+  self,
+  first_stall: Size,
+  edit stalls: [Snail],
+  brood_seed: u64,
+  cutoff: Int,
+) -> List<Finding> {
+  var paddock = Paddock {}
   for at in 0..stalls.size {
     if first_stall + at == 0 {
       stalls[at] = @champion()
@@ -115,11 +128,13 @@ fn Stable.breed_batch(self, first_stall: Size, edit stalls: [Snail], brood_seed:
     }
 
     var rng = random.stream(brood_seed, first_stall + at)
-    mother = @pick_parent(edit rng)
-    father = @pick_parent(edit rng)
+    mother = @pick_parent(edit rng, edit paddock)
+    father = @pick_parent(edit rng, edit paddock)
     genome = breeding.child(@snails[mother.stall].genome, @snails[father.stall].genome, edit rng)
-    stalls[at] = @offspring(mother, genome, cutoff)
+    stalls[at] = @offspring(mother, genome, cutoff, edit paddock)
   }
+
+  take paddock.findings
 }
 
 // It's never below the champion's time, so a snail that's called off can't be the next champion.
@@ -131,7 +146,13 @@ fn Stable.cutoff(self) -> Int {
 
 // Many children differ from their mother only in junk, or in code that compiles to nothing. They
 // would make her moves, so they get her time without racing.
-fn Stable.offspring(self, parent: Parent, take genome: Genome, cutoff: Int) -> Snail {
+fn Stable.offspring(
+  self,
+  parent: Parent,
+  take genome: Genome,
+  cutoff: Int,
+  edit paddock: Paddock,
+) -> Snail {
   mother = @snails[parent.stall]
   code = junk.strip(genome)
   program = if code == mother.code { copy mother.program } else { race.compile(code) }
@@ -140,19 +161,19 @@ fn Stable.offspring(self, parent: Parent, take genome: Genome, cutoff: Int) -> S
   }
 
   var race = Race.new()
-  race.run(@track, @pars, program, cutoff)
-  time = race.time
+  race.run(@meeting, program, cutoff, edit paddock)
+  time = race.progress.time
   Snail {
     genome,
     code,
     program,
     time,
-    unfinished: if race.is_over() { none } else { Box.of(race) },
+    unfinished: if race.progress.is_over { none } else { Box.of(race) },
   }
 }
 
 // Only the time counts. Size is neither rewarded nor punished.
-fn Stable.pick_parent(self, edit rng: Rng) -> Parent {
+fn Stable.pick_parent(self, edit rng: Rng, edit paddock: Paddock) -> Parent {
   var stalls: [Size; tournament_size] = [0; tournament_size], times = [0; tournament_size]
   for at in 0..tournament_size {
     stalls[at] = rng.below(@snails.size)
@@ -164,24 +185,32 @@ fn Stable.pick_parent(self, edit rng: Rng) -> Parent {
     return Parent { stall: stalls[leader], time: times[leader] }
   }
 
-  @race_off(stalls, times)
+  @race_off(stalls, times, edit paddock)
 }
 
-// Lets whichever snail is ahead crawl on, until one has finished and is still ahead.
+// The winner has to finish, and the others only have to fall behind it. So the first to go on is
+// the one that lasted longest before it was called off.
 fn Stable.race_off(
   self,
   stalls: [Size; tournament_size],
   take times: [Int; tournament_size],
+  edit paddock: Paddock,
 ) -> Parent {
-  var races = arrays.map(stalls, stall => @snails[stall].unfinished.map(race => race.value))
-  loop {
-    leader = first_lowest(times)
-    edit race = races[leader] else break
-    if race.is_over() { break }
-    times[leader] = Int.max_value()
-    runner_up = times[first_lowest(times)]
-    race.run(@track, @pars, @snails[stalls[leader]].program, runner_up + lead_margin)
-    times[leader] = race.time
+  var best = Int.max_value(), waiting = List<(Int, Race)>()
+  for at, stall in stalls {
+    if @snails[stall].unfinished is some(race) {
+      waiting.push((at, race.value))
+    } else {
+      best = min(best, times[at])
+    }
+  }
+
+  waiting.sort_by(((_, race)) => (-race.progress.clock, race.progress.time))
+  for (at, paused) in take waiting {
+    var race = copy paused
+    race.run(@meeting, @snails[stalls[at]].program, best, edit paddock)
+    times[at] = race.progress.time
+    best = min(best, race.progress.time)
   }
 
   winner = first_lowest(times)

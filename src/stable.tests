@@ -28,22 +28,22 @@ test "evolved snails have the times that their whole genomes get in the plain ra
   stable = each(bred(3, 24, 12), bred(3, 60, 25))
   expect stable.snails.any(snail => snail.junk_size() > 0 and snail.code.size > 0)
   for snail in stable.snails {
-    time = plain_time(stable.track.courses, snail.genome)
+    time = plain_time(stable.meeting.track.courses, snail.genome)
     race = snail.unfinished else {
       expect snail.time == time
       continue
     }
 
-    var resumed = copy race.value
-    resumed.run(stable.track, stable.pars, snail.program, Int.max_value())
-    expect stable.champion().time < snail.time <= time and resumed.time == time
+    var resumed = copy race.value, paddock = Paddock {}
+    resumed.run(stable.meeting, snail.program, Int.max_value(), edit paddock)
+    expect stable.champion().time < snail.time <= time and resumed.progress.time == time
   }
 }
 
 // Breeds as README.md says, and races every snail to the end. Returns the last generation.
 fn plainly_bred(seed: u64, population: Population, generations: Int) -> List<Genome> {
   var rng = random.new(seed)
-  track = Track.new(List.filled_by(heat_count, _ => Course.random(edit rng)))
+  meeting = Meeting { track: Track.new(List.filled_by(heat_count, _ => Course.random(edit rng))) }
   founders_seed = rng.next()
   var genomes = List.filled_by(population, stall => {
     var own_rng = random.stream(founders_seed, stall)
@@ -51,7 +51,7 @@ fn plainly_bred(seed: u64, population: Population, generations: Int) -> List<Gen
   })
 
   for _ in 0..generations {
-    times = genomes.map(genome => race.full_time(track, race.compile(genome)))
+    times = genomes.map(genome => race.full_time(meeting, race.compile(genome)))
     brood_seed = rng.next()
     genomes = List.filled_by(population, stall => {
       if stall == 0 {
@@ -78,7 +78,7 @@ test "the shortcuts breed the snails that racing each to the end would" {
   stable = bred(seed, population, generations)
   expect stable.snails.map(snail => snail.genome) == plainly_bred(seed, population, generations)
   if population == 60 {
-    expect stable.pars.size == heat_count
+    expect stable.meeting.pars.size == heat_count
     expect stable.snails.any(snail => snail.unfinished is not none)
   }
 }
@@ -90,11 +90,15 @@ test "selection makes the whole stable faster" {
 }
 
 test "a child has its own time, whether it differs from its mother in junk or in working code" {
-  var stable = Stable.new(1, 2)
-  track = copy stable.track
-  mother = Snail.raced(assemble("a = damp + 1; pace = 4 + 0"), track)
+  var stable = Stable.new(1, 2), paddock = Paddock {}
+  meeting = copy stable.meeting
+  mother = Snail.raced(assemble("a = damp + 1; pace = 4 + 0"), meeting)
   genome = assemble(each("b = lane * lane; pace = 4 + 0", "a = damp + 1; pace = 3 + 0"))
   stable.snails[0] = mother
-  expect stable.offspring(Parent { stall: 0, time: mother.time }, genome, Int.max_value())
-    == Snail.raced(genome, track)
+  expect stable.offspring(
+    Parent { stall: 0, time: mother.time },
+    genome,
+    Int.max_value(),
+    edit paddock,
+  ) == Snail.raced(genome, meeting)
 }

@@ -1,0 +1,64 @@
+// The ways that many recent snails have crawled. Most children crawl just as some earlier snail
+// did, even if their code is new, and following its replay is much quicker than racing.
+//
+// The champion's replay is filed under the key 0. Each of the others is under a key for the fork
+// where its snail left the replay that it was following. A key is only a hint about where to look.
+import ./replay { Replay }
+
+pub type Key = u64
+
+pub const first_key: Key = 0
+
+// Recording is slow, and most forks are only ever taken once.
+const visits_before_recording = 5
+const fork_slots = 1024
+
+// A replay is dropped if nobody follows it for this many generations.
+const shelf_life = 20
+
+data Entry { replay: Replay, last_used: Int }
+
+data Visits { tag: u16 = 0, count: u16 = 0 }
+
+pub type FormBook {
+  entries: Map<Key, Entry> = Map(),
+  forks: [Visits; fork_slots] = [Visits {}; fork_slots],
+  pub readonly age: Int = 0,
+}
+
+pub fn FormBook.new() -> FormBook { FormBook {} }
+
+pub inline fn FormBook.replay(self, key: Key) -> read Replay? { @entries.get(key)?.replay }
+
+pub fn FormBook.wants(self, key: Key) -> Bool {
+  visits = @forks[slot(key)]
+  visits.tag == tag(key) and visits.count >= visits_before_recording
+}
+
+inline fn slot(key: Key) -> Size { Int(key >> 48) % fork_slots }
+
+inline fn tag(key: Key) -> u16 { u16.wrap(key >> 32) }
+
+// What a race found. It's kept aside until no core is reading the book.
+pub type Finding = followed(Key) | missed(Key) | recorded(Key, Replay)
+
+pub fn FormBook.add(edit self, take finding: Finding) {
+  match take finding {
+    :followed(key) => if edit @entries.get(key) is some(entry) { entry.last_used = @age }
+    :missed(key) => {
+      edit visits = @forks[slot(key)]
+      if visits.tag != tag(key) { visits = Visits { tag: tag(key) } }
+      visits.count = visits.count.saturating_add(1)
+    }
+    :recorded(key, replay) => {
+      @forks[slot(key)] = Visits {}
+      @entries[key] = Entry { replay, last_used: @age }
+    }
+  }
+}
+
+pub fn FormBook.end_generation(edit self) {
+  @age += 1
+  oldest = @age - shelf_life
+  if @age % 4 == 0 { @entries.retain((_, entry) => entry.last_used >= oldest) }
+}
