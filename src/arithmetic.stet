@@ -24,16 +24,16 @@ pub inline fn quotient(a: i16, b: i16) -> i16 {
   i16(ratio.to_int_clamped(i16.min_value(), i16.max_value()))
 }
 
-// 32,768 divided by each small divisor, and rounded up. The 0 makes dividing by 0 give 0.
-const reciprocals: [u16; small_divisor + 1] = [
-  0, 32_768, 16_384, 10_923, 8192, 6554, 5462, 4682, 4096, 3641, 3277, 2979, 2731, 2521, 2341, 2185,
+// Just over 16,384 divided by each small divisor. The 0 makes dividing by 0 give 0.
+const reciprocals: [i16; small_divisor + 1] = [
+  0, 16_385, 8193, 5462, 4097, 3277, 2731, 2341, 2049, 1821, 1639, 1490, 1366, 1261, 1171, 1093,
 ]
 
-// Divides by multiplying, in a third of the time.
+// Divides by multiplying, in a third of the time. The shift rounds down, and the product is never
+// quite whole, so adding 1 to a negative one rounds it toward 0.
 pub inline fn small_quotient(a: i16, b: i16) -> i16 {
-  reciprocal = reciprocals[min(magnitude(b), small_divisor)]
-  size = i16.wrap((u32(magnitude(a) *% 2) * u32(reciprocal)) >> 16)
-  if (a ^ b) < 0 { 0 -% size } else { size }
+  reciprocal = reciprocals[min(u16.wrap(max(b, 0 -% b)), small_divisor)]
+  dividend = (if b < 0 { 0 -% a } else { a }) <<% 2
+  floor = i16.wrap((i32(dividend) * i32(reciprocal)) >> 16)
+  floor -% (floor >> 15)
 }
-
-inline fn magnitude(n: i16) -> u16 { u16.wrap(max(n, 0 -% n)) }

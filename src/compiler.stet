@@ -50,7 +50,9 @@ inline fn held_at_start(code: [Instruction]) -> [Cell; slot_count] {
   held
 }
 
-const no_step = Step { kind: :add, left: 0, right: 0, chosen: 0, otherwise: 0 }
+// An operand that isn't used names a sense, since nothing has to be kept for one.
+const unused = Cell(first_sense)
+const no_step = Step { kind: :add, left: unused, right: unused, chosen: unused, otherwise: unused }
 const bucket_bits = 8
 
 // The values of one tick. The first are those of the slots. A value whose span is fixed is a
@@ -96,7 +98,7 @@ inline fn Tick.calculate(edit self, operation: Operation, left: Cell, right: Cel
     :if_less | :if_equal => panic("a condition has no value of its own")
   }
 
-  @add(Step { kind, left, right, chosen: 0, otherwise: 0 }, result)
+  @add(Step { kind, left, right, chosen: unused, otherwise: unused }, result)
 }
 
 // A dividend that's below the small divisors gives 0 for all the larger ones too.
@@ -164,21 +166,23 @@ inline fn Tick.push(edit self, step: Step, result: Span) -> Cell {
 
 inline fn bucket(key: u64) -> Size { Int((key *% 0x9e37_79b9_7f4a_7c15) >> (64 - bucket_bits)) }
 
-// Marks the values that a move depends on, in this tick or a later one. Also returns a bit for each
+// Marks the values that a move depends on, in this tick or a later one. Returns a bit for each
 // register that has to be remembered.
-inline fn Tick.needs(self, held: [Cell; slot_count]) -> ([Bool; cell_count], u32) {
-  var is_needed = [false; cell_count], remembered: u32 = 0
+inline fn Tick.mark_needs(
+  self,
+  held: [Cell; slot_count],
+  edit is_needed: [Bool; cell_count],
+) -> u32 {
+  var remembered: u32 = 0
   (is_needed[held[pace_register]], is_needed[held[turn_register]]) = (true, true)
   loop {
     decreases u32.max_value() - remembered
 
     for cell in reverse slot_count..@size {
-      (step, needed) = (@steps[cell], is_needed[cell] & (not @spans[cell].is_fixed()))
-      is_choice = Int(step.kind) >= Int(Kind.choose_less)
-      is_needed[step.left] |= needed
-      is_needed[step.right] |= needed
-      is_needed[step.chosen] |= needed & is_choice
-      is_needed[step.otherwise] |= needed & is_choice
+      // Reading the first slot's lack of a step is quicker than a branch.
+      step = @steps[if is_needed[cell] { cell } else { 0 }]
+      (is_needed[step.left], is_needed[step.right]) = (true, true)
+      (is_needed[step.chosen], is_needed[step.otherwise]) = (true, true)
     }
 
     before = remembered
@@ -189,36 +193,41 @@ inline fn Tick.needs(self, held: [Cell; slot_count]) -> ([Bool; cell_count], u32
       }
     }
 
-    if remembered == before { return (is_needed, remembered) }
+    if remembered == before { return remembered }
   }
 }
 
 // Keeps the values that are needed, and gives them cells with no gaps.
 inline fn Tick.program(self, held: [Cell; slot_count]) -> Program {
-  (is_needed, remembered) = @needs(held)
-  var renamed: [Cell; cell_count] = [0; cell_count], values = List<i16>(), steps = List<Step>()
-  for slot in 0..first_constant { renamed[slot] = Cell(slot) }
+  var is_needed = [false; cell_count]
+  remembered = @mark_needs(held, edit is_needed)
+
+  var fixed: [Cell; cell_count] = [0; cell_count], varying: [Cell; cell_count] = [0; cell_count]
+  var fixed_count = 0, varying_count = 0
   for cell in first_constant..@size {
-    if is_needed[cell] and @spans[cell].is_fixed() {
-      renamed[cell] = Cell(first_constant + values.size)
-      values.push(@spans[cell].low)
-    }
+    (fixed[fixed_count], varying[varying_count]) = (Cell(cell), Cell(cell))
+    fixed_count += Int(is_needed[cell] & @spans[cell].is_fixed())
+    varying_count += Int(is_needed[cell] & (not @spans[cell].is_fixed()))
   }
 
-  steps.reserve(@size - slot_count)
-  for cell in slot_count..@size {
-    if is_needed[cell] and not @spans[cell].is_fixed() {
-      step = @steps[cell]
-      renamed[cell] = Cell(first_constant + values.size + steps.size)
-      steps.push(Step {
-        kind: step.kind,
-        left: renamed[step.left],
-        right: renamed[step.right],
-        chosen: renamed[step.chosen],
-        otherwise: renamed[step.otherwise],
-      })
+  var renamed: [Cell; cell_count] = [0; cell_count]
+  for slot in 0..first_constant { renamed[slot] = Cell(slot) }
+  values = List.filled_by(fixed_count, at => {
+    renamed[fixed[at]] = Cell(first_constant + at)
+    @spans[fixed[at]].low
+  })
+
+  steps = List.filled_by(varying_count, at => {
+    renamed[varying[at]] = Cell(first_constant + fixed_count + at)
+    step = @steps[varying[at]]
+    Step {
+      kind: step.kind,
+      left: renamed[step.left],
+      right: renamed[step.right],
+      chosen: renamed[step.chosen],
+      otherwise: renamed[step.otherwise],
     }
-  }
+  })
 
   var memory: [Cell; register_count] = [0; register_count]
   for register in 0..register_count {

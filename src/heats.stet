@@ -120,7 +120,7 @@ inline fn Heats.crawl(
     // Turning costs a quarter of a move, even if the wall is in the way.
     steps = pace * patch.glide(highs[heat])
     @position[heat] =
-      min(@position[heat] + if turn == 0 { steps } else { steps - steps / 4 }, finish_line)
+      min(@position[heat] + if turn == 0 { steps } else { steps - (steps >> 2) }, finish_line)
     @lane[heat] = (@lane[heat] + turn).clamp(0, lane_count - 1)
     @energy[heat] = (@energy[heat] - pace * pace + energy_per_tick).clamp(0, full_energy)
   }

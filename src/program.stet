@@ -39,4 +39,4 @@ pub inline fn Program.first_result(self) -> Size { first_constant + @constants.s
 
 // `divide_small` is exact for a dividend or a divisor that's no farther from 0 than these.
 pub const small_divisor = 15
-pub const small_dividend = 2047
+pub const small_dividend = 1023

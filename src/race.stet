@@ -126,12 +126,13 @@ simd fn Race.crawl(
 
     clock += 1
     if clock % leg_ticks != 0 { continue }
-    @progress = Progress {
-      heats,
-      clock,
-      time: heats.least_time(clock, meeting.pars),
-      is_over: clock == time_limit or heats.have_finished(),
-    }
+    is_over = clock == time_limit or heats.have_finished()
+
+    // Looking up the pars is slow, so after the first leg it waits until the time could have neared
+    // the cutoff.
+    room = cutoff - @progress.time - (clock - @progress.clock) * heat_count
+    if room > 0 and @progress.clock > 0 and not is_over and recorder is none { continue }
+    @progress = Progress { heats, clock, time: heats.least_time(clock, meeting.pars), is_over }
 
     if edit recorder is some(open) { open.checkpoint(@progress) }
     if @should_stop(cutoff) { break }

@@ -5,8 +5,11 @@ import ./machine { heat_count }
 import ./par { Par }
 import ./patch { Patch }
 
+// A blank patch rounds the lanes up to a power of two.
+const patches_per_column = lane_count + 1
+
 // Each heat has an extra column of blank patches, where a snail waits once it has finished.
-const patches_per_heat = (column_count + 1) * lane_count
+const patches_per_heat = (column_count + 1) * patches_per_column
 
 pub type TrackColumn = i16 where 0 <= it <= column_count
 pub type TrackLane = i16 where 0 <= it < lane_count
@@ -22,9 +25,10 @@ pub fn Track.new(take courses: List<Course>) -> Track {
   for course in courses {
     for column in 0..column_count {
       for lane in 0..lane_count { patches.push(Patch.at(course, column, lane)) }
+      patches.push(patch.blank)
     }
 
-    patches.grow_by(lane_count, patch.blank)
+    patches.grow_by(patches_per_column, patch.blank)
   }
 
   Track { courses, patches }
@@ -38,8 +42,7 @@ pub inline fn Track.patches_at(
 ) -> [Patch; heat_count] {
   var here = [patch.blank; heat_count]
   for heat in 0..heat_count {
-    here[heat] =
-      @patches[i32(heat * patches_per_heat) + i32(columns[heat] * lane_count + lanes[heat])]
+    here[heat] = @patches[i32(heat * patches_per_heat) + i32((columns[heat] << 3) + lanes[heat])]
   }
 
   here
