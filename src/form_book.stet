@@ -13,7 +13,7 @@ pub const first_key: Key = 0
 const visits_before_recording = 5
 const fork_slots = 1024
 
-// A replay is dropped if nobody follows it for this many generations.
+// A replay is dropped if nobody follows it for this many waves of births.
 const shelf_life = 20
 
 data Entry { replay: Replay, last_used: Int }
@@ -57,7 +57,7 @@ pub fn FormBook.add(edit self, take finding: Finding) {
   }
 }
 
-pub fn FormBook.end_generation(edit self) {
+pub fn FormBook.end_wave(edit self) {
   @age += 1
   oldest = @age - shelf_life
   if @age % 4 == 0 { @entries.retain((_, entry) => entry.last_used >= oldest) }

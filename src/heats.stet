@@ -34,10 +34,10 @@ pub type Turn = i16 where -1 <= it <= 1
 // What the snail sensed in one tick of each heat, in the form that `patch.reading` takes, and what
 // it did.
 pub data Tick {
-  grounds: [u16; heat_count],
-  statuses: [u16; heat_count],
-  paces: [Pace; heat_count],
-  turns: [Turn; heat_count],
+  grounds: [u16; heat_count] = [0; heat_count],
+  statuses: [u16; heat_count] = [0; heat_count],
+  paces: [Pace; heat_count] = [0; heat_count],
+  turns: [Turn; heat_count] = [0; heat_count],
 }
 
 // A snail that asks for more than it has the energy for stalls.

@@ -1,10 +1,9 @@
 // Runs a race, by following replays as far as they go and then a tick at a time.
-import hint
 import cpu/simd
 import cpu/simd512
 import ./compiler
 import ./form_book { Finding, FormBook, Key }
-import ./heats { Heats }
+import ./heats { Heats, Tick }
 import ./instruction { Instruction }
 import ./machine { Machine, Registers, heat_count }
 import ./par { Par }
@@ -114,16 +113,12 @@ simd fn Race.crawl(
   simd512.enable()
   if @should_stop(cutoff) { return }
   var brain = Machine.new(), heats = copy @progress.heats, clock = @progress.clock
+  var leg = [Tick {}; leg_ticks]
   brain.load(program, @registers)
 
   // With a loop for each leg, the compiler would unroll it into eight copies of the interpreter.
   loop {
-    tick = heats.tick(meeting.track, edit brain, program)
-    if edit recorder is some(open) {
-      hint.cold_path()
-      open.add(tick)
-    }
-
+    leg[clock % leg_ticks] = heats.tick(meeting.track, edit brain, program)
     clock += 1
     if clock % leg_ticks != 0 { continue }
     is_over = clock == time_limit or heats.have_finished()
@@ -134,7 +129,7 @@ simd fn Race.crawl(
     if room > 0 and @progress.clock > 0 and not is_over and recorder is none { continue }
     @progress = Progress { heats, clock, time: heats.least_time(clock, meeting.pars), is_over }
 
-    if edit recorder is some(open) { open.checkpoint(@progress) }
+    if edit recorder is some(open) { open.add(leg, @progress) }
     if @should_stop(cutoff) { break }
   }
 

@@ -129,7 +129,7 @@ test "a way that's often taken gets into the book, and drops out when it isn't" 
   (program, time) = (compile(code), plain_time(meeting.track.courses, code))
   results = List.filled_by(8, _ => race_by_book(edit meeting, program, Int.max_value()))
   expect results == List.filled(6, (time, true)) + List.filled(2, (time, false))
-  for _ in 0..30 { meeting.book.end_generation() }
+  for _ in 0..30 { meeting.book.end_wave() }
   expect race_by_book(edit meeting, program, Int.max_value()) == (time, true)
 }
 

@@ -1,7 +1,6 @@
 // The record of a stretch of one snail's race. It has each situation that the snail met, in order
 // and mostly without repeats, and the move that it made there. A brain with no memory that gives
 // the same answers would crawl just the same way, so it can skip to the end.
-import hint
 import masks
 import cpu/simd512
 import ./heats { Heats, Tick }
@@ -74,26 +73,32 @@ pub fn Recorder.new(start: Progress) -> Recorder {
   }
 }
 
-pub fn Recorder.add(edit self, tick: Tick) {
-  hint.no_inline()
-  for heat in 0..heat_count {
-    (ground, status) = (tick.grounds[heat], tick.statuses[heat])
-    answer = answer_for(tick.paces[heat], tick.turns[heat])
-    word = u64(ground) | u64(status) << 16 | u64(answer) << 32
-    edit known = @recent[Int((word *% 0x9e37_79b9_7f4a_7c15) >> (64 - recent_bits))]
-    if known == word or patch.energy_in(status) == 0 { continue }
-    known = word
-
-    at = @size % quiz_size
-    if at == 0 { @replay.quizzes.push(Box.of(Quiz {})) }
-    edit last = @replay.quizzes[@size / quiz_size].value
-    (last.grounds[at], last.statuses[at], last.answers[at]) = (ground, status, answer)
-    @size += 1
+// Adds the ticks that led to this progress.
+pub fn Recorder.add(edit self, ticks: [Tick], progress: Progress) {
+  for tick in ticks {
+    for heat in 0..heat_count {
+      @add_situation(
+        tick.grounds[heat],
+        tick.statuses[heat],
+        answer_for(tick.paces[heat], tick.turns[heat]),
+      )
+    }
   }
+
+  @replay.checkpoints.push(Checkpoint { answers: @size, progress })
 }
 
-pub fn Recorder.checkpoint(edit self, progress: Progress) {
-  @replay.checkpoints.push(Checkpoint { answers: @size, progress })
+inline fn Recorder.add_situation(edit self, ground: u16, status: u16, answer: u8) {
+  word = u64(ground) | u64(status) << 16 | u64(answer) << 32
+  edit known = @recent[Int((word *% 0x9e37_79b9_7f4a_7c15) >> (64 - recent_bits))]
+  if known == word or patch.energy_in(status) == 0 { return }
+  known = word
+
+  at = @size % quiz_size
+  if at == 0 { @replay.quizzes.push(Box.of(Quiz {})) }
+  edit last = @replay.quizzes[@size / quiz_size].value
+  (last.grounds[at], last.statuses[at], last.answers[at]) = (ground, status, answer)
+  @size += 1
 }
 
 pub fn Recorder.finish(take self) -> Replay { take @replay }

@@ -20,7 +20,8 @@ const tournament_size = 4
 
 // The rest of these only affect how long breeding takes.
 const batch_size = 6
-const book_life = 128  // After this many generations, the form book starts again from the champion.
+const wave_size = 128 * batch_size
+const book_life = 128  // After this many waves, the form book starts again from the champion.
 const cutoff_sample_size = 64
 const cutoff_percentile = 65
 const snails_before_pars = 1000
@@ -94,23 +95,38 @@ pub fn Stable.breed(edit self) {
     if @snails_bred >= snails_before_pars { @meeting.pars = @meeting.track.pars() }
   }
 
-  if @meeting.book.age % book_life == 0 { @meeting.open_book(copy @champion().program) }
-
   (brood_seed, cutoff) = (@rng.next(), @cutoff())
   var children = replace(edit @retired, [])
-  var findings = List.filled(@snails.size.ceil_div(batch_size), List<Finding>())
   children.grow_to(@snails.size, @snails[0])
-  parallel.each_index(findings.size, batch => {
-    edit stalls = children.chunk_up_to(batch, batch_size)
-    findings[batch] = @breed_batch(batch * batch_size, edit stalls, brood_seed, cutoff)
-  })
+  for start in 0..children.size by wave_size {
+    end = min(start + wave_size, children.size)
+    @breed_wave(start, edit children[start..end], brood_seed, cutoff)
+  }
 
   @retired = replace(edit @snails, children)
+}
+
+// The form book is only written between waves, so their size limits how much waits to go into it.
+fn Stable.breed_wave(
+  edit self,
+  first_stall: Size,
+  edit stalls: [Snail],
+  brood_seed: u64,
+  cutoff: Int,
+) {
+  if @meeting.book.age % book_life == 0 { @meeting.open_book(copy @champion().program) }
+  var findings = List.filled(stalls.size.ceil_div(batch_size), List<Finding>())
+  parallel.each_index(findings.size, batch => {
+    edit own_stalls = stalls.chunk_up_to(batch, batch_size)
+    findings[batch] =
+      @breed_batch(first_stall + batch * batch_size, edit own_stalls, brood_seed, cutoff)
+  })
+
   for found in take findings {
     for finding in take found { @meeting.book.add(finding) }
   }
 
-  @meeting.book.end_generation()
+  @meeting.book.end_wave()
 }
 
 fn Stable.breed_batch(

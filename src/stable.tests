@@ -102,3 +102,9 @@ test "a child has its own time, whether it differs from its mother in junk or in
     edit paddock,
   ) == Snail.raced(genome, meeting)
 }
+
+test "a stable that takes several waves breeds the same snails" {
+  set_time_limit(120s)
+  stable = bred(4, wave_size + 7, 1)
+  expect stable.snails.map(snail => snail.genome) == plainly_bred(4, wave_size + 7, 1)
+}
