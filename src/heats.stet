@@ -57,10 +57,59 @@ pub type Heats {
   pub readonly energy: [Energy; heat_count] = [full_energy; heat_count],
   // A snail never goes backward, so this one column says which lettuce it has already eaten.
   last_meal: Row = [-1; heat_count],
+  // Only the total of these matters.
   ticks: Row = [0; heat_count],
 }
 
 pub inline fn Heats.new() -> Heats { Heats {} }
+
+// The heats in less than half the space, for keeping. Of their ticks, it only has the total.
+pub type Snapshot {
+  position: [Position; heat_count] = [0; heat_count],
+  // From the lowest bit up: the energy, the lane, and whether this column's lettuce is eaten.
+  state: Row = [full_energy | (lane_count / 2) << 9; heat_count],
+  ticks: i16 = 0,
+}
+
+pub inline fn Snapshot.at_start() -> Snapshot { Snapshot {} }
+
+pub inline fn Heats.snapshot(self) -> Snapshot {
+  columns = @columns()
+  var ticks: i16 = 0
+  for heat in 0..heat_count { ticks = ticks.saturating_add(@ticks[heat]) }
+  state = row(heat => {
+    @energy[heat] | @lane[heat] << 9 | if @last_meal[heat] == columns[heat] { 4096 } else { 0 }
+  })
+
+  Snapshot { position: @position, state, ticks }
+}
+
+pub inline fn Snapshot.restored(self) -> Heats {
+  var heats = Heats { position: @position }
+  for heat in 0..heat_count {
+    heats.energy[heat] = Energy(@state[heat] & 511)
+    heats.lane[heat] = TrackLane((@state[heat] >> 9) & 7)
+    heats.last_meal[heat] = if @state[heat] >= 4096 {
+      @position[heat] / steps_per_patch
+    } else {
+      -1
+    }
+  }
+
+  heats.ticks[0] = @ticks
+  heats
+}
+
+pub inline fn Snapshot.hash(self) -> u64 {
+  var sum: u32 = 0
+  for heat in 0..heat_count {
+    sum = sum
+      +% (u32(@position[heat]) << 16 | u32(u16.wrap(@state[heat])))
+        *% (0x9e37_79b1 *% u32(2 * heat + 1))
+  }
+
+  u64(sum) << 16 | u64(u16.wrap(@ticks))
+}
 
 pub inline fn Heats.have_finished(self) -> Bool { @position == [finish_line; heat_count] }
 

@@ -30,7 +30,8 @@ pub data Paddock { examiner: Examiner = Examiner.new(), findings: List<Finding> 
 // A race that may have been called off, and can be taken up again.
 pub type Race {
   pub readonly progress: Progress = Progress {},
-  registers: Registers = machine.blank_registers,
+  // These are none while they're all 0, and for a program with no memory.
+  registers: Box<Registers>? = none,
   // Where to look in the form book for what comes next.
   key: Key = form_book.first_key,
 }
@@ -83,16 +84,7 @@ fn Race.follow_book(
 }
 
 fn key_for(progress: Progress, answers: [u8]) -> Key {
-  var key = u64(progress.clock)
-  for heat in 0..heat_count {
-    key = mixed(
-      key,
-      u64(progress.heats.position[heat])
-        | u64(progress.heats.energy[heat]) << 16
-        | u64(progress.heats.lane[heat]) << 32,
-    )
-  }
-
+  var key = mixed(0, progress.heats.hash())
   for at in 0..answers.size / 8 { key = mixed(key, answers.load_le64(8 * at)) }
   key
 }
@@ -112,9 +104,9 @@ simd fn Race.crawl(
   simd.enable_gathers()
   simd512.enable()
   if @should_stop(cutoff) { return }
-  var brain = Machine.new(), heats = copy @progress.heats, clock = @progress.clock
+  var brain = Machine.new(), heats = @progress.heats.restored(), clock = Int(@progress.clock)
   var leg = [Tick {}; leg_ticks]
-  brain.load(program, @registers)
+  brain.load(program, if @registers is some(kept) { kept.value } else { machine.blank_registers })
 
   // With a loop for each leg, the compiler would unroll it into eight copies of the interpreter.
   loop {
@@ -127,13 +119,18 @@ simd fn Race.crawl(
     // the cutoff.
     room = cutoff - @progress.time - (clock - @progress.clock) * heat_count
     if room > 0 and @progress.clock > 0 and not is_over and recorder is none { continue }
-    @progress = Progress { heats, clock, time: heats.least_time(clock, meeting.pars), is_over }
+    @progress = Progress {
+      heats: heats.snapshot(),
+      clock: i16(clock),
+      time: i16(heats.least_time(clock, meeting.pars)),
+      is_over,
+    }
 
     if edit recorder is some(open) { open.add(leg, @progress) }
     if @should_stop(cutoff) { break }
   }
 
-  @registers = brain.registers()
+  if program.memory is not none { @registers = Box.of(brain.registers()) }
 }
 
 // Returns the total of the snail's times in all the heats, in ticks.

@@ -3,7 +3,7 @@
 // the same answers would crawl just the same way, so it can skip to the end.
 import masks
 import cpu/simd512
-import ./heats { Heats, Tick }
+import ./heats { Snapshot, Tick }
 import ./machine { heat_count }
 import ./patch
 import ./program { Program }
@@ -11,16 +11,16 @@ import ./quiz { Answers, Examiner, Quiz, answer_for, quiz_size }
 
 // How far a race has got.
 pub data Progress {
-  heats: Heats = Heats.new(),
-  clock: Size = 0,
+  heats: Snapshot = Snapshot.at_start(),
+  clock: i16 = 0,
   // The total of the snail's times in all the heats, in ticks. Until the race is over, this is the
   // least that it can come to.
-  time: Int = 0,
+  time: i16 = 0,
   is_over: Bool = false,
 }
 
 // A place where the race can be taken up, by a brain that gets this many of the answers right.
-data Checkpoint { answers: Size, progress: Progress }
+data Checkpoint { answers: u16, progress: Progress }
 
 pub type Replay { quizzes: List<Box<Quiz>>, checkpoints: List<Checkpoint> }
   where checkpoints.size > 0
@@ -85,7 +85,7 @@ pub fn Recorder.add(edit self, ticks: [Tick], progress: Progress) {
     }
   }
 
-  @replay.checkpoints.push(Checkpoint { answers: @size, progress })
+  @replay.checkpoints.push(Checkpoint { answers: u16(@size), progress })
 }
 
 inline fn Recorder.add_situation(edit self, ground: u16, status: u16, answer: u8) {
@@ -101,4 +101,7 @@ inline fn Recorder.add_situation(edit self, ground: u16, status: u16, answer: u8
   @size += 1
 }
 
-pub fn Recorder.finish(take self) -> Replay { take @replay }
+pub fn Recorder.finish(take self) -> Replay {
+  // The copy has no spare room.
+  Replay { quizzes: take @replay.quizzes, checkpoints: copy @replay.checkpoints[..] }
+}

@@ -178,7 +178,7 @@ fn Stable.offspring(
 
   var race = Race.new()
   race.run(@meeting, program, cutoff, edit paddock)
-  time = race.progress.time
+  time = Int(race.progress.time)
   Snail {
     genome,
     code,
@@ -226,7 +226,7 @@ fn Stable.race_off(
     var race = copy paused
     race.run(@meeting, @snails[stalls[at]].program, best, edit paddock)
     times[at] = race.progress.time
-    best = min(best, race.progress.time)
+    best = min(best, times[at])
   }
 
   winner = first_lowest(times)
