@@ -36,6 +36,9 @@ pub inline fn Quiz.prefetch(self) {
 // A cell's value in each situation.
 type Sheet = [i16; quiz_size]
 
+// Starting with this much room leaves the heap with one size of spare block, and not dozens.
+const usual_cells = 128
+
 pub type Examiner { cells: List<Sheet> = [] }
 
 pub fn Examiner.new() -> Examiner { Examiner {} }
@@ -44,6 +47,7 @@ pub simd fn Examiner.load(edit self, program: Program) {
   require program.memory is none
 
   simd512.enable()
+  if @cells.is_empty() { @cells.reserve(usual_cells) }
   @cells.grow_to(program.first_result() + program.steps.size, [0; quiz_size])
   for at, constant in program.constants { fill(edit @cells[first_constant + at], _ => constant) }
 }
