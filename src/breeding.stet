@@ -39,8 +39,10 @@ fn crossover(mother: Genome, father: Genome, edit rng: Rng) -> Genome {
   cut = rng.between(0, mother.size - removed)
   from = rng.between(0, father.size - added)
 
+  // As genomes grow, the heap keeps spare blocks of each size that they had. Rounding makes few
+  // sizes.
   var genome = List<Instruction>()
-  genome.reserve(mother.size - removed + added)
+  genome.reserve(1 << u64(mother.size - removed + added - 1).bit_width())
   genome.extend(mother[..cut])
   genome.extend(father[from..from + added])
   genome.extend(mother[cut + removed..])

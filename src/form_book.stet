@@ -14,7 +14,7 @@ const visits_before_recording = 5
 const fork_slots = 1024
 
 // A replay is dropped if nobody follows it for this many waves of births.
-const shelf_life = 20
+const shelf_life = 8
 
 data Entry { replay: Replay, last_used: Int }
 

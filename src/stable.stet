@@ -23,7 +23,7 @@ const batch_size = 6
 const wave_size = 128 * batch_size
 const book_life = 128  // After this many waves, the form book starts again from the champion.
 const cutoff_sample_size = 64
-const cutoff_percentile = 65
+const cutoff_percentile = 60
 const snails_before_pars = 1000
 
 // There has to be room for the champion and a challenger.
