@@ -32,6 +32,10 @@ const reciprocals: [i16; small_divisor + 1] = [
 // Divides by multiplying, in a third of the time. The shift rounds down, and the product is never
 // quite whole, so adding 1 to a negative one rounds it toward 0.
 pub inline fn small_quotient(a: i16, b: i16) -> i16 {
+  claim if -small_dividend <= a <= small_dividend and -small_divisor <= b <= small_divisor {
+    result == meaning.calculated(:divide, a, b)
+  }
+
   reciprocal = reciprocals[min(u16.wrap(max(b, 0 -% b)), small_divisor)]
   dividend = (if b < 0 { 0 -% a } else { a }) <<% 2
   floor = i16.wrap((i32(dividend) * i32(reciprocal)) >> 16)

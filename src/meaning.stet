@@ -1,5 +1,5 @@
 // What a program means, for one heat, an instruction at a time and in exact arithmetic. This is
-// never built. The interpreter and the stripping of junk are both proved against it.
+// never built. Division and the plain stripping of junk are proved against it.
 import ./instruction {
   Instruction, Operation, first_sense, pace_register, sense_count, slot_count, turn_register,
 }

@@ -17,6 +17,8 @@ const block_size = 16
 // Returns the genome without its junk.
 pub simd fn strip(genome: [Instruction]) -> List<Instruction> {
   tested claim same as plain_strip
+  claim never panics
+  claim terminates
 
   if genome.size > max_code_size { return plain_strip(genome) }
 
@@ -67,8 +69,12 @@ pub simd fn strip(genome: [Instruction]) -> List<Instruction> {
 
   var code = [Instruction.from_parts(:add, 0, 0, 0); max_code_size], size = 0
   for start in 0..genome.size by 64 {
+    invariant 0 <= size <= start
+
     var working = masks.bitmask_x64(k => needs[start + k] >= works_bit)
     while working != 0 {
+      invariant 0 <= size <= start + masks.first_set_bit(working)
+
       code[size] = padded[start + masks.first_set_bit(working) + 1]
       size += 1
       working = masks.clear_first_set_bit(working)

@@ -40,8 +40,9 @@ pub fn Race.new() -> Race { Race {} }
 
 // Carries on until the race is over, or its time is sure to be above the cutoff.
 pub fn Race.run(edit self, meeting: Meeting, program: Program, cutoff: Int, edit paddock: Paddock) {
-  tested claim @progress.is_over or @progress.time > cutoff
+  claim @progress.is_over or @progress.time > cutoff
   tested claim never panics
+  claim terminates
 
   var recorder: Recorder? = none
   if program.memory is none {
@@ -101,6 +102,8 @@ simd fn Race.crawl(
   cutoff: Int,
   edit recorder: Recorder?,
 ) {
+  claim @progress.is_over or @progress.time > cutoff
+
   simd.enable_gathers()
   simd512.enable()
   if @should_stop(cutoff) { return }
@@ -110,10 +113,12 @@ simd fn Race.crawl(
 
   // With a loop for each leg, the compiler would unroll it into eight copies of the interpreter.
   loop {
+    decreases time_limit - clock
+
     leg[clock % leg_ticks] = heats.tick(meeting.track, edit brain, program)
     clock += 1
     if clock % leg_ticks != 0 { continue }
-    is_over = clock == time_limit or heats.have_finished()
+    is_over = clock >= time_limit or heats.have_finished()
 
     // Looking up the pars is slow, so after the first leg it waits until the time could have neared
     // the cutoff.

@@ -19,7 +19,7 @@ import ./track { Track }
 const tournament_size = 4
 
 // The rest of these only affect how long breeding takes.
-const batch_size = 6
+const batch_size = 6  // A core takes this many stalls at a time.
 const wave_size = 128 * batch_size
 const book_life = 128  // After this many waves, the form book starts again from the champion.
 const cutoff_sample_size = 64
@@ -86,7 +86,7 @@ pub fn Stable.champion(self) -> read Snail {
 // result doesn't depend on which core breeds it.
 pub fn Stable.breed(edit self) {
   // The champion stays the champion unless it's beaten, on the same courses.
-  tested claim @champion() == (old self).champion() or @champion().time < (old self).champion().time
+  claim @champion() == (old self).champion() or @champion().time < (old self).champion().time
   claim @meeting.track == old @meeting.track
 
   // The pars take as long as a few hundred races, so a short run is quicker without them.
@@ -98,11 +98,12 @@ pub fn Stable.breed(edit self) {
   (brood_seed, cutoff) = (@rng.next(), @cutoff())
   var children = replace(edit @retired, [])
   children.grow_to(@snails.size, @snails[0])
-  for start in 0..children.size by wave_size {
+  for start in 1..children.size by wave_size {
     end = min(start + wave_size, children.size)
     @breed_wave(start, edit children[start..end], brood_seed, cutoff)
   }
 
+  children[0] = @champion()
   @retired = replace(edit @snails, children)
 }
 
@@ -114,6 +115,8 @@ fn Stable.breed_wave(
   brood_seed: u64,
   cutoff: Int,
 ) {
+  claim @snails == old @snails and @meeting.track == old @meeting.track
+
   if @meeting.book.age % book_life == 0 { @meeting.open_book(copy @champion().program) }
   var findings = List.filled(stalls.size.ceil_div(batch_size), List<Finding>())
   parallel.each_index(findings.size, batch => {
@@ -138,11 +141,6 @@ fn Stable.breed_batch(
 ) -> List<Finding> {
   var paddock = Paddock {}
   for at in 0..stalls.size {
-    if first_stall + at == 0 {
-      stalls[at] = @champion()
-      continue
-    }
-
     var rng = random.stream(brood_seed, first_stall + at)
     mother = @pick_parent(edit rng, edit paddock)
     father = @pick_parent(edit rng, edit paddock)
