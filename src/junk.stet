@@ -68,6 +68,8 @@ fn pass_backward(genome: [Instruction], carried: Slots, edit is_working: [Bool])
   var need = Need { slots: carried, works: false }
   for at in reverse 0..genome.size {
     invariant need == need_at(genome, carried, at)
+
+    // Each mark that has been made is the one that the spec gives.
     invariant every done in at..genome.size {
       is_working[done] == need_at(genome, carried, done).works
     }

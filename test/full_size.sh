@@ -7,7 +7,7 @@ fail() {
   exit 1
 }
 
-# This takes about a second on four cores. The limit leaves room for a slow or busy machine.
+# This takes half a second on four cores. The limit leaves room for a slow or busy machine.
 start=$(date +%s)
 "$PROGRAM" --seed 3 --snails 400 --generations 400 > all_cores
 seconds=$(($(date +%s) - start))
@@ -23,3 +23,9 @@ tail -n 1 champions | awk '{ exit !($2 < 250 && $3 > 50 && $4 + 0 > 50) }' ||
   fail "the last champion should be fast, long and mostly junk: $(tail -n 1 champions)"
 
 grep -q '^Junk share of the whole stable' all_cores || fail "the chart is missing"
+
+# These sums are of what the program printed when it raced every snail to the end, an instruction at
+# a time. The second stable is bred in several waves.
+[ "$(cksum < all_cores)" = "1246050846 16781" ] || fail "seed 3 bred other snails than it used to"
+[ "$("$PROGRAM" --seed 5 --snails 2000 --generations 8 | cksum)" = "1801858333 5150" ] ||
+  fail "seed 5 bred other snails than it used to"

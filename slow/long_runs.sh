@@ -1,0 +1,22 @@
+#!/bin/sh
+# Checks runs that are long enough for the genomes to fill up. They take seconds after `stet build`,
+# but minutes in the development build that `stet test --scripts` uses.
+set -eu
+
+program=${PROGRAM:-tmp/main}
+
+# These sums are of what the program printed when it raced every snail to the end, an instruction at
+# a time.
+expect_sum() {
+  expected=$1
+  shift
+  if [ "$("$program" "$@" | cksum)" != "$expected" ]; then
+    echo "the output has changed for $*"
+    exit 1
+  fi
+}
+
+expect_sum "1714350960 26298" --seed 1 --snails 500 --generations 1000
+expect_sum "2591498482 42503" --seed 2 --snails 500 --generations 1000
+expect_sum "2146171741 33266" --seed 3 --snails 500 --generations 1000
+expect_sum "3326237111 5693" --seed 5 --snails 20000 --generations 10
