@@ -12,6 +12,7 @@
 5. The same seed breeds the same champions, on any number of cores.
 6. A champion only loses its title to a snail that beats it on the same courses.
 7. A few hundred snails race for a few hundred generations in seconds.
+8. A shortcut never changes a result. Each tournament and each title goes to the snail that would win if all raced to the end, and every time that's shown is exact.
 
 ## Other rules
 - Without `--seed`, a random seed is chosen, and printed on the first line.

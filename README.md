@@ -3,7 +3,7 @@
 Evolves small register-machine programs to steer racing snails, and shows how much of each champion's inherited code does nothing.
 
     stet build -o tmp/snails
-    tmp/snails                                  # 300 snails for 300 generations, in about a second
+    tmp/snails                                  # 300 snails for 300 generations, in under a second
     tmp/snails --seed 7                         # the same seed breeds the same champions
     tmp/snails --snails 500 --generations 1000
     tmp/snails --seed 7 --listings              # list every champion's code, not just the last one's
@@ -54,16 +54,26 @@ The seed makes 16 courses, each 7 lanes wide and 64 columns long, at 256 steps t
 
 Each generation keeps the champion, and replaces the rest with children. Each parent is the fastest of four snails drawn at random. A child is its mother's whole genome, with up to 6 instructions swapped for up to 6 of its father's, and up to 4 mutations.
 
+## How it's made fast
+500 snails take 1 to 2.5 seconds for 1,000 generations on four cores, in under 10 MB. None of these shortcuts changes which snails are bred.
+- **Only working code runs,** after a compiler has folded its constants and settled what conditions it can (src/compiler.stet). A child whose program is its mother's gets her time. The interpreter runs all 16 heats at once, in vectors (src/machine.stet).
+- **A slow snail's race is called off.** Each course has a par, which no snail can beat from a given place (src/par.stet). Once a snail is sure to be among the slowest, it only crawls on if a tournament can't be decided without it (src/stable.stet).
+- **Most children crawl just as an earlier snail did.** A form book keeps replays of the common ways (src/form_book.stet). A brain that remembers nothing between ticks is quizzed on a replay's situations, 128 at a time, and only races from where it first moves differently.
+
 ## What's proved, and what's tested
 Proved, for every input:
-- A stripped brain gives the same pace and turn as the whole one, after any number of ticks and whatever it has sensed.
-- The interpreter, which runs all 16 heats at once in vectors, gives each heat exactly what the instructions mean (src/meaning.stet).
-- Making a founder or a child never crashes, and gives a valid program. Stripping and timing any program always finish, without a crash.
+- The plain backward pass, which makes the marks on screen, is safe. A brain without the code that it calls junk gives the same pace and turn as the whole one, after any number of ticks and whatever it has sensed (src/meaning.stet).
+- Both ways of dividing are exact, the quick one for dividends up to 1,023 and divisors up to 15.
+- Making a founder or a child's genome never crashes, and gives a valid program. Stripping it always finishes, without a crash.
+- A race always finishes, and is only called off once its recorded time is above its cutoff.
 - The champion has the lowest recorded time in the stable, and keeps its title until a snail records a lower one. The courses don't change.
 
 Only tested:
-- The rules of crawling, the senses and the recorded times, against a plain race that runs the whole genome.
+- That the quick backward pass, which strips the code that races, agrees with the plain one.
+- That the compiler, the interpreter and the quizzes give each heat what the instructions mean, against a plain interpreter, and that compiling and racing never crash.
+- The rules of crawling, the senses and the recorded times, with and without replays, against a plain race that runs the whole genome.
+- That no snail beats a par, that a champion's race was never called off, and that the same snails are bred as when every one races to the end.
 - That all the junk is found, against a plain forward search, and that the marks on screen match the code that's run.
 - That children inherit junk, and that swaps alone don't make genomes grow.
-- That a seed repeats its run, on one core or on many.
+- That a seed repeats its run, on one core or on many. After `stet build`, slow/long_runs.sh checks the output of some longer runs.
 - The display, and the speed of 400 snails for 400 generations.
