@@ -1,5 +1,5 @@
 // Finds the instructions that could affect a snail's moves. The rest are junk.
-part junk_proof, quick_strip
+part junk_proof, quick_strip, quick_strip_proof
 
 import masks
 import ./instruction { Instruction, Slot, max_code_size, pace_register, slot_count, turn_register }
@@ -17,6 +17,7 @@ fn plain_strip(genome: [Instruction]) -> List<Instruction> {
     meaning.move(result, start, history) == meaning.move(genome, start, history)
   }
 
+  claim result == kept(genome, remembered(genome, outputs), genome.size)
   claim never panics
   claim terminates
 
@@ -34,22 +35,45 @@ fn plain_strip(genome: [Instruction]) -> List<Instruction> {
     same_after_ticks(genome, carried, start, history)
   }
 
+  proof only_registers_are_kept(genome, carried, genome.size)
+
   code
 }
 
 // Returns true for each instruction that's working code, and false for each that's junk.
-pub fn mark(genome: [Instruction]) -> List<Bool> { analyze(genome).0 }
+pub fn mark(genome: [Instruction]) -> List<Bool> {
+  // The marks on screen are on just the code that's run.
+  claim result.size == genome.size and marked(genome, result, genome.size) == strip(genome)
+  claim never panics
+  claim terminates
+
+  (is_working, _carried) = analyze(genome)
+  proof only_registers_are_kept(genome, _carried, genome.size)
+  proof marked_is_kept(genome, is_working, _carried, genome.size)
+  is_working
+}
+
+// The marked instructions among the first `count`.
+spec fn marked(genome: [Instruction], marks: [Bool], count: Int) -> [Instruction] {
+  if not (0 < count <= min(genome.size, marks.size)) { return [] }
+  earlier = marked(genome, marks, count - 1)
+  if marks[count - 1] { earlier + [genome[count - 1]] } else { earlier }
+}
 
 // Returns the marks, and the slots that each tick has to leave right for the move and the next
 // tick.
 fn analyze(genome: [Instruction]) -> (List<Bool>, Slots) {
   claim are_marks(result.0, genome, result.1) and is_enough(genome, result.1)
+  claim result.1 & 255 == remembered(genome, outputs)
   claim never panics
   claim terminates
 
   var is_working = List.filled(genome.size, false), carried = outputs
   loop {
+    invariant remembered(genome, carried & 255) == remembered(genome, outputs)
     decreases u32.max_value() - carried
+
+    proof same_remembered(genome, carried)
 
     // What a tick needs when it starts is what the tick before has to leave behind. That can bring
     // more code to life, so go around until nothing more is needed.

@@ -103,3 +103,8 @@ proof fn same_after_ticks(genome: [Instruction], carried: Slots, start: Values, 
     same_within_tick(genome, carried, a, b, genome.size)
   }
 }
+
+proof fn marked_is_kept(genome: [Instruction], marks: [Bool], carried: Slots, count: Int) {
+  require are_marks(marks, genome, carried), 0 <= count <= genome.size
+  claim marked(genome, marks, count) == kept(genome, carried, count)
+}
