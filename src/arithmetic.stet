@@ -3,6 +3,8 @@ import ./meaning
 import ./program { small_dividend, small_divisor }
 
 pub inline fn product(a: i16, b: i16) -> i16 {
+  claim result == meaning.calculated(:multiply, a, b)
+
   i16((i32(a) * i32(b)).clamp(i16.min_value(), i16.max_value()))
 }
 
@@ -35,6 +37,8 @@ pub inline fn small_quotient(a: i16, b: i16) -> i16 {
   claim if -small_dividend <= a <= small_dividend and -small_divisor <= b <= small_divisor {
     result == meaning.calculated(:divide, a, b)
   }
+
+  claim if -small_divisor < a < small_divisor { result == meaning.calculated(:divide, a, b) }
 
   reciprocal = reciprocals[min(u16.wrap(max(b, 0 -% b)), small_divisor)]
   dividend = (if b < 0 { 0 -% a } else { a }) <<% 2

@@ -3,7 +3,9 @@
 // Each step works out one value and puts it in a cell of its own, so no step overwrites another's
 // result. The cells are the registers as the last tick left them, the senses, the program's
 // constants, and then the steps' results.
-import ./instruction { first_constant, max_code_size, register_count, slot_count }
+import ./arithmetic
+import ./instruction { first_constant, first_sense, max_code_size, register_count, slot_count }
+import ./meaning { Senses }
 
 // An instruction leads to at most one step or one new constant.
 pub const cell_count = slot_count + max_code_size
@@ -40,3 +42,87 @@ pub inline fn Program.first_result(self) -> Size { first_constant + @constants.s
 // `divide_small` is exact for a dividend or a divisor that's no farther from 0 than these.
 pub const small_divisor = 15
 pub const small_dividend = 1023
+
+// The rest says what a program means, for one heat. It's never built.
+
+// One heat's registers.
+pub type Memory = [i16; register_count]
+
+pub const blank_memory: Memory = [0; register_count]
+
+pub spec fn Step.reads_below(self, cell: Int) -> Bool {
+  @left < cell and @right < cell and @chosen < cell and @otherwise < cell
+}
+
+// No cell is read before it's filled.
+pub spec fn Program.is_valid(self) -> Bool {
+  first = first_constant + @constants.size
+  end = first + @steps.size
+  (every at in 0..@steps.size { @steps[at].reads_below(first + at) })
+    and @pace < end
+    and @turn < end
+    and if @memory is some(sources) {
+      every register in 0..register_count { sources[register] < end }
+    } else {
+      true
+    }
+}
+
+// The small kinds have a value for any operands, even if it isn't the product or the quotient.
+pub spec fn Kind.of(self, left: i16, right: i16, chosen: i16, otherwise: i16) -> i16 {
+  opaque
+
+  match self {
+    :add => meaning.calculated(:add, left, right)
+    :subtract => meaning.calculated(:subtract, left, right)
+    :multiply => meaning.calculated(:multiply, left, right)
+    :multiply_small => left *% right
+    :divide => meaning.calculated(:divide, left, right)
+    :divide_small => arithmetic.small_quotient(left, right)
+    :minimum => min(left, right)
+    :maximum => max(left, right)
+    :choose_less => if left < right { chosen } else { otherwise }
+    :choose_equal => if left == right { chosen } else { otherwise }
+  }
+}
+
+// What a tick puts in a cell.
+pub spec fn Program.value(self, memory: Memory, senses: Senses, cell: Cell) -> i16 {
+  opaque
+
+  decreases cell
+
+  if cell < first_sense { return memory[cell] }
+  if cell < first_constant { return senses[cell - first_sense] }
+  first = first_constant + @constants.size
+  if cell < first { return @constants[cell - first_constant] }
+  if cell >= first + @steps.size { return 0 }
+  step = @steps[cell - first]
+  if not step.reads_below(cell) { return 0 }
+  step.kind.of(
+    @value(memory, senses, step.left),
+    @value(memory, senses, step.right),
+    @value(memory, senses, step.chosen),
+    @value(memory, senses, step.otherwise),
+  )
+}
+
+// The pace and the turn that a tick asks for.
+pub spec fn Program.move(self, memory: Memory, senses: Senses) -> (i16, i16) {
+  (@value(memory, senses, @pace), @value(memory, senses, @turn))
+}
+
+// The registers that a tick leaves for the next.
+pub spec fn Program.next_memory(self, memory: Memory, senses: Senses) -> Memory {
+  sources = @memory else return memory
+  [
+    @value(memory, senses, sources[0]),
+    @value(memory, senses, sources[1]),
+    @value(memory, senses, sources[2]),
+    @value(memory, senses, sources[3]),
+    @value(memory, senses, sources[4]),
+    @value(memory, senses, sources[5]),
+    @value(memory, senses, sources[6]),
+    @value(memory, senses, sources[7]),
+  ]
+}
