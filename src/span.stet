@@ -1,10 +1,15 @@
 // The least and the greatest value that a number can have. The compiler uses these to settle
 // conditions ahead of the race, and to choose cheaper arithmetic.
 import ./instruction { Operation }
+import ./meaning
 
 pub data Span { low: i16, high: i16 }
 
 pub const anything = Span { low: i16.min_value(), high: i16.max_value() }
+
+pub spec fn Span.has(self, value: i16) -> Bool { @low <= value <= @high }
+
+pub spec fn Span.is_valid(self) -> Bool { @low <= @high }
 
 pub inline fn Span.of(value: i16) -> Span { Span { low: value, high: value } }
 
@@ -22,10 +27,18 @@ pub inline fn Span.joined(self, other: Span) -> Span {
 // Covers every result of the operation, and is fixed if both operands are. A condition gives 1 if
 // it holds, and 0 if it doesn't.
 pub inline fn Span.after(operation: Operation, a: Span, b: Span) -> Span {
+  proved require a.is_valid() and b.is_valid()
+  claim result.is_valid()
+  claim every x: i16, y: i16 {
+    if a.has(x) and b.has(y) { result.has(meaning.calculated(operation, x, y)) }
+  }
+
+  claim never panics
+
   match operation {
     :add => Span { low: a.low.saturating_add(b.low), high: a.high.saturating_add(b.high) }
     :subtract => Span { low: a.low.saturating_sub(b.high), high: a.high.saturating_sub(b.low) }
-    :multiply => a.times(b.low).joined(a.times(b.high))
+    :multiply => a.times_any(b)
     :divide => a.over_any(b)
     :minimum => Span { low: min(a.low, b.low), high: min(a.high, b.high) }
     :maximum => Span { low: max(a.low, b.low), high: max(a.high, b.high) }
@@ -40,8 +53,35 @@ inline fn verdict(must_hold: Bool, may_hold: Bool) -> Span {
 
 inline fn Span.times(self, factor: i16) -> Span { between(Int(@low) * factor, Int(@high) * factor) }
 
+inline fn Span.times_any(self, factors: Span) -> Span {
+  claim result.is_valid()
+  claim every x: i16, y: i16 {
+    if @has(x) and factors.has(y) { result.has(meaning.calculated(:multiply, x, y)) }
+  } by {
+    product_is_between(x, y, factors.low, factors.high)
+    product_is_between(factors.low, x, @low, @high)
+    product_is_between(factors.high, x, @low, @high)
+  }
+
+  @times(factors.low).joined(@times(factors.high))
+}
+
 // The quotients are farthest from 0 at the divisors that are nearest to it.
 inline fn Span.over_any(self, divisors: Span) -> Span {
+  proved require divisors.is_valid() and @is_valid()
+  claim result.is_valid()
+  claim every x: i16, y: i16 {
+    if @has(x) and divisors.has(y) { result.has(meaning.calculated(:divide, x, y)) }
+  } by {
+    if divisors.low > 0 or divisors.high < 0 {
+      quotient_is_between_divisors(x, y, divisors.low, divisors.high)
+      quotient_is_between_dividends(x, divisors.low, @low, @high)
+      quotient_is_between_dividends(x, divisors.high, @low, @high)
+    } else if y != 0 {
+      quotient_is_no_larger(x, y)
+    }
+  }
+
   if divisors.low > 0 or divisors.high < 0 {
     return @over(divisors.low).joined(@over(divisors.high))
   }
@@ -62,4 +102,28 @@ inline fn between(one: Int, other: Int) -> Span {
     low: i16(min(one, other).clamp(i16.min_value(), i16.max_value())),
     high: i16(max(one, other).clamp(i16.min_value(), i16.max_value())),
   }
+}
+
+spec fn is_between(value: Int, one: Int, other: Int) -> Bool {
+  min(one, other) <= value <= max(one, other)
+}
+
+proof fn product_is_between(x: Int, y: Int, low: Int, high: Int) {
+  require low <= y <= high
+  claim is_between(x * y, x * low, x * high)
+}
+
+proof fn quotient_is_between_dividends(x: Int, y: Int, low: Int, high: Int) {
+  require low <= x <= high, y != 0
+  claim is_between(x / y, low / y, high / y)
+}
+
+proof fn quotient_is_between_divisors(x: Int, y: Int, low: Int, high: Int) {
+  require low <= y <= high, low > 0 or high < 0
+  claim is_between(x / y, x / low, x / high)
+}
+
+proof fn quotient_is_no_larger(x: Int, y: Int) {
+  require y != 0
+  claim is_between(x / y, 0, if y > 0 { x } else { -x })
 }
