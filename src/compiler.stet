@@ -3,41 +3,96 @@
 // Evolved code is full of sums of constants, conditions that always hold and values that are worked
 // out twice. The compiler follows one tick, and notes which value each register holds and what span
 // it lies in. It then keeps only the values that a move depends on.
+part compiler_proof
+
 import ./instruction {
   Instruction, Operation, constants, first_constant, first_sense, max_code_size, pace_register,
   register_count, sense_count, slot_count, turn_register,
 }
+import ./meaning { Senses, Values }
 import ./program { Cell, Kind, Program, Step, cell_count, small_dividend, small_divisor }
 import ./span { Span }
 
 // The program is only right for senses that stay within these spans.
 pub fn compile(code: [Instruction], senses: [Span; sense_count]) -> Program {
   require code.size <= max_code_size
+  proved require every sense in senses { sense.is_valid() }
 
   var tick = Tick {}
   tick.start(senses)
-  var held = held_at_start(code), first_condition = 0
-  for at, instruction in code {
-    if instruction.is_condition() { continue }
-    var value =
-      tick.calculate(instruction.operation(), held[instruction.left()], held[instruction.right()])
-    for condition in code[first_condition..at] {
-      (left, right) = (held[condition.left()], held[condition.right()])
-      value = tick.choose(condition.operation(), left, right, value, held[instruction.target()])
-    }
+  held = tick.follow(code, held_at_start(code))
+  tick.program(held)
+}
 
+// The value that each slot holds.
+type Held = [Cell; slot_count]
+
+// Adds the code's values, and returns those that the slots are left with.
+inline fn Tick.follow(edit self, code: [Instruction], at_start: Held) -> Held {
+  proved require @is_sound() and @has_all(at_start) and @size + code.size <= cell_count
+  claim @extends(old self, code.size) and @has_all(result) and @follows(code, at_start, result)
+  claim never panics
+  claim terminates
+
+  var held = at_start, first_condition = 0
+  for at, instruction in code {
+    invariant 0 <= first_condition <= at and is_chain(code, first_condition, at)
+    invariant @extends(old self, first_condition) and @has_all(held)
+    invariant @follows(code[..first_condition], at_start, held)
+
+    if instruction.is_condition() { continue }
+    spec before = self
+    conditions = code[first_condition..at]
+    value = @assigned(instruction, conditions, held)
+    proof follows_assignment(before, self, code, first_condition, at, at_start, held, value)
     held[instruction.target()] = value
     first_condition = at + 1
   }
 
-  tick.program(held)
+  proof follows_to_end(self, code, first_condition, at_start, held)
+  held
+}
+
+// Returns the value that an assignment leaves in its target, if it has these conditions.
+inline fn Tick.assigned(
+  edit self,
+  assignment: Instruction,
+  conditions: [Instruction],
+  held: Held,
+) -> Cell {
+  proved require @is_sound() and @has_all(held) and @size + conditions.size < cell_count
+  proved require not assignment.is_condition() and every test in conditions { test.is_condition() }
+  claim @extends(old self, conditions.size + 1) and result < @size
+  claim every cells: Cells {
+    if @fits(cells) {
+      cells[result] == assigned_in(cells, held, assignment, conditions)
+    }
+  }
+
+  claim never panics
+  claim terminates
+
+  var value = @calculate(assignment.operation(), held[assignment.left()], held[assignment.right()])
+  for done, condition in conditions {
+    invariant @extends(old self, done + 1) and value < @size
+    invariant every cells: Cells {
+      if @fits(cells) {
+        cells[value] == assigned_in(cells, held, assignment, conditions[..done])
+      }
+    }
+
+    (left, right) = (held[condition.left()], held[condition.right()])
+    value = @choose(condition.operation(), left, right, value, held[assignment.target()])
+  }
+
+  value
 }
 
 const zero = Cell(first_constant + (constants.find(0) else panic("0 is a constant")))
 
 // Returns the value that each slot holds when a tick starts. A register that's never written is 0.
-inline fn held_at_start(code: [Instruction]) -> [Cell; slot_count] {
-  var written: u32 = 0, held: [Cell; slot_count] = [0; slot_count]
+inline fn held_at_start(code: [Instruction]) -> Held {
+  var written: u32 = 0, held: Held = [0; slot_count]
   for instruction in code {
     written |= u32(Int(not instruction.is_condition())) << instruction.target()
   }
@@ -66,6 +121,9 @@ type Tick {
 }
 
 inline fn Tick.start(edit self, senses: [Span; sense_count]) {
+  proved require self == Tick {} and every sense in senses { sense.is_valid() }
+  claim @is_sound() and @size == slot_count and @has_slots(senses)
+
   for register in 0..register_count { @spans[register] = span.anything }
   for at, sense in senses { @spans[first_sense + at] = sense }
   for at, constant in constants {
@@ -75,6 +133,16 @@ inline fn Tick.start(edit self, senses: [Span; sense_count]) {
 }
 
 inline fn Tick.calculate(edit self, operation: Operation, left: Cell, right: Cell) -> Cell {
+  proved require @has_room() and left < @size and right < @size and not operation.is_condition
+  claim @extends(old self, 1) and result < @size
+  claim every cells: Cells {
+    if @fits(cells) {
+      cells[result] == meaning.calculated(operation, cells[left], cells[right])
+    }
+  }
+
+  claim never panics
+
   (a, b) = (@spans[left], @spans[right])
   result = Span.after(operation, a, b)
   if result.is_fixed() { return @constant(result.low) }
@@ -98,6 +166,7 @@ inline fn Tick.calculate(edit self, operation: Operation, left: Cell, right: Cel
     :if_less | :if_equal => panic("a condition has no value of its own")
   }
 
+  proof kind_is_right(kind, operation, a, b, @spans[unused], result)
   @add(Step { kind, left, right, chosen: unused, otherwise: unused }, result)
 }
 
@@ -115,6 +184,18 @@ inline fn Tick.choose(
   chosen: Cell,
   otherwise: Cell,
 ) -> Cell {
+  proved require @has_room() and condition.is_condition
+  proved require left < @size and right < @size and chosen < @size and otherwise < @size
+  claim @extends(old self, 1) and result < @size
+  claim every cells: Cells {
+    if @fits(cells) {
+      holds = meaning.calculated(condition, cells[left], cells[right]) == 1
+      cells[result] == cells[if holds { chosen } else { otherwise }]
+    }
+  }
+
+  claim never panics
+
   if left == right {
     return if condition is :if_equal { chosen } else { otherwise }
   }
@@ -129,6 +210,15 @@ inline fn Tick.choose(
   var step = Step { kind, left, right, chosen, otherwise }
   if test_alike(@steps[chosen], step) { step.chosen = @steps[chosen].chosen }
   if test_alike(@steps[otherwise], step) { step.otherwise = @steps[otherwise].otherwise }
+  prove step.reads_below(@size)
+  prove every cells: Cells {
+    if @fits(cells) {
+      holds = meaning.calculated(condition, cells[left], cells[right]) == 1
+      cells[if holds { step.chosen } else { step.otherwise }]
+        == cells[if holds { chosen } else { otherwise }]
+    }
+  }
+
   if step.chosen == step.otherwise { return step.chosen }
 
   result = @spans[step.chosen].joined(@spans[step.otherwise])
@@ -140,26 +230,47 @@ inline fn test_alike(a: Step, b: Step) -> Bool {
 }
 
 inline fn Tick.constant(edit self, value: i16) -> Cell {
+  proved require @has_room()
+  claim @extends(old self, 1) and result < @size
+  claim every cells: Cells {
+    if @fits(cells) { cells[result] == value }
+  }
+
+  claim never panics
+
   at = bucket(u64.wrap(value))
   if not @spans[@recent[at]].is_just(value) { @recent[at] = @push(no_step, Span.of(value)) }
   @recent[at]
 }
 
-inline fn Tick.add(edit self, step: Step, result: Span) -> Cell {
+inline fn Tick.add(edit self, step: Step, bounds: Span) -> Cell {
+  proved require @has_room() and @can_add(step, bounds, @size) and not bounds.is_fixed()
+  claim @extends(old self, 1) and result < @size
+  claim every cells: Cells {
+    if @fits(cells) { cells[result] == step_in(cells, step) }
+  }
+
+  claim never panics
+
   operands =
     u64(step.left) | u64(step.right) << 16 | u64(step.chosen) << 32 | u64(step.otherwise) << 48
   at = bucket(operands +% (u64(Int(step.kind)) << 10))
   known = @recent[at]
-  if known < slot_count or @steps[known] != step or @spans[known] != result {
-    @recent[at] = @push(step, result)
+  if known < slot_count or @steps[known] != step or @spans[known] != bounds {
+    @recent[at] = @push(step, bounds)
   }
 
   @recent[at]
 }
 
-inline fn Tick.push(edit self, step: Step, result: Span) -> Cell {
+inline fn Tick.push(edit self, step: Step, bounds: Span) -> Cell {
+  proved require @has_room() and @can_add(step, bounds, @size)
+  claim @extends(old self, 1) and result == old @size and @size == old @size + 1
+  claim @steps[result] == step and @spans[result] == bounds
+  claim never panics
+
   cell = Cell(@size)
-  (@steps[cell], @spans[cell]) = (step, result)
+  (@steps[cell], @spans[cell]) = (step, bounds)
   @size += 1
   cell
 }
@@ -168,11 +279,7 @@ inline fn bucket(key: u64) -> Size { Int((key *% 0x9e37_79b9_7f4a_7c15) >> (64 -
 
 // Marks the values that a move depends on, in this tick or a later one. Returns a bit for each
 // register that has to be remembered.
-inline fn Tick.mark_needs(
-  self,
-  held: [Cell; slot_count],
-  edit is_needed: [Bool; cell_count],
-) -> u32 {
+inline fn Tick.mark_needs(self, held: Held, edit is_needed: [Bool; cell_count]) -> u32 {
   var remembered: u32 = 0
   (is_needed[held[pace_register]], is_needed[held[turn_register]]) = (true, true)
   loop {
@@ -198,7 +305,7 @@ inline fn Tick.mark_needs(
 }
 
 // Keeps the values that are needed, and gives them cells with no gaps.
-inline fn Tick.program(self, held: [Cell; slot_count]) -> Program {
+inline fn Tick.program(self, held: Held) -> Program {
   var is_needed = [false; cell_count]
   remembered = @mark_needs(held, edit is_needed)
 
