@@ -3,25 +3,33 @@
 // Evolved code is full of sums of constants, conditions that always hold and values that are worked
 // out twice. The compiler follows one tick, and notes which value each register holds and what span
 // it lies in. It then keeps only the values that a move depends on.
-part compiler_proof
+part compiler_proof, layout_proof
 
 import ./instruction {
   Instruction, Operation, constants, first_constant, first_sense, max_code_size, pace_register,
   register_count, sense_count, slot_count, turn_register,
 }
 import ./meaning { Senses, Values }
-import ./program { Cell, Kind, Program, Step, cell_count, small_dividend, small_divisor }
+import ./program { Cell, Kind, Memory, Program, Step, cell_count, small_dividend, small_divisor }
 import ./span { Span }
 
 // The program is only right for senses that stay within these spans.
 pub fn compile(code: [Instruction], senses: [Span; sense_count]) -> Program {
   require code.size <= max_code_size
   proved require every sense in senses { sense.is_valid() }
+  claim result.is_valid() and result.acts_like(code, senses)
+  claim never panics
+  claim terminates
 
   var tick = Tick {}
   tick.start(senses)
-  held = tick.follow(code, held_at_start(code))
-  tick.program(held)
+  at_start = held_at_start(code)
+  held = tick.follow(code, at_start)
+  var is_needed = [false; cell_count]
+  remembered = tick.mark_needs(held, edit is_needed)
+  compiled = tick.program(held, is_needed, remembered)
+  proof same_moves(tick, code, senses, at_start, held, is_needed, compiled)
+  compiled
 }
 
 // The value that each slot holds.
@@ -92,13 +100,21 @@ const zero = Cell(first_constant + (constants.find(0) else panic("0 is a constan
 
 // Returns the value that each slot holds when a tick starts. A register that's never written is 0.
 inline fn held_at_start(code: [Instruction]) -> Held {
+  claim is_start(code, result)
+
   var written: u32 = 0, held: Held = [0; slot_count]
-  for instruction in code {
+  for at, instruction in code {
+    invariant every earlier in 0..at {
+      code[earlier].is_condition() or (written >> code[earlier].target()) & 1 == 1
+    }
+
     written |= u32(Int(not instruction.is_condition())) << instruction.target()
   }
 
   for slot in 0..slot_count { held[slot] = Cell(slot) }
   for register in 0..register_count {
+    invariant is_start(code, held)
+
     held[register] = if (written >> register) & 1 == 1 { Cell(register) } else { zero }
   }
 
@@ -277,24 +293,48 @@ inline fn Tick.push(edit self, step: Step, bounds: Span) -> Cell {
 
 inline fn bucket(key: u64) -> Size { Int((key *% 0x9e37_79b9_7f4a_7c15) >> (64 - bucket_bits)) }
 
+// For each value, whether the program keeps it.
+type Needs = [Bool; cell_count]
+
 // Marks the values that a move depends on, in this tick or a later one. Returns a bit for each
 // register that has to be remembered.
-inline fn Tick.mark_needs(self, held: Held, edit is_needed: [Bool; cell_count]) -> u32 {
+inline fn Tick.mark_needs(self, held: Held, edit is_needed: Needs) -> u32 {
+  proved require @is_sound() and @has_all(held)
+  claim @is_closed(held, is_needed) and are_remembered(result, is_needed)
+  claim never panics
+  claim terminates
+
   var remembered: u32 = 0
   (is_needed[held[pace_register]], is_needed[held[turn_register]]) = (true, true)
   loop {
+    invariant is_needed[held[pace_register]] and is_needed[held[turn_register]]
+    invariant remembered < 256 and keeps_memory(remembered, held, is_needed)
     decreases u32.max_value() - remembered
 
+    spec at_first = is_needed
     for cell in reverse slot_count..@size {
+      invariant includes(is_needed, at_first) and @has_operands(is_needed, cell)
+
       // Reading the first slot's lack of a step is quicker than a branch.
       step = @steps[if is_needed[cell] { cell } else { 0 }]
+      prove step.reads_below(cell)
       (is_needed[step.left], is_needed[step.right]) = (true, true)
       (is_needed[step.chosen], is_needed[step.otherwise]) = (true, true)
     }
 
     before = remembered
+    spec swept = is_needed
     for register in 0..register_count {
+      invariant includes(is_needed, swept) and keeps_memory(remembered, held, is_needed)
+      invariant remembered < 256 and remembered & before == before
+      invariant if remembered == before {
+        includes(swept, is_needed) and every earlier in 0..register {
+          not is_needed[earlier] or has_register(before, earlier)
+        }
+      }
+
       if is_needed[register] {
+        proof adds_register(remembered, before, register)
         remembered |= u32(1) << register
         is_needed[held[register]] = true
       }
@@ -305,40 +345,77 @@ inline fn Tick.mark_needs(self, held: Held, edit is_needed: [Bool; cell_count]) 
 }
 
 // Keeps the values that are needed, and gives them cells with no gaps.
-inline fn Tick.program(self, held: Held) -> Program {
-  var is_needed = [false; cell_count]
-  remembered = @mark_needs(held, edit is_needed)
+inline fn Tick.program(self, held: Held, is_needed: Needs, remembered: u32) -> Program {
+  proved require @is_sound() and @has_constants() and @has_all(held)
+  proved require @is_closed(held, is_needed) and are_remembered(remembered, is_needed)
+  claim result.is_valid() and @is_laid_out(held, is_needed, result)
+  claim never panics
+  claim terminates
 
   var fixed: [Cell; cell_count] = [0; cell_count], varying: [Cell; cell_count] = [0; cell_count]
   var fixed_count = 0, varying_count = 0
   for cell in first_constant..@size {
+    invariant 0 <= fixed_count and 0 <= varying_count
+    invariant fixed_count + varying_count <= cell - first_constant
+    invariant @lists(is_needed, true, cell, fixed, fixed_count)
+    invariant @lists(is_needed, false, cell, varying, varying_count)
+
+    spec (fixed_before, varying_before) = (fixed, varying)
     (fixed[fixed_count], varying[varying_count]) = (Cell(cell), Cell(cell))
+    proof lists_one_more(self, is_needed, true, cell, fixed_before, fixed_count, fixed)
+    proof lists_one_more(self, is_needed, false, cell, varying_before, varying_count, varying)
     fixed_count += Int(is_needed[cell] & @spans[cell].is_fixed())
     varying_count += Int(is_needed[cell] & (not @spans[cell].is_fixed()))
   }
 
   var renamed: [Cell; cell_count] = [0; cell_count]
   for slot in 0..first_constant { renamed[slot] = Cell(slot) }
+  proof none_are_renamed(self, is_needed, renamed)
   values = List.filled_by(fixed_count, at => {
+    invariant @has_renamed(is_needed, renamed, first_constant + at)
+
+    spec before = renamed
     renamed[fixed[at]] = Cell(first_constant + at)
+    proof renames_one_more(self, is_needed, before, fixed[at], renamed)
     @spans[fixed[at]].low
   })
 
+  prove every at in 0..fixed_count { values[at] == @spans[fixed[at]].low }
   steps = List.filled_by(varying_count, at => {
+    invariant @has_renamed(is_needed, renamed, first_constant + fixed_count + at)
+
+    spec before = renamed
     renamed[varying[at]] = Cell(first_constant + fixed_count + at)
+    proof renames_one_more(self, is_needed, before, varying[at], renamed)
+    proof operands_come_first(self, held, is_needed, varying[at])
     step = @steps[varying[at]]
-    Step {
+    moved = Step {
       kind: step.kind,
       left: renamed[step.left],
       right: renamed[step.right],
       chosen: renamed[step.chosen],
       otherwise: renamed[step.otherwise],
     }
+
+    prove @is_moved(is_needed, step, moved)
+    moved
   })
 
+  prove every at in 0..varying_count { @is_moved(is_needed, @steps[varying[at]], steps[at]) }
+  proof all_are_renamed(self, is_needed, renamed)
   var memory: [Cell; register_count] = [0; register_count]
   for register in 0..register_count {
+    invariant every done in 0..register_count {
+      memory[done] == if done < register and is_needed[done] { renamed[held[done]] } else { 0 }
+    }
+
     if (remembered >> register) & 1 == 1 { memory[register] = renamed[held[register]] }
+  }
+
+  prove every at in 0..varying_count {
+    steps[at].reads_below(first_constant + fixed_count + at)
+  } by {
+    operands_come_first(self, held, is_needed, varying[at])
   }
 
   Program {

@@ -1,7 +1,8 @@
 // What a program means, for one heat, an instruction at a time and in exact arithmetic. This is
 // never built. Division and the plain stripping of junk are proved against it.
 import ./instruction {
-  Instruction, Operation, first_sense, pace_register, sense_count, slot_count, turn_register,
+  Instruction, Operation, constants, first_constant, first_sense, pace_register, sense_count,
+  slot_count, turn_register,
 }
 
 pub type Values = [i16; slot_count]
@@ -57,6 +58,17 @@ pub spec fn sensed(values: Values, senses: Senses) -> Values {
   var updated = values
   for at in 0..sense_count { updated[first_sense + at] = senses[at] }
   updated
+}
+
+// The slots when a heat starts.
+pub spec fn fresh() -> Values {
+  claim every slot in 0..slot_count {
+    result[slot] == if slot < first_constant { 0 } else { constants[slot - first_constant] }
+  }
+
+  var values: Values = [0; slot_count]
+  for at in 0..constants.size { values[first_constant + at] = constants[at] }
+  values
 }
 
 // The slots after a tick for each item of the history.

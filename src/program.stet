@@ -4,8 +4,11 @@
 // result. The cells are the registers as the last tick left them, the senses, the program's
 // constants, and then the steps' results.
 import ./arithmetic
-import ./instruction { first_constant, first_sense, max_code_size, register_count, slot_count }
+import ./instruction {
+  Instruction, first_constant, first_sense, max_code_size, register_count, sense_count, slot_count,
+}
 import ./meaning { Senses }
+import ./span { Span }
 
 // An instruction leads to at most one step or one new constant.
 pub const cell_count = slot_count + max_code_size
@@ -125,4 +128,25 @@ pub spec fn Program.next_memory(self, memory: Memory, senses: Senses) -> Memory 
     @value(memory, senses, sources[6]),
     @value(memory, senses, sources[7]),
   ]
+}
+
+// The registers after a tick for each item of the history.
+pub spec fn Program.memory_after(self, history: [Senses]) -> Memory {
+  senses = history.last() else return blank_memory
+  @next_memory(@memory_after(history[..history.size - 1]), senses)
+}
+
+// The pace and the turn in the history's last tick.
+pub spec fn Program.last_move(self, history: [Senses]) -> (i16, i16) {
+  senses = history.last() else return (0, 0)
+  @move(@memory_after(history[..history.size - 1]), senses)
+}
+
+// It makes the code's moves, for any number of ticks, while the senses stay within these spans.
+pub spec fn Program.acts_like(self, code: [Instruction], spans: [Span; sense_count]) -> Bool {
+  every history: List<Senses> {
+    if every senses in history { span.are_within(senses, spans) } {
+      @last_move(history) == meaning.move(code, meaning.fresh(), history)
+    }
+  }
 }

@@ -1,7 +1,7 @@
 // The least and the greatest value that a number can have. The compiler uses these to settle
 // conditions ahead of the race, and to choose cheaper arithmetic.
-import ./instruction { Operation }
-import ./meaning
+import ./instruction { Operation, sense_count }
+import ./meaning { Senses }
 
 pub data Span { low: i16, high: i16 }
 
@@ -10,6 +10,10 @@ pub const anything = Span { low: i16.min_value(), high: i16.max_value() }
 pub spec fn Span.has(self, value: i16) -> Bool { @low <= value <= @high }
 
 pub spec fn Span.is_valid(self) -> Bool { @low <= @high }
+
+pub spec fn are_within(senses: Senses, spans: [Span; sense_count]) -> Bool {
+  every at in 0..sense_count { spans[at].has(senses[at]) }
+}
 
 pub inline fn Span.of(value: i16) -> Span { Span { low: value, high: value } }
 

@@ -1,0 +1,521 @@
+// Why the program makes the code's moves. It keeps each value that a move depends on, in a new
+// cell, and remembers the registers that those values read.
+part of compiler
+
+spec fn has_register(set: u32, register: Int) -> Bool {
+  0 <= register < register_count and (set >> register) & 1 == 1
+}
+
+proof fn adds_register(set: u32, earlier: u32, register: Int) {
+  require 0 <= register < register_count, set < 256, set & earlier == earlier
+
+  spec more = set | u32(1) << register
+  claim every other in 0..register_count {
+    has_register(more, other) == (other == register or has_register(set, other))
+  }
+
+  claim more < 256 and more & earlier == earlier
+  claim if more == earlier { set == earlier and has_register(earlier, register) }
+}
+
+spec fn includes(more: Needs, fewer: Needs) -> Bool {
+  every cell in 0..cell_count { more[cell] or not fewer[cell] }
+}
+
+spec fn keeps_memory(remembered: u32, held: Held, is_needed: Needs) -> Bool {
+  every register in 0..register_count {
+    if has_register(remembered, register) { is_needed[register] and is_needed[held[register]] }
+  }
+}
+
+spec fn are_remembered(remembered: u32, is_needed: Needs) -> Bool {
+  every register in 0..register_count { has_register(remembered, register) == is_needed[register] }
+}
+
+// Each needed value from this one on has its operands.
+spec fn Tick.has_operands(self, is_needed: Needs, from: Int) -> Bool {
+  every cell in max(from, slot_count)..min(@size, cell_count) {
+    step = @steps[cell]
+    if is_needed[cell] {
+      is_needed[step.left]
+        and is_needed[step.right]
+        and is_needed[step.chosen]
+        and is_needed[step.otherwise]
+    }
+  }
+}
+
+// The move is needed, and so is all that a needed value depends on.
+spec fn Tick.is_closed(self, held: Held, is_needed: Needs) -> Bool {
+  is_needed[held[pace_register]]
+    and is_needed[held[turn_register]]
+    and @has_operands(is_needed, slot_count)
+    and every register in 0..register_count {
+      if is_needed[register] { is_needed[held[register]] }
+    }
+}
+
+// It becomes one of the program's constants if `fixed` is true, and otherwise one of its steps.
+spec fn Tick.keeps(self, is_needed: Needs, fixed: Bool, cell: Int) -> Bool {
+  first_constant <= cell < min(@size, cell_count)
+    and is_needed[cell]
+    and @spans[cell].is_fixed() == fixed
+}
+
+// How many such values come before this one.
+spec fn Tick.rank(self, is_needed: Needs, fixed: Bool, cell: Int) -> Int {
+  decreases cell
+  claim result >= 0
+
+  if cell <= first_constant { return 0 }
+  @rank(is_needed, fixed, cell - 1) + if @keeps(is_needed, fixed, cell - 1) { 1 } else { 0 }
+}
+
+proof fn ranks_rise(tick: Tick, is_needed: Needs, fixed: Bool, cell: Int, later: Int) {
+  require cell < later
+  decreases later - cell
+  claim tick.rank(is_needed, fixed, cell) + Int(tick.keeps(is_needed, fixed, cell))
+    <= tick.rank(is_needed, fixed, later)
+
+  if cell < later - 1 { ranks_rise(tick, is_needed, fixed, cell, later - 1) }
+}
+
+// The first `count` of the cells are such values, up to `end`.
+spec fn Tick.lists(
+  self,
+  is_needed: Needs,
+  fixed: Bool,
+  end: Int,
+  cells: [Cell; cell_count],
+  count: Int,
+) -> Bool {
+  count == @rank(is_needed, fixed, end)
+    and count <= cell_count
+    and (every at in 0..count {
+      @keeps(is_needed, fixed, cells[at]) and @rank(is_needed, fixed, cells[at]) == at
+    })
+    and every cell in first_constant..end {
+      if @keeps(is_needed, fixed, cell) {
+        @rank(is_needed, fixed, cell) < count and cells[@rank(is_needed, fixed, cell)] == cell
+      }
+    }
+}
+
+proof fn lists_one_more(
+  tick: Tick,
+  is_needed: Needs,
+  fixed: Bool,
+  cell: Int,
+  before: [Cell; cell_count],
+  count: Int,
+  after: [Cell; cell_count],
+) {
+  require first_constant <= cell, 0 <= count < cell_count, after[count] == cell
+  require tick.lists(is_needed, fixed, cell, before, count)
+  require every at in 0..count { after[at] == before[at] }
+  claim tick.lists(
+    is_needed,
+    fixed,
+    cell + 1,
+    after,
+    count + Int(tick.keeps(is_needed, fixed, cell)),
+  )
+}
+
+// Where a needed value is in the program.
+spec fn Tick.place(self, is_needed: Needs, cell: Cell) -> Int {
+  if cell < first_constant { return cell }
+  if @spans[cell].is_fixed() { return first_constant + @rank(is_needed, true, cell) }
+  first_constant + @rank(is_needed, true, @size) + @rank(is_needed, false, cell)
+}
+
+spec fn Tick.program_size(self, is_needed: Needs) -> Int {
+  first_constant + @rank(is_needed, true, @size) + @rank(is_needed, false, @size)
+}
+
+spec fn Tick.has_place(self, is_needed: Needs, cell: Cell) -> Bool {
+  cell < @size and is_needed[cell]
+}
+
+proof fn places_differ(tick: Tick, is_needed: Needs, a: Cell, b: Cell) {
+  require tick.has_place(is_needed, a), tick.has_place(is_needed, b), a < b
+  claim tick.place(is_needed, a) != tick.place(is_needed, b)
+  claim if b >= first_constant and not tick.spans[b].is_fixed() {
+    tick.place(is_needed, a) < tick.place(is_needed, b)
+  }
+
+  ranks_rise(tick, is_needed, tick.spans[a].is_fixed(), a, b)
+  ranks_rise(tick, is_needed, true, a, tick.size)
+  ranks_rise(tick, is_needed, true, b, tick.size)
+}
+
+// Each value whose place is below `end` has been given it.
+spec fn Tick.has_renamed(self, is_needed: Needs, renamed: [Cell; cell_count], end: Int) -> Bool {
+  every cell: Cell {
+    if @has_place(is_needed, cell) and @place(is_needed, cell) < end {
+      renamed[cell] == @place(is_needed, cell)
+    }
+  }
+}
+
+proof fn none_are_renamed(tick: Tick, is_needed: Needs, renamed: [Cell; cell_count]) {
+  require every slot in 0..first_constant { renamed[slot] == slot }
+  claim tick.has_renamed(is_needed, renamed, first_constant)
+}
+
+proof fn renames_one_more(
+  tick: Tick,
+  is_needed: Needs,
+  before: [Cell; cell_count],
+  cell: Cell,
+  after: [Cell; cell_count],
+) {
+  spec place = tick.place(is_needed, cell)
+
+  require tick.has_place(is_needed, cell), tick.has_renamed(is_needed, before, place)
+  require every other in 0..cell_count {
+    after[other] == if other == cell { place } else { before[other] }
+  }
+
+  claim tick.has_renamed(is_needed, after, place + 1)
+
+  prove every other: Cell {
+    if tick.has_place(is_needed, other) and other != cell { tick.place(is_needed, other) != place }
+  } by {
+    places_differ(tick, is_needed, min(cell, other), max(cell, other))
+  }
+}
+
+proof fn all_are_renamed(tick: Tick, is_needed: Needs, renamed: [Cell; cell_count]) {
+  require tick.has_renamed(is_needed, renamed, tick.program_size(is_needed))
+  claim every cell: Cell {
+    if tick.has_place(is_needed, cell) {
+      renamed[cell] == tick.place(is_needed, cell) and renamed[cell] < tick.program_size(is_needed)
+    }
+  } by {
+    ranks_rise(tick, is_needed, tick.spans[cell].is_fixed(), cell, tick.size)
+  }
+}
+
+spec fn Tick.comes_first(self, is_needed: Needs, operand: Cell, cell: Cell) -> Bool {
+  operand < cell
+    and @has_place(is_needed, operand)
+    and @place(is_needed, operand) < @place(is_needed, cell)
+}
+
+proof fn operands_come_first(tick: Tick, held: Held, is_needed: Needs, cell: Cell) {
+  require tick.is_sound(), tick.is_closed(held, is_needed), tick.keeps(is_needed, false, cell)
+  require cell >= slot_count
+
+  spec step = tick.steps[cell]
+  claim tick.comes_first(is_needed, step.left, cell)
+  claim tick.comes_first(is_needed, step.right, cell)
+  claim tick.comes_first(is_needed, step.chosen, cell)
+  claim tick.comes_first(is_needed, step.otherwise, cell)
+
+  prove step.reads_below(cell)
+  places_differ(tick, is_needed, step.left, cell)
+  places_differ(tick, is_needed, step.right, cell)
+  places_differ(tick, is_needed, step.chosen, cell)
+  places_differ(tick, is_needed, step.otherwise, cell)
+}
+
+spec fn Tick.is_moved(self, is_needed: Needs, step: Step, moved: Step) -> Bool {
+  moved.kind == step.kind
+    and moved.left == @place(is_needed, step.left)
+    and moved.right == @place(is_needed, step.right)
+    and moved.chosen == @place(is_needed, step.chosen)
+    and moved.otherwise == @place(is_needed, step.otherwise)
+}
+
+spec fn Tick.has_values(self, is_needed: Needs, compiled: Program) -> Bool {
+  compiled.constants.size == @rank(is_needed, true, @size)
+    and (every cell: Cell {
+      at = @rank(is_needed, true, cell)
+      if @keeps(is_needed, true, cell) {
+        at < compiled.constants.size and compiled.constants[at] == @spans[cell].low
+      }
+    })
+    and every cell: Cell {
+      at = @rank(is_needed, false, cell)
+      if @keeps(is_needed, false, cell) {
+        at < compiled.steps.size and @is_moved(is_needed, @steps[cell], compiled.steps[at])
+      }
+    }
+}
+
+spec fn Tick.is_laid_out(self, held: Held, is_needed: Needs, compiled: Program) -> Bool {
+  @has_values(is_needed, compiled)
+    and compiled.pace == @place(is_needed, held[pace_register])
+    and compiled.turn == @place(is_needed, held[turn_register])
+    and every register in 0..register_count {
+      if is_needed[register] {
+        compiled.memory is some(sources) and sources[register] == @place(is_needed, held[register])
+      }
+    }
+}
+
+// A value's number, in a tick that starts with these slots.
+spec fn Tick.number(self, start: Values, cell: Cell) -> i16 {
+  opaque
+
+  decreases cell
+
+  if cell < slot_count { return start[cell] }
+  step = @steps[cell]
+  if @spans[cell].is_fixed() or not step.reads_below(cell) { return @spans[cell].low }
+  step.kind.of(
+    @number(start, step.left),
+    @number(start, step.right),
+    @number(start, step.chosen),
+    @number(start, step.otherwise),
+  )
+}
+
+spec fn Tick.numbers(self, start: Values) -> Cells {
+  opaque
+
+  claim every cell in 0..cell_count { result[cell] == @number(start, Cell(cell)) }
+
+  var cells: Cells = [0; cell_count]
+  for cell in 0..cell_count { cells[cell] = @number(start, Cell(cell)) }
+  cells
+}
+
+spec fn Tick.allows(self, start: Values) -> Bool {
+  every slot in 0..slot_count { @spans[slot].has(start[slot]) }
+}
+
+proof fn number_is_in_span(tick: Tick, start: Values, cell: Cell) {
+  require tick.is_sound(), tick.allows(start), cell < tick.size
+  decreases cell
+  claim tick.spans[cell].has(tick.number(start, cell))
+
+  unfold tick.number(start, cell)
+  step = tick.steps[cell]
+  prove tick.can_add(step, tick.spans[cell], cell)
+  if tick.has_step(cell) {
+    number_is_in_span(tick, start, step.left)
+    number_is_in_span(tick, start, step.right)
+    number_is_in_span(tick, start, step.chosen)
+    number_is_in_span(tick, start, step.otherwise)
+  }
+}
+
+proof fn numbers_fit(tick: Tick, start: Values) {
+  require tick.is_sound(), tick.allows(start)
+  claim tick.fits(tick.numbers(start))
+
+  cells = tick.numbers(start)
+  prove every cell in 0..tick.size {
+    tick.spans[cell].has(cells[cell])
+      and (not tick.has_step(cell) or cells[cell] == step_in(cells, tick.steps[cell]))
+  } by {
+    number_is_in_span(tick, start, Cell(cell))
+    prove tick.can_add(tick.steps[cell], tick.spans[cell], cell)
+    unfold tick.number(start, Cell(cell))
+  }
+}
+
+// The program has these senses, and the registers that it needs.
+spec fn starts_alike(is_needed: Needs, memory: Memory, senses: Senses, start: Values) -> Bool {
+  every slot in 0..first_constant {
+    if slot >= first_sense {
+      start[slot] == senses[slot - first_sense]
+    } else {
+      not is_needed[slot] or start[slot] == memory[slot]
+    }
+  }
+}
+
+proof fn same_value(
+  tick: Tick,
+  held: Held,
+  is_needed: Needs,
+  compiled: Program,
+  memory: Memory,
+  senses: Senses,
+  start: Values,
+  cell: Cell,
+  place: Cell,
+) {
+  require tick.is_sound(), tick.has_constants(), tick.is_closed(held, is_needed)
+  require tick.has_values(is_needed, compiled)
+  require tick.allows(start), starts_alike(is_needed, memory, senses, start)
+  require tick.has_place(is_needed, cell), place == tick.place(is_needed, cell)
+  decreases cell
+  claim compiled.value(memory, senses, place) == tick.number(start, cell)
+
+  unfold tick.number(start, cell)
+  unfold compiled.value(memory, senses, place)
+  if tick.keeps(is_needed, false, cell) {
+    operands_come_first(tick, held, is_needed, cell)
+    (step, moved) = (tick.steps[cell], compiled.steps[tick.rank(is_needed, false, cell)])
+    same_value(tick, held, is_needed, compiled, memory, senses, start, step.left, moved.left)
+    same_value(tick, held, is_needed, compiled, memory, senses, start, step.right, moved.right)
+    same_value(tick, held, is_needed, compiled, memory, senses, start, step.chosen, moved.chosen)
+    same_value(
+      tick, held, is_needed, compiled, memory, senses, start, step.otherwise, moved.otherwise,
+    )
+  }
+}
+
+spec fn Tick.has_constants(self) -> Bool {
+  every slot in first_constant..slot_count { @spans[slot].is_fixed() }
+}
+
+spec fn writes(code: [Instruction], slot: Int) -> Bool {
+  any at in 0..code.size { not code[at].is_condition() and code[at].target() == slot }
+}
+
+// Each slot holds its own value, or 0 if it's a register that's never written.
+spec fn is_start(code: [Instruction], held: Held) -> Bool {
+  every slot in 0..slot_count {
+    held[slot] == slot or (slot < register_count and held[slot] == zero and not writes(code, slot))
+  }
+}
+
+proof fn run_keeps(code: [Instruction], values: Values, slot: Int) {
+  require 0 <= slot < slot_count, not writes(code, slot)
+  decreases code.size
+  claim meaning.run(code, values).values[slot] == values[slot]
+
+  if code.size > 0 { run_keeps(code[..code.size - 1], values, slot) }
+}
+
+proof fn life_keeps(code: [Instruction], history: [Senses], slot: Int) {
+  require 0 <= slot < first_sense or first_constant <= slot < slot_count, not writes(code, slot)
+  decreases history.size
+  claim meaning.lived(code, meaning.fresh(), history)[slot] == meaning.fresh()[slot]
+
+  if history.last() is some(senses) {
+    earlier = history[..history.size - 1]
+    life_keeps(code, earlier, slot)
+    run_keeps(code, meaning.sensed(meaning.lived(code, meaning.fresh(), earlier), senses), slot)
+  }
+}
+
+// All that the compiler's stages have shown.
+spec fn Tick.is_compiled(
+  self,
+  code: [Instruction],
+  spans: [Span; sense_count],
+  at_start: Held,
+  held: Held,
+  is_needed: Needs,
+  compiled: Program,
+) -> Bool {
+  @is_sound()
+    and @has_slots(spans)
+    and is_start(code, at_start)
+    and @has_all(held)
+    and @follows(code, at_start, held)
+    and @is_closed(held, is_needed)
+    and @is_laid_out(held, is_needed, compiled)
+}
+
+// After a tick, each slot has the number of the value that it holds.
+proof fn tick_is_run(
+  tick: Tick,
+  code: [Instruction],
+  spans: [Span; sense_count],
+  at_start: Held,
+  held: Held,
+  earlier: [Senses],
+  senses: Senses,
+) {
+  require tick.is_sound(), tick.has_slots(spans), is_start(code, at_start)
+  require tick.follows(code, at_start, held), span.are_within(senses, spans)
+
+  spec start = meaning.sensed(meaning.lived(code, meaning.fresh(), earlier), senses)
+  claim tick.allows(start)
+  claim every slot in 0..slot_count {
+    meaning.run(code, start).values[slot] == tick.number(start, held[slot])
+  }
+
+  prove every slot in first_constant..slot_count {
+    start[slot] == constants[slot - first_constant]
+  } by {
+    life_keeps(code, earlier, slot)
+  }
+
+  prove tick.allows(start)
+  numbers_fit(tick, start)
+  cells = tick.numbers(start)
+  prove every slot in 0..slot_count { cells[at_start[slot]] == start[slot] } by {
+    unfold tick.number(start, at_start[slot])
+    if at_start[slot] != slot { life_keeps(code, earlier, slot) }
+  }
+
+  prove holds(cells, at_start, start)
+  prove holds(cells, held, meaning.run(code, start).values)
+}
+
+proof fn same_after_ticks(
+  tick: Tick,
+  code: [Instruction],
+  spans: [Span; sense_count],
+  at_start: Held,
+  held: Held,
+  is_needed: Needs,
+  compiled: Program,
+  history: [Senses],
+) {
+  require tick.is_compiled(code, spans, at_start, held, is_needed, compiled)
+  require every senses in history { span.are_within(senses, spans) }
+  decreases history.size
+
+  spec values = meaning.lived(code, meaning.fresh(), history)
+  claim every register in 0..register_count {
+    not is_needed[register] or compiled.memory_after(history)[register] == values[register]
+  }
+
+  claim compiled.last_move(history) == (values[pace_register], values[turn_register])
+
+  if history.last() is some(senses) {
+    earlier = history[..history.size - 1]
+    same_after_ticks(tick, code, spans, at_start, held, is_needed, compiled, earlier)
+    tick_is_run(tick, code, spans, at_start, held, earlier, senses)
+    start = meaning.sensed(meaning.lived(code, meaning.fresh(), earlier), senses)
+    memory = compiled.memory_after(earlier)
+    prove values == meaning.run(code, start).values
+    prove starts_alike(is_needed, memory, senses, start)
+    prove tick.has_constants()
+    (pace, turn) = (held[pace_register], held[turn_register])
+    same_value(tick, held, is_needed, compiled, memory, senses, start, pace, compiled.pace)
+    same_value(tick, held, is_needed, compiled, memory, senses, start, turn, compiled.turn)
+    prove every register in 0..register_count {
+      if is_needed[register] {
+        compiled.next_memory(memory, senses)[register] == values[register]
+      }
+    } by {
+      if compiled.memory is some(sources) {
+        (cell, place) = (held[register], sources[register])
+        same_value(tick, held, is_needed, compiled, memory, senses, start, cell, place)
+      }
+
+      cases register
+    }
+  }
+}
+
+proof fn same_moves(
+  tick: Tick,
+  code: [Instruction],
+  spans: [Span; sense_count],
+  at_start: Held,
+  held: Held,
+  is_needed: Needs,
+  compiled: Program,
+) {
+  require tick.is_compiled(code, spans, at_start, held, is_needed, compiled)
+  claim compiled.acts_like(code, spans)
+
+  prove every history: List<Senses> {
+    if every senses in history { span.are_within(senses, spans) } {
+      compiled.last_move(history) == meaning.move(code, meaning.fresh(), history)
+    }
+  } by {
+    same_after_ticks(tick, code, spans, at_start, held, is_needed, compiled, history)
+  }
+}
