@@ -49,6 +49,18 @@ pub fn Course.random(edit rng: Rng) -> Course {
 
 // Smells the nearest lettuce in a later column. Both numbers are 0 if there's none in range.
 pub fn Course.scent(self, column: Size, lane: Lane) -> Scent {
+  claim -lane_count < result.offset < lane_count and 0 <= result.strength <= scent_range
+
+  // The lettuce is where the scent says, and there's none that's nearer.
+  spec nearest = column + scent_range + 1 - result.strength
+  claim if result.strength > 0 {
+    nearest < column_count and @columns[nearest].lettuce == lane + result.offset
+  } else {
+    result.offset == 0
+  }
+
+  claim every at in column + 1..min(nearest, column_count) { @columns[at].lettuce is none }
+
   for distance in 1..=scent_range {
     if @columns.get(column + distance) is some(ahead) and ahead.lettuce is some(lettuce) {
       return Scent { offset: lettuce - lane, strength: scent_range + 1 - distance }

@@ -1,11 +1,15 @@
 // The rules of crawling. A snail races alone against the clock, in one heat on each course, and the
 // heats run side by side.
-import ./course { lane_count, max_damp, max_slope, scent_range }
-import ./instruction { sense_count }
+part heats_proof
+
+import ./course { Course, lane_count, max_damp, max_slope, scent_range }
+import ./instruction { Instruction, sense_count }
 import ./machine { Machine, Row, heat_count, row }
+import ./meaning
 import ./par { Par }
 import ./patch
 import ./program { Program }
+import ./racing { Brain }
 import ./rules {
   energy_per_lettuce, energy_per_percent, energy_per_tick, finish_line, full_energy, max_pace,
   steps_per_patch, steps_per_penalty_tick, time_limit,
@@ -24,6 +28,36 @@ pub const sense_spans: [Span; sense_count] = [
   Span { low: energy_per_tick / energy_per_percent, high: 100 },
   Span { low: 0, high: lane_count - 1 },
 ]
+
+// A compiled program is only right for senses within those spans, so none may ever be outside them.
+pub proof fn senses_stay_within_spans(course: Course, brain: Brain, clock: Int) {
+  require clock >= 0
+  decreases clock
+  claim every senses in racing.heat(course, brain, clock).sensed {
+    span.are_within(senses, sense_spans)
+  }
+
+  unfold racing.heat(course, brain, clock)
+  if clock > 0 {
+    senses_stay_within_spans(course, brain, clock - 1)
+    racing.heat_bounds(course, brain, clock - 1)
+    if racing.heat(course, brain, clock - 1).snail is some(snail) {
+      prove span.are_within(snail.fed(course).senses(course), sense_spans)
+    }
+  }
+}
+
+// So a program gets the time of the code that it acts like, on any courses.
+pub proof fn same_time(courses: [Course], program: Program, code: [Instruction]) {
+  require program.acts_like(code, sense_spans)
+  claim racing.time(courses, :compiled(program)) == racing.time(courses, :whole(code))
+
+  prove every course in courses {
+    racing.heat_time(course, :compiled(program)) == racing.heat_time(course, :whole(code))
+  } by {
+    same_heat(course, program, code, time_limit)
+  }
+}
 
 // These ranges let the loops below run with no guards, and so as vectors.
 type Position = i16 where 0 <= it <= finish_line

@@ -2,6 +2,8 @@
 // into one word, so that a single gather fetches it for many heats, and vector shifts unpack it.
 import ./course { Course, Lane, column_count, lane_count, max_slope }
 import ./instruction { Sense }
+import ./meaning { Senses }
+import ./racing { Crawler }
 import ./rules { energy_per_percent }
 
 // Its fields are shifted so that they're never negative. From the lowest bit up, they are the
@@ -14,6 +16,8 @@ pub const blank = Patch(0)
 // Beyond the outer lanes is a wall, which feels dry.
 pub fn Patch.at(course: Course, column: Size, lane: Lane) -> Patch {
   require column < column_count
+  claim result.describes(course, column, lane)
+  claim never panics
 
   ground = course.columns[column]
   scent = course.scent(column, lane)
@@ -36,6 +40,23 @@ pub fn Patch.at(course: Course, column: Size, lane: Lane) -> Patch {
   }
 
   Patch(word)
+}
+
+pub spec fn Patch.describes(self, course: Course, column: Int, lane: Lane) -> Bool {
+  require 0 <= column < column_count
+
+  ground = course.columns[column]
+  scent = course.scent(column, lane)
+  (low, high) = (@low_half(), @high_half())
+  reading(:slope, low, high) == ground.slope
+    and reading(:damp, low, high) == ground.damp[lane]
+    and reading(:damp_left, low, high) == (ground.damp.get(lane - 1) else 0)
+    and reading(:damp_right, low, high) == (ground.damp.get(lane + 1) else 0)
+    and reading(:lettuce, low, high) == scent.offset
+    and reading(:scent, low, high) == scent.strength
+    and reading(:lane, low, high) == lane
+    and has_lettuce(high) == (ground.lettuce == lane)
+    and glide(high) == racing.glide(course, column, lane)
 }
 
 // Narrowing first puts twice as many heats in each vector instruction.
@@ -68,6 +89,31 @@ pub inline fn reading(sense: Sense, low_half: u16, status: u16) -> i16 {
     :lane => i16((status >> 3) & 7)
     :energy => i16(status / (64 * energy_per_percent))
   }
+}
+
+pub spec fn readings(low_half: u16, status: u16) -> Senses {
+  [
+    reading(:slope, low_half, status),
+    reading(:damp, low_half, status),
+    reading(:damp_left, low_half, status),
+    reading(:damp_right, low_half, status),
+    reading(:lettuce, low_half, status),
+    reading(:scent, low_half, status),
+    reading(:energy, low_half, status),
+    reading(:lane, low_half, status),
+  ]
+}
+
+// A patch and the energy give a snail just the senses that the rules do.
+pub proof fn readings_are_right(patch: Patch, course: Course, snail: Crawler) {
+  require patch.describes(course, snail.column(), snail.lane)
+
+  spec status = with_energy(patch.high_half(), i16(snail.energy))
+  claim readings(patch.low_half(), status) == snail.senses(course)
+  claim energy_in(status) == snail.energy
+
+  prove status == (patch.high_half() & 63) + 64 * snail.energy
+  prove status & 7 == patch.high_half() & 7 and (status >> 3) & 7 == (patch.high_half() >> 3) & 7
 }
 
 // Calls `f` for each sense, in a way that lets each call be compiled for its own sense.

@@ -16,15 +16,39 @@ pub type TrackLane = i16 where 0 <= it < lane_count
 
 pub type Track { pub readonly courses: List<Course>, patches: List<Patch> }
   where courses.size == heat_count, patches.size == heat_count * patches_per_heat
+  claim describe_courses(@patches, @courses)
+
+// Each patch that isn't blank is that of its heat, column and lane.
+spec fn describe_courses(patches: [Patch], courses: [Course]) -> Bool {
+  every at in 0..patches.size {
+    (heat, place) = (at / patches_per_heat, at % patches_per_heat)
+    (column, lane) = (place / patches_per_column, place % patches_per_column)
+    if heat < courses.size and column < column_count and lane < lane_count {
+      patches[at].describes(courses[heat], column, lane)
+    }
+  }
+}
 
 pub fn Track.new(take courses: List<Course>) -> Track {
   require courses.size == heat_count
+  claim result.courses == courses
 
   var patches = List<Patch>()
   patches.reserve(heat_count * patches_per_heat)
-  for course in courses {
+  for heat, course in courses {
+    invariant patches.size == heat * patches_per_heat and describe_courses(patches, courses)
+
     for column in 0..column_count {
-      for lane in 0..lane_count { patches.push(Patch.at(course, column, lane)) }
+      invariant patches.size == heat * patches_per_heat + column * patches_per_column
+      invariant describe_courses(patches, courses)
+
+      for lane in 0..lane_count {
+        invariant patches.size == heat * patches_per_heat + column * patches_per_column + lane
+        invariant describe_courses(patches, courses)
+
+        patches.push(Patch.at(course, column, lane))
+      }
+
       patches.push(patch.blank)
     }
 
@@ -40,6 +64,14 @@ pub inline fn Track.patches_at(
   columns: [TrackColumn; heat_count],
   lanes: [TrackLane; heat_count],
 ) -> [Patch; heat_count] {
+  claim every heat in 0..heat_count {
+    if columns[heat] < column_count {
+      result[heat].describes(@courses[heat], columns[heat], lanes[heat])
+    }
+  }
+
+  claim never panics
+
   var here = [patch.blank; heat_count]
   for heat in 0..heat_count {
     here[heat] = @patches[i32(heat * patches_per_heat) + i32((columns[heat] << 3) + lanes[heat])]
