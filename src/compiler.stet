@@ -17,7 +17,7 @@ import ./span { Span }
 pub fn compile(code: [Instruction], senses: [Span; sense_count]) -> Program {
   require code.size <= max_code_size
   proved require every sense in senses { sense.is_valid() }
-  claim result.is_valid() and result.acts_like(code, senses)
+  claim result.acts_like(code, senses)
   claim never panics
   claim terminates
 
@@ -348,7 +348,7 @@ inline fn Tick.mark_needs(self, held: Held, edit is_needed: Needs) -> u32 {
 inline fn Tick.program(self, held: Held, is_needed: Needs, remembered: u32) -> Program {
   proved require @is_sound() and @has_constants() and @has_all(held)
   proved require @is_closed(held, is_needed) and are_remembered(remembered, is_needed)
-  claim result.is_valid() and @is_laid_out(held, is_needed, result)
+  claim @is_laid_out(held, is_needed, result)
   claim never panics
   claim terminates
 
@@ -418,11 +418,6 @@ inline fn Tick.program(self, held: Held, is_needed: Needs, remembered: u32) -> P
     operands_come_first(self, held, is_needed, varying[at])
   }
 
-  Program {
-    constants: values,
-    steps,
-    pace: renamed[held[pace_register]],
-    turn: renamed[held[turn_register]],
-    memory: if remembered == 0 { none } else { memory },
-  }
+  (pace, turn) = (renamed[held[pace_register]], renamed[held[turn_register]])
+  Program(values, steps, pace, turn, if remembered == 0 { none } else { memory })
 }

@@ -3,13 +3,13 @@
 part heats_proof
 
 import ./course { Course, lane_count, max_damp, max_slope, scent_range }
-import ./instruction { Instruction, sense_count }
+import ./instruction { Instruction, Sense, sense_count }
 import ./machine { Machine, Row, heat_count, row }
 import ./meaning
 import ./par { Par }
-import ./patch
-import ./program { Program }
-import ./racing { Brain }
+import ./patch { Patch }
+import ./program { Memory, Program }
+import ./racing { Brain, Crawler }
 import ./rules {
   energy_per_lettuce, energy_per_percent, energy_per_tick, finish_line, full_energy, max_pace,
   steps_per_patch, steps_per_penalty_tick, time_limit,
@@ -94,6 +94,9 @@ pub type Heats {
   // Only the total of these matters.
   ticks: Row = [0; heat_count],
 }
+  claim every heat in 0..heat_count {
+    @last_meal[heat] <= @position[heat] / steps_per_patch and @ticks[heat] >= 0
+  }
 
 pub inline fn Heats.new() -> Heats { Heats {} }
 
@@ -104,23 +107,48 @@ pub type Snapshot {
   state: Row = [full_energy | (lane_count / 2) << 9; heat_count],
   ticks: i16 = 0,
 }
+  claim @ticks >= 0 and every heat in 0..heat_count { is_state(@state[heat]) }
 
 pub inline fn Snapshot.at_start() -> Snapshot { Snapshot {} }
 
 pub inline fn Heats.snapshot(self) -> Snapshot {
+  claim every heat in 0..heat_count { result.snail(heat) == @snail(heat) }
+  claim result.ticks_taken() == min(@ticks_taken(), i16.max_value())
+  claim never panics
+
   columns = @columns()
   var ticks: i16 = 0
-  for heat in 0..heat_count { ticks = ticks.saturating_add(@ticks[heat]) }
-  state = row(heat => {
-    @energy[heat] | @lane[heat] << 9 | if @last_meal[heat] == columns[heat] { 4096 } else { 0 }
-  })
+  for heat in 0..heat_count {
+    invariant ticks >= 0 and ticks == min(@ticks[..heat].sum(), i16.max_value())
 
+    ticks = ticks.saturating_add(@ticks[heat])
+  }
+
+  state = row(heat => packed(@energy[heat], @lane[heat], @last_meal[heat] == columns[heat]))
   Snapshot { position: @position, state, ticks }
 }
 
+inline fn packed(energy: Energy, lane: TrackLane, has_eaten: Bool) -> i16 {
+  claim is_state(result) and result & 511 == energy and (result >> 9) & 7 == lane
+  claim (result >= 4096) == has_eaten
+
+  energy | lane << 9 | if has_eaten { 4096 } else { 0 }
+}
+
 pub inline fn Snapshot.restored(self) -> Heats {
+  claim every heat in 0..heat_count { result.snail(heat) == @snail(heat) }
+  claim result.ticks_taken() == @ticks_taken()
+  claim never panics
+
   var heats = Heats { position: @position }
   for heat in 0..heat_count {
+    invariant every done in 0..heat {
+      heats.energy[done] == @state[done] & 511
+        and heats.lane[done] == (@state[done] >> 9) & 7
+        and heats.last_meal[done]
+          == if @state[done] >= 4096 { @position[done] / steps_per_patch } else { -1 }
+    }
+
     heats.energy[heat] = Energy(@state[heat] & 511)
     heats.lane[heat] = TrackLane((@state[heat] >> 9) & 7)
     heats.last_meal[heat] = if @state[heat] >= 4096 {
@@ -155,6 +183,12 @@ pub inline fn Heats.columns(self) -> [TrackColumn; heat_count] {
 
 // Call it from a `simd fn` that enables gathers, with the program loaded.
 pub inline fn Heats.tick(edit self, track: Track, edit brain: Machine, program: Program) -> Tick {
+  proved require brain.has_loaded(program)
+  claim @follow(old self, track.courses, result)
+  claim result.was_decided(program, old brain, brain) and brain.has_loaded(program)
+  claim never panics
+  claim terminates
+
   columns = @columns()
   here = track.patches_at(columns, @lane)
   var grounds = [u16(0); heat_count], highs = [u16(0); heat_count], statuses = [u16(0); heat_count]
@@ -165,24 +199,60 @@ pub inline fn Heats.tick(edit self, track: Track, edit brain: Machine, program: 
     statuses[heat] = patch.with_energy(highs[heat], @energy[heat])
   }
 
-  patch.for_each_sense(sense => {
-    brain.feel(sense, row(heat => patch.reading(sense, grounds[heat], statuses[heat])))
-  })
-
+  prove every heat in 0..heat_count { patch.energy_in(statuses[heat]) == @energy[heat] }
+  feel(edit brain, grounds, statuses, proof_only(program))
   (wanted_paces, wanted_turns) = brain.tick(program)
   var paces: [Pace; heat_count] = [0; heat_count], turns: [Turn; heat_count] = [0; heat_count]
   for heat in 0..heat_count {
+    invariant every done in 0..heat {
+      paces[done] == actual_pace(wanted_paces[done], @energy[done])
+        and turns[done] == actual_turn(wanted_turns[done], paces[done])
+    }
+
     paces[heat] = actual_pace(wanted_paces[heat], @energy[heat])
     turns[heat] = actual_turn(wanted_turns[heat], paces[heat])
   }
 
+  spec fed = self
   @crawl(highs, paces, turns)
-  Tick { grounds, statuses, paces, turns }
+  tick = Tick { grounds, statuses, paces, turns }
+  prove every heat in 0..heat_count { @follows(old self, track.courses[heat], tick, heat) } by {
+    follows_rules(old self, fed, self, track.courses[heat], here[heat], tick, heat)
+  }
+
+  tick
+}
+
+inline fn feel(
+  edit brain: Machine,
+  grounds: [u16; heat_count],
+  statuses: [u16; heat_count],
+  program: ProofOnly<Program>,
+) {
+  claim every heat in 0..heat_count {
+    brain.senses(heat) == patch.readings(grounds[heat], statuses[heat])
+      and brain.memory(heat) == (old brain).memory(heat)
+  }
+
+  claim if (old brain).has_loaded(program) { brain.has_loaded(program) }
+
+  patch.for_each_sense(sense => {
+    brain.feel(sense, row(heat => patch.reading(sense, grounds[heat], statuses[heat])))
+  })
 }
 
 // A snail that has finished is left with no energy, and so makes no more moves.
 inline fn Heats.eat(edit self, columns: [TrackColumn; heat_count], highs: [u16; heat_count]) {
+  proved require every heat in 0..heat_count { columns[heat] == @position[heat] / steps_per_patch }
+  claim every heat in 0..heat_count { @has_eaten(old self, highs[heat], heat) }
+  claim @position == old @position and @lane == old @lane and @ticks == old @ticks
+
   for heat in 0..heat_count {
+    invariant every done in 0..heat { @has_eaten(old self, highs[done], done) }
+    invariant every rest in heat..heat_count {
+      @last_meal[rest] == (old @last_meal)[rest] and @energy[rest] == (old @energy)[rest]
+    }
+
     eats = patch.has_lettuce(highs[heat]) & (@last_meal[heat] != columns[heat])
     @last_meal[heat] = if eats { columns[heat] } else { @last_meal[heat] }
     most = if @position[heat] < finish_line { i16(full_energy) } else { 0 }
@@ -196,7 +266,24 @@ inline fn Heats.crawl(
   paces: [Pace; heat_count],
   turns: [Turn; heat_count],
 ) {
+  claim every heat in 0..heat_count {
+    @has_crawled(old self, highs[heat], paces[heat], turns[heat], heat)
+  }
+
+  claim @last_meal == old @last_meal
+
   for heat in 0..heat_count {
+    invariant every done in 0..heat {
+      @has_crawled(old self, highs[done], paces[done], turns[done], done)
+    }
+
+    invariant every rest in heat..heat_count {
+      @position[rest] == (old @position)[rest]
+        and @lane[rest] == (old @lane)[rest]
+        and @energy[rest] == (old @energy)[rest]
+        and @ticks[rest] == (old @ticks)[rest]
+    }
+
     (pace, turn) = (paces[heat], turns[heat])
     @ticks[heat] = @ticks[heat].saturating_add(if @position[heat] < finish_line { 1 } else { 0 })
 

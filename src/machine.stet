@@ -162,7 +162,7 @@ pub inline fn Machine.feel(edit self, sense: Sense, values: Row) { @put(sense.sl
 // Runs the loaded program once in every heat, and returns the paces and the turns. Call it from a
 // `simd fn`, to get the wide vectors.
 pub inline fn Machine.tick(edit self, program: Program) -> (Row, Row) {
-  proved require program.is_valid() and @has_loaded(program)
+  proved require @has_loaded(program)
 
   // Each heat gets what the program means, whatever the others do.
   claim every heat in 0..heat_count {

@@ -157,7 +157,7 @@ proof fn step_is_right(
 ) {
   spec first = program.first_result()
 
-  require program.is_valid(), machine.has_loaded(program), machine.has_filled(start, program, cell)
+  require machine.has_loaded(program), machine.has_filled(start, program, cell)
   require first <= cell < first + program.steps.size, cell == first or machine.holds(cell - 1, last)
   require every heat in 0..heat_count { next[heat] == machine.step_result(cell, last[heat], heat) }
 
@@ -184,7 +184,7 @@ proof fn memory_is_right(
   program: Program,
   sources: [Cell; register_count],
 ) {
-  require program.is_valid(), program.memory == sources, after.has_remembered(filled, sources)
+  require program.memory == sources, after.has_remembered(filled, sources)
   require filled.has_filled(start, program, program.first_result() + program.steps.size)
   claim every heat in 0..heat_count {
     after.memory(heat) == program.next_memory(start.memory(heat), start.senses(heat))

@@ -21,25 +21,40 @@ pub fn Patch.at(course: Course, column: Size, lane: Lane) -> Patch {
 
   ground = course.columns[column]
   scent = course.scent(column, lane)
-  fields = [
-    (ground.slope + max_slope, 3),
-    (ground.damp[lane], 3),
-    (ground.damp.get(lane - 1) else 0, 3),
-    (ground.damp.get(lane + 1) else 0, 3),
-    (scent.offset + lane_count, 4),
-    (scent.strength, 3),
-    (lane, 3),
-    (Int(ground.lettuce == lane), 5),
-    (1 + 2 * (ground.damp[lane] + max_slope - ground.slope), 5),
-  ]
+  low = low_fields(
+    ground.slope + max_slope,
+    ground.damp[lane],
+    ground.damp.get(lane - 1) else 0,
+    ground.damp.get(lane + 1) else 0,
+    scent.offset + lane_count,
+  )
+  glide_steps = 1 + 2 * (ground.damp[lane] + max_slope - ground.slope)
+  high = high_fields(scent.strength, lane, ground.lettuce == lane, glide_steps)
+  joined(low, high)
+}
 
-  var word: u32 = 0, shift = 0
-  for (field, bits) in fields {
-    word |= u32(field) << shift
-    shift += bits
-  }
+type Bits3 = Int where 0 <= it < 8
+type Bits4 = Int where 0 <= it < 16
+type Bits5 = Int where 0 <= it < 32
 
-  Patch(word)
+fn low_fields(slope: Bits3, damp: Bits3, left: Bits3, right: Bits3, offset: Bits4) -> u16 {
+  claim result & 7 == slope and (result >> 3) & 7 == damp and (result >> 6) & 7 == left
+  claim (result >> 9) & 7 == right and result >> 12 == offset
+
+  u16(slope + (damp << 3) + (left << 6) + (right << 9) + (offset << 12))
+}
+
+fn high_fields(scent: Bits3, lane: Bits3, is_lettuce: Bool, steps: Bits5) -> u16 {
+  claim result & 7 == scent and (result >> 3) & 7 == lane
+  claim has_lettuce(result) == is_lettuce and glide(result) == steps
+
+  u16(scent + (lane << 3) + (Int(is_lettuce) << 6) + (steps << 11))
+}
+
+fn joined(low: u16, high: u16) -> Patch {
+  claim result.low_half() == low and result.high_half() == high
+
+  Patch(u32(low) | u32(high) << 16)
 }
 
 pub spec fn Patch.describes(self, course: Course, column: Int, lane: Lane) -> Bool {

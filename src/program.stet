@@ -31,14 +31,28 @@ pub type Kind =
 // A choice compares left with right, and gives `chosen` if its condition holds.
 pub data Step { kind: Kind, left: Cell, right: Cell, chosen: Cell, otherwise: Cell }
 
-pub data Program {
-  constants: List<i16>,
-  steps: List<Step>,
+pub type Program {
+  pub readonly constants: List<i16>,
+  pub readonly steps: List<Step>,
+  pub readonly pace: Cell,
+  pub readonly turn: Cell,
+  // Where each register's next value is, or none if no move depends on an earlier tick.
+  pub readonly memory: [Cell; register_count]?,
+} where first_constant + constants.size + steps.size <= cell_count
+  claim reads_filled_cells(first_constant + @constants.size, @steps, @pace, @turn, @memory)
+
+pub inline fn Program.new(
+  take constants: List<i16>,
+  take steps: List<Step>,
   pace: Cell,
   turn: Cell,
-  // Where each register's next value is, or none if no move depends on an earlier tick.
   memory: [Cell; register_count]?,
-} where first_constant + constants.size + steps.size <= cell_count
+) -> Program {
+  require first_constant + constants.size + steps.size <= cell_count
+  proved require reads_filled_cells(first_constant + constants.size, steps, pace, turn, memory)
+
+  Program { constants, steps, pace, turn, memory }
+}
 
 pub inline fn Program.first_result(self) -> Size { first_constant + @constants.size }
 
@@ -57,14 +71,19 @@ pub spec fn Step.reads_below(self, cell: Int) -> Bool {
   @left < cell and @right < cell and @chosen < cell and @otherwise < cell
 }
 
-// No cell is read before it's filled.
-pub spec fn Program.is_valid(self) -> Bool {
-  first = first_constant + @constants.size
-  end = first + @steps.size
-  (every at in 0..@steps.size { @steps[at].reads_below(first + at) })
-    and @pace < end
-    and @turn < end
-    and if @memory is some(sources) {
+// No cell is read before it's filled, if the first step fills the cell `first`.
+pub spec fn reads_filled_cells(
+  first: Int,
+  steps: [Step],
+  pace: Cell,
+  turn: Cell,
+  memory: [Cell; register_count]?,
+) -> Bool {
+  end = first + steps.size
+  (every at in 0..steps.size { steps[at].reads_below(first + at) })
+    and pace < end
+    and turn < end
+    and if memory is some(sources) {
       every register in 0..register_count { sources[register] < end }
     } else {
       true
