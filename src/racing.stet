@@ -125,3 +125,22 @@ pub proof fn heat_bounds(course: Course, brain: Brain, clock: Int) {
   unfold heat(course, brain, clock)
   if clock > 0 { heat_bounds(course, brain, clock - 1) }
 }
+
+// A heat's time is settled once the snail has finished, and until then it's more than the clock.
+pub proof fn time_from(course: Course, brain: Brain, clock: Int) {
+  require 0 <= clock <= time_limit
+  decreases time_limit - clock
+
+  spec now = heat(course, brain, clock)
+  claim if now.snail is none {
+    heat_time(course, brain) == now.sensed.size
+  } else {
+    heat_time(course, brain) > clock
+  }
+
+  heat_bounds(course, brain, clock)
+  if clock < time_limit {
+    time_from(course, brain, clock + 1)
+    unfold heat(course, brain, clock + 1)
+  }
+}
