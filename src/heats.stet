@@ -1,6 +1,6 @@
 // The rules of crawling. A snail races alone against the clock, in one heat on each course, and the
 // heats run side by side.
-part heats_proof
+part heats_proof, times_proof
 
 import ./course { Course, lane_count, max_damp, max_slope, scent_range }
 import ./instruction { Instruction, Sense, sense_count }
@@ -8,7 +8,7 @@ import ./machine { Machine, Row, heat_count, row }
 import ./meaning
 import ./par { Par }
 import ./patch { Patch }
-import ./program { Memory, Program }
+import ./program { Memory, Program, blank_memory }
 import ./racing { Brain, Crawler }
 import ./rules {
   energy_per_lettuce, energy_per_percent, energy_per_tick, finish_line, full_energy, max_pace,
@@ -299,10 +299,21 @@ inline fn Heats.crawl(
 // Returns the least that the heats' times can add up to, which is exact once they're over. There's
 // a par for each heat, or for none.
 pub inline fn Heats.least_time(self, clock: Int, pars: [Par]) -> Int {
+  proved require pars.size == 0 or pars.size == heat_count
+  claim result == @ticks_taken() + @least_left(clock, pars, heat_count)
+  claim never panics
+
   var total = 0
-  for heat in 0..heat_count { total += @ticks[heat] }
+  for heat in 0..heat_count {
+    invariant total == @ticks[..heat].sum() and 0 <= total <= heat * i16.max_value()
+
+    total += @ticks[heat]
+  }
+
   if clock == time_limit {
-    for position in @position {
+    for heat, position in @position {
+      invariant total == @ticks_taken() + @least_left(clock, pars, heat)
+
       total += (finish_line - Int(position)).ceil_div(steps_per_penalty_tick)
     }
 
@@ -310,6 +321,9 @@ pub inline fn Heats.least_time(self, clock: Int, pars: [Par]) -> Int {
   }
 
   for heat, par in pars {
+    invariant total == @ticks_taken() + @least_left(clock, pars, heat)
+    invariant total <= (heat_count + heat) * i16.max_value()
+
     if @position[heat] < finish_line {
       total += par.ticks_left(@position[heat], @lane[heat], @energy[heat])
     }

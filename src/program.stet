@@ -151,6 +151,8 @@ pub spec fn Program.next_memory(self, memory: Memory, senses: Senses) -> Memory 
 
 // The registers after a tick for each item of the history.
 pub spec fn Program.memory_after(self, history: [Senses]) -> Memory {
+  claim if @memory is none { result == blank_memory }
+
   senses = history.last() else return blank_memory
   @next_memory(@memory_after(history[..history.size - 1]), senses)
 }

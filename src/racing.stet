@@ -144,3 +144,13 @@ pub proof fn time_from(course: Course, brain: Brain, clock: Int) {
     unfold heat(course, brain, clock + 1)
   }
 }
+
+pub const longest_heat = time_limit + finish_line / steps_per_penalty_tick
+
+pub proof fn time_bounds(courses: [Course], brain: Brain) {
+  claim 0 <= time(courses, brain) <= courses.size * longest_heat
+
+  prove every course in courses { 0 <= heat_time(course, brain) <= longest_heat } by {
+    heat_bounds(course, brain, time_limit)
+  }
+}

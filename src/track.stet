@@ -81,4 +81,9 @@ pub inline fn Track.patches_at(
 }
 
 // Works out the courses' pars, which let a slow snail be called off much sooner.
-pub fn Track.pars(self) -> List<Par> { parallel.map(@courses, course => Par.of(course)) }
+pub fn Track.pars(self) -> List<Par> {
+  claim result.size == heat_count
+  claim every heat in 0..heat_count { result[heat].is_for(@courses[heat]) }
+
+  parallel.map(@courses, course => Par.of(course))
+}
