@@ -3,6 +3,7 @@
 //
 // The champion's replay is filed under the key 0. Each of the others is under a key for the fork
 // where its snail left the replay that it was following. A key is only a hint about where to look.
+import ./course { Course }
 import ./replay { Replay }
 
 pub type Key = u64
@@ -28,6 +29,10 @@ pub type FormBook {
 
 pub fn FormBook.new() -> FormBook { FormBook {} }
 
+pub spec fn FormBook.is_true_to(self, courses: [Course]) -> Bool {
+  every _, entry in @entries { entry.replay.is_true_to(courses) }
+}
+
 pub inline fn FormBook.replay(self, key: Key) -> read Replay? { @entries.get(key)?.replay }
 
 pub fn FormBook.wants(self, key: Key) -> Bool {
@@ -42,7 +47,15 @@ inline fn tag(key: Key) -> u16 { u16.wrap(key >> 32) }
 // What a race found. It's kept aside until no core is reading the book.
 pub type Finding = followed(Key) | missed(Key) | recorded(Key, Replay)
 
+pub spec fn Finding.is_true_to(self, courses: [Course]) -> Bool {
+  if self is :recorded(_, replay) { replay.is_true_to(courses) } else { true }
+}
+
 pub fn FormBook.add(edit self, take finding: Finding) {
+  claim every courses: List<Course> {
+    if (old self).is_true_to(courses) and finding.is_true_to(courses) { @is_true_to(courses) }
+  }
+
   match take finding {
     :followed(key) => if edit @entries.get(key) is some(entry) { entry.last_used = @age }
     :missed(key) => {
@@ -58,6 +71,10 @@ pub fn FormBook.add(edit self, take finding: Finding) {
 }
 
 pub fn FormBook.end_wave(edit self) {
+  claim every courses: List<Course> {
+    if (old self).is_true_to(courses) { @is_true_to(courses) }
+  }
+
   @age += 1
   oldest = @age - shelf_life
   if @age % 4 == 0 { @entries.retain((_, entry) => entry.last_used >= oldest) }

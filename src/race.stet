@@ -2,6 +2,7 @@
 import cpu/simd
 import cpu/simd512
 import ./compiler
+import ./course { Course }
 import ./form_book { Finding, FormBook, Key }
 import ./heats { Heats, Tick }
 import ./instruction { Instruction }
@@ -9,14 +10,11 @@ import ./machine { Machine, Registers, heat_count }
 import ./par { Par }
 import ./program { Program }
 import ./quiz { Examiner }
-import ./replay { Progress, Recorder }
+import ./replay { Progress, Recorder, leg_ticks }
 import ./rules { finish_line, time_limit }
 import ./track { Track }
 
 pub fn compile(code: [Instruction]) -> Program { compiler.compile(code, heats.sense_spans) }
-
-// A race can only be called off between legs of this many ticks, which divides the time limit.
-const leg_ticks = 8
 
 // The book's keys could lead around in a circle.
 const max_replays = 32
@@ -46,7 +44,7 @@ pub fn Race.run(edit self, meeting: Meeting, program: Program, cutoff: Int, edit
 
   var recorder: Recorder? = none
   if program.memory is none {
-    @follow_book(meeting.book, program, cutoff, edit paddock)
+    @follow_book(meeting, program, cutoff, edit paddock)
     if @should_stop(cutoff) { return }
     if meeting.book.wants(@key) {
       recorder = Recorder.new(@progress)
@@ -66,18 +64,23 @@ inline fn Race.should_stop(self, cutoff: Int) -> Bool {
 
 fn Race.follow_book(
   edit self,
-  book: FormBook,
+  meeting: Meeting,
   program: Program,
   cutoff: Int,
   edit paddock: Paddock,
 ) {
   for count in 0..max_replays {
     if @should_stop(cutoff) { return }
-    replay = book.replay(@key) else return
+    replay = meeting.book.replay(@key) else return
     if replay.start().clock != @progress.clock or replay.start().heats != @progress.heats { return }
     if count == 0 { paddock.examiner.load(program) }
     paddock.findings.push(:followed(@key))
-    @key = match replay.follow(program, edit paddock.examiner, edit @progress) {
+    @key = match replay.follow(
+      program,
+      edit paddock.examiner,
+      edit @progress,
+      proof_only(meeting.track.courses),
+    ) {
       some(answers) => key_for(@progress, answers)
       none => key_for(@progress, [])
     }
@@ -131,7 +134,7 @@ simd fn Race.crawl(
       is_over,
     }
 
-    if edit recorder is some(open) { open.add(leg, @progress) }
+    if edit recorder is some(open) { open.add(leg, @progress, proof_only(meeting.track.courses)) }
     if @should_stop(cutoff) { break }
   }
 
