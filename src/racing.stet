@@ -154,3 +154,16 @@ pub proof fn time_bounds(courses: [Course], brain: Brain) {
     heat_bounds(course, brain, time_limit)
   }
 }
+
+pub proof fn stays_finished(course: Course, brain: Brain, clock: Int, later: Int) {
+  require 0 <= clock <= later
+  decreases later
+  claim if heat(course, brain, clock).snail is none {
+    heat(course, brain, later) == heat(course, brain, clock)
+  }
+
+  if clock < later {
+    stays_finished(course, brain, clock, later - 1)
+    unfold heat(course, brain, later)
+  }
+}

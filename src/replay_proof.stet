@@ -6,6 +6,7 @@ part of replay
 pub spec fn Progress.is_fair(self, courses: [Course]) -> Bool {
   0 <= @clock <= time_limit
     and @clock % leg_ticks == 0
+    and @time >= 0
     and (@is_over or @clock < time_limit)
     and every program: Program {
       time = racing.time(courses, :compiled(program))
