@@ -10,6 +10,11 @@ type Slots = u32
 
 const outputs: Slots = just(pace_register) | just(turn_register)
 
+// What the backward pass keeps.
+pub spec fn working_code(genome: [Instruction]) -> [Instruction] {
+  kept(genome, remembered(genome, outputs), genome.size)
+}
+
 // Returns the genome without its junk. `strip` does the same, several times faster.
 fn plain_strip(genome: [Instruction]) -> List<Instruction> {
   // Whatever the snail has sensed, for however many ticks, it makes the same move.
@@ -17,7 +22,7 @@ fn plain_strip(genome: [Instruction]) -> List<Instruction> {
     meaning.move(result, start, history) == meaning.move(genome, start, history)
   }
 
-  claim result == kept(genome, remembered(genome, outputs), genome.size)
+  claim result == working_code(genome)
   claim never panics
   claim terminates
 
@@ -43,7 +48,7 @@ fn plain_strip(genome: [Instruction]) -> List<Instruction> {
 // Returns true for each instruction that's working code, and false for each that's junk.
 pub fn mark(genome: [Instruction]) -> List<Bool> {
   // The marks on screen are on just the code that's run.
-  claim result.size == genome.size and marked(genome, result, genome.size) == strip(genome)
+  claim result.size == genome.size and marked(genome, result, genome.size) == working_code(genome)
   claim never panics
   claim terminates
 

@@ -26,7 +26,7 @@ pub simd fn strip(genome: [Instruction]) -> List<Instruction> {
     meaning.move(result, start, history) == meaning.move(genome, start, history)
   }
 
-  claim result == plain_strip(genome) and result.size <= genome.size
+  claim result == working_code(genome) and result.size <= genome.size
   claim never panics
   claim terminates
 

@@ -3,16 +3,20 @@
 // A slow snail's exact time seldom matters, since it loses its tournaments either way. So its race
 // is called off once it's sure to miss a cutoff, and only taken up again by a tournament that can't
 // be decided without it.
+part stable_proof
+
 import parallel
 import random { Rng }
 import ./breeding { Genome }
 import ./course { Course }
 import ./form_book { Finding }
+import ./heats
 import ./instruction { Instruction }
 import ./junk
 import ./machine { heat_count }
 import ./program { Program }
 import ./race { Meeting, Paddock, Race }
+import ./racing
 import ./track { Track }
 
 // Each parent is the fastest of this many snails, drawn at random.
@@ -38,12 +42,35 @@ pub type Snail {
   pub readonly time: Int,
   unfinished: Box<Race>?,
 }
+  claim @code == junk.working_code(@genome) and @program.acts_like(@code, heats.sense_spans)
+  claim @program.acts_like(@genome, heats.sense_spans)
+
+// The time that a genome gets by the rules, with all its junk and no shortcuts.
+pub spec fn true_time(genome: Genome, courses: [Course]) -> Int {
+  racing.time(courses, :whole(genome))
+}
+
+// Its recorded time is its whole genome's. If its race was called off, it's no more than that.
+pub spec fn Snail.is_true_to(self, courses: [Course]) -> Bool {
+  if @unfinished is some(race) {
+    @time <= true_time(@genome, courses) and race.value.is_of(courses, @program)
+  } else {
+    @time == true_time(@genome, courses)
+  }
+}
 
 pub fn Snail.junk_size(self) -> Int { @genome.size - @code.size }
 
 pub fn Snail.raced(take genome: Genome, meeting: Meeting) -> Snail {
+  proved require heats.are_pars(meeting.pars, meeting.track.courses)
+  claim result.genome == genome and result.unfinished is none
+  claim result.time == true_time(genome, meeting.track.courses)
+  claim never panics
+  claim terminates
+
   code = junk.strip(genome)
   program = race.compile(code)
+  proof heats.same_time(meeting.track.courses, program, genome)
   time = race.full_time(meeting, program)
   Snail { genome, code, program, time, unfinished: none }
 }
@@ -61,8 +88,14 @@ pub type Stable {
   rng: Rng,
   snails_bred: Int = 0,
 } where snails.size >= 2
+  claim @meeting.is_true() and every snail in @snails { snail.is_true_to(@meeting.track.courses) }
+
+  // A race is only called off once it's slower than the last champion's, which was finished.
+  claim every snail in @snails { snail.unfinished is none or snail.time > @snails[0].time }
 
 pub fn Stable.new(seed: u64, population: Population) -> Stable {
+  claim result.snails.size == population
+
   var rng = random.new(seed)
   meeting = Meeting { track: Track.new(List.filled_by(heat_count, _ => Course.random(edit rng))) }
   brood_seed = rng.next()
@@ -74,10 +107,28 @@ pub fn Stable.new(seed: u64, population: Population) -> Stable {
   Stable { meeting, snails, rng }
 }
 
+// No snail's whole genome is faster than this stall's, and no earlier one's is as fast.
+pub spec fn is_fastest(stall: Int, snails: [Snail], courses: [Course]) -> Bool {
+  0 <= stall < snails.size and every other in 0..snails.size {
+    (own, rival) =
+      (true_time(snails[stall].genome, courses), true_time(snails[other].genome, courses))
+    own < rival or (own == rival and stall <= other)
+  }
+}
+
 // A tie goes to the earlier stall, and the last champion is in the first.
 pub fn Stable.champion(self) -> read Snail {
   claim @snails.has(result) and every snail in @snails { result.time <= snail.time }
   claim result == @snails[0] or result.time < @snails[0].time
+
+  // Its race was finished, its time is exact, and it would win if every snail raced to the end.
+  spec courses = @meeting.track.courses
+  claim result.unfinished is none and result.time == true_time(result.genome, courses)
+  claim any stall in 0..@snails.size {
+    result == @snails[stall] and is_fastest(stall, @snails, courses)
+  }
+
+  claim never panics
 
   @snails.min_by(snail => snail.time) else panic("a stable is never empty")
 }
@@ -98,7 +149,14 @@ pub fn Stable.breed(edit self) {
   (brood_seed, cutoff) = (@rng.next(), @cutoff())
   var children = replace(edit @retired, [])
   children.grow_to(@snails.size, @snails[0])
-  for start in 1..children.size by wave_size {
+  for wave in 0..(children.size - 1).ceil_div(wave_size) {
+    invariant @snails == old @snails and @meeting.track == old @meeting.track
+    invariant children.size >= @snails.size
+    invariant every stall in 1..min(1 + wave * wave_size, children.size) {
+      children[stall].is_recorded(@meeting.track.courses, cutoff)
+    }
+
+    start = 1 + wave * wave_size
     end = min(start + wave_size, children.size)
     @breed_wave(start, edit children[start..end], brood_seed, cutoff)
   }
@@ -115,18 +173,32 @@ fn Stable.breed_wave(
   brood_seed: u64,
   cutoff: Int,
 ) {
+  spec courses = old @meeting.track.courses
   claim @snails == old @snails and @meeting.track == old @meeting.track
+  claim every snail in stalls { snail.is_recorded(courses, cutoff) }
 
   if @meeting.book.age % book_life == 0 { @meeting.open_book(copy @champion().program) }
   var findings = List.filled(stalls.size.ceil_div(batch_size), List<Finding>())
   parallel.each_index(findings.size, batch => {
+    invariant every at in 0..min(batch * batch_size, stalls.size) {
+      stalls[at].is_recorded(courses, cutoff)
+    }
+
+    invariant every found in findings { are_true(found, courses) }
+
     edit own_stalls = stalls.chunk_up_to(batch, batch_size)
     findings[batch] =
       @breed_batch(first_stall + batch * batch_size, edit own_stalls, brood_seed, cutoff)
   })
 
   for found in take findings {
-    for finding in take found { @meeting.book.add(finding) }
+    invariant @meeting.book.is_true_to(courses)
+
+    for finding in take found {
+      invariant @meeting.book.is_true_to(courses)
+
+      @meeting.book.add(finding)
+    }
   }
 
   @meeting.book.end_wave()
@@ -139,11 +211,17 @@ fn Stable.breed_batch(
   brood_seed: u64,
   cutoff: Int,
 ) -> List<Finding> {
+  spec courses = @meeting.track.courses
+  claim are_true(result, courses) and every snail in stalls { snail.is_recorded(courses, cutoff) }
+
   var paddock = Paddock {}
   for at in 0..stalls.size {
+    invariant paddock.is_true_to(courses)
+    invariant every done in 0..at { stalls[done].is_recorded(courses, cutoff) }
+
     var rng = random.stream(brood_seed, first_stall + at)
-    mother = @pick_parent(edit rng, edit paddock)
-    father = @pick_parent(edit rng, edit paddock)
+    mother = @winner(draw(@snails.size, edit rng), edit paddock)
+    father = @winner(draw(@snails.size, edit rng), edit paddock)
     genome = breeding.child(@snails[mother.stall].genome, @snails[father.stall].genome, edit rng)
     stalls[at] = @offspring(mother, genome, cutoff, edit paddock)
   }
@@ -153,6 +231,9 @@ fn Stable.breed_batch(
 
 // It's never below the champion's time, so a snail that's called off can't be the next champion.
 fn Stable.cutoff(self) -> Int {
+  claim result >= @champion().time
+  claim never panics
+
   var times = @snails.first_items(cutoff_sample_size).map(snail => snail.time)
   times.sort()
   times[times.size * cutoff_percentile / 100]
@@ -167,9 +248,21 @@ fn Stable.offspring(
   cutoff: Int,
   edit paddock: Paddock,
 ) -> Snail {
+  spec courses = @meeting.track.courses
+  proved require @has_parent(parent) and paddock.is_true_to(courses)
+  claim result.genome == genome and result.is_recorded(courses, cutoff)
+  claim paddock.is_true_to(courses)
+
+  // Every child finishes its ticks, whatever arithmetic it tries.
+  claim never panics
+  claim terminates
+
   mother = @snails[parent.stall]
   code = junk.strip(genome)
   program = if code == mother.code { copy mother.program } else { race.compile(code) }
+  proof heats.same_time(courses, program, genome)
+  proof heats.same_time(courses, mother.program, mother.genome)
+  proof race.starts_true(courses, program)
   if program == mother.program {
     return Snail { genome, code, program, time: parent.time, unfinished: none }
   }
@@ -186,16 +279,48 @@ fn Stable.offspring(
   }
 }
 
-// Only the time counts. Size is neither rewarded nor punished.
-fn Stable.pick_parent(self, edit rng: Rng, edit paddock: Paddock) -> Parent {
-  var stalls: [Size; tournament_size] = [0; tournament_size], times = [0; tournament_size]
-  for at in 0..tournament_size {
-    stalls[at] = rng.below(@snails.size)
-    times[at] = @snails[stalls[at]].time
+// The stalls that are in a tournament.
+type Entrants = [Size; tournament_size]
+
+inline fn draw(population: Size, edit rng: Rng) -> Entrants {
+  require population > 0
+  claim every stall in result { stall < population }
+
+  var stalls: Entrants = [0; tournament_size]
+  for at in 0..tournament_size { stalls[at] = rng.below(population) }
+  stalls
+}
+
+// The stall that wins if all race to the end, with their whole genomes. A tie goes to the first
+// that was drawn.
+spec fn true_winner(stalls: Entrants, snails: [Snail], courses: [Course]) -> Size {
+  require every stall in stalls { stall < snails.size }
+  claim result < snails.size
+
+  var best = stalls[0]
+  for stall in stalls {
+    if true_time(snails[stall].genome, courses) < true_time(snails[best].genome, courses) {
+      best = stall
+    }
   }
 
+  best
+}
+
+// Only the time counts. Size is neither rewarded nor punished.
+fn Stable.winner(self, stalls: Entrants, edit paddock: Paddock) -> Parent {
+  spec courses = @meeting.track.courses
+  proved require paddock.is_true_to(courses) and every stall in stalls { stall < @snails.size }
+  claim result.stall == true_winner(stalls, @snails, courses) and @has_parent(result)
+  claim paddock.is_true_to(courses)
+  claim never panics
+  claim terminates
+
+  var times = [0; tournament_size]
+  for at in 0..tournament_size { times[at] = @snails[stalls[at]].time }
   leader = first_lowest(times)
   if @snails[stalls[leader]].unfinished is none {
+    proof leader_wins(self, stalls, times, leader)
     return Parent { stall: stalls[leader], time: times[leader] }
   }
 
@@ -206,21 +331,49 @@ fn Stable.pick_parent(self, edit rng: Rng, edit paddock: Paddock) -> Parent {
 // the one that lasted longest before it was called off.
 fn Stable.race_off(
   self,
-  stalls: [Size; tournament_size],
+  stalls: Entrants,
   take times: [Int; tournament_size],
   edit paddock: Paddock,
 ) -> Parent {
+  spec courses = @meeting.track.courses
+  proved require paddock.is_true_to(courses) and every stall in stalls { stall < @snails.size }
+  proved require every at in 0..tournament_size { times[at] == @snails[stalls[at]].time }
+  claim result.stall == true_winner(stalls, @snails, courses) and @has_parent(result)
+  claim paddock.is_true_to(courses)
+  claim never panics
+  claim terminates
+
+  spec true_times = @true_times(stalls)
   var best = Int.max_value(), waiting = List<(Int, Race)>()
   for at, stall in stalls {
+    invariant is_best(best, times, true_times) and waiting.size <= at
+    invariant every entry in waiting { @is_paused(stalls, entry) }
+    invariant every done in 0..at {
+      times[done] == true_times[done] or is_waiting(done, waiting, 0)
+    }
+
     if @snails[stall].unfinished is some(race) {
       waiting.push((at, race.value))
+      prove waiting[waiting.size - 1].0 == at
     } else {
       best = min(best, times[at])
     }
   }
 
-  waiting.sort_by(((_, race)) => (-race.progress.clock, race.progress.time))
-  for (at, paused) in take waiting {
+  waiting.sort_by(((_, race)) => (-Int(race.progress.clock), race.progress.time))
+  spec queue = waiting
+  prove every entry in queue { @is_paused(stalls, entry) }
+  for turn, (at, paused) in take waiting {
+    invariant paddock.is_true_to(courses) and is_best(best, times, true_times)
+    invariant every entrant in 0..tournament_size {
+      times[entrant] <= true_times[entrant]
+        and (times[entrant] == true_times[entrant]
+          or times[entrant] > best
+          or is_waiting(entrant, queue, turn))
+    }
+
+    prove @is_paused(stalls, queue[turn])
+    proof heats.same_time(courses, @snails[stalls[at]].program, @snails[stalls[at]].genome)
     var race = copy paused
     race.run(@meeting, @snails[stalls[at]].program, best, edit paddock)
     times[at] = race.progress.time
@@ -228,10 +381,13 @@ fn Stable.race_off(
   }
 
   winner = first_lowest(times)
+  proof leader_wins(self, stalls, times, winner)
   Parent { stall: stalls[winner], time: times[winner] }
 }
 
 inline fn first_lowest(times: [Int; tournament_size]) -> Size {
+  claim is_first_lowest(result, times)
+
   var lowest = times[0], place = 0
   for at in 1..tournament_size {
     place = if times[at] < lowest { at } else { place }
