@@ -56,6 +56,8 @@ pub fn FormBook.add(edit self, take finding: Finding) {
     if (old self).is_true_to(courses) and finding.is_true_to(courses) { @is_true_to(courses) }
   }
 
+  claim @age == old @age
+
   match take finding {
     :followed(key) => if edit @entries.get(key) is some(entry) { entry.last_used = @age }
     :missed(key) => {
@@ -74,6 +76,8 @@ pub fn FormBook.end_wave(edit self) {
   claim every courses: List<Course> {
     if (old self).is_true_to(courses) { @is_true_to(courses) }
   }
+
+  claim @age == old @age + 1
 
   @age += 1
   oldest = @age - shelf_life

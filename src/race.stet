@@ -205,7 +205,7 @@ pub fn full_time(meeting: Meeting, program: Program) -> Int {
 // Starts a new form book, with this snail's whole race.
 pub fn Meeting.open_book(edit self, program: Program) {
   proved require heats.are_pars(@pars, @track.courses)
-  claim @is_true() and @track == old @track
+  claim @is_true() and @track == old @track and @book.age == 0
   claim never panics
   claim terminates
 

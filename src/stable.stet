@@ -88,6 +88,8 @@ pub type Stable {
   rng: Rng,
   snails_bred: Int = 0,
 } where snails.size >= 2
+  claim @retired.size <= @snails.size and 0 <= @meeting.book.age <= book_life
+  claim @snails_bred < snails_before_pars or not @meeting.pars.is_empty()
   claim @meeting.is_true() and every snail in @snails { snail.is_true_to(@meeting.track.courses) }
 
   // A race is only called off once it's slower than the last champion's, which was finished.
@@ -95,6 +97,8 @@ pub type Stable {
 
 pub fn Stable.new(seed: u64, population: Population) -> Stable {
   claim result.snails.size == population
+  claim never panics
+  claim terminates
 
   var rng = random.new(seed)
   meeting = Meeting { track: Track.new(List.filled_by(heat_count, _ => Course.random(edit rng))) }
@@ -133,12 +137,48 @@ pub fn Stable.champion(self) -> read Snail {
   @snails.min_by(snail => snail.time) else panic("a stable is never empty")
 }
 
+// The genome that a stall gets by README.md's rules, if every snail races to the end.
+spec fn true_child(
+  parents: [Snail],
+  courses: [Course],
+  brood_seed: u64,
+  stall: Int,
+) -> [Instruction] {
+  opaque
+
+  if not (1 <= stall < parents.size <= 1 << 48) { return [] }
+  var rng = random.stream(brood_seed, stall)
+  mothers = draw(parents.size, edit rng)
+  fathers = draw(parents.size, edit rng)
+  mother = parents[true_winner(mothers, parents, courses)]
+  father = parents[true_winner(fathers, parents, courses)]
+  genome = breeding.child(mother.genome, father.genome, edit rng)
+  genome
+}
+
+spec fn next_seed(rng: Rng) -> u64 {
+  var next = rng
+  seed = next.next()
+  seed
+}
+
 // Replaces every snail but the champion with a child. Each stall has its own random numbers, so the
 // result doesn't depend on which core breeds it.
 pub fn Stable.breed(edit self) {
   // The champion stays the champion unless it's beaten, on the same courses.
   claim @champion() == (old self).champion() or @champion().time < (old self).champion().time
   claim @meeting.track == old @meeting.track
+
+  // No shortcut changes who's bred.
+  spec parents = old @snails
+  spec courses = old @meeting.track.courses
+  claim @snails.size == parents.size and @snails[0] == (old self).champion()
+  claim every stall in 1..@snails.size {
+    @snails[stall].genome == true_child(parents, courses, next_seed(old @rng), stall)
+  }
+
+  claim never panics
+  claim terminates
 
   // The pars take as long as a few hundred races, so a short run is quicker without them.
   if @meeting.pars.is_empty() {
@@ -151,9 +191,9 @@ pub fn Stable.breed(edit self) {
   children.grow_to(@snails.size, @snails[0])
   for wave in 0..(children.size - 1).ceil_div(wave_size) {
     invariant @snails == old @snails and @meeting.track == old @meeting.track
-    invariant children.size >= @snails.size
+    invariant children.size == @snails.size and @retired.is_empty()
     invariant every stall in 1..min(1 + wave * wave_size, children.size) {
-      children[stall].is_recorded(@meeting.track.courses, cutoff)
+      children[stall].is_child(parents, courses, brood_seed, stall, cutoff)
     }
 
     start = 1 + wave * wave_size
@@ -175,13 +215,21 @@ fn Stable.breed_wave(
 ) {
   spec courses = old @meeting.track.courses
   claim @snails == old @snails and @meeting.track == old @meeting.track
-  claim every snail in stalls { snail.is_recorded(courses, cutoff) }
+  spec parents = old @snails
+  proved require first_stall >= 1 and first_stall + stalls.size <= @snails.size
+  claim @retired == old @retired
+  claim every at, snail in stalls {
+    snail.is_child(parents, courses, brood_seed, first_stall + at, cutoff)
+  }
+
+  claim never panics
+  claim terminates
 
   if @meeting.book.age % book_life == 0 { @meeting.open_book(copy @champion().program) }
   var findings = List.filled(stalls.size.ceil_div(batch_size), List<Finding>())
   parallel.each_index(findings.size, batch => {
     invariant every at in 0..min(batch * batch_size, stalls.size) {
-      stalls[at].is_recorded(courses, cutoff)
+      stalls[at].is_child(parents, courses, brood_seed, first_stall + at, cutoff)
     }
 
     invariant every found in findings { are_true(found, courses) }
@@ -192,10 +240,10 @@ fn Stable.breed_wave(
   })
 
   for found in take findings {
-    invariant @meeting.book.is_true_to(courses)
+    invariant @meeting.book.is_true_to(courses) and 0 <= @meeting.book.age < book_life
 
     for finding in take found {
-      invariant @meeting.book.is_true_to(courses)
+      invariant @meeting.book.is_true_to(courses) and 0 <= @meeting.book.age < book_life
 
       @meeting.book.add(finding)
     }
@@ -212,17 +260,27 @@ fn Stable.breed_batch(
   cutoff: Int,
 ) -> List<Finding> {
   spec courses = @meeting.track.courses
-  claim are_true(result, courses) and every snail in stalls { snail.is_recorded(courses, cutoff) }
+  proved require first_stall >= 1 and first_stall + stalls.size <= @snails.size
+  claim every at, snail in stalls {
+    snail.is_child(@snails, courses, brood_seed, first_stall + at, cutoff)
+  }
+
+  claim are_true(result, courses)
+  claim never panics
+  claim terminates
 
   var paddock = Paddock {}
   for at in 0..stalls.size {
     invariant paddock.is_true_to(courses)
-    invariant every done in 0..at { stalls[done].is_recorded(courses, cutoff) }
+    invariant every done in 0..at {
+      stalls[done].is_child(@snails, courses, brood_seed, first_stall + done, cutoff)
+    }
 
     var rng = random.stream(brood_seed, first_stall + at)
     mother = @winner(draw(@snails.size, edit rng), edit paddock)
     father = @winner(draw(@snails.size, edit rng), edit paddock)
     genome = breeding.child(@snails[mother.stall].genome, @snails[father.stall].genome, edit rng)
+    prove genome == true_child(@snails, courses, brood_seed, first_stall + at)
     stalls[at] = @offspring(mother, genome, cutoff, edit paddock)
   }
 

@@ -7,6 +7,17 @@ spec fn Snail.is_recorded(self, courses: [Course], cutoff: Int) -> Bool {
   @is_true_to(courses) and (@unfinished is none or @time > cutoff)
 }
 
+spec fn Snail.is_child(
+  self,
+  parents: [Snail],
+  courses: [Course],
+  brood_seed: u64,
+  stall: Int,
+  cutoff: Int,
+) -> Bool {
+  @is_recorded(courses, cutoff) and @genome == true_child(parents, courses, brood_seed, stall)
+}
+
 spec fn are_true(findings: [Finding], courses: [Course]) -> Bool {
   every finding in findings { finding.is_true_to(courses) }
 }
