@@ -50,22 +50,22 @@ fn plainly_bred(seed: u64, population: Population, generations: Int) -> List<Gen
     breeding.founder(edit own_rng)
   })
 
-  for _ in 0..generations {
-    times = genomes.map(genome => race.full_time(meeting, race.compile(genome)))
-    brood_seed = rng.next()
-    genomes = List.filled_by(population, stall => {
-      if stall == 0 {
-        return genomes[times.find_min_by(time => time) else panic("no snails")]
-      }
-
-      var own_rng = random.stream(brood_seed, stall)
-      mother = plain_winner(times, edit own_rng)
-      father = plain_winner(times, edit own_rng)
-      breeding.child(genomes[mother], genomes[father], edit own_rng)
-    })
-  }
-
+  for _ in 0..generations { genomes = plain_generation(genomes, meeting, rng.next()) }
   genomes
+}
+
+fn plain_generation(genomes: [Genome], meeting: Meeting, brood_seed: u64) -> List<Genome> {
+  times = genomes.map(genome => race.full_time(meeting, race.compile(genome)))
+  List.filled_by(genomes.size, stall => {
+    if stall == 0 {
+      return genomes[times.find_min_by(time => time) else panic("no snails")]
+    }
+
+    var rng = random.stream(brood_seed, stall)
+    mother = plain_winner(times, edit rng)
+    father = plain_winner(times, edit rng)
+    breeding.child(genomes[mother], genomes[father], edit rng)
+  })
 }
 
 fn plain_winner(times: [Int], edit rng: Rng) -> Int {
@@ -107,4 +107,64 @@ test "a stable that takes several waves breeds the same snails" {
   set_time_limit(120s)
   stable = bred(4, wave_size + 7, 1)
   expect stable.snails.map(snail => snail.genome) == plainly_bred(4, wave_size + 7, 1)
+}
+
+// Breeds one generation, and compares it and its champion's time with the plain ones.
+fn expect_plain_generation(edit stable: Stable) {
+  var rng = copy stable.rng
+  track = copy stable.meeting.track
+  genomes = stable.snails.map(snail => snail.genome)
+  stable.breed()
+  expect stable.snails.map(snail => snail.genome)
+    == plain_generation(genomes, Meeting { track }, rng.next())
+  champion = stable.champion()
+  expect champion.unfinished is none
+  if champion.genome != genomes[0] {
+    expect champion.time == plain_time(track.courses, champion.genome)
+  }
+}
+
+fn called_off_in(stable: Stable) -> Int {
+  stable.snails.count(snail => snail.unfinished is not none)
+}
+
+test "the shortcuts change nothing when the form book starts again" {
+  set_time_limit(120s)
+  var stable = Stable.new(6, 12), called_off = 0
+  for generation in 1..=book_life + 12 {
+    expect_plain_generation(edit stable)
+    if generation > book_life { called_off += called_off_in(stable) }
+  }
+
+  // The run got past the fresh start, and still took shortcuts there.
+  expect stable.meeting.book.age == 12 and stable.meeting.pars.size == heat_count
+  expect called_off > 0
+}
+
+// Puts random instructions in front of the code, until it has this size.
+fn padded(code: [Instruction], size: Int, edit rng: Rng) -> Genome {
+  var padding = List<Instruction>()
+  while padding.size < size { padding.extend(breeding.founder(edit rng)) }
+  padding[..size - code.size] + code
+}
+
+// Random code seldom gets far enough for a cutoff to matter, so these snails end as foragers. The
+// second ending reads the other registers, which brings much of the random code to life.
+test "the shortcuts change nothing when the genomes are full" {
+  set_time_limit(120s)
+  var stable = Stable.new(1, 24), rng = random.new(1), full = 0, called_off = 0
+  meeting = copy stable.meeting
+  ending = each("", "if a < b; pace = pace - 1; if c == d; turn = e + f")
+  code = assemble("pace = energy / 10; turn = damp_right - damp_left; {ending}")
+  for stall, edit snail in stable.snails {
+    snail = Snail.raced(padded(code, breeding.max_genome_size - stall % 3, edit rng), meeting)
+  }
+
+  for _ in 0..12 {
+    expect_plain_generation(edit stable)
+    full += stable.snails.count(snail => snail.genome.size == breeding.max_genome_size)
+    called_off += called_off_in(stable)
+  }
+
+  expect full >= 12 and called_off > 0
 }
