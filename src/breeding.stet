@@ -19,20 +19,79 @@ pub fn founder(edit rng: Rng) -> Genome {
 // A child is its mother's genome, with one stretch swapped for a stretch of its father's, and up to
 // four mutations.
 pub fn child(mother: Genome, father: Genome, edit rng: Rng) -> Genome {
+  // Apart from those, it has every instruction of its mother's, working or junk, in its order.
+  claim any crossed: Genome {
+    is_crossover(crossed, mother, father)
+      and crossed.size == result.size
+      and differences(result, crossed, result.size) <= max_mutations
+  }
+
   claim never panics
 
   var genome = crossover(mother, father, edit rng)
-  for _ in 0..rng.between(0, max_mutations) {
+  spec swapped = genome
+  for done in 0..rng.between(0, max_mutations) {
+    invariant genome.size == swapped.size and differences(genome, swapped, genome.size) <= done
+
+    spec before = genome
     at = rng.below(genome.size)
     genome[at] = mutated(genome[at], edit rng)
+    proof one_change(genome, before, swapped, at, genome.size)
   }
 
   genome
 }
 
+// It's the mother, with a short stretch of hers swapped for a short stretch of the father's.
+spec fn is_crossover(genome: [Instruction], mother: [Instruction], father: [Instruction]) -> Bool {
+  any cut in 0..mother.size, removed in 1..=max_stretch_size, from in 0..father.size {
+    is_swap(genome, mother, father, cut, removed, from)
+  }
+}
+
+spec fn is_swap(
+  genome: [Instruction],
+  mother: [Instruction],
+  father: [Instruction],
+  cut: Int,
+  removed: Int,
+  from: Int,
+) -> Bool {
+  added = genome.size - (mother.size - removed)
+  0 <= cut <= cut + removed <= mother.size
+    and 0 <= from < from + added <= min(father.size, from + max_stretch_size)
+    and genome == mother[..cut] + father[from..from + added] + mother[cut + removed..]
+}
+
+// How many of the first `count` instructions differ.
+spec fn differences(a: [Instruction], b: [Instruction], count: Int) -> Int {
+  claim if a == b { result == 0 }
+
+  if not (0 < count <= min(a.size, b.size)) { return 0 }
+  differences(a, b, count - 1) + Int(a[count - 1] != b[count - 1])
+}
+
+proof fn one_change(
+  after: [Instruction],
+  before: [Instruction],
+  original: [Instruction],
+  at: Int,
+  count: Int,
+) {
+  require 0 <= count <= after.size, after.size == before.size == original.size
+  require every other in 0..after.size { other == at or after[other] == before[other] }
+  decreases count
+  claim differences(after, original, count)
+    <= differences(before, original, count) + Int(at < count)
+
+  if count > 0 { one_change(after, before, original, at, count - 1) }
+}
+
 // The two stretches are chosen alike, so a swap is as likely to shrink a genome as to grow it. Any
 // lasting growth comes from selection.
 fn crossover(mother: Genome, father: Genome, edit rng: Rng) -> Genome {
+  claim is_crossover(result, mother, father)
+
   longest = min(max_stretch_size, min(mother.size, father.size))
   removed = rng.between(1, longest)
   added = min(rng.between(1, longest), max_genome_size - (mother.size - removed))
@@ -46,6 +105,7 @@ fn crossover(mother: Genome, father: Genome, edit rng: Rng) -> Genome {
   genome.extend(mother[..cut])
   genome.extend(father[from..from + added])
   genome.extend(mother[cut + removed..])
+  prove is_swap(genome, mother, father, cut, removed, from)
   genome
 }
 
