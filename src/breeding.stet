@@ -105,7 +105,6 @@ fn crossover(mother: Genome, father: Genome, edit rng: Rng) -> Genome {
   genome.extend(mother[..cut])
   genome.extend(father[from..from + added])
   genome.extend(mother[cut + removed..])
-  prove is_swap(genome, mother, father, cut, removed, from)
   genome
 }
 

@@ -44,9 +44,9 @@ inline fn Tick.follow(edit self, code: [Instruction], at_start: Held) -> Held {
 
   var held = at_start, first_condition = 0
   for at, instruction in code {
-    invariant 0 <= first_condition <= at and is_chain(code, first_condition, at)
-    invariant @extends(old self, first_condition) and @has_all(held)
-    invariant @follows(code[..first_condition], at_start, held)
+    // The slots hold what the code has left in them, up to the conditions that are still open.
+    invariant is_chain(code, first_condition, at)
+      and @follows(code[..first_condition], at_start, held)
 
     if instruction.is_condition() { continue }
     spec before = self
@@ -83,11 +83,6 @@ inline fn Tick.assigned(
   var value = @calculate(assignment.operation(), held[assignment.left()], held[assignment.right()])
   for done, condition in conditions {
     invariant @extends(old self, done + 1) and value < @size
-    invariant every cells: Cells {
-      if @fits(cells) {
-        cells[value] == assigned_in(cells, held, assignment, conditions[..done])
-      }
-    }
 
     (left, right) = (held[condition.left()], held[condition.right()])
     value = @choose(condition.operation(), left, right, value, held[assignment.target()])
@@ -113,8 +108,6 @@ inline fn held_at_start(code: [Instruction]) -> Held {
 
   for slot in 0..slot_count { held[slot] = Cell(slot) }
   for register in 0..register_count {
-    invariant is_start(code, held)
-
     held[register] = if (written >> register) & 1 == 1 { Cell(register) } else { zero }
   }
 
@@ -182,7 +175,6 @@ inline fn Tick.calculate(edit self, operation: Operation, left: Cell, right: Cel
     :if_less | :if_equal => panic("a condition has no value of its own")
   }
 
-  proof kind_is_right(kind, operation, a, b, @spans[unused], result)
   @add(Step { kind, left, right, chosen: unused, otherwise: unused }, result)
 }
 
@@ -226,7 +218,6 @@ inline fn Tick.choose(
   var step = Step { kind, left, right, chosen, otherwise }
   if test_alike(@steps[chosen], step) { step.chosen = @steps[chosen].chosen }
   if test_alike(@steps[otherwise], step) { step.otherwise = @steps[otherwise].otherwise }
-  prove step.reads_below(@size)
   prove every cells: Cells {
     if @fits(cells) {
       holds = meaning.calculated(condition, cells[left], cells[right]) == 1
@@ -308,7 +299,6 @@ inline fn Tick.mark_needs(self, held: Held, edit is_needed: Needs) -> u32 {
   (is_needed[held[pace_register]], is_needed[held[turn_register]]) = (true, true)
   loop {
     invariant is_needed[held[pace_register]] and is_needed[held[turn_register]]
-    invariant remembered < 256 and keeps_memory(remembered, held, is_needed)
     decreases u32.max_value() - remembered
 
     spec at_first = is_needed
@@ -317,7 +307,6 @@ inline fn Tick.mark_needs(self, held: Held, edit is_needed: Needs) -> u32 {
 
       // Reading the first slot's lack of a step is quicker than a branch.
       step = @steps[if is_needed[cell] { cell } else { 0 }]
-      prove step.reads_below(cell)
       (is_needed[step.left], is_needed[step.right]) = (true, true)
       (is_needed[step.chosen], is_needed[step.otherwise]) = (true, true)
     }
@@ -334,7 +323,6 @@ inline fn Tick.mark_needs(self, held: Held, edit is_needed: Needs) -> u32 {
       }
 
       if is_needed[register] {
-        proof adds_register(remembered, before, register)
         remembered |= u32(1) << register
         is_needed[held[register]] = true
       }

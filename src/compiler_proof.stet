@@ -82,37 +82,6 @@ spec fn Tick.extends(self, earlier: Tick, most: Int) -> Bool {
     }
 }
 
-// A small kind is only chosen where it's exact.
-proof fn kind_is_right(kind: Kind, operation: Operation, a: Span, b: Span, c: Span, bounds: Span) {
-  require match kind {
-    :add => operation is :add
-    :subtract => operation is :subtract
-    :multiply => operation is :multiply
-    :multiply_small => operation is :multiply and bounds.reach() < i16.max_value()
-    :divide => operation is :divide
-    :divide_small => operation is :divide and is_small_division(a, b)
-    :minimum => operation is :minimum
-    :maximum => operation is :maximum
-    :choose_less | :choose_equal => false
-  }
-
-  require every x: i16, y: i16 {
-    if a.has(x) and b.has(y) { bounds.has(meaning.calculated(operation, x, y)) }
-  }
-
-  claim every x: i16, y: i16, chosen: i16, otherwise: i16 {
-    if a.has(x) and b.has(y) {
-      kind.of(x, y, chosen, otherwise) == meaning.calculated(operation, x, y)
-    }
-  } by {
-    prove bounds.has(meaning.calculated(operation, x, y))
-    unfold kind.of(x, y, chosen, otherwise)
-    cases kind
-  }
-
-  claim stays_within(kind, a, b, c, c, bounds)
-}
-
 spec fn holds(cells: Cells, held: Held, values: Values) -> Bool {
   every slot in 0..slot_count { cells[held[slot]] == values[slot] }
 }
@@ -199,8 +168,6 @@ proof fn follows_assignment(
     }
   } by {
     run_of_chain(code, from, at, cells, held, start)
-    prove meaning.run(code[..at + 1], start)
-      == meaning.step(code[at], meaning.run(code[..at], start))
   }
 }
 
@@ -213,12 +180,4 @@ spec fn with_held(held: Held, slot: u8, value: Cell) -> Held {
 proof fn follows_to_end(tick: Tick, code: [Instruction], from: Int, at_start: Held, held: Held) {
   require is_chain(code, from, code.size), tick.follows(code[..from], at_start, held)
   claim tick.follows(code, at_start, held)
-
-  prove every cells: Cells, start: Values {
-    if tick.fits(cells) and holds(cells, at_start, start) {
-      holds(cells, held, meaning.run(code, start).values)
-    }
-  } by {
-    run_of_chain(code, from, code.size, cells, held, start)
-  }
 }

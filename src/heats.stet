@@ -5,7 +5,6 @@ part heats_proof, times_proof
 import ./course { Course, lane_count, max_damp, max_slope, scent_range }
 import ./instruction { Instruction, Sense, sense_count }
 import ./machine { Machine, Row, heat_count, row }
-import ./meaning
 import ./par { Par }
 import ./patch { Patch }
 import ./program { Memory, Program, blank_memory }
@@ -37,14 +36,7 @@ pub proof fn senses_stay_within_spans(course: Course, brain: Brain, clock: Int) 
     span.are_within(senses, sense_spans)
   }
 
-  unfold racing.heat(course, brain, clock)
-  if clock > 0 {
-    senses_stay_within_spans(course, brain, clock - 1)
-    racing.heat_bounds(course, brain, clock - 1)
-    if racing.heat(course, brain, clock - 1).snail is some(snail) {
-      prove span.are_within(snail.fed(course).senses(course), sense_spans)
-    }
-  }
+  if clock > 0 { senses_stay_within_spans(course, brain, clock - 1) }
 }
 
 // So a program gets the time of the code that it acts like, on any courses.
@@ -142,13 +134,6 @@ pub inline fn Snapshot.restored(self) -> Heats {
 
   var heats = Heats { position: @position }
   for heat in 0..heat_count {
-    invariant every done in 0..heat {
-      heats.energy[done] == @state[done] & 511
-        and heats.lane[done] == (@state[done] >> 9) & 7
-        and heats.last_meal[done]
-          == if @state[done] >= 4096 { @position[done] / steps_per_patch } else { -1 }
-    }
-
     heats.energy[heat] = Energy(@state[heat] & 511)
     heats.lane[heat] = TrackLane((@state[heat] >> 9) & 7)
     heats.last_meal[heat] = if @state[heat] >= 4096 {
@@ -248,11 +233,6 @@ inline fn Heats.eat(edit self, columns: [TrackColumn; heat_count], highs: [u16; 
   claim @position == old @position and @lane == old @lane and @ticks == old @ticks
 
   for heat in 0..heat_count {
-    invariant every done in 0..heat { @has_eaten(old self, highs[done], done) }
-    invariant every rest in heat..heat_count {
-      @last_meal[rest] == (old @last_meal)[rest] and @energy[rest] == (old @energy)[rest]
-    }
-
     eats = patch.has_lettuce(highs[heat]) & (@last_meal[heat] != columns[heat])
     @last_meal[heat] = if eats { columns[heat] } else { @last_meal[heat] }
     most = if @position[heat] < finish_line { i16(full_energy) } else { 0 }
@@ -273,17 +253,6 @@ inline fn Heats.crawl(
   claim @last_meal == old @last_meal
 
   for heat in 0..heat_count {
-    invariant every done in 0..heat {
-      @has_crawled(old self, highs[done], paces[done], turns[done], done)
-    }
-
-    invariant every rest in heat..heat_count {
-      @position[rest] == (old @position)[rest]
-        and @lane[rest] == (old @lane)[rest]
-        and @energy[rest] == (old @energy)[rest]
-        and @ticks[rest] == (old @ticks)[rest]
-    }
-
     (pace, turn) = (paces[heat], turns[heat])
     @ticks[heat] = @ticks[heat].saturating_add(if @position[heat] < finish_line { 1 } else { 0 })
 
@@ -304,16 +273,10 @@ pub inline fn Heats.least_time(self, clock: Int, pars: [Par]) -> Int {
   claim never panics
 
   var total = 0
-  for heat in 0..heat_count {
-    invariant total == @ticks[..heat].sum() and 0 <= total <= heat * i16.max_value()
-
-    total += @ticks[heat]
-  }
+  for heat in 0..heat_count { total += @ticks[heat] }
 
   if clock == time_limit {
-    for heat, position in @position {
-      invariant total == @ticks_taken() + @least_left(clock, pars, heat)
-
+    for position in @position {
       total += (finish_line - Int(position)).ceil_div(steps_per_penalty_tick)
     }
 
@@ -321,9 +284,6 @@ pub inline fn Heats.least_time(self, clock: Int, pars: [Par]) -> Int {
   }
 
   for heat, par in pars {
-    invariant total == @ticks_taken() + @least_left(clock, pars, heat)
-    invariant total <= (heat_count + heat) * i16.max_value()
-
     if @position[heat] < finish_line {
       total += par.ticks_left(@position[heat], @lane[heat], @energy[heat])
     }

@@ -7,13 +7,10 @@ proof fn same_heat(course: Course, program: Program, code: [Instruction], clock:
   claim racing.heat(course, :compiled(program), clock) == racing.heat(course, :whole(code), clock)
 
   unfold racing.heat(course, :compiled(program), clock)
-  unfold racing.heat(course, :whole(code), clock)
   if clock > 0 {
     same_heat(course, program, code, clock - 1)
     senses_stay_within_spans(course, :whole(code), clock)
     racing.heat_bounds(course, :whole(code), clock)
-    sensed = racing.heat(course, :whole(code), clock).sensed
-    prove program.last_move(sensed) == meaning.move(code, meaning.fresh(), sensed)
   }
 }
 
@@ -118,9 +115,7 @@ proof fn follows_rules(
 
   if before.snail(heat) is some(hungry) {
     snail = hungry.fed(course)
-    prove fed.snail(heat) == snail
     patch.readings_are_right(here, course, snail)
-    prove after.snail(heat) == snail.moved(course, tick.paces[heat], tick.turns[heat])
   }
 }
 

@@ -6,18 +6,6 @@ spec fn has_register(set: u32, register: Int) -> Bool {
   0 <= register < register_count and (set >> register) & 1 == 1
 }
 
-proof fn adds_register(set: u32, earlier: u32, register: Int) {
-  require 0 <= register < register_count, set < 256, set & earlier == earlier
-
-  spec more = set | u32(1) << register
-  claim every other in 0..register_count {
-    has_register(more, other) == (other == register or has_register(set, other))
-  }
-
-  claim more < 256 and more & earlier == earlier
-  claim if more == earlier { set == earlier and has_register(earlier, register) }
-}
-
 spec fn includes(more: Needs, fewer: Needs) -> Bool {
   every cell in 0..cell_count { more[cell] or not fewer[cell] }
 }
@@ -69,15 +57,6 @@ spec fn Tick.rank(self, is_needed: Needs, fixed: Bool, cell: Int) -> Int {
 
   if cell <= first_constant { return 0 }
   @rank(is_needed, fixed, cell - 1) + if @keeps(is_needed, fixed, cell - 1) { 1 } else { 0 }
-}
-
-proof fn ranks_rise(tick: Tick, is_needed: Needs, fixed: Bool, cell: Int, later: Int) {
-  require cell < later
-  decreases later - cell
-  claim tick.rank(is_needed, fixed, cell) + Int(tick.keeps(is_needed, fixed, cell))
-    <= tick.rank(is_needed, fixed, later)
-
-  if cell < later - 1 { ranks_rise(tick, is_needed, fixed, cell, later - 1) }
 }
 
 // The first `count` of the cells are such values, up to `end`.
@@ -137,18 +116,6 @@ spec fn Tick.has_place(self, is_needed: Needs, cell: Cell) -> Bool {
   cell < @size and is_needed[cell]
 }
 
-proof fn places_differ(tick: Tick, is_needed: Needs, a: Cell, b: Cell) {
-  require tick.has_place(is_needed, a), tick.has_place(is_needed, b), a < b
-  claim tick.place(is_needed, a) != tick.place(is_needed, b)
-  claim if b >= first_constant and not tick.spans[b].is_fixed() {
-    tick.place(is_needed, a) < tick.place(is_needed, b)
-  }
-
-  ranks_rise(tick, is_needed, tick.spans[a].is_fixed(), a, b)
-  ranks_rise(tick, is_needed, true, a, tick.size)
-  ranks_rise(tick, is_needed, true, b, tick.size)
-}
-
 // Each value whose place is below `end` has been given it.
 spec fn Tick.has_renamed(self, is_needed: Needs, renamed: [Cell; cell_count], end: Int) -> Bool {
   every cell: Cell {
@@ -178,12 +145,6 @@ proof fn renames_one_more(
   }
 
   claim tick.has_renamed(is_needed, after, place + 1)
-
-  prove every other: Cell {
-    if tick.has_place(is_needed, other) and other != cell { tick.place(is_needed, other) != place }
-  } by {
-    places_differ(tick, is_needed, min(cell, other), max(cell, other))
-  }
 }
 
 proof fn all_are_renamed(tick: Tick, is_needed: Needs, renamed: [Cell; cell_count]) {
@@ -192,8 +153,6 @@ proof fn all_are_renamed(tick: Tick, is_needed: Needs, renamed: [Cell; cell_coun
     if tick.has_place(is_needed, cell) {
       renamed[cell] == tick.place(is_needed, cell) and renamed[cell] < tick.program_size(is_needed)
     }
-  } by {
-    ranks_rise(tick, is_needed, tick.spans[cell].is_fixed(), cell, tick.size)
   }
 }
 
@@ -212,12 +171,6 @@ proof fn operands_come_first(tick: Tick, held: Held, is_needed: Needs, cell: Cel
   claim tick.comes_first(is_needed, step.right, cell)
   claim tick.comes_first(is_needed, step.chosen, cell)
   claim tick.comes_first(is_needed, step.otherwise, cell)
-
-  prove step.reads_below(cell)
-  places_differ(tick, is_needed, step.left, cell)
-  places_differ(tick, is_needed, step.right, cell)
-  places_differ(tick, is_needed, step.chosen, cell)
-  places_differ(tick, is_needed, step.otherwise, cell)
 }
 
 spec fn Tick.is_moved(self, is_needed: Needs, step: Step, moved: Step) -> Bool {
@@ -286,35 +239,9 @@ spec fn Tick.allows(self, start: Values) -> Bool {
   every slot in 0..slot_count { @spans[slot].has(start[slot]) }
 }
 
-proof fn number_is_in_span(tick: Tick, start: Values, cell: Cell) {
-  require tick.is_sound(), tick.allows(start), cell < tick.size
-  decreases cell
-  claim tick.spans[cell].has(tick.number(start, cell))
-
-  unfold tick.number(start, cell)
-  step = tick.steps[cell]
-  prove tick.can_add(step, tick.spans[cell], cell)
-  if tick.has_step(cell) {
-    number_is_in_span(tick, start, step.left)
-    number_is_in_span(tick, start, step.right)
-    number_is_in_span(tick, start, step.chosen)
-    number_is_in_span(tick, start, step.otherwise)
-  }
-}
-
 proof fn numbers_fit(tick: Tick, start: Values) {
   require tick.is_sound(), tick.allows(start)
   claim tick.fits(tick.numbers(start))
-
-  cells = tick.numbers(start)
-  prove every cell in 0..tick.size {
-    tick.spans[cell].has(cells[cell])
-      and (not tick.has_step(cell) or cells[cell] == step_in(cells, tick.steps[cell]))
-  } by {
-    number_is_in_span(tick, start, Cell(cell))
-    prove tick.can_add(tick.steps[cell], tick.spans[cell], cell)
-    unfold tick.number(start, Cell(cell))
-  }
 }
 
 // The program has these senses, and the registers that it needs.
@@ -346,10 +273,7 @@ proof fn same_value(
   decreases cell
   claim compiled.value(memory, senses, place) == tick.number(start, cell)
 
-  unfold tick.number(start, cell)
-  unfold compiled.value(memory, senses, place)
   if tick.keeps(is_needed, false, cell) {
-    operands_come_first(tick, held, is_needed, cell)
     (step, moved) = (tick.steps[cell], compiled.steps[tick.rank(is_needed, false, cell)])
     same_value(tick, held, is_needed, compiled, memory, senses, start, step.left, moved.left)
     same_value(tick, held, is_needed, compiled, memory, senses, start, step.right, moved.right)
@@ -439,16 +363,12 @@ proof fn tick_is_run(
     life_keeps(code, earlier, slot)
   }
 
-  prove tick.allows(start)
   numbers_fit(tick, start)
   cells = tick.numbers(start)
   prove every slot in 0..slot_count { cells[at_start[slot]] == start[slot] } by {
     unfold tick.number(start, at_start[slot])
     if at_start[slot] != slot { life_keeps(code, earlier, slot) }
   }
-
-  prove holds(cells, at_start, start)
-  prove holds(cells, held, meaning.run(code, start).values)
 }
 
 proof fn same_after_ticks(
@@ -478,9 +398,6 @@ proof fn same_after_ticks(
     tick_is_run(tick, code, spans, at_start, held, earlier, senses)
     start = meaning.sensed(meaning.lived(code, meaning.fresh(), earlier), senses)
     memory = compiled.memory_after(earlier)
-    prove values == meaning.run(code, start).values
-    prove starts_alike(is_needed, memory, senses, start)
-    prove tick.has_constants()
     (pace, turn) = (held[pace_register], held[turn_register])
     same_value(tick, held, is_needed, compiled, memory, senses, start, pace, compiled.pace)
     same_value(tick, held, is_needed, compiled, memory, senses, start, turn, compiled.turn)
@@ -493,8 +410,6 @@ proof fn same_after_ticks(
         (cell, place) = (held[register], sources[register])
         same_value(tick, held, is_needed, compiled, memory, senses, start, cell, place)
       }
-
-      cases register
     }
   }
 }

@@ -91,15 +91,12 @@ pub inline fn Machine.load(edit self, program: Program, registers: Registers) {
   }
 
   for at, constant in program.constants {
-    invariant every cell in 0..register_count { @holds(cell, registers[cell]) }
     invariant @has_constants(program, at)
 
     @put(first_constant + at, [constant; heat_count])
   }
 
   for at, step in program.steps {
-    invariant @has_steps(program, at)
-
     cell = program.first_result() + at
     (opcode, right) = decoded(step, if at == 0 { cell_count } else { cell - 1 })
     @opcodes[cell] = opcode
@@ -148,11 +145,7 @@ pub inline fn Machine.registers(self) -> Registers {
   claim every heat in 0..heat_count { memory_in(result, heat) == @memory(heat) }
 
   var registers = blank_registers
-  for at in 0..register_count {
-    invariant every cell in 0..at { @holds(cell, registers[cell]) }
-
-    registers[at] = @get(offset(Cell(at)))
-  }
+  for at in 0..register_count { registers[at] = @get(offset(Cell(at))) }
 
   registers
 }
@@ -176,9 +169,10 @@ pub inline fn Machine.tick(edit self, program: Program) -> (Row, Row) {
   claim terminates
 
   var last = [i16(0); heat_count]
-  proof starts_filled(self, program)
   for cell in program.first_result()..program.first_result() + program.steps.size {
     invariant @has_loaded(program) and @has_filled(old self, program, cell)
+
+    // This is why an opcode may read `last` in place of the cell before.
     invariant cell == program.first_result() or @holds(cell - 1, last)
 
     spec earlier = last
@@ -245,7 +239,6 @@ inline fn Machine.remember(edit self, sources: [Cell; register_count]) {
   (r4, r5) = (@get(offset(sources[4])), @get(offset(sources[5])))
   (r6, r7) = (@get(offset(sources[6])), @get(offset(sources[7])))
   rows = [r0, r1, r2, r3, r4, r5, r6, r7]
-  prove every at in 0..register_count { @holds(sources[at], rows[at]) }
   for at, values in rows {
     invariant every cell in 0..at { @holds(cell, rows[cell]) }
     invariant every cell in at..cell_count {

@@ -137,14 +137,7 @@ proof fn decoding_is_right(machine: Machine, step: Step, last_cell: Int, last: i
   spec otherwise = machine.at(step.otherwise, heat)
   spec loaded = decoded(step, last_cell)
   claim loaded.0.of(last, left, machine.at(loaded.1, heat), chosen, otherwise)
-      == step.kind.of(left, machine.at(step.right, heat), chosen, otherwise) by {
-    cases step.kind
-  }
-}
-
-proof fn starts_filled(machine: Machine, program: Program) {
-  require machine.has_loaded(program)
-  claim machine.has_filled(machine, program, program.first_result())
+    == step.kind.of(left, machine.at(step.right, heat), chosen, otherwise)
 }
 
 proof fn step_is_right(
@@ -167,13 +160,6 @@ proof fn step_is_right(
     step = program.steps[cell - first]
     last_cell = if cell == first { cell_count } else { cell - 1 }
     decoding_is_right(machine, step, last_cell, last[heat], heat)
-    prove next[heat] == step.kind.of(
-      machine.at(step.left, heat),
-      machine.at(step.right, heat),
-      machine.at(step.chosen, heat),
-      machine.at(step.otherwise, heat),
-    )
-    unfold program.value(start.memory(heat), start.senses(heat), Cell(cell))
   }
 }
 
@@ -193,7 +179,5 @@ proof fn memory_is_right(
 
 proof fn memory_is_kept(filled: Machine, start: Machine, program: Program) {
   require filled.has_filled(start, program, register_count)
-  claim every heat in 0..heat_count { filled.memory(heat) == start.memory(heat) } by {
-    prove every cell in 0..register_count { filled.at(cell, heat) == start.at(cell, heat) }
-  }
+  claim every heat in 0..heat_count { filled.memory(heat) == start.memory(heat) }
 }

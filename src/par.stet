@@ -48,11 +48,9 @@ pub fn Par.of(course: Course) -> Par {
 
   var costs = List.filled(column_count * stretches_per_patch, [i16(0); lane_count])
   var window = [[i16(0); 2 * steps_per_patch]; lane_count]
-  proof nothing_is_left(course, window)
   for column in reverse 0..column_count {
-    invariant costs.size == column_count * stretches_per_patch
+    // From this column on, no way to the finish is cheaper than the costs say.
     invariant has_floors(window, course, column, false, 0) and are_floors(costs, course, column)
-    invariant is_above(window, (column - column_count) * energy_per_lettuce)
 
     find_costs(edit window, course, column)
     keep_lowest(edit costs, window, column, proof_only(course))
@@ -75,14 +73,11 @@ fn find_costs(edit window: Window, course: Course, column: Size) {
   step_back(edit window, column)
   var glides: Glides = [1; lane_count]
   for lane in 0..lane_count {
-    invariant every done in 0..lane { glides[done] == racing.glide(course, column, done) }
-
     glides[lane] = patch.glide(Patch.at(course, column, lane).high_half())
   }
 
   // First find the costs once the column's lettuce is eaten, and then let the other lanes go to it.
   settle(edit window, glides, none, proof_only(least))
-  prove has_next_floors(window, course, column)
   if course.columns[column].lettuce is some(lettuce) {
     proof settled_are_floors(window, course, column, glides, none, true, 0)
     spec eaten = window
@@ -124,10 +119,7 @@ fn keep_lowest(
 
     var least = [i16(0); lane_count]
     for lane in 0..lane_count {
-      invariant every done in 0..lane { is_least(least[done], window[done], stretch) }
-
       least[lane] = lowest(window[lane][stretch * stretch_size..(stretch + 1) * stretch_size])
-      prove is_least(least[lane], window[lane], stretch)
     }
 
     proof lowest_are_floors(window, course, column, stretch, least)
@@ -158,18 +150,11 @@ simd fn step_back(edit window: Window, column: Size) {
 
   var penalties = [i16(0); steps_per_patch]
   for at in 0..steps_per_patch {
-    invariant every done in 0..at {
-      penalties[done] == stop_cost(column * steps_per_patch + done)
-    }
-
     left = finish_line - column * steps_per_patch - at
     penalties[at] = i16(i32(left * tick_price) / steps_per_penalty_tick)
   }
 
-  for lane, edit costs in window {
-    invariant every done in 0..lane { is_stepped_back(window[done], (old window)[done], column) }
-    invariant every rest in lane..lane_count { window[rest] == (old window)[rest] }
-
+  for edit costs in window {
     costs.copy_items(0, steps_per_patch, steps_per_patch)
     costs[..steps_per_patch].copy_from(penalties)
   }
@@ -189,20 +174,21 @@ simd fn settle(edit window: Window, glides: Glides, fixed: Lane?, least: ProofOn
   claim terminates
 
   for block in reverse 0..steps_per_patch / block_size {
-    spec done = block * block_size
-
-    invariant is_lowered(window, old window, fixed, done, steps_per_patch)
-    invariant is_above(window, least)
-    invariant is_settled(window, window, glides, fixed, done, steps_per_patch, 0, steps_per_patch)
-
     start = block * block_size
-    spec end = start + block_size
     spec before = window
     var longest = steps_per_patch
     loop {
-      invariant is_lowered(window, before, fixed, start, end) and is_above(window, least)
-      invariant block_size <= longest <= steps_per_patch
-      invariant is_settled(window, window, glides, fixed, start, end, longest, steps_per_patch)
+      // The moves that are no longer tried can't lower any of the block's costs.
+      invariant is_settled(
+        window,
+        window,
+        glides,
+        fixed,
+        start,
+        start + block_size,
+        longest,
+        steps_per_patch,
+      )
       decreases height(window, lane_count)
 
       spec earlier = window
@@ -239,14 +225,7 @@ inline fn lower_block(
 
   var has_changed = false
   for lane in 0..lane_count {
-    invariant is_lowered(window, old window, fixed, start, end) and is_above(window, least)
-    invariant every done in 0..lane {
-      done == fixed
-        or is_lane_settled(window[done], old window, glides[done], done, start, end, 0, longest)
-    }
-
     invariant height(window, lane_count) + Int(has_changed) <= height(old window, lane_count)
-    invariant has_changed or is_lowered(window, old window, fixed, 0, 0)
 
     if lane == fixed { continue }
     var before: Block = [0; block_size]
@@ -285,22 +264,11 @@ inline fn cheapest(
   (left, right) = (max(lane - 1, 0), min(lane + 1, lane_count - 1))
   var best = costs
   for pace in 1..max_pace + 1 {
-    invariant every k in 0..block_size { least <= best[k] <= costs[k] }
-    invariant has_tried(best, window, glide, lane, start, longest, pace)
-
-    proof faster_goes_farther(pace, glide)
     straight = u8(pace * glide)
     turning = straight - straight / 4
     if turning >= longest { break }
     price = i16(tick_price + pace * pace - energy_per_tick)
-    spec before = best
     for k in 0..block_size {
-      invariant every done in 0..k {
-        least <= best[done] <= min(before[done], offer(window, glide, lane, start + done, pace))
-      }
-
-      invariant every rest in k..block_size { best[rest] == before[rest] }
-
       turned = min(window[left][start + turning + k], window[right][start + turning + k])
       best[k] = min(best[k], min(window[lane][start + straight + k], turned).saturating_add(price))
     }

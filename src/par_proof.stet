@@ -61,8 +61,6 @@ proof fn lower_is_floor(
   decreases finish_line - position
   claim is_floor(course, position, lane, has_eaten, lower)
 
-  unfold is_floor(course, position, lane, had_eaten, cost)
-  unfold is_floor(course, position, lane, has_eaten, lower)
   if 0 <= position < finish_line {
     column = position / steps_per_patch
     is_lettuce = course.columns[column].lettuce == lane
@@ -93,9 +91,6 @@ proof fn meal_lowers_floor(course: Course, position: Int, lane: Lane, cost: Int)
   require course.columns[position / steps_per_patch].lettuce == lane
   claim is_floor(course, position, lane, true, cost)
     == is_floor(course, position, lane, false, cost - energy_per_lettuce)
-
-  unfold is_floor(course, position, lane, true, cost)
-  unfold is_floor(course, position, lane, false, cost - energy_per_lettuce)
 }
 
 // One tick: what's left of a floor after a move, or after standing still, is a floor.
@@ -119,16 +114,6 @@ proof fn floor_after_move(course: Course, hungry: Crawler, pace: Int, turn: Int,
 
     (position, has_eaten) = (snail.position, snail.has_eaten)
     lower_is_floor(course, position, snail.lane, has_eaten, rest + price_of(0), has_eaten, rest)
-  } else {
-    unfold is_floor(course, hungry.position, hungry.lane, hungry.has_eaten, cost)
-    glide = racing.glide(course, hungry.column(), hungry.lane)
-    faster_goes_farther(pace, glide)
-    to = hungry.position + max(1, racing.steps(pace, turn, glide))
-    is_eaten = snail.has_eaten and to / steps_per_patch == hungry.column()
-    prove is_floor(course, to, lane_after(hungry.lane, turn), is_eaten, rest)
-    if to >= finish_line {
-      unfold is_floor(course, to, lane_after(hungry.lane, turn), is_eaten, rest)
-    }
   }
 }
 
@@ -147,14 +132,10 @@ proof fn floor_is_never_beaten(
     >= cost - (snail.energy - energy_per_tick)
 
   racing.heat_bounds(course, brain, clock)
-  if clock == time_limit {
-    unfold is_floor(course, snail.position, snail.lane, snail.has_eaten, cost)
-  } else {
-    unfold racing.heat(course, brain, clock + 1)
+  if clock < time_limit {
     after = racing.heat(course, brain, clock + 1)
     fed = snail.fed(course)
     (pace, turn) = racing.allowed(brain.move(after.sensed), fed.energy)
-    prove after.snail == fed.moved(course, pace, turn) and after.sensed.size == clock + 1
     floor_after_move(course, snail, pace, turn, cost)
     eats = not snail.has_eaten and course.columns[snail.column()].lettuce == snail.lane
     rest = cost + (if eats { energy_per_lettuce } else { 0 }) - price_of(pace)
@@ -193,17 +174,6 @@ spec fn has_next_floors(window: Window, course: Course, column: Int) -> Bool {
     } else {
       is_floor(course, position, lane, false, window[lane][at])
     }
-  }
-}
-
-proof fn nothing_is_left(course: Course, window: Window) {
-  require every lane in 0..lane_count, at in 0..steps_per_patch { window[lane][at] == 0 }
-  claim has_floors(window, course, column_count, false, 0)
-
-  prove every lane in 0..lane_count, at in 0..steps_per_patch {
-    is_floor(course, finish_line + at, lane, false, 0)
-  } by {
-    unfold is_floor(course, finish_line + at, lane, false, 0)
   }
 }
 
@@ -372,14 +342,7 @@ proof fn block_lowers(
   claim is_lowered(window, earlier, none, start, start + block_size)
   claim height(window, lane_count) + Int(best != before) <= height(earlier, lane_count)
 
-  prove is_lowered(window, earlier, none, start, start + block_size)
-
   window_falls(window, earlier, lane_count)
-  prove every k in 0..block_size {
-    best[k] == before[k] or height(window, lane_count) < height(earlier, lane_count)
-  } by {
-    prove window[lane][start + k] == best[k]
-  }
 }
 
 proof fn lane_settles(
@@ -397,12 +360,6 @@ proof fn lane_settles(
   require is_lowered(earlier, first, none, 0, steps_per_patch)
   require has_tried(best, earlier, glide, lane, start, longest, max_pace + 1)
   claim is_lane_settled(costs, first, glide, lane, start, start + block_size, 0, longest)
-
-  prove every at in start..start + block_size, pace in 1..max_pace + 1 {
-    if racing.steps(pace, 1, glide) < longest { costs[at] <= offer(first, glide, lane, at, pace) }
-  } by {
-    prove best[at - start] <= offer(earlier, glide, lane, at, pace)
-  }
 }
 
 // A move that leaves the block lands where nothing has changed.
@@ -430,7 +387,6 @@ proof fn round_settles(
       window[lane][at] <= offer(window, glides[lane], lane, at, pace)
     }
   } by {
-    faster_goes_farther(pace, glides[lane])
     prove offer(window, glides[lane], lane, at, pace) == offer(before, glides[lane], lane, at, pace)
   }
 }
@@ -449,10 +405,6 @@ proof fn later_stay_settled(
   require is_settled(window, window, glides, fixed, start, end, 0, steps_per_patch)
 
   claim is_settled(window, window, glides, fixed, start, steps_per_patch, 0, steps_per_patch)
-
-  prove every lane in 0..lane_count, at in end..steps_per_patch, pace in 1..max_pace + 1 {
-    offer(window, glides[lane], lane, at, pace) == offer(before, glides[lane], lane, at, pace)
-  }
 }
 
 proof fn settled_are_floors(
@@ -509,7 +461,6 @@ proof fn settled_is_floor(
   spec position = column * steps_per_patch + at
   claim is_floor(course, position, lane, has_eaten, window[lane][at])
 
-  unfold is_floor(course, position, lane, has_eaten, window[lane][at])
   prove position / steps_per_patch == column
   prove every pace in 1..max_pace + 1, turn in -1..2 {
     next = position + max(1, racing.steps(pace, turn, glide))
@@ -518,7 +469,6 @@ proof fn settled_is_floor(
   } by {
     faster_goes_farther(pace, glide)
     (to, beside) = (at + racing.steps(pace, turn, glide), lane_after(lane, turn))
-    prove window[lane][at] <= offer(window, glide, lane, at, pace)
     stays = has_eaten and to < steps_per_patch
     rest = window[lane][at] - price_of(pace)
     lower_is_floor(

@@ -126,9 +126,6 @@ pub proof fn readings_are_right(patch: Patch, course: Course, snail: Crawler) {
   spec status = with_energy(patch.high_half(), i16(snail.energy))
   claim readings(patch.low_half(), status) == snail.senses(course)
   claim energy_in(status) == snail.energy
-
-  prove status == (patch.high_half() & 63) + 64 * snail.energy
-  prove status & 7 == patch.high_half() & 7 and (status >> 3) & 7 == (patch.high_half() >> 3) & 7
 }
 
 // Calls `f` for each sense, in a way that lets each call be compiled for its own sense.

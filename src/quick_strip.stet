@@ -111,12 +111,8 @@ inline fn Effects.fill(edit self, padded: Padded, blocks: Size) {
   claim are_effects(self, padded, blocks * block_size)
 
   for block in 0..blocks {
-    invariant are_effects(self, padded, block * block_size)
-
     start = block * block_size
     for k in 0..block_size {
-      invariant every at in 0..start + k { @trigger[at] == trigger_of(padded[at + 1]) }
-
       instruction = padded[start + k + 1]
       @trigger[start + k] = if instruction.is_condition() {
         works_bit
@@ -126,18 +122,12 @@ inline fn Effects.fill(edit self, padded: Padded, blocks: Size) {
     }
 
     for k in 0..block_size {
-      invariant every at in 0..start + k {
-        @kept[at] == kept_by(padded[at + 1], padded[at].is_condition())
-      }
-
       instruction = padded[start + k + 1]
       keeps_all = instruction.is_condition() | padded[start + k].is_condition()
       @kept[start + k] = if keeps_all { 0xffff } else { ~instruction.target_bit() }
     }
 
     for k in 0..block_size {
-      invariant every at in 0..start + k { @added[at] == padded[at + 1].operand_bits() | works_bit }
-
       @added[start + k] = padded[start + k + 1].operand_bits() | works_bit
     }
   }

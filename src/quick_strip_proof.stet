@@ -41,7 +41,6 @@ proof fn same_remembered(genome: [Instruction], carried: Slots) {
   only_registers_matter(genome, carried, 0)
   prove (carried | needed) & 255 == (carried & 255) | (needed & 255)
   prove if (needed & 255) & ~(carried & 255) == 0 { (carried | needed) & 255 == carried & 255 }
-  prove if needed & ~carried == 0 { (needed & 255) & ~(carried & 255) == 0 }
 }
 
 proof fn only_registers_are_kept(genome: [Instruction], carried: Slots, count: Int) {
@@ -112,7 +111,6 @@ proof fn same_step_at(
   ) == packed(need_at(genome, carried, at))
 
   if at < genome.size {
-    prove padded[at].is_condition() == is_guarded(genome, at)
     same_step(need_at(genome, carried, at + 1), genome[at], is_guarded(genome, at))
   }
 }

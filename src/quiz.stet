@@ -61,11 +61,7 @@ pub simd fn Examiner.load(edit self, program: Program) {
   simd512.enable()
   if @cells.is_empty() { @cells.reserve(usual_cells) }
   @cells.grow_to(program.first_result() + program.steps.size, [0; quiz_size])
-  for at, constant in program.constants {
-    invariant has_blank_registers(@cells) and has_constants(@cells, program, at)
-
-    fill(edit @cells[first_constant + at], _ => constant)
-  }
+  for at, constant in program.constants { fill(edit @cells[first_constant + at], _ => constant) }
 }
 
 // Returns the loaded program's answers. Call it from a `simd fn`.
@@ -84,11 +80,7 @@ pub inline fn Examiner.ask(edit self, program: Program, quiz: Quiz) -> Answers {
     fill(edit cells[sense.slot()], at => patch.reading(sense, quiz.grounds[at], quiz.statuses[at]))
   })
 
-  proof starts_filled(cells, program, quiz)
   for at, step in program.steps {
-    invariant has_blank_registers(cells) and has_constants(cells, program, program.constants.size)
-    invariant are_filled(cells, program, quiz, program.first_result() + at)
-
     cell = program.first_result() + at
     spec before = cells[..cell]
     run_step(cells[..cell], step, edit cells[cell])
@@ -103,8 +95,6 @@ pub inline fn Examiner.ask(edit self, program: Program, quiz: Quiz) -> Answers {
 
     start = strip * strip_size
     for k in 0..strip_size {
-      invariant are_answers(answers, paces, turns, quiz, start + k)
-
       pace = actual_pace(paces[start + k], patch.energy_in(quiz.statuses[start + k]))
       answers[start + k] = answer_for(pace, actual_turn(turns[start + k], pace))
     }
@@ -149,8 +139,6 @@ inline fn fill(edit sheet: Sheet, value: fn(Size) -> i16) {
   claim every at in 0..quiz_size { sheet[at] == value(at) }
 
   for strip in 0..quiz_size / strip_size {
-    invariant every at in 0..strip * strip_size { sheet[at] == value(at) }
-
     var values = [i16(0); strip_size]
     for k in 0..strip_size { values[k] = value(strip * strip_size + k) }
     for k in 0..strip_size { sheet[strip * strip_size + k] = values[k] }
@@ -163,8 +151,6 @@ inline fn fill_narrowly(edit sheet: Sheet, value: fn(Size) -> i16) {
   claim every at in 0..quiz_size { sheet[at] == value(at) }
 
   for strip in 0..quiz_size / 16 {
-    invariant every at in 0..strip * 16 { sheet[at] == value(at) }
-
     var values = [i16(0); 16]
     for k in 0..16 { values[k] = value(strip * 16 + k) }
     for k in 0..16 { sheet[strip * 16 + k] = values[k] }

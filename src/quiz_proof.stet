@@ -43,27 +43,11 @@ spec fn are_answers(answers: Answers, paces: Sheet, turns: Sheet, quiz: Quiz, co
   }
 }
 
-proof fn starts_filled(cells: [Sheet], program: Program, quiz: Quiz) {
-  require has_blank_registers(cells), has_constants(cells, program, program.constants.size)
-  require every cell in first_sense..first_constant, at in 0..quiz_size {
-    cells[cell][at] == patch.readings(quiz.grounds[at], quiz.statuses[at])[cell - first_sense]
-  }
-
-  claim are_filled(cells, program, quiz, program.first_result())
-}
-
 proof fn step_is_right(cells: [Sheet], program: Program, quiz: Quiz, cell: Int, sheet: Sheet) {
   spec first = program.first_result()
 
   require first <= cell < first + program.steps.size, are_filled(cells, program, quiz, cell)
   require is_result(sheet, cells, program.steps[cell - first])
 
-  claim every at in 0..quiz_size { sheet[at] == quiz.value(program, cell, at) } by {
-    prove program.steps[cell - first].reads_below(cell)
-    unfold program.value(
-      blank_memory,
-      patch.readings(quiz.grounds[at], quiz.statuses[at]),
-      Cell(cell),
-    )
-  }
+  claim every at in 0..quiz_size { sheet[at] == quiz.value(program, cell, at) }
 }

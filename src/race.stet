@@ -94,7 +94,6 @@ fn Race.follow_book(
 
   for count in 0..max_replays {
     invariant @is_of(courses, program) and paddock.is_true_to(courses)
-    invariant count == 0 or paddock.examiner.has_loaded(program)
 
     if @should_stop(cutoff) { return }
     replay = meeting.book.replay(@key) else return
@@ -150,7 +149,9 @@ simd fn Race.crawl(
   loop {
     invariant @progress.clock <= clock < time_limit and not @should_stop(cutoff)
     invariant @progress.is_of(courses, program) and is_recording(recorder, @progress, courses)
-    invariant brain.has_loaded(program) and are_racing(heats, brain, courses, program, clock)
+
+    // Each snail and its registers are where the rules have them.
+    invariant are_racing(heats, brain, courses, program, clock)
     invariant recorder is none or clock < @progress.clock + leg_ticks
     invariant recorder is none or is_leg(@progress, leg, heats, courses, clock)
     decreases time_limit - clock

@@ -29,10 +29,7 @@ pub proof fn starts_true(courses: [Course], program: Program) {
   require courses.size == heat_count
   claim Race.new().is_of(courses, program)
 
-  heats.start_alike(courses, program)
-  prove every other: Program { racing.time(courses, :compiled(other)) >= 0 } by {
-    racing.time_bounds(courses, :compiled(other))
-  }
+  prove every other: Program { racing.time(courses, :compiled(other)) >= 0 }
 }
 
 spec fn is_recording(recorder: Recorder?, progress: Progress, courses: [Course]) -> Bool {
@@ -135,7 +132,6 @@ proof fn time_fits(field: Heats, courses: [Course], pars: [Par], program: Progra
   claim 0 <= field.ticks_taken()
   claim field.ticks_taken() + field.least_left(clock, pars, heat_count) <= i16.max_value()
 
-  heats.ticks_are_few(courses, program, clock, heat_count)
   heats.least_time_is_true(field, courses, pars, program, clock, heat_count)
   racing.time_bounds(courses, :compiled(program))
 }

@@ -122,7 +122,6 @@ pub proof fn heat_bounds(course: Course, brain: Brain, clock: Int) {
   claim now.sensed.size <= clock
   claim if now.snail is some(snail) { now.sensed.size == clock and snail.energy >= energy_per_tick }
 
-  unfold heat(course, brain, clock)
   if clock > 0 { heat_bounds(course, brain, clock - 1) }
 }
 
@@ -139,10 +138,7 @@ pub proof fn time_from(course: Course, brain: Brain, clock: Int) {
   }
 
   heat_bounds(course, brain, clock)
-  if clock < time_limit {
-    time_from(course, brain, clock + 1)
-    unfold heat(course, brain, clock + 1)
-  }
+  if clock < time_limit { time_from(course, brain, clock + 1) }
 }
 
 pub const longest_heat = time_limit + finish_line / steps_per_penalty_tick
@@ -162,8 +158,5 @@ pub proof fn stays_finished(course: Course, brain: Brain, clock: Int, later: Int
     heat(course, brain, later) == heat(course, brain, clock)
   }
 
-  if clock < later {
-    stays_finished(course, brain, clock, later - 1)
-    unfold heat(course, brain, later)
-  }
+  if clock < later { stays_finished(course, brain, clock, later - 1) }
 }

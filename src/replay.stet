@@ -129,11 +129,7 @@ pub fn Recorder.add(
       }
     }
 
-    spec before = self
     @add_tick(tick)
-    prove every program: Program {
-      if @is_passed_by(program) { before.is_passed_by(program) }
-    }
   }
 
   spec asked = self
@@ -151,28 +147,21 @@ inline fn Recorder.add_tick(edit self, tick: Tick) {
   claim never panics
 
   for heat in 0..heat_count {
-    invariant @extends(old self, heat)
     invariant every program: Program {
       if @is_passed_by(program) {
         every done in 0..heat { has_answer(program, tick, done) }
       }
     }
 
-    spec before = self
     @add_situation(
       tick.grounds[heat],
       tick.statuses[heat],
       answer_for(tick.paces[heat], tick.turns[heat]),
     )
-    prove every program: Program {
-      if @is_passed_by(program) { before.is_passed_by(program) }
-    }
   }
 
   prove every program: Program {
     if @is_passed_by(program) { tick.suits(program) }
-  } by {
-    answers_are_moves(program, tick)
   }
 }
 

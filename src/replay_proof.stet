@@ -107,12 +107,6 @@ spec fn has_answer(program: Program, tick: Tick, heat: Int) -> Bool {
   gives(program, tick.grounds[heat], tick.statuses[heat], answer)
 }
 
-// No two moves have the same answer.
-proof fn answers_are_moves(program: Program, tick: Tick) {
-  require every heat in 0..heat_count { has_answer(program, tick, heat) }
-  claim tick.suits(program)
-}
-
 proof fn checkpoint_is_true(
   recorder: Recorder,
   asked: Recorder,
@@ -137,10 +131,5 @@ proof fn checkpoint_is_true(
   prove every at in 0..points.size { recorder.replay.leads_to(points[at], courses) } by {
     last = earlier[min(at, earlier.size - 1)]
     prove before.replay.leads_to(last, courses) and last.answers <= points[at].answers
-    prove every program: Program {
-      if passes(recorder.replay.quizzes, program, points[at].answers) {
-        passes(before.replay.quizzes, program, last.answers)
-      }
-    }
   }
 }

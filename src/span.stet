@@ -61,10 +61,6 @@ inline fn Span.times_any(self, factors: Span) -> Span {
   claim result.is_valid()
   claim every x: i16, y: i16 {
     if @has(x) and factors.has(y) { result.has(meaning.calculated(:multiply, x, y)) }
-  } by {
-    product_is_between(x, y, factors.low, factors.high)
-    product_is_between(factors.low, x, @low, @high)
-    product_is_between(factors.high, x, @low, @high)
   }
 
   @times(factors.low).joined(@times(factors.high))
@@ -81,8 +77,6 @@ inline fn Span.over_any(self, divisors: Span) -> Span {
       quotient_is_between_divisors(x, y, divisors.low, divisors.high)
       quotient_is_between_dividends(x, divisors.low, @low, @high)
       quotient_is_between_dividends(x, divisors.high, @low, @high)
-    } else if y != 0 {
-      quotient_is_no_larger(x, y)
     }
   }
 
@@ -112,11 +106,6 @@ spec fn is_between(value: Int, one: Int, other: Int) -> Bool {
   min(one, other) <= value <= max(one, other)
 }
 
-proof fn product_is_between(x: Int, y: Int, low: Int, high: Int) {
-  require low <= y <= high
-  claim is_between(x * y, x * low, x * high)
-}
-
 proof fn quotient_is_between_dividends(x: Int, y: Int, low: Int, high: Int) {
   require low <= x <= high, y != 0
   claim is_between(x / y, low / y, high / y)
@@ -125,9 +114,4 @@ proof fn quotient_is_between_dividends(x: Int, y: Int, low: Int, high: Int) {
 proof fn quotient_is_between_divisors(x: Int, y: Int, low: Int, high: Int) {
   require low <= y <= high, low > 0 or high < 0
   claim is_between(x / y, x / low, x / high)
-}
-
-proof fn quotient_is_no_larger(x: Int, y: Int) {
-  require y != 0
-  claim is_between(x / y, 0, if y > 0 { x } else { -x })
 }

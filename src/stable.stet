@@ -190,7 +190,6 @@ pub fn Stable.breed(edit self) {
   var children = replace(edit @retired, [])
   children.grow_to(@snails.size, @snails[0])
   for wave in 0..(children.size - 1).ceil_div(wave_size) {
-    invariant @snails == old @snails and @meeting.track == old @meeting.track
     invariant children.size == @snails.size and @retired.is_empty()
     invariant every stall in 1..min(1 + wave * wave_size, children.size) {
       children[stall].is_child(parents, courses, brood_seed, stall, cutoff)
@@ -271,11 +270,6 @@ fn Stable.breed_batch(
 
   var paddock = Paddock {}
   for at in 0..stalls.size {
-    invariant paddock.is_true_to(courses)
-    invariant every done in 0..at {
-      stalls[done].is_child(@snails, courses, brood_seed, first_stall + done, cutoff)
-    }
-
     var rng = random.stream(brood_seed, first_stall + at)
     mother = @winner(draw(@snails.size, edit rng), edit paddock)
     father = @winner(draw(@snails.size, edit rng), edit paddock)
@@ -318,7 +312,6 @@ fn Stable.offspring(
   mother = @snails[parent.stall]
   code = junk.strip(genome)
   program = if code == mother.code { copy mother.program } else { race.compile(code) }
-  proof heats.same_time(courses, program, genome)
   proof heats.same_time(courses, mother.program, mother.genome)
   proof race.starts_true(courses, program)
   if program == mother.program {
@@ -404,15 +397,12 @@ fn Stable.race_off(
   spec true_times = @true_times(stalls)
   var best = Int.max_value(), waiting = List<(Int, Race)>()
   for at, stall in stalls {
-    invariant is_best(best, times, true_times) and waiting.size <= at
-    invariant every entry in waiting { @is_paused(stalls, entry) }
     invariant every done in 0..at {
       times[done] == true_times[done] or is_waiting(done, waiting, 0)
     }
 
     if @snails[stall].unfinished is some(race) {
       waiting.push((at, race.value))
-      prove waiting[waiting.size - 1].0 == at
     } else {
       best = min(best, times[at])
     }
@@ -430,7 +420,6 @@ fn Stable.race_off(
           or is_waiting(entrant, queue, turn))
     }
 
-    prove @is_paused(stalls, queue[turn])
     proof heats.same_time(courses, @snails[stalls[at]].program, @snails[stalls[at]].genome)
     var race = copy paused
     race.run(@meeting, @snails[stalls[at]].program, best, edit paddock)

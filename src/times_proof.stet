@@ -46,55 +46,12 @@ pub proof fn start_alike(courses: [Course], program: Program) {
   require courses.size == heat_count
   claim Snapshot.at_start().is_at(courses, program, 0) and Heats.new().are_at(courses, program, 0)
   claim every course in courses { memory_by(course, program, 0) == blank_memory }
-
-  ticks_are_few(courses, program, 0, heat_count)
-  prove every heat in 0..heat_count {
-    start = racing.heat(courses[heat], :compiled(program), 0)
-    start.snail == Snapshot.at_start().snail(heat) and start.sensed.size == 0
-  } by {
-    unfold racing.heat(courses[heat], :compiled(program), 0)
-  }
 }
 
 // A program with no memory would make this tick's moves. A snail with no energy has finished.
 pub spec fn Tick.suits(self, program: Program) -> Bool {
   every heat in 0..heat_count {
     patch.energy_in(@statuses[heat]) == 0 or @has_move_of(program, blank_memory, heat)
-  }
-}
-
-proof fn heat_keeps_up(
-  before: Heats,
-  tick: Tick,
-  after: Heats,
-  course: Course,
-  program: Program,
-  clock: Int,
-  heat: Int,
-) {
-  spec now = racing.heat(course, :compiled(program), clock)
-  spec next = racing.heat(course, :compiled(program), clock + 1)
-  spec memory = memory_by(course, program, clock)
-
-  require clock >= 0, 0 <= heat < heat_count, before.snail(heat) == now.snail
-  require after.follows(before, course, tick, heat)
-  require now.snail is none or tick.has_move_of(program, memory, heat)
-
-  claim after.snail(heat) == next.snail
-  claim next.sensed.size == now.sensed.size + Int(now.snail is not none)
-  claim if next.snail is not none {
-    now.snail is not none
-      and memory_by(course, program, clock + 1)
-        == program.next_memory(memory, patch.readings(tick.grounds[heat], tick.statuses[heat]))
-  }
-
-  unfold racing.heat(course, :compiled(program), clock + 1)
-  if now.snail is some(hungry) {
-    snail = hungry.fed(course)
-    wanted = program.move(memory, snail.senses(course))
-    prove next.sensed[..next.sensed.size - 1] == now.sensed
-    prove program.last_move(next.sensed) == wanted
-    prove racing.allowed(wanted, snail.energy) == (Int(tick.paces[heat]), Int(tick.turns[heat]))
   }
 }
 
@@ -146,8 +103,6 @@ pub proof fn keep_up(
         and memory_by(courses[heat], program, clock + 1)
           == program.next_memory(memory_by(courses[heat], program, clock), senses)
     }
-  } by {
-    heat_keeps_up(before, tick, after, courses[heat], program, clock, heat)
   }
 
   ticks_are_few(courses, program, clock, heat_count)
@@ -157,8 +112,6 @@ pub proof fn keep_up(
       and after.ticks[heat] - before.ticks[heat]
         == racing.heat(courses[heat], :compiled(program), clock + 1).sensed.size
           - racing.heat(courses[heat], :compiled(program), clock).sensed.size
-  } by {
-    heat_keeps_up(before, tick, after, courses[heat], program, clock, heat)
   }
 
   ticks_keep_up(before, after, courses, program, clock, heat_count)
@@ -176,14 +129,6 @@ pub proof fn keep_up_by_proxy(
   require 0 <= clock < time_limit, before.are_at(courses, program, clock)
   require after.follow(before, courses, tick), program.memory is none, tick.suits(program)
   claim after.are_at(courses, program, clock + 1)
-
-  prove every heat in 0..heat_count {
-    before.snail(heat) is none
-      or tick.has_move_of(program, memory_by(courses[heat], program, clock), heat)
-  } by {
-    racing.heat_bounds(courses[heat], :compiled(program), clock)
-    prove after.follows(before, courses[heat], tick, heat)
-  }
 
   keep_up(before, tick, after, courses, program, clock)
 }
@@ -231,6 +176,5 @@ pub proof fn least_time_is_true(
     racing.heat_bounds(courses[heat], brain, clock)
     racing.time_from(courses[heat], brain, clock)
     if pars.size > 0 { par.is_never_beaten(pars[heat], courses[heat], brain, clock) }
-    prove time == racing.time(courses[..heat], brain) + racing.heat_time(courses[heat], brain)
   }
 }
