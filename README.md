@@ -61,19 +61,29 @@ Each generation keeps the champion, and replaces the rest with children. Each pa
 - **Most children crawl just as an earlier snail did.** A form book keeps replays of the common ways (src/form_book.stet). A brain that remembers nothing between ticks is quizzed on a replay's situations, 128 at a time, and only races from where it first moves differently.
 
 ## What's proved, and what's tested
+The proofs compare the fast code with two plain definitions, which are never built: src/meaning.stet says what a genome does, and src/racing.stet says how a heat is run and timed. A snail's *true time* is what those give its whole genome, junk included.
+
 Proved, for every input:
-- The plain backward pass, which makes the marks on screen, is safe. A brain without the code that it calls junk gives the same pace and turn as the whole one, after any number of ticks and whatever it has sensed (src/meaning.stet).
-- Both ways of dividing are exact, the quick one for dividends up to 1,023 and divisors up to 15.
-- Making a founder or a child's genome never crashes, and gives a valid program. Stripping it always finishes, without a crash.
-- A race always finishes, and is only called off once its recorded time is above its cutoff.
-- The champion has the lowest recorded time in the stable, and keeps its title until a snail records a lower one. The courses don't change.
+- **Junk changes no move.** The stripped code gives the same pace and turn as the whole genome, after any number of ticks and whatever it has sensed. The marks that the display is given are on just that code.
+- **The compiler, the interpreter and the quizzes make the code's moves.** A compiled program is only right while each sense stays within its span, and every sense always does, until the snail finishes.
+- **Every child is a valid program that finishes its ticks.** Founding a stable and breeding a generation always end, and never crash, unless memory runs out. That covers stripping, compiling, pars, replays and races.
+- **A recorded time is the true time,** whether it was raced, followed from a replay or taken from the mother. If the race was called off, it's no more than the true time. No brain beats a par.
+- **The champion really is the fastest.** Its race was finished, and no snail in the stable has a lower true time. It keeps its title until one does, and the courses don't change.
+- **No shortcut changes who's bred.** Each tournament goes to the entrant with the lowest true time, or in a tie to the first drawn. So each generation's genomes are those that racing every snail to the end would give, for a stable of any size or age.
+- **A child is its mother's whole genome,** with up to 6 instructions swapped for up to 6 of its father's, and then up to 4 changed.
+- **A trail** has the column and the lane that the rules give for each tick.
+
+Where the proofs stop:
+- The two definitions share some things with the fast code: the numbers in src/rules.stet, the constants, and how an instruction's bits are read. That they say what this page does is only tested, by comparing the fast code with a separate plain interpreter and plain race, and on examples.
+- The proof about who's bred takes the drawing of entrants, swaps and mutations from the real code, so it doesn't show that they're random.
+- They say nothing of speed. A shortcut that was never taken would pass them.
+- They're about the source, and trust Stet to build the vector code. After `stet build`, slow/long_runs.sh checks the output of some longer runs.
 
 Only tested:
-- That the quick backward pass, which strips the code that races, agrees with the plain one.
-- That the compiler, the interpreter and the quizzes give each heat what the instructions mean, against a plain interpreter, and that compiling and racing never crash.
-- The rules of crawling, the senses and the recorded times, with and without replays, against a plain race that runs the whole genome.
-- That no snail beats a par, that a champion's race was never called off, and that the same snails are bred as when every one races to the end.
-- That all the junk is found, against a plain forward search, and that the marks on screen match the code that's run.
-- That children inherit junk, and that swaps alone don't make genomes grow.
-- That a seed repeats its run, on one core or on many. After `stet build`, slow/long_runs.sh checks the output of some longer runs.
-- The display, and the speed of 400 snails for 400 generations.
+- That all the junk is found, against a plain forward search. The proofs would allow junk to be marked as working.
+- That a tournament draws four snails, that mutation can bring in every operation, target and operand, and that swaps alone don't make genomes grow.
+- That a seed repeats its run, on one core or on many.
+- That slow snails are called off and replays are followed, and the speed of 400 snails for 400 generations.
+- The options and the display: the rows, listings, map and charts, and that printing them doesn't crash.
+
+The tests also compare breeding with plain breeding, past the form book's fresh start and with genomes of 256 instructions. None of the rules in NOTES.md is left to a check at run time.

@@ -19,7 +19,7 @@ pub fn founder(edit rng: Rng) -> Genome {
 // A child is its mother's genome, with one stretch swapped for a stretch of its father's, and up to
 // four mutations.
 pub fn child(mother: Genome, father: Genome, edit rng: Rng) -> Genome {
-  // Apart from those, it has every instruction of its mother's, working or junk, in its order.
+  // Nothing else of its mother's is lost or moved, whether it's working code or junk.
   claim any crossed: Genome {
     is_crossover(crossed, mother, father)
       and crossed.size == result.size

@@ -1,5 +1,5 @@
-// What a program means, for one heat, an instruction at a time and in exact arithmetic. This is
-// never built. Division and the plain stripping of junk are proved against it.
+// What a genome means, for one heat, an instruction at a time and in exact arithmetic. This is
+// never built. Stripping junk, compiling and the machine's arithmetic are proved against it.
 import ./instruction {
   Instruction, Operation, constants, first_constant, first_sense, pace_register, sense_count,
   slot_count, turn_register,

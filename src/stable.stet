@@ -42,6 +42,7 @@ pub type Snail {
   pub readonly time: Int,
   unfinished: Box<Race>?,
 }
+  // Only the code that's marked as working is compiled, and that makes the whole genome's moves.
   claim @code == junk.working_code(@genome) and @program.acts_like(@code, heats.sense_spans)
   claim @program.acts_like(@genome, heats.sense_spans)
 
@@ -90,6 +91,8 @@ pub type Stable {
 } where snails.size >= 2
   claim @retired.size <= @snails.size and 0 <= @meeting.book.age <= book_life
   claim @snails_bred < snails_before_pars or not @meeting.pars.is_empty()
+
+  // The pars, the replays and the recorded times are all true to the courses.
   claim @meeting.is_true() and every snail in @snails { snail.is_true_to(@meeting.track.courses) }
 
   // A race is only called off once it's slower than the last champion's, which was finished.
@@ -213,10 +216,9 @@ fn Stable.breed_wave(
   cutoff: Int,
 ) {
   spec courses = old @meeting.track.courses
-  claim @snails == old @snails and @meeting.track == old @meeting.track
   spec parents = old @snails
   proved require first_stall >= 1 and first_stall + stalls.size <= @snails.size
-  claim @retired == old @retired
+  claim @snails == old @snails and @retired == old @retired and @meeting.track == old @meeting.track
   claim every at, snail in stalls {
     snail.is_child(parents, courses, brood_seed, first_stall + at, cutoff)
   }
