@@ -32,7 +32,14 @@ fn main() -> u8 {
   options = cli.read<Options>("snails") catch e { return cli.report(e) }
   seed = options.seed else u64(Random.below(1_000_000))  // This is short enough to type again.
   palette = terminal.palette(:output)
-  run(options, seed, lines => Console.print(ink.render(lines, palette)))
+  run(options, seed, lines => {
+    Console.print(ink.render(lines, palette))
+
+    // A file or a pipe is buffered, and a signal would lose what's waiting. If the output can't be
+    // written, the runtime says so when main returns.
+    _ = Stdout.flush()
+  })
+
   0
 }
 
