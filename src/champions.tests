@@ -22,6 +22,12 @@ test "a long genome goes on below, within 80 columns" {
     == ["    0  196.00   49   98%    63%  " + "░".repeat(47), " ".repeat(33) + "░█"]
 }
 
+test "a generation of six digits leaves room for one mark less" {
+  row = table_row(114_824, snail("a = damp + 1;".repeat(48) + "pace = 4 + 0"), stable_census)
+  expect ink.render(row, :plain).lines()
+    == ["114824  196.00   49   98%    63%  " + "░".repeat(46), " ".repeat(34) + "░░█"]
+}
+
 test "a listing marks each instruction, and shows what the conditions govern" {
   champion = snail("if damp < 3; if 0 < slope; pace = 4 + 0; if scent == 0; a = min(a, lane)")
   expect ink.render(listing(7, champion), :plain).lines() == [
