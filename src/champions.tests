@@ -28,6 +28,16 @@ test "a generation of six digits leaves room for one mark less" {
     == ["114824  196.00   49   98%    63%  " + "░".repeat(46), " ".repeat(34) + "░░█"]
 }
 
+test "a row fits in 80 columns and has every mark, in any generation" (
+  generation: Size,
+  junk_size: u8,
+) {
+  champion = snail("a = damp + 1;".repeat(junk_size) + "pace = 4 + 0")
+  row = ink.render(table_row(generation, champion, stable_census), :plain)
+  expect row.lines().all(line => line.char_count() <= 80)
+  expect row.replace(" ", "").replace("\n", "").ends_with("%" + "░".repeat(junk_size) + "█")
+}
+
 test "a listing marks each instruction, and shows what the conditions govern" {
   champion = snail("if damp < 3; if 0 < slope; pace = 4 + 0; if scent == 0; a = min(a, lane)")
   expect ink.render(listing(7, champion), :plain).lines() == [
