@@ -6,9 +6,8 @@ import ./junk
 import ./machine { heat_count }
 import ./stable { Snail }
 
-// With the figures beside them, this many marks make a line of 80 columns.
-const marks_per_line = 47
-const listing_column_width = 40
+const line_width = 80
+const listing_column_width = line_width / 2
 
 pub fn table_heading() -> List<Line> {
   var title = Line.of(:heading, "Champions")
@@ -30,7 +29,7 @@ pub fn table_row(generation: Int, champion: Snail, stable: Census) -> List<Line>
   )
   is_working = junk.mark(champion.genome)
   var lines = List<Line>()
-  for marks in is_working.chunks(marks_per_line) {
+  for marks in is_working.chunks(line_width - label.size) {
     var line = Line.of(:plain, if lines.is_empty() { label } else { " ".repeat(label.size) })
     for works in marks { line.add(ink_for(works), mark_for(works)) }
     lines.push(line)
