@@ -49,10 +49,19 @@ fn plain_strip(genome: [Instruction]) -> List<Instruction> {
 pub fn mark(genome: [Instruction]) -> List<Bool> {
   // The marks on screen are on just the code that's run.
   claim result.size == genome.size and marked(genome, result, genome.size) == working_code(genome)
+
+  // Genomes are full of repeats, so it also matters which copy of an instruction has the mark.
+  claim are_marks(result, genome, remembered(genome, outputs))
   claim never panics
   claim terminates
 
   (is_working, _carried) = analyze(genome)
+  prove every at in 0..genome.size {
+    is_working[at] == need_at(genome, _carried & 255, at).works
+  } by {
+    only_registers_matter(genome, _carried, at)
+  }
+
   proof only_registers_are_kept(genome, _carried, genome.size)
   proof marked_is_kept(genome, is_working, _carried, genome.size)
   is_working

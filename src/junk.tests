@@ -15,6 +15,11 @@ test "a value that nothing reads, or that's overwritten first, is junk" {
   expect marks("pace = damp + 1; pace = slope + 1") == ".#"
 }
 
+test "of two copies of an instruction, the mark is on the one whose result is used" {
+  expect marks("pace = damp + 1; pace = damp + 1") == ".#"
+  expect marks("a = damp + 1; pace = a + 0; a = damp + 1") == "##."
+}
+
 test "an assignment that may be skipped doesn't hide the one before" {
   expect marks("pace = damp + 1; if slope < 0; pace = slope + 1") == "###"
 }
