@@ -165,6 +165,12 @@ spec fn next_seed(rng: Rng) -> u64 {
   seed
 }
 
+spec fn after_one_draw(rng: Rng) -> Rng {
+  var next = rng
+  _ = next.next()
+  next
+}
+
 // Replaces every snail but the champion with a child. Each stall has its own random numbers, so the
 // result doesn't depend on which core breeds it.
 pub fn Stable.breed(edit self) {
@@ -180,6 +186,8 @@ pub fn Stable.breed(edit self) {
     @snails[stall].genome == true_child(parents, courses, next_seed(old @rng), stall)
   }
 
+  // Nor does one use up random numbers, which would change the generations after this.
+  claim @rng == after_one_draw(old @rng)
   claim never panics
   claim terminates
 
@@ -219,6 +227,7 @@ fn Stable.breed_wave(
   spec parents = old @snails
   proved require first_stall >= 1 and first_stall + stalls.size <= @snails.size
   claim @snails == old @snails and @retired == old @retired and @meeting.track == old @meeting.track
+  claim @rng == old @rng
   claim every at, snail in stalls {
     snail.is_child(parents, courses, brood_seed, first_stall + at, cutoff)
   }
