@@ -19,11 +19,12 @@ pub fn founder(edit rng: Rng) -> Genome {
 // A child is its mother's genome, with one stretch swapped for a stretch of its father's, and up to
 // four mutations.
 pub fn child(mother: Genome, father: Genome, edit rng: Rng) -> Genome {
-  // Nothing else of its mother's is lost or moved, whether it's working code or junk.
+  // Nothing else of its mother's is lost or moved, whether it's working code or junk. The limits
+  // here and in `is_crossover` are README.md's, written out so that they check the constants above.
   claim any crossed: Genome {
     is_crossover(crossed, mother, father)
       and crossed.size == result.size
-      and differences(result, crossed, result.size) <= max_mutations
+      and differences(result, crossed, result.size) <= 4
   }
 
   claim never panics
@@ -44,7 +45,7 @@ pub fn child(mother: Genome, father: Genome, edit rng: Rng) -> Genome {
 
 // It's the mother, with a short stretch of hers swapped for a short stretch of the father's.
 spec fn is_crossover(genome: [Instruction], mother: [Instruction], father: [Instruction]) -> Bool {
-  any cut in 0..mother.size, removed in 1..=max_stretch_size, from in 0..father.size {
+  any cut in 0..mother.size, removed in 1..=6, from in 0..father.size {
     is_swap(genome, mother, father, cut, removed, from)
   }
 }
@@ -59,7 +60,7 @@ spec fn is_swap(
 ) -> Bool {
   added = genome.size - (mother.size - removed)
   0 <= cut <= cut + removed <= mother.size
-    and 0 <= from < from + added <= min(father.size, from + max_stretch_size)
+    and 0 <= from < from + added <= min(father.size, from + 6)
     and genome == mother[..cut] + father[from..from + added] + mother[cut + removed..]
 }
 

@@ -54,6 +54,26 @@ test "mutation can bring in every operation, target and operand" {
   expect Set.of(genes.map(gene => gene.right())).size == slot_count
 }
 
+test "a swap can start anywhere in either parent" {
+  (mother, father) = (labeled(0, 20), labeled(1, 30))
+  var rng = random.new(1)
+  children = List.filled_by(2000, _ => crossover(mother, father, edit rng))
+  cuts = children.filter_map(genome => genome.find_where(gene => gene.target() == 1))
+  sources = children.filter_map(genome => father.find_where(gene => genome.has(gene)))
+  expect Set.of(cuts).size == mother.size and Set.of(sources).size == father.size
+}
+
+test "a child has 0 to 4 mutations, which can be anywhere" {
+  parent = assemble("pace = 4 + 0;".repeat(20))
+  var rng = random.new(1)
+  children = List.filled_by(500, _ => child(parent, parent, edit rng))
+  counts = children.map(genome => genome.count(gene => gene != parent[0]))
+  expect Set.of(counts).keys().sorted() == [0, 1, 2, 3, 4]
+  for at in 0..parent.size {
+    expect children.any(genome => at < genome.size and genome[at] != parent[0])
+  }
+}
+
 test "without selection, genomes don't tend to grow" {
   parent = labeled(0, 20)
   var rng = random.new(1), growth = 0
