@@ -1,9 +1,16 @@
 // Counts instructions, in one snail or in many.
+import ./junk
 import ./stable { Snail }
 
 pub data Census { snails: Size, working: Size, junk: Size }
 
 pub fn Census.of(snails: [Snail]) -> Census {
+  // Each instruction of each genome is counted once, and as working only if the backward pass keeps
+  // it.
+  claim result.snails == snails.size
+  claim result.working == snails.sum(snail => junk.working_code(snail.genome).size)
+  claim result.working + result.junk == snails.sum(snail => snail.genome.size)
+
   Census {
     snails: snails.size,
     working: snails.sum(snail => snail.code.size),
@@ -26,6 +33,7 @@ pub fn Census.junk_percent(self) -> Int { rounded(100 * @junk, @size()) }
 // Divides, and rounds to the nearest whole number.
 pub fn rounded(amount: Int, divisor: Int) -> Int {
   require amount >= 0, divisor > 0
+  claim -divisor < 2 * (result * divisor - amount) <= divisor
 
   (2 * amount + divisor) / (2 * divisor)
 }

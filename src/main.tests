@@ -1,5 +1,7 @@
 // These tests run the real main on a simulated machine.
 import server/scenarios { run_command }
+import ./junk
+import ./plain_race { plain_time }
 
 fn with_tool(scene: fn()) { scenarios.run(main, autostart: false, scene) }
 
@@ -23,6 +25,29 @@ test "the table has a row for each new champion, and no others" with scenarios {
   expect 1 < expected.size < 11
   with_tool(() => {
     expect champion_generations(run_command("-s 1 -n 20 -g 10").stdout) == expected
+  })
+}
+
+fn junk_share(marks: [Bool]) -> Text {
+  "{(F64(100 * marks.count(works => not works)) / F64(marks.size)).round()}%"
+}
+
+test "a row's figures are those of its own champion and generation" with scenarios {
+  with_tool(() => {
+    output = run_command("-s 1 -n 20 -g 10").stdout
+    rows = output.lines().map(line => line.words().list().join(" "))
+    crowned = champion_generations(output)
+    expect crowned.size > 1
+    var stable = Stable.new(1, 20)
+    for generation in 0..=10 {
+      if generation > 0 { stable.breed() }
+      if not crowned.has("{generation}") { continue }
+      genome = stable.champion().genome
+      time = (F64(plain_time(stable.meeting.track.courses, genome)) / 16.0).to_fixed(2)
+      (own, all) = (junk.mark(genome), stable.snails.flat_map(snail => junk.mark(snail.genome)))
+      marks = own.map(works => if works { "█" } else { "░" }).join("")
+      expect rows.has("{generation} {time} {own.size} {junk_share(own)} {junk_share(all)} {marks}")
+    }
   })
 }
 
