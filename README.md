@@ -3,7 +3,7 @@
 Evolves small register-machine programs to steer racing snails, and shows how much of each champion's inherited code does nothing.
 
     stet build -o tmp/snails
-    tmp/snails                                  # 300 snails for 300 generations, in under a second
+    tmp/snails                                  # 300 snails for 300 generations, in a second or less
     tmp/snails --seed 7                         # the same seed breeds the same champions
     tmp/snails --snails 500 --generations 1000
     tmp/snails --seed 7 --listings              # list every champion's code, not just the last one's
@@ -55,7 +55,7 @@ The seed makes 16 courses, each 7 lanes wide and 64 columns long, at 256 steps t
 Each generation keeps the champion, and replaces the rest with children. Each parent is the fastest of four snails drawn at random. A child is its mother's whole genome, with up to 6 instructions swapped for up to 6 of its father's, and up to 4 mutations.
 
 ## How it's made fast
-500 snails take 1 to 2.5 seconds for 1,000 generations on four cores, in under 10 MB. None of these shortcuts changes which snails are bred.
+On four cores, 500 snails take about 1 to 5 seconds for 1,000 generations, depending on the seed, and about 10 MB. None of these shortcuts changes which snails are bred.
 - **Only working code runs,** after a compiler has folded its constants and settled what conditions it can (src/compiler.stet). A child whose program is its mother's gets her time. The interpreter runs all 16 heats at once, in vectors (src/machine.stet).
 - **A slow snail's race is called off.** Each course has a par, which no snail can beat from a given place (src/par.stet). Once a snail is sure to be among the slowest, it only crawls on if a tournament can't be decided without it (src/stable.stet).
 - **Most children crawl just as an earlier snail did.** A form book keeps replays of the common ways (src/form_book.stet). A brain that remembers nothing between ticks is quizzed on a replay's situations, 128 at a time, and only races from where it first moves differently.
@@ -64,26 +64,28 @@ Each generation keeps the champion, and replaces the rest with children. Each pa
 The proofs compare the fast code with two plain definitions, which are never built: src/meaning.stet says what a genome does, and src/racing.stet says how a heat is run and timed. A snail's *true time* is what those give its whole genome, junk included.
 
 Proved, for every input:
-- **Junk changes no move.** The stripped code gives the same pace and turn as the whole genome, after any number of ticks and whatever it has sensed. The marks that the display is given are on just that code.
+- **Junk changes no move.** The stripped code gives the same pace and turn as the whole genome, after any number of ticks and whatever it has sensed. The marks that the display is given are on just that code, even where an instruction has copies.
+- **A census counts each instruction once,** as working if it's in the stripped code and otherwise as junk.
 - **The compiler, the interpreter and the quizzes make the code's moves.** A compiled program is only right while each sense stays within its span, and every sense always does, until the snail finishes.
 - **Every child is a valid program that finishes its ticks.** Founding a stable and breeding a generation always end, and never crash, unless memory runs out. That covers stripping, compiling, pars, replays and races.
 - **A recorded time is the true time,** whether it was raced, followed from a replay or taken from the mother. If the race was called off, it's no more than the true time. No brain beats a par.
 - **The champion really is the fastest.** Its race was finished, and no snail in the stable has a lower true time. It keeps its title until one does, and the courses don't change.
-- **No shortcut changes who's bred.** Each tournament goes to the entrant with the lowest true time, or in a tie to the first drawn. So each generation's genomes are those that racing every snail to the end would give, for a stable of any size or age.
+- **No shortcut changes who's bred.** Each tournament goes to the entrant with the lowest true time, or in a tie to the first drawn. So each generation's genomes are those that racing every snail to the end would give, for a stable of any size or age, and no shortcut uses up a later generation's random numbers.
 - **A child is its mother's whole genome,** with up to 6 instructions swapped for up to 6 of its father's, and then up to 4 changed.
 - **A trail** has the column and the lane that the rules give for each tick.
 
 Where the proofs stop:
-- The two definitions share some things with the fast code: the numbers in src/rules.stet, the constants, and how an instruction's bits are read. That they say what this page does is only tested, by comparing the fast code with a separate plain interpreter and plain race, and on examples.
+- The two definitions share some things with the fast code: the numbers in src/rules.stet and src/course.stet, the constants, and how an instruction's bits are read. That they say what this page does is only tested, by comparing the fast code with a separate plain interpreter and plain race, and on examples.
 - The proof about who's bred takes the drawing of entrants, swaps and mutations from the real code, so it doesn't show that they're random.
 - They say nothing of speed. A shortcut that was never taken would pass them.
 - They're about the source, and trust Stet to build the vector code. After `stet build`, slow/long_runs.sh checks the output of some longer runs.
 
 Only tested:
 - That all the junk is found, against a plain forward search. The proofs would allow junk to be marked as working.
-- That a tournament draws four snails, that mutation can bring in every operation, target and operand, and that swaps alone don't make genomes grow.
+- That a tournament draws four snails, that swaps and mutations can fall anywhere, that mutation can bring in every operation, target and operand, and that swaps alone don't make genomes grow.
 - That a seed repeats its run, on one core or on many.
 - That slow snails are called off and replays are followed, and the speed of 400 snails for 400 generations.
-- The options and the display: the rows, listings, map and charts, and that printing them doesn't crash.
+- The options and the display: the rows and their percentages, the listings, map and charts, and that printing them doesn't crash.
+- That a run which is stopped has already written its seed and its champions so far, even to a file.
 
 The tests also compare breeding with plain breeding, past the form book's fresh start and with genomes of 256 instructions. None of the rules in NOTES.md is left to a check at run time.
