@@ -343,28 +343,21 @@ inline fn Tick.program(self, held: Held, is_needed: Needs, remembered: u32) -> P
   var fixed: [Cell; cell_count] = [0; cell_count], varying: [Cell; cell_count] = [0; cell_count]
   var fixed_count = 0, varying_count = 0
   for cell in first_constant..@size {
-    invariant 0 <= fixed_count and 0 <= varying_count
     invariant fixed_count + varying_count <= cell - first_constant
     invariant @lists(is_needed, true, cell, fixed, fixed_count)
     invariant @lists(is_needed, false, cell, varying, varying_count)
 
-    spec (fixed_before, varying_before) = (fixed, varying)
     (fixed[fixed_count], varying[varying_count]) = (Cell(cell), Cell(cell))
-    proof lists_one_more(self, is_needed, true, cell, fixed_before, fixed_count, fixed)
-    proof lists_one_more(self, is_needed, false, cell, varying_before, varying_count, varying)
     fixed_count += Int(is_needed[cell] & @spans[cell].is_fixed())
     varying_count += Int(is_needed[cell] & (not @spans[cell].is_fixed()))
   }
 
   var renamed: [Cell; cell_count] = [0; cell_count]
   for slot in 0..first_constant { renamed[slot] = Cell(slot) }
-  proof none_are_renamed(self, is_needed, renamed)
   values = List.filled_by(fixed_count, at => {
     invariant @has_renamed(is_needed, renamed, first_constant + at)
 
-    spec before = renamed
     renamed[fixed[at]] = Cell(first_constant + at)
-    proof renames_one_more(self, is_needed, before, fixed[at], renamed)
     @spans[fixed[at]].low
   })
 
@@ -372,38 +365,27 @@ inline fn Tick.program(self, held: Held, is_needed: Needs, remembered: u32) -> P
   steps = List.filled_by(varying_count, at => {
     invariant @has_renamed(is_needed, renamed, first_constant + fixed_count + at)
 
-    spec before = renamed
     renamed[varying[at]] = Cell(first_constant + fixed_count + at)
-    proof renames_one_more(self, is_needed, before, varying[at], renamed)
     proof operands_come_first(self, held, is_needed, varying[at])
     step = @steps[varying[at]]
-    moved = Step {
+    Step {
       kind: step.kind,
       left: renamed[step.left],
       right: renamed[step.right],
       chosen: renamed[step.chosen],
       otherwise: renamed[step.otherwise],
     }
-
-    prove @is_moved(is_needed, step, moved)
-    moved
   })
 
   prove every at in 0..varying_count { @is_moved(is_needed, @steps[varying[at]], steps[at]) }
-  proof all_are_renamed(self, is_needed, renamed)
   var memory: [Cell; register_count] = [0; register_count]
   for register in 0..register_count {
+    // A register that's needed takes its next value from the cell that the tick leaves it in.
     invariant every done in 0..register_count {
       memory[done] == if done < register and is_needed[done] { renamed[held[done]] } else { 0 }
     }
 
     if (remembered >> register) & 1 == 1 { memory[register] = renamed[held[register]] }
-  }
-
-  prove every at in 0..varying_count {
-    steps[at].reads_below(first_constant + fixed_count + at)
-  } by {
-    operands_come_first(self, held, is_needed, varying[at])
   }
 
   (pace, turn) = (renamed[held[pace_register]], renamed[held[turn_register]])

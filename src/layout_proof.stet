@@ -80,36 +80,11 @@ spec fn Tick.lists(
     }
 }
 
-proof fn lists_one_more(
-  tick: Tick,
-  is_needed: Needs,
-  fixed: Bool,
-  cell: Int,
-  before: [Cell; cell_count],
-  count: Int,
-  after: [Cell; cell_count],
-) {
-  require first_constant <= cell, 0 <= count < cell_count, after[count] == cell
-  require tick.lists(is_needed, fixed, cell, before, count)
-  require every at in 0..count { after[at] == before[at] }
-  claim tick.lists(
-    is_needed,
-    fixed,
-    cell + 1,
-    after,
-    count + Int(tick.keeps(is_needed, fixed, cell)),
-  )
-}
-
 // Where a needed value is in the program.
 spec fn Tick.place(self, is_needed: Needs, cell: Cell) -> Int {
   if cell < first_constant { return cell }
   if @spans[cell].is_fixed() { return first_constant + @rank(is_needed, true, cell) }
   first_constant + @rank(is_needed, true, @size) + @rank(is_needed, false, cell)
-}
-
-spec fn Tick.program_size(self, is_needed: Needs) -> Int {
-  first_constant + @rank(is_needed, true, @size) + @rank(is_needed, false, @size)
 }
 
 spec fn Tick.has_place(self, is_needed: Needs, cell: Cell) -> Bool {
@@ -121,37 +96,6 @@ spec fn Tick.has_renamed(self, is_needed: Needs, renamed: [Cell; cell_count], en
   every cell: Cell {
     if @has_place(is_needed, cell) and @place(is_needed, cell) < end {
       renamed[cell] == @place(is_needed, cell)
-    }
-  }
-}
-
-proof fn none_are_renamed(tick: Tick, is_needed: Needs, renamed: [Cell; cell_count]) {
-  require every slot in 0..first_constant { renamed[slot] == slot }
-  claim tick.has_renamed(is_needed, renamed, first_constant)
-}
-
-proof fn renames_one_more(
-  tick: Tick,
-  is_needed: Needs,
-  before: [Cell; cell_count],
-  cell: Cell,
-  after: [Cell; cell_count],
-) {
-  spec place = tick.place(is_needed, cell)
-
-  require tick.has_place(is_needed, cell), tick.has_renamed(is_needed, before, place)
-  require every other in 0..cell_count {
-    after[other] == if other == cell { place } else { before[other] }
-  }
-
-  claim tick.has_renamed(is_needed, after, place + 1)
-}
-
-proof fn all_are_renamed(tick: Tick, is_needed: Needs, renamed: [Cell; cell_count]) {
-  require tick.has_renamed(is_needed, renamed, tick.program_size(is_needed))
-  claim every cell: Cell {
-    if tick.has_place(is_needed, cell) {
-      renamed[cell] == tick.place(is_needed, cell) and renamed[cell] < tick.program_size(is_needed)
     }
   }
 }

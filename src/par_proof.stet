@@ -108,10 +108,6 @@ proof fn floor_after_move(course: Course, hungry: Crawler, pace: Int, turn: Int,
 
   snail = hungry.fed(course)
   if pace == 0 {
-    if eats {
-      meal_lowers_floor(course, snail.position, snail.lane, cost + energy_per_lettuce)
-    }
-
     (position, has_eaten) = (snail.position, snail.has_eaten)
     lower_is_floor(course, position, snail.lane, has_eaten, rest + price_of(0), has_eaten, rest)
   }
@@ -461,7 +457,6 @@ proof fn settled_is_floor(
   spec position = column * steps_per_patch + at
   claim is_floor(course, position, lane, has_eaten, window[lane][at])
 
-  prove position / steps_per_patch == column
   prove every pace in 1..max_pace + 1, turn in -1..2 {
     next = position + max(1, racing.steps(pace, turn, glide))
     is_eaten = has_eaten and next / steps_per_patch == column

@@ -73,10 +73,11 @@ pub simd fn strip(genome: [Instruction]) -> List<Instruction> {
   }
 
   prove carried == remembered(genome, outputs)
-  prove are_needs(needs, genome, carried, 0)
   var code = [Instruction.from_parts(:add, 0, 0, 0); max_code_size], size = 0
   for word in 0..genome.size.ceil_div(64) {
     invariant 0 <= size <= min(64 * word, genome.size)
+
+    // All the working code before this word has been gathered, in order.
     invariant code[..size] == kept(genome, carried, min(64 * word, genome.size))
 
     start = 64 * word

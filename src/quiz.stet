@@ -91,8 +91,6 @@ pub inline fn Examiner.ask(edit self, program: Program, quiz: Quiz) -> Answers {
   turns = cells[program.turn]
   var answers = [u8(0); quiz_size]
   for strip in 0..quiz_size / strip_size {
-    invariant are_answers(answers, paces, turns, quiz, strip * strip_size)
-
     start = strip * strip_size
     for k in 0..strip_size {
       pace = actual_pace(paces[start + k], patch.energy_in(quiz.statuses[start + k]))

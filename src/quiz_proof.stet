@@ -36,13 +36,6 @@ spec fn is_result(sheet: Sheet, cells: [Sheet], step: Step) -> Bool {
   }
 }
 
-spec fn are_answers(answers: Answers, paces: Sheet, turns: Sheet, quiz: Quiz, count: Int) -> Bool {
-  every at in 0..min(count, quiz_size) {
-    pace = actual_pace(paces[at], patch.energy_in(quiz.statuses[at]))
-    answers[at] == answer_for(pace, actual_turn(turns[at], pace))
-  }
-}
-
 proof fn step_is_right(cells: [Sheet], program: Program, quiz: Quiz, cell: Int, sheet: Sheet) {
   spec first = program.first_result()
 

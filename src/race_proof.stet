@@ -28,8 +28,6 @@ pub spec fn Race.is_of(self, courses: [Course], program: Program) -> Bool {
 pub proof fn starts_true(courses: [Course], program: Program) {
   require courses.size == heat_count
   claim Race.new().is_of(courses, program)
-
-  prove every other: Program { racing.time(courses, :compiled(other)) >= 0 }
 }
 
 spec fn is_recording(recorder: Recorder?, progress: Progress, courses: [Course]) -> Bool {

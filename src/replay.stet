@@ -159,10 +159,6 @@ inline fn Recorder.add_tick(edit self, tick: Tick) {
       answer_for(tick.paces[heat], tick.turns[heat]),
     )
   }
-
-  prove every program: Program {
-    if @is_passed_by(program) { tick.suits(program) }
-  }
 }
 
 inline fn Recorder.add_situation(edit self, ground: u16, status: u16, answer: u8) {

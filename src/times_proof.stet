@@ -106,7 +106,6 @@ pub proof fn keep_up(
   }
 
   ticks_are_few(courses, program, clock, heat_count)
-  prove every heat in 0..heat_count { before.ticks[heat] <= before.ticks_taken() }
   prove every heat in 0..heat_count {
     after.snail(heat) == racing.heat(courses[heat], :compiled(program), clock + 1).snail
       and after.ticks[heat] - before.ticks[heat]
