@@ -1,28 +1,31 @@
 # Notes
 
 ## Open questions
-- The spec says that each champion is displayed with its junk marked. A run has dozens of champions, so each gets a row with a mark for every instruction, and only the last is listed in full, unless `--listings` is given.
-- The spec's junk is what a backward pass can rule out. Code that feeds an output but happens to change nothing, such as `pace = pace + 0`, counts as working code, so the junk share is a lower bound. The last champions of seeds 0 to 19 are shown as 69% junk, and at least 79% of their code can be deleted with no change to any trail or time. A third mark could show that code, at the cost of a race for each instruction.
-- Neither stretch in a swap is longer than the shorter parent. So once every genome has one instruction, none can ever grow, as with `--seed 8 --snails 10`. Of 100 seeds, 21 ended at an average of one instruction with 2 snails, 7 with 10, and none with 20 or more. Limiting each stretch by its own parent would end that, but would change every seed's champions.
-- Only memory limits `--snails`, and a run that can't get enough exits with 102, after its heading. The spec gives no largest stable, so none is refused.
+None.
 
 ## Rules that must always hold
 1. A snail makes exactly the same moves with its junk stripped as with its whole brain, including around conditional skips and registers remembered between ticks.
 2. Code is shown as working only if its result can flow to a move. All the rest is shown as junk, and isn't run.
 3. Children inherit from their parents' whole genomes, junk included.
 4. Every child is a valid program that finishes its tick, whatever arithmetic it tries.
-5. The same seed breeds the same champions, on any number of cores.
+5. The same seed and options breed the same champions, on any number of cores.
 6. A champion only loses its title to a snail that beats it on the same courses.
 7. A few hundred snails race for a few hundred generations in seconds.
-8. A shortcut never changes a result. Each tournament and each title goes to the snail that would win if all raced to the end, and every time that's shown is exact.
+8. A shortcut never changes a result. Under any breeding rules, each tournament goes to the lowest true score and each title to the lowest true time, as if every snail raced to the end. Every time that's shown is exact, and has no size cost in it.
+9. An experiment is fair. A seed has the same courses and founders under any rules, and each run in a trial or a CSV has exactly the figures of the single run with its seed and options, on any number of cores.
+10. The options for experiments cost a run that doesn't use them nothing: not a byte of its output, and no speed.
 
 ## Other rules
-- Without `--seed`, a random seed is chosen, and printed on the first line.
+- Without `--seed`, a random seed is chosen, and printed on the first line, or in a CSV's first column.
 - A seed's champions depend on `--snails` too. More `--generations` only carry the same run further.
 - The founders are generation 0, and have 1 to 16 random instructions.
-- A stable needs at least 2 snails. A bad option exits with 2.
-- The seed and each champion are written at once, even to a file or a pipe. A closed pipe ends the run with 141 at its next write. After any other failed write it goes on, and exits with 101.
+- A stable needs at least 2 snails. Only memory limits `--snails`, and a run that can't get enough exits with 102, after its heading.
+- A bad option, or `--listings` with `--trials` or `--csv`, exits with 2, names the option and prints nothing on standard output.
+- A rule that's given at its usual value, such as `--tournament 4`, isn't a change.
+- Figures are only rounded for display, with halves going up. The tally of trials compares exact values, so it can count a difference between two figures that look the same.
+- The heading, each champion, each seed's row of trials and each line of a CSV are written at once, even to a file or a pipe. A closed pipe ends the run with 141 at its next write. After any other failed write it goes on, and exits with 101.
 - A swap that would pass 256 instructions takes less from the father, so in a long run the genomes level off just below that.
+- Neither stretch in a swap is longer than the shorter parent.
 - The stable's junk share is its junk instructions over all its instructions, so a long genome counts for more than a short one.
 - The chart of genome sizes rounds to whole rows, so working code of under half a row isn't drawn, and its bar looks like all junk.
 - A champion's marks wrap at 80 columns.
