@@ -3,12 +3,25 @@ import random { Rng }
 import ./instruction { Instruction, Operation, Part, Register, Slot, register_count }
 
 pub const max_genome_size = instruction.max_code_size
+pub const max_tournament_size = 16
 
 const max_founder_size = 16
 const max_stretch_size = 6
-const max_mutations = 4
 
 pub type Genome = List<Instruction> where 1 <= it.size <= max_genome_size
+
+pub type TournamentSize = Int where 1 <= it <= max_tournament_size
+pub type MutationLimit = Int where 0 <= it <= 16
+pub type SizeCost = Int where 0 <= it <= 500
+
+// What an experiment can change.
+pub data Rules {
+  tournament: TournamentSize = 4,  // Each parent is the winner among this many snails.
+  mutations: MutationLimit = 4,    // A child gets from none up to this many.
+  size_cost: SizeCost = 0,         // A tournament adds this many ticks for each instruction.
+}
+
+pub const usual_rules = Rules {}
 
 pub fn founder(edit rng: Rng) -> Genome {
   claim never panics
@@ -17,14 +30,19 @@ pub fn founder(edit rng: Rng) -> Genome {
 }
 
 // A child is its mother's genome, with one stretch swapped for a stretch of its father's, and up to
-// four mutations.
-pub fn child(mother: Genome, father: Genome, edit rng: Rng) -> Genome {
+// `max_mutations` mutations.
+pub fn child(
+  mother: Genome,
+  father: Genome,
+  max_mutations: MutationLimit,
+  edit rng: Rng,
+) -> Genome {
   // Nothing else of its mother's is lost or moved, whether it's working code or junk. The limits
-  // here and in `is_crossover` are README.md's, written out so that they check the constants above.
+  // in `is_crossover` are README.md's, written out so that they check the constant above.
   claim any crossed: Genome {
     is_crossover(crossed, mother, father)
       and crossed.size == result.size
-      and differences(result, crossed, result.size) <= 4
+      and differences(result, crossed, result.size) <= max_mutations
   }
 
   claim never panics

@@ -3,6 +3,7 @@
 // Breeds racing snails, and shows how much of each champion's code does nothing.
 import cli
 import terminal
+import ./breeding { usual_rules }
 import ./census { Census }
 import ./champions
 import ./charts
@@ -55,7 +56,7 @@ fn run(options: Options, seed: u64, show: fn([Line])) uses nothing {
   var stable = Stable.new(seed, options.snails), record: Int? = none, crowned_in = 0
   var history = List<Census>()
   for generation in 0..=options.generations {
-    if generation > 0 { stable.breed() }
+    if generation > 0 { stable.breed(usual_rules) }
     history.push(Census.of(stable.snails))
     champion = stable.champion()
     if champion.time != record {

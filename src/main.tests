@@ -18,7 +18,7 @@ test "the table has a row for each new champion, and no others" with scenarios {
   var stable = Stable.new(1, 20), expected: List<Text> = ["0"]
   for generation in 1..=10 {
     before = stable.champion().time
-    stable.breed()
+    stable.breed(usual_rules)
     if stable.champion().time < before { expected.push("{generation}") }
   }
 
@@ -40,7 +40,7 @@ test "a row's figures are those of its own champion and generation" with scenari
     expect crowned.size > 1
     var stable = Stable.new(1, 20)
     for generation in 0..=10 {
-      if generation > 0 { stable.breed() }
+      if generation > 0 { stable.breed(usual_rules) }
       if not crowned.has("{generation}") { continue }
       genome = stable.champion().genome
       time = (F64(plain_time(stable.meeting.track.courses, genome)) / 16.0).to_fixed(2)

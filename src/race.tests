@@ -138,7 +138,7 @@ test "a snail gets its own time, whatever its relatives have put in the book" (s
   var rng = random.new(seed), meeting = Meeting { track: random_track(seed) }
   parent = assemble(forager) + breeding.founder(edit rng)
   meeting.open_book(compile(parent))
-  programs = List.filled_by(4, _ => compile(breeding.child(parent, parent, edit rng)))
+  programs = List.filled_by(4, _ => compile(breeding.child(parent, parent, 4, edit rng)))
   times = programs.map(program => full_time(meeting, program))
   for round in 0..8 {
     for at, program in programs {

@@ -7,7 +7,7 @@ part stable_proof
 
 import parallel
 import random { Rng }
-import ./breeding { Genome }
+import ./breeding { Genome, Rules, SizeCost, TournamentSize, max_tournament_size }
 import ./course { Course }
 import ./form_book { Finding }
 import ./heats
@@ -19,10 +19,7 @@ import ./race { Meeting, Paddock, Race }
 import ./racing
 import ./track { Track }
 
-// Each parent is the fastest of this many snails, drawn at random.
-const tournament_size = 4
-
-// The rest of these only affect how long breeding takes.
+// These only affect how long breeding takes.
 const batch_size = 6  // A core takes this many stalls at a time.
 const wave_size = 128 * batch_size
 const book_life = 128  // After this many waves, the form book starts again from the champion.
@@ -62,6 +59,9 @@ pub spec fn Snail.is_true_to(self, courses: [Course]) -> Bool {
 
 pub fn Snail.junk_size(self) -> Int { @genome.size - @code.size }
 
+// The ticks that a tournament adds to its time, to give its score.
+inline fn Snail.handicap(self, size_cost: SizeCost) -> Int { size_cost * @genome.size }
+
 pub fn Snail.raced(take genome: Genome, meeting: Meeting) -> Snail {
   proved require heats.are_pars(meeting.pars, meeting.track.courses)
   claim result.genome == genome and result.unfinished is none
@@ -76,7 +76,7 @@ pub fn Snail.raced(take genome: Genome, meeting: Meeting) -> Snail {
   Snail { genome, code, program, time, unfinished: none }
 }
 
-// A tournament's winner, with its exact time.
+// A tournament's winner, with its exact time, which leaves out its handicap.
 data Parent { stall: Size, time: Int }
 
 // The courses never change, so times from different generations can be compared.
@@ -98,6 +98,7 @@ pub type Stable {
   // A race is only called off once it's slower than the last champion's, which was finished.
   claim every snail in @snails { snail.unfinished is none or snail.time > @snails[0].time }
 
+// It isn't told the breeding rules, so a seed has the same courses and founders under any of them.
 pub fn Stable.new(seed: u64, population: Population) -> Stable {
   claim result.snails.size == population
   claim never panics
@@ -144,6 +145,7 @@ pub fn Stable.champion(self) -> read Snail {
 spec fn true_child(
   parents: [Snail],
   courses: [Course],
+  rules: Rules,
   brood_seed: u64,
   stall: Int,
 ) -> [Instruction] {
@@ -151,11 +153,11 @@ spec fn true_child(
 
   if not (1 <= stall < parents.size <= 1 << 48) { return [] }
   var rng = random.stream(brood_seed, stall)
-  mothers = draw(parents.size, edit rng)
-  fathers = draw(parents.size, edit rng)
-  mother = parents[true_winner(mothers, parents, courses)]
-  father = parents[true_winner(fathers, parents, courses)]
-  genome = breeding.child(mother.genome, father.genome, edit rng)
+  mothers = draw(parents.size, rules.tournament, edit rng)
+  fathers = draw(parents.size, rules.tournament, edit rng)
+  mother = parents[true_winner(mothers[..rules.tournament], parents, courses, rules.size_cost)]
+  father = parents[true_winner(fathers[..rules.tournament], parents, courses, rules.size_cost)]
+  genome = breeding.child(mother.genome, father.genome, rules.mutations, edit rng)
   genome
 }
 
@@ -173,7 +175,7 @@ spec fn after_one_draw(rng: Rng) -> Rng {
 
 // Replaces every snail but the champion with a child. Each stall has its own random numbers, so the
 // result doesn't depend on which core breeds it.
-pub fn Stable.breed(edit self) {
+pub fn Stable.breed(edit self, rules: Rules) {
   // The champion stays the champion unless it's beaten, on the same courses.
   claim @champion() == (old self).champion() or @champion().time < (old self).champion().time
   claim @meeting.track == old @meeting.track
@@ -183,7 +185,7 @@ pub fn Stable.breed(edit self) {
   spec courses = old @meeting.track.courses
   claim @snails.size == parents.size and @snails[0] == (old self).champion()
   claim every stall in 1..@snails.size {
-    @snails[stall].genome == true_child(parents, courses, next_seed(old @rng), stall)
+    @snails[stall].genome == true_child(parents, courses, rules, next_seed(old @rng), stall)
   }
 
   // Nor does one use up random numbers, which would change the generations after this.
@@ -203,12 +205,12 @@ pub fn Stable.breed(edit self) {
   for wave in 0..(children.size - 1).ceil_div(wave_size) {
     invariant children.size == @snails.size and @retired.is_empty()
     invariant every stall in 1..min(1 + wave * wave_size, children.size) {
-      children[stall].is_child(parents, courses, brood_seed, stall, cutoff)
+      children[stall].is_child(parents, courses, rules, brood_seed, stall, cutoff)
     }
 
     start = 1 + wave * wave_size
     end = min(start + wave_size, children.size)
-    @breed_wave(start, edit children[start..end], brood_seed, cutoff)
+    @breed_wave(start, edit children[start..end], rules, brood_seed, cutoff)
   }
 
   children[0] = @champion()
@@ -220,6 +222,7 @@ fn Stable.breed_wave(
   edit self,
   first_stall: Size,
   edit stalls: [Snail],
+  rules: Rules,
   brood_seed: u64,
   cutoff: Int,
 ) {
@@ -229,7 +232,7 @@ fn Stable.breed_wave(
   claim @snails == old @snails and @retired == old @retired and @meeting.track == old @meeting.track
   claim @rng == old @rng
   claim every at, snail in stalls {
-    snail.is_child(parents, courses, brood_seed, first_stall + at, cutoff)
+    snail.is_child(parents, courses, rules, brood_seed, first_stall + at, cutoff)
   }
 
   claim never panics
@@ -239,14 +242,14 @@ fn Stable.breed_wave(
   var findings = List.filled(stalls.size.ceil_div(batch_size), List<Finding>())
   parallel.each_index(findings.size, batch => {
     invariant every at in 0..min(batch * batch_size, stalls.size) {
-      stalls[at].is_child(parents, courses, brood_seed, first_stall + at, cutoff)
+      stalls[at].is_child(parents, courses, rules, brood_seed, first_stall + at, cutoff)
     }
 
     invariant every found in findings { are_true(found, courses) }
 
     edit own_stalls = stalls.chunk_up_to(batch, batch_size)
     findings[batch] =
-      @breed_batch(first_stall + batch * batch_size, edit own_stalls, brood_seed, cutoff)
+      @breed_batch(first_stall + batch * batch_size, edit own_stalls, rules, brood_seed, cutoff)
   })
 
   for found in take findings {
@@ -266,13 +269,14 @@ fn Stable.breed_batch(
   self,
   first_stall: Size,
   edit stalls: [Snail],
+  rules: Rules,
   brood_seed: u64,
   cutoff: Int,
 ) -> List<Finding> {
   spec courses = @meeting.track.courses
   proved require first_stall >= 1 and first_stall + stalls.size <= @snails.size
   claim every at, snail in stalls {
-    snail.is_child(@snails, courses, brood_seed, first_stall + at, cutoff)
+    snail.is_child(@snails, courses, rules, brood_seed, first_stall + at, cutoff)
   }
 
   claim are_true(result, courses)
@@ -282,10 +286,17 @@ fn Stable.breed_batch(
   var paddock = Paddock {}
   for at in 0..stalls.size {
     var rng = random.stream(brood_seed, first_stall + at)
-    mother = @winner(draw(@snails.size, edit rng), edit paddock)
-    father = @winner(draw(@snails.size, edit rng), edit paddock)
-    genome = breeding.child(@snails[mother.stall].genome, @snails[father.stall].genome, edit rng)
-    prove genome == true_child(@snails, courses, brood_seed, first_stall + at)
+    mothers = draw(@snails.size, rules.tournament, edit rng)
+    fathers = draw(@snails.size, rules.tournament, edit rng)
+    mother = @winner(mothers[..rules.tournament], rules.size_cost, edit paddock)
+    father = @winner(fathers[..rules.tournament], rules.size_cost, edit paddock)
+    genome = breeding.child(
+      @snails[mother.stall].genome,
+      @snails[father.stall].genome,
+      rules.mutations,
+      edit rng,
+    )
+    prove genome == true_child(@snails, courses, rules, brood_seed, first_stall + at)
     stalls[at] = @offspring(mother, genome, cutoff, edit paddock)
   }
 
@@ -341,81 +352,95 @@ fn Stable.offspring(
   }
 }
 
-// The stalls that are in a tournament.
-type Entrants = [Size; tournament_size]
-
-inline fn draw(population: Size, edit rng: Rng) -> Entrants {
+// The stalls that are in a tournament are the first `count` of these. An array saves allocating.
+inline fn draw(
+  population: Size,
+  count: TournamentSize,
+  edit rng: Rng,
+) -> [Size; max_tournament_size] {
   require population > 0
   claim every stall in result { stall < population }
 
-  var stalls: Entrants = [0; tournament_size]
-  for at in 0..tournament_size { stalls[at] = rng.below(population) }
+  var stalls: [Size; max_tournament_size] = [0; max_tournament_size]
+  for at in 0..count { stalls[at] = rng.below(population) }
   stalls
+}
+
+// The true time, plus the cost of each instruction, junk included.
+spec fn true_score(genome: Genome, courses: [Course], size_cost: Int) -> Int {
+  true_time(genome, courses) + size_cost * genome.size
 }
 
 // The stall that wins if all race to the end, with their whole genomes. A tie goes to the first
 // that was drawn.
-spec fn true_winner(stalls: Entrants, snails: [Snail], courses: [Course]) -> Size {
-  require every stall in stalls { stall < snails.size }
+spec fn true_winner(stalls: [Size], snails: [Snail], courses: [Course], size_cost: Int) -> Size {
+  require stalls.size > 0, every stall in stalls { stall < snails.size }
   claim result < snails.size
 
   var best = stalls[0]
   for stall in stalls {
-    if true_time(snails[stall].genome, courses) < true_time(snails[best].genome, courses) {
-      best = stall
-    }
+    score = true_score(snails[stall].genome, courses, size_cost)
+    if score < true_score(snails[best].genome, courses, size_cost) { best = stall }
   }
 
   best
 }
 
-// Only the time counts. Size is neither rewarded nor punished.
-fn Stable.winner(self, stalls: Entrants, edit paddock: Paddock) -> Parent {
+// The lowest score wins. Without a size cost, size is neither rewarded nor punished.
+fn Stable.winner(self, stalls: [Size], size_cost: SizeCost, edit paddock: Paddock) -> Parent {
   spec courses = @meeting.track.courses
-  proved require paddock.is_true_to(courses) and every stall in stalls { stall < @snails.size }
-  claim result.stall == true_winner(stalls, @snails, courses) and @has_parent(result)
+  proved require paddock.is_true_to(courses) and @has_entrants(stalls)
+  claim result.stall == true_winner(stalls, @snails, courses, size_cost) and @has_parent(result)
   claim paddock.is_true_to(courses)
   claim never panics
   claim terminates
 
-  var times = [0; tournament_size]
-  for at in 0..tournament_size { times[at] = @snails[stalls[at]].time }
-  leader = first_lowest(times)
-  if @snails[stalls[leader]].unfinished is none {
-    proof leader_wins(self, stalls, times, leader)
-    return Parent { stall: stalls[leader], time: times[leader] }
+  var room = [0; max_tournament_size]
+  edit scores = room[..stalls.size]
+  for at, stall in stalls {
+    scores[at] = @snails[stall].time + @snails[stall].handicap(size_cost)
   }
 
-  @race_off(stalls, times, edit paddock)
+  leader = first_lowest(scores)
+  if @snails[stalls[leader]].unfinished is none {
+    proof leader_wins(self, stalls, size_cost, scores, leader)
+    return Parent { stall: stalls[leader], time: @snails[stalls[leader]].time }
+  }
+
+  @race_off(stalls, size_cost, edit scores, edit paddock)
 }
 
-// The winner has to finish, and the others only have to fall behind it. So the first to go on is
-// the one that lasted longest before it was called off.
+// The winner has to finish, and the others only have to fall behind its score. So the first to go
+// on is the one that lasted longest before it was called off.
 fn Stable.race_off(
   self,
-  stalls: Entrants,
-  take times: [Int; tournament_size],
+  stalls: [Size],
+  size_cost: SizeCost,
+  edit scores: [Int],
   edit paddock: Paddock,
 ) -> Parent {
   spec courses = @meeting.track.courses
-  proved require paddock.is_true_to(courses) and every stall in stalls { stall < @snails.size }
-  proved require every at in 0..tournament_size { times[at] == @snails[stalls[at]].time }
-  claim result.stall == true_winner(stalls, @snails, courses) and @has_parent(result)
+  proved require paddock.is_true_to(courses) and @has_entrants(stalls)
+  proved require scores.size == stalls.size and every at, stall in stalls {
+    scores[at] == @snails[stall].time + @snails[stall].handicap(size_cost)
+  }
+
+  claim result.stall == true_winner(stalls, @snails, courses, size_cost) and @has_parent(result)
   claim paddock.is_true_to(courses)
   claim never panics
   claim terminates
 
-  spec true_times = @true_times(stalls)
+  spec true_scores = @true_scores(stalls, size_cost)
   var best = Int.max_value(), waiting = List<(Int, Race)>()
   for at, stall in stalls {
     invariant every done in 0..at {
-      times[done] == true_times[done] or is_waiting(done, waiting, 0)
+      scores[done] == true_scores[done] or is_waiting(done, waiting, 0)
     }
 
     if @snails[stall].unfinished is some(race) {
       waiting.push((at, race.value))
     } else {
-      best = min(best, times[at])
+      best = min(best, scores[at])
     }
   }
 
@@ -423,33 +448,36 @@ fn Stable.race_off(
   spec queue = waiting
   prove every entry in queue { @is_paused(stalls, entry) }
   for turn, (at, paused) in take waiting {
-    invariant paddock.is_true_to(courses) and is_best(best, times, true_times)
-    invariant every entrant in 0..tournament_size {
-      times[entrant] <= true_times[entrant]
-        and (times[entrant] == true_times[entrant]
-          or times[entrant] > best
+    invariant paddock.is_true_to(courses) and is_best(best, scores, true_scores)
+    invariant every entrant in 0..stalls.size {
+      scores[entrant] <= true_scores[entrant]
+        and (scores[entrant] == true_scores[entrant]
+          or scores[entrant] > best
           or is_waiting(entrant, queue, turn))
     }
 
-    proof heats.same_time(courses, @snails[stalls[at]].program, @snails[stalls[at]].genome)
+    snail = @snails[stalls[at]]
+    proof heats.same_time(courses, snail.program, snail.genome)
     var race = copy paused
-    race.run(@meeting, @snails[stalls[at]].program, best, edit paddock)
-    times[at] = race.progress.time
-    best = min(best, times[at])
+    race.run(@meeting, snail.program, best - snail.handicap(size_cost), edit paddock)
+    scores[at] = race.progress.time + snail.handicap(size_cost)
+    best = min(best, scores[at])
   }
 
-  winner = first_lowest(times)
-  proof leader_wins(self, stalls, times, winner)
-  Parent { stall: stalls[winner], time: times[winner] }
+  winner = first_lowest(scores)
+  proof leader_wins(self, stalls, size_cost, scores, winner)
+  stall = stalls[winner]
+  Parent { stall, time: scores[winner] - @snails[stall].handicap(size_cost) }
 }
 
-inline fn first_lowest(times: [Int; tournament_size]) -> Size {
-  claim is_first_lowest(result, times)
+inline fn first_lowest(scores: [Int]) -> Size {
+  require scores.size > 0
+  claim is_first_lowest(result, scores)
 
-  var lowest = times[0], place = 0
-  for at in 1..tournament_size {
-    place = if times[at] < lowest { at } else { place }
-    lowest = min(lowest, times[at])
+  var lowest = scores[0], place = 0
+  for at in 1..scores.size {
+    place = if scores[at] < lowest { at } else { place }
+    lowest = min(lowest, scores[at])
   }
 
   place

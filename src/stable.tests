@@ -1,9 +1,10 @@
 import ./assembler { assemble }
+import ./breeding { usual_rules }
 import ./plain_race { plain_time }
 
-fn bred(seed: u64, population: Population, generations: Int) -> Stable {
+fn bred(seed: u64, population: Population, generations: Int, rules: Rules = usual_rules) -> Stable {
   var stable = Stable.new(seed, population)
-  for _ in 0..generations { stable.breed() }
+  for _ in 0..generations { stable.breed(rules) }
   stable
 }
 
@@ -14,9 +15,10 @@ test "the same seed breeds the same snails, and another seed doesn't" {
 
 test "a champion keeps its title until it's beaten" {
   var stable = Stable.new(each(u64(1), 2, 3), each(2, 12))
+  rules = each(usual_rules, Rules { tournament: 1 }, Rules { size_cost: 500 })
   for _ in 0..8 {
     before = copy stable.champion()
-    stable.breed()
+    stable.breed(rules)
     after = stable.champion()
     expect after == before or after.time < before.time
     expect stable.snails.all(snail => after.time <= snail.time)
@@ -41,7 +43,12 @@ test "evolved snails have the times that their whole genomes get in the plain ra
 }
 
 // Breeds as README.md says, and races every snail to the end. Returns the last generation.
-fn plainly_bred(seed: u64, population: Population, generations: Int) -> List<Genome> {
+fn plainly_bred(
+  seed: u64,
+  population: Population,
+  generations: Int,
+  rules: Rules = usual_rules,
+) -> List<Genome> {
   var rng = random.new(seed)
   meeting = Meeting { track: Track.new(List.filled_by(heat_count, _ => Course.random(edit rng))) }
   founders_seed = rng.next()
@@ -50,11 +57,19 @@ fn plainly_bred(seed: u64, population: Population, generations: Int) -> List<Gen
     breeding.founder(edit own_rng)
   })
 
-  for _ in 0..generations { genomes = plain_generation(genomes, meeting, rng.next()) }
+  for _ in 0..generations {
+    genomes = plain_generation(genomes, meeting, rules, rng.next())
+  }
+
   genomes
 }
 
-fn plain_generation(genomes: [Genome], meeting: Meeting, brood_seed: u64) -> List<Genome> {
+fn plain_generation(
+  genomes: [Genome],
+  meeting: Meeting,
+  rules: Rules,
+  brood_seed: u64,
+) -> List<Genome> {
   times = genomes.map(genome => race.full_time(meeting, race.compile(genome)))
   List.filled_by(genomes.size, stall => {
     if stall == 0 {
@@ -62,14 +77,15 @@ fn plain_generation(genomes: [Genome], meeting: Meeting, brood_seed: u64) -> Lis
     }
 
     var rng = random.stream(brood_seed, stall)
-    mother = plain_winner(times, edit rng)
-    father = plain_winner(times, edit rng)
-    breeding.child(genomes[mother], genomes[father], edit rng)
+    mother = plain_winner(genomes, times, rules, edit rng)
+    father = plain_winner(genomes, times, rules, edit rng)
+    breeding.child(genomes[mother], genomes[father], rules.mutations, edit rng)
   })
 }
 
-fn plain_winner(times: [Int], edit rng: Rng) -> Int {
-  List.filled_by(4, _ => rng.below(times.size)).min_by(stall => times[stall]) else panic("none")
+fn plain_winner(genomes: [Genome], times: [Int], rules: Rules, edit rng: Rng) -> Int {
+  entrants = List.filled_by(rules.tournament, _ => rng.below(times.size))
+  entrants.min_by(stall => times[stall] + rules.size_cost * genomes[stall].size) else panic("none")
 }
 
 test "the shortcuts breed the snails that racing each to the end would" {
@@ -110,13 +126,13 @@ test "a stable that takes several waves breeds the same snails" {
 }
 
 // Breeds one generation, and compares it and its champion's time with the plain ones.
-fn expect_plain_generation(edit stable: Stable) {
+fn expect_plain_generation(edit stable: Stable, rules: Rules = usual_rules) {
   var rng = copy stable.rng
   track = copy stable.meeting.track
   genomes = stable.snails.map(snail => snail.genome)
-  stable.breed()
+  stable.breed(rules)
   expect stable.snails.map(snail => snail.genome)
-    == plain_generation(genomes, Meeting { track }, rng.next())
+    == plain_generation(genomes, Meeting { track }, rules, rng.next())
   champion = stable.champion()
   expect champion.unfinished is none
   if champion.genome != genomes[0] {
@@ -160,11 +176,85 @@ test "the shortcuts change nothing when the genomes are full" {
     snail = Snail.raced(padded(code, breeding.max_genome_size - stall % 3, edit rng), meeting)
   }
 
+  rules = each(usual_rules, Rules { tournament: 3, mutations: 16, size_cost: 1 })
   for _ in 0..12 {
-    expect_plain_generation(edit stable)
+    expect_plain_generation(edit stable, rules)
     full += stable.snails.count(snail => snail.genome.size == breeding.max_genome_size)
     called_off += called_off_in(stable)
   }
 
   expect full >= 12 and called_off > 0
+}
+
+test "any rules breed the snails that plain breeding does" (seed: u64, rules: Rules) {
+  set_time_limit(120s)
+  expect bred(seed, 5, 3, rules).snails.map(snail => snail.genome)
+    == plainly_bred(seed, 5, 3, rules)
+}
+
+// Races are seldom called off until there are pars, and selection has lowered the cutoff.
+fn seasoned(population: Population) -> Stable {
+  var stable = Stable.new(3, population)
+  stable.meeting.pars = stable.meeting.track.pars()
+  for _ in 0..6 { stable.breed(usual_rules) }
+  stable
+}
+
+test "the shortcuts change nothing under changed rules" {
+  set_time_limit(120s)
+  rules = each(
+    Rules { tournament: 1 },
+    Rules { tournament: 2, mutations: 0, size_cost: 40 },
+    Rules { size_cost: 3 },
+    Rules { tournament: 16, mutations: 16, size_cost: 500 },
+  )
+  var stable = seasoned(40), called_off = 0
+  for _ in 0..10 {
+    expect_plain_generation(edit stable, rules)
+    called_off += called_off_in(stable)
+  }
+
+  expect called_off > 0
+}
+
+test "a tournament charges for junk, and a tie goes to the first drawn" {
+  var stable = Stable.new(1, 2), paddock = Paddock {}
+  meeting = copy stable.meeting
+  stable.snails[0] = Snail.raced(assemble("a = damp + 1; pace = 4 + 0"), meeting)
+  stable.snails[1] = Snail.raced(assemble("pace = 4 + 0"), meeting)
+  time = stable.snails[0].time
+  expect stable.winner([0, 1], 0, edit paddock) == Parent { stall: 0, time }
+  expect stable.winner([1, 0], 0, edit paddock) == Parent { stall: 1, time }
+  expect stable.winner([0, 1], 1, edit paddock) == Parent { stall: 1, time }
+}
+
+// The slower a snail is here, the less junk it has. All but the first have been called off.
+fn slower_and_shorter() -> Stable {
+  var stable = Stable.new(1, 3), paddock = Paddock {}
+  stable.meeting.pars = stable.meeting.track.pars()
+  padding = "a = damp + 1;"
+  fastest = Snail.raced(assemble(padding.repeat(20) + "pace = 4 + 0"), copy stable.meeting)
+  stable.snails[0] = fastest
+  mother = Parent { stall: 0, time: fastest.time }
+  for at, source in [padding.repeat(8) + "pace = 3 + 0", "pace = 2 + 0"] {
+    stable.snails[at + 1] = stable.offspring(mother, assemble(source), mother.time, edit paddock)
+  }
+
+  stable
+}
+
+test "a short snail that was called off can beat a faster one, but only by its true score" {
+  stable = slower_and_shorter()
+  expect called_off_in(stable) == 2
+  times = stable.snails.map(snail => plain_time(stable.meeting.track.courses, snail.genome))
+  entrants: List<Size> = each([0, 1], [2, 0], [1, 2], [2, 1, 0, 2])
+  var paddock = Paddock {}, winners = Set<Size>()
+  for size_cost in 0..=500 {
+    stall = entrants.min_by(at => times[at] + size_cost * stable.snails[at].genome.size)
+      else panic("none")
+    expect stable.winner(entrants, size_cost, edit paddock) == Parent { stall, time: times[stall] }
+    winners.add(stall)
+  }
+
+  expect winners.size > 1
 }

@@ -1,5 +1,6 @@
-// Why the shortcuts change no result. A recorded time is never above the true one, so a snail whose
-// time is exact, and is the lowest that's recorded, would win if all raced to the end.
+// Why the shortcuts change no result. A recorded time is never above the true one, and a handicap
+// is known without racing. So a snail whose score is exact, and is the lowest that's recorded,
+// would win if all raced to the end.
 part of stable
 
 // Its time is true, and it was only called off if it missed the cutoff.
@@ -11,11 +12,13 @@ spec fn Snail.is_child(
   self,
   parents: [Snail],
   courses: [Course],
+  rules: Rules,
   brood_seed: u64,
   stall: Int,
   cutoff: Int,
 ) -> Bool {
-  @is_recorded(courses, cutoff) and @genome == true_child(parents, courses, brood_seed, stall)
+  @is_recorded(courses, cutoff)
+    and @genome == true_child(parents, courses, rules, brood_seed, stall)
 }
 
 spec fn are_true(findings: [Finding], courses: [Course]) -> Bool {
@@ -30,25 +33,34 @@ spec fn Stable.has_parent(self, parent: Parent) -> Bool {
   parent.stall < @snails.size and parent.time == @true_time_of(parent.stall)
 }
 
-spec fn Stable.true_times(self, stalls: Entrants) -> [Int] {
-  stalls.map(stall => @true_time_of(stall))
+spec fn Stable.has_entrants(self, stalls: [Size]) -> Bool {
+  1 <= stalls.size <= max_tournament_size and every stall in stalls { stall < @snails.size }
 }
 
-spec fn is_first_lowest(place: Int, times: [Int]) -> Bool {
-  0 <= place < times.size and every at in 0..times.size {
-    times[place] < times[at] or (times[place] == times[at] and place <= at)
+spec fn Stable.true_score_of(self, stall: Size, size_cost: Int) -> Int {
+  if stall >= @snails.size { return 0 }
+  true_score(@snails[stall].genome, @meeting.track.courses, size_cost)
+}
+
+spec fn Stable.true_scores(self, stalls: [Size], size_cost: Int) -> [Int] {
+  stalls.map(stall => @true_score_of(stall, size_cost))
+}
+
+spec fn is_first_lowest(place: Int, scores: [Int]) -> Bool {
+  0 <= place < scores.size and every at in 0..scores.size {
+    scores[place] < scores[at] or (scores[place] == scores[at] and place <= at)
   }
 }
 
-// It's an entrant's exact time, unless none is known yet.
-spec fn is_best(best: Int, times: [Int], true_times: [Int]) -> Bool {
-  best == Int.max_value() or any at in 0..min(times.size, true_times.size) {
-    times[at] == best and true_times[at] == best
+// It's an entrant's exact score, unless none is known yet.
+spec fn is_best(best: Int, scores: [Int], true_scores: [Int]) -> Bool {
+  best == Int.max_value() or any at in 0..min(scores.size, true_scores.size) {
+    scores[at] == best and true_scores[at] == best
   }
 }
 
-spec fn Stable.is_paused(self, stalls: Entrants, entry: (Int, Race)) -> Bool {
-  0 <= entry.0 < tournament_size
+spec fn Stable.is_paused(self, stalls: [Size], entry: (Int, Race)) -> Bool {
+  0 <= entry.0 < stalls.size
     and stalls[entry.0] < @snails.size
     and entry.1.is_of(@meeting.track.courses, @snails[stalls[entry.0]].program)
 }
@@ -57,9 +69,10 @@ spec fn is_waiting(entrant: Int, queue: [(Int, Race)], from: Int) -> Bool {
   any turn in max(from, 0)..queue.size { queue[turn].0 == entrant }
 }
 
-proof fn leader_wins(stable: Stable, stalls: Entrants, times: [Int; tournament_size], leader: Int) {
-  require every stall in stalls { stall < stable.snails.size }
-  require is_first_lowest(leader, times), times[leader] == stable.true_time_of(stalls[leader])
-  require every at in 0..tournament_size { times[at] <= stable.true_time_of(stalls[at]) }
-  claim stalls[leader] == true_winner(stalls, stable.snails, stable.meeting.track.courses)
+proof fn leader_wins(stable: Stable, stalls: [Size], size_cost: Int, scores: [Int], leader: Int) {
+  require stable.has_entrants(stalls), scores.size == stalls.size, is_first_lowest(leader, scores)
+  require scores[leader] == stable.true_score_of(stalls[leader], size_cost)
+  require every at, stall in stalls { scores[at] <= stable.true_score_of(stall, size_cost) }
+  claim stalls[leader]
+    == true_winner(stalls, stable.snails, stable.meeting.track.courses, size_cost)
 }
