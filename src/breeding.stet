@@ -21,6 +21,12 @@ pub data Rules {
   size_cost: SizeCost = 0,         // A tournament adds this many ticks for each instruction.
 }
 
+pub Rules is Shown {
+  fn text(self) -> Text {
+    "tournament {@tournament}, mutations {@mutations}, size cost {@size_cost}"
+  }
+}
+
 pub const usual_rules = Rules {}
 
 pub fn founder(edit rng: Rng) -> Genome {

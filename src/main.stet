@@ -1,9 +1,10 @@
 // snails [--seed N] [--snails N] [--generations N] [--listings]
+//        [--tournament N] [--mutations N] [--size-cost N]
 //
 // Breeds racing snails, and shows how much of each champion's code does nothing.
 import cli
 import terminal
-import ./breeding { usual_rules }
+import ./breeding { MutationLimit, Rules, SizeCost, TournamentSize, usual_rules }
 import ./census { Census }
 import ./champions
 import ./charts
@@ -20,6 +21,12 @@ data Options {
   snails: Population = 300,        // how many race in each generation
   generations: Generations = 300,  // how many to breed after the founders
   listings: Bool,                  // list every champion's code, and not just the last one's
+  // each parent is the best of N snails
+  tournament: TournamentSize = usual_rules.tournament,
+  // a child gets 0 to N mutations
+  mutations: MutationLimit = usual_rules.mutations,
+  // a tournament adds N ticks per instruction
+  size_cost: SizeCost = usual_rules.size_cost,
 }
 
 Options is cli.Cli {
@@ -27,6 +34,10 @@ Options is cli.Cli {
   snails as "-n --snails",
   generations as "-g --generations",
   listings as "-l --listings"
+}
+
+fn Options.rules(self) -> Rules {
+  Rules { tournament: @tournament, mutations: @mutations, size_cost: @size_cost }
 }
 
 fn main() -> u8 {
@@ -44,19 +55,27 @@ fn main() -> u8 {
   0
 }
 
+fn heading(options: Options, seed: u64) -> List<Line> {
+  generations = options.generations.with_noun("generation", "generations")
+  var lines: List<Line> = [
+    Line.of(:heading, "Snail Racing Stable: {options.snails} snails, {generations}, seed {seed}"),
+  ]
+  if options.rules() != usual_rules {
+    lines.push(Line.of(:heading, "Changed rules: {options.rules()}"))
+  }
+
+  lines + [Line {}]
+}
+
 // Shows each champion as soon as it wins.
 fn run(options: Options, seed: u64, show: fn([Line])) uses nothing {
-  generations = options.generations.with_noun("generation", "generations")
-  show([
-    Line.of(:heading, "Snail Racing Stable: {options.snails} snails, {generations}, seed {seed}"),
-    Line {},
-  ])
+  show(heading(options, seed))
   show(champions.table_heading())
 
   var stable = Stable.new(seed, options.snails), record: Int? = none, crowned_in = 0
   var history = List<Census>()
   for generation in 0..=options.generations {
-    if generation > 0 { stable.breed(usual_rules) }
+    if generation > 0 { stable.breed(options.rules()) }
     history.push(Census.of(stable.snails))
     champion = stable.champion()
     if champion.time != record {

@@ -1,5 +1,5 @@
 // These tests run the real main on a simulated machine.
-import server/scenarios { run_command }
+import server/scenarios { CommandResult, run_command }
 import ./junk
 import ./plain_race { plain_time }
 
@@ -88,5 +88,93 @@ fn listed_generations(output: Str) -> List<Text> {
   output.lines().filter_map(line => {
     rest = try line.strip_prefix("Champion of generation ")
     "{rest.cut(':').0}"
+  })
+}
+
+fn expect_output(command: Str, lines: Str) {
+  with_tool(() => {
+    expect run_command(command) == CommandResult { stdout: "{lines}\n" }
+  })
+}
+
+test "a size cost is named in the heading, and changes who's bred but no time that's shown"
+    with scenarios {
+  expected = """
+    Snail Racing Stable: 60 snails, 40 generations, seed 7
+    Changed rules: tournament 4, mutations 4, size cost 3
+
+    Champions, with a mark for each instruction: █ working  ░ junk
+      gen    time size  junk stable  genome
+        0  380.13   16   69%    66%  ░░░░░░░░█████░░░
+       12  380.06    3   67%    77%  ░░█
+       27  380.00    3   33%    62%  █░█
+       34  376.75    3   67%    65%  ░░█
+
+    Champion of generation 34: 1 working and 2 junk (left column first)
+    ░ pace = energy - slope                 █ pace = min(energy, 5)
+    ░ pace = e / lane
+
+    The last champion's trail in its first heat
+    slope  ______\\\\\\\\\\\\\\\\\\\\\\_\\_\\\\\\_____\\\\\\\\\\\\\\\\_\\_\\\\\\\\________\\\\______/////
+          |      *          *                                              |
+          |                                                                |
+          |                                                                |
+     start|ooooooooooooooooooo@ooo@ooooo@oooooooooo@ooooooooooooooooooooooo|finish
+          |~~~~~~..       .  ...~~~~~..... ..  .*~......~.  *   .  . ......|
+          |...*..~~.......~..*~~.*...~~~~~.~~..~..~~~~~~.~......~..~.~~~~~~|
+          |      ..~~~~~~~.~~...     .....~..~~.  ...... .~~~~~~.~~.~......|
+           o trail  * lettuce  @ eaten  ~ wet  . moist  / uphill  \\ downhill
+
+    Junk share of the whole stable: from 66% to 72%
+     100% │
+          │        ▁▄▄▂▂▄▄▄▇▇██▅▅▂▃▃▂▂▂▂▁▂▂▁▁
+          │▂▂  ▄▄▆▆██████████████████████████▅▅▆▄▄    ▆▄▄▅▅  ▃▁▁▂▂   ▂▂▁▁▂▂▅▆▆▇▇▅▅▆
+          │███████████████████████████████████████▇▇███████▇▇█████▇▇▄██████████████
+      50% │████████████████████████████████████████████████████████████████████████
+          │████████████████████████████████████████████████████████████████████████
+          │████████████████████████████████████████████████████████████████████████
+          │████████████████████████████████████████████████████████████████████████
+        0 └────────────────────────────────────────────────────────────────────────
+           0                                                          generation 40
+
+    Average genome: from 9 to 4 instructions  █ working  ░ junk
+       16 │
+          │    ░░░░░
+          │    ░░░░░░░
+          │  ░░░░░░░░░░░░░░  ░░
+        8 │░░░░░░░░░░░░░░░░░░░░░░
+          │░░░░░░░░░░░░░░░░░░░░░░░░░  ░░░
+          │░░███████░░░░░░░░░░░░░░░░░░░░░░░░░░░░░░     ░░░░░░       ░░░░░░░░░░░░░░░
+          │████████████████████████████████████░░░████░░░░░██░██░░█████████████████
+        0 └────────────────────────────────────────────────────────────────────────
+           0                                                          generation 40
+    """
+  expect_output("--seed 7 --snails 60 --generations 40 --size-cost 3", expected)
+}
+
+test "a rule at its usual value is no change, and any other gets a second line" with scenarios {
+  with_tool(() => {
+    usual = run_command("-s 1 -n 8 -g 3")
+    expect usual.stdout.lines()[1] == ""
+    expect run_command("-s 1 -n 8 -g 3 --tournament 4 --mutations 4 --size-cost 0") == usual
+    expect run_command("-s 1 -n 8 -g 3 --tournament 1").stdout.lines()[1]
+      == "Changed rules: tournament 1, mutations 4, size cost 0"
+    expect run_command("-s 1 -n 8 -g 3 --mutations 0").stdout.lines()[1]
+      == "Changed rules: tournament 4, mutations 0, size cost 0"
+  })
+}
+
+test "a refusal names the option" with scenarios {
+  (option, rest) = each(
+    ("--tournament", "0"),
+    ("--tournament", "17"),
+    ("--mutations", "-1"),
+    ("--mutations", "17"),
+    ("--size-cost", "-1"),
+    ("--size-cost", "501"),
+  )
+  with_tool(() => {
+    result = run_command("--seed 1 {option} {rest}")
+    expect result.exit_code == 2 and result.stdout == "" and result.stderr.contains(option)
   })
 }
