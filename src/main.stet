@@ -1,5 +1,5 @@
 // snails [--seed N] [--snails N] [--generations N] [--listings]
-//        [--tournament N] [--mutations N] [--size-cost N]
+//        [--tournament N] [--mutations N] [--size-cost N] [--csv]
 //
 // Breeds racing snails, and shows how much of each champion's code does nothing.
 import cli
@@ -9,11 +9,11 @@ import ./census { Census }
 import ./champions
 import ./charts
 import ./course_map
+import ./experiment { Generations, Run }
+import ./figures
 import ./ink { Line }
 import ./race
-import ./stable { Population, Stable }
-
-type Generations = Int where it >= 0, "can't be negative"
+import ./stable { Population }
 
 // Breeds racing snails, and shows how much of each champion's code does nothing.
 data Options {
@@ -27,7 +27,8 @@ data Options {
   mutations: MutationLimit = usual_rules.mutations,
   // a tournament adds N ticks per instruction
   size_cost: SizeCost = usual_rules.size_cost,
-}
+  csv: Bool,  // print only each generation's figures, to plot
+} where not (listings and csv), "--listings can't be used with --csv"
 
 Options is cli.Cli {
   seed as "-s --seed",
@@ -36,15 +37,16 @@ Options is cli.Cli {
   listings as "-l --listings"
 }
 
-fn Options.rules(self) -> Rules {
-  Rules { tournament: @tournament, mutations: @mutations, size_cost: @size_cost }
+fn Options.run(self, seed: u64) -> Run {
+  rules = Rules { tournament: @tournament, mutations: @mutations, size_cost: @size_cost }
+  Run { seed, snails: @snails, generations: @generations, rules }
 }
 
 fn main() -> u8 {
   options = cli.read<Options>("snails") catch e { return cli.report(e) }
   seed = options.seed else u64(Random.below(1_000_000))  // This is short enough to type again.
   palette = terminal.palette(:output)
-  run(options, seed, lines => {
+  report(options, seed, lines => {
     Console.print(ink.render(lines, palette))
 
     // A file or a pipe is buffered, and a signal would lose what's waiting. If the output can't be
@@ -55,43 +57,55 @@ fn main() -> u8 {
   0
 }
 
-fn heading(options: Options, seed: u64) -> List<Line> {
-  generations = options.generations.with_noun("generation", "generations")
-  var lines: List<Line> = [
-    Line.of(:heading, "Snail Racing Stable: {options.snails} snails, {generations}, seed {seed}"),
-  ]
-  if options.rules() != usual_rules {
-    lines.push(Line.of(:heading, "Changed rules: {options.rules()}"))
+fn report(options: Options, seed: u64, show: fn([Line])) uses nothing {
+  run = options.run(seed)
+  if options.csv {
+    show_figures(run, show)
+    return
   }
 
+  show(heading(run))
+  show_champions(run, options.listings, show)
+}
+
+fn heading(run: Run) -> List<Line> {
+  generations = run.generations.with_noun("generation", "generations")
+  var lines: List<Line> = [
+    Line.of(:heading, "Snail Racing Stable: {run.snails} snails, {generations}, seed {run.seed}"),
+  ]
+  if run.rules != usual_rules { lines.push(Line.of(:heading, "Changed rules: {run.rules}")) }
   lines + [Line {}]
 }
 
+fn show_figures(run: Run, show: fn([Line])) {
+  show([Line.of(:plain, figures.header)])
+  _ = run.evolve((generation, stable) => {
+    show([Line.of(:plain, figures.line(run, generation, stable))])
+  })
+}
+
 // Shows each champion as soon as it wins.
-fn run(options: Options, seed: u64, show: fn([Line])) uses nothing {
-  show(heading(options, seed))
+fn show_champions(run: Run, listings: Bool, show: fn([Line])) {
   show(champions.table_heading())
 
-  var stable = Stable.new(seed, options.snails), record: Int? = none, crowned_in = 0
-  var history = List<Census>()
-  for generation in 0..=options.generations {
-    if generation > 0 { stable.breed(options.rules()) }
+  var record: Int? = none, crowned_in = 0, history = List<Census>()
+  last = run.evolve((generation, stable) => {
     history.push(Census.of(stable.snails))
     champion = stable.champion()
     if champion.time != record {
       (record, crowned_in) = (champion.time, generation)
       show(champions.table_row(generation, champion, history[generation]))
-      if options.listings { show(champions.listing(generation, champion) + [Line {}]) }
+      if listings { show(champions.listing(generation, champion) + [Line {}]) }
     }
+  })
+
+  if not listings {
+    show([Line {}] + champions.listing(crowned_in, last.champion()))
   }
 
-  if not options.listings {
-    show([Line {}] + champions.listing(crowned_in, stable.champion()))
-  }
-
-  trail = race.trail(stable.meeting.track, stable.champion().program, 0)
+  trail = race.trail(last.meeting.track, last.champion().program, 0)
   show([Line {}, Line.of(:heading, "The last champion's trail in its first heat")])
-  show(course_map.draw(stable.meeting.track.courses[0], trail))
+  show(course_map.draw(last.meeting.track.courses[0], trail))
   show([Line {}] + charts.junk_share(history))
   show([Line {}] + charts.genome_size(history))
 }

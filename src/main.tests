@@ -15,7 +15,7 @@ test "a run prints its seed, and that seed repeats it" with scenarios {
 }
 
 test "the table has a row for each new champion, and no others" with scenarios {
-  var stable = Stable.new(1, 20), expected: List<Text> = ["0"]
+  var stable = stable.Stable.new(1, 20), expected: List<Text> = ["0"]
   for generation in 1..=10 {
     before = stable.champion().time
     stable.breed(usual_rules)
@@ -38,7 +38,7 @@ test "a row's figures are those of its own champion and generation" with scenari
     rows = output.lines().map(line => line.words().list().join(" "))
     crowned = champion_generations(output)
     expect crowned.size > 1
-    var stable = Stable.new(1, 20)
+    var stable = stable.Stable.new(1, 20)
     for generation in 0..=10 {
       if generation > 0 { stable.breed(usual_rules) }
       if not crowned.has("{generation}") { continue }
@@ -172,9 +172,43 @@ test "a refusal names the option" with scenarios {
     ("--mutations", "17"),
     ("--size-cost", "-1"),
     ("--size-cost", "501"),
+    ("--listings", "--csv"),
   )
   with_tool(() => {
     result = run_command("--seed 1 {option} {rest}")
     expect result.exit_code == 2 and result.stdout == "" and result.stderr.contains(option)
+  })
+}
+
+test "--csv prints a header, and a line for every generation" with scenarios {
+  expected = """
+    seed,snails,tournament,mutations,size_cost,generation,champion_ticks,champion_working,champion_junk,stable_working,stable_junk
+    3,100,7,9,0,0,6622,1,6,235,616
+    3,100,7,9,0,1,6421,5,8,354,766
+    3,100,7,9,0,2,6413,2,5,368,852
+    3,100,7,9,0,3,6413,2,5,300,720
+    3,100,7,9,0,4,6413,2,5,245,732
+    3,100,7,9,0,5,6405,1,3,263,831
+    3,100,7,9,0,6,6318,3,4,261,794
+    3,100,7,9,0,7,6318,3,4,249,878
+    3,100,7,9,0,8,6318,3,4,338,1096
+    3,100,7,9,0,9,6318,3,4,303,1104
+    3,100,7,9,0,10,6318,3,4,303,1092
+    3,100,7,9,0,11,6318,3,4,366,1081
+    3,100,7,9,0,12,6318,3,4,384,1117
+    3,100,7,9,0,13,6318,3,4,414,1102
+    3,100,7,9,0,14,6311,2,7,397,1065
+    3,100,7,9,0,15,6001,3,5,334,932
+    """
+  expect_output(
+    "--seed 3 --snails 100 --generations 15 --tournament 7 --mutations 9 --csv",
+    expected,
+  )
+}
+
+test "a CSV has no colors, even on a terminal" with scenarios {
+  with_tool(() => {
+    output = run_command("-s 1 -n 2 -g 1 --csv", has_terminal: true).stdout
+    expect output.lines().size == 3 and not output.contains("\u{1b}")
   })
 }
