@@ -1,9 +1,10 @@
 // What's bred, apart from how it's shown. Every kind of output gets its
 // generations from `Run.evolve`, so they can't disagree about a run.
-import ./breeding { Rules }
+import ./breeding { Rules, usual_rules }
 import ./stable { Population, Stable }
 
 pub type Generations = Int where it >= 0, "can't be negative"
+pub type TrialCount = Int where it >= 1, "needs at least 1 trial"
 
 // All that a run's snails depend on.
 pub data Run { seed: u64, snails: Population, generations: Generations, rules: Rules }
@@ -17,4 +18,25 @@ pub fn Run.evolve(self, visit: fn(Int, Stable)) -> Stable {
   }
 
   stable
+}
+
+pub fn Run.has_changed_rules(self) -> Bool { @rules != usual_rules }
+
+// The runs that a trial compares. Trials count from 0, and after the largest seed comes 0.
+pub fn Run.trial(self, number: Int) -> List<Run> {
+  require number >= 0
+
+  // They differ only in their rules. The usual ones go first, and no rules are run twice.
+  claim every run in result {
+    run.seed == (@seed + number) % (1 << 64)
+      and run.snails == @snails
+      and run.generations == @generations
+  }
+
+  claim result.size == if @rules == usual_rules { 1 } else { 2 }
+  claim result[0].rules == Rules { tournament: 4, mutations: 4, size_cost: 0 }
+  claim result[result.size - 1].rules == @rules
+
+  given = Run { ..self, seed: @seed +% u64(number) }
+  if @has_changed_rules() { [Run { ..given, rules: usual_rules }, given] } else { [given] }
 }

@@ -1,5 +1,5 @@
 // snails [--seed N] [--snails N] [--generations N] [--listings]
-//        [--tournament N] [--mutations N] [--size-cost N] [--csv]
+//        [--tournament N] [--mutations N] [--size-cost N] [--trials N] [--csv]
 //
 // Breeds racing snails, and shows how much of each champion's code does nothing.
 import cli
@@ -9,11 +9,12 @@ import ./census { Census }
 import ./champions
 import ./charts
 import ./course_map
-import ./experiment { Generations, Run }
+import ./experiment { Generations, Run, TrialCount }
 import ./figures
 import ./ink { Line }
 import ./race
 import ./stable { Population }
+import ./trials { Outcome, Summary }
 
 // Breeds racing snails, and shows how much of each champion's code does nothing.
 data Options {
@@ -27,8 +28,11 @@ data Options {
   mutations: MutationLimit = usual_rules.mutations,
   // a tournament adds N ticks per instruction
   size_cost: SizeCost = usual_rules.size_cost,
-  csv: Bool,  // print only each generation's figures, to plot
-} where not (listings and csv), "--listings can't be used with --csv"
+  trials: TrialCount?,  // compare with the usual rules, over N seeds
+  csv: Bool,            // print only each generation's figures, to plot
+}
+  where not (listings and (csv or trials is not none)),
+    "--listings can't be used with --trials or --csv"
 
 Options is cli.Cli {
   seed as "-s --seed",
@@ -60,12 +64,16 @@ fn main() -> u8 {
 fn report(options: Options, seed: u64, show: fn([Line])) uses nothing {
   run = options.run(seed)
   if options.csv {
-    show_figures(run, show)
+    show_figures(run, options.trials, show)
     return
   }
 
   show(heading(run))
-  show_champions(run, options.listings, show)
+  if options.trials is some(count) {
+    show_trials(run, count, show)
+  } else {
+    show_champions(run, options.listings, show)
+  }
 }
 
 fn heading(run: Run) -> List<Line> {
@@ -73,12 +81,35 @@ fn heading(run: Run) -> List<Line> {
   var lines: List<Line> = [
     Line.of(:heading, "Snail Racing Stable: {run.snails} snails, {generations}, seed {run.seed}"),
   ]
-  if run.rules != usual_rules { lines.push(Line.of(:heading, "Changed rules: {run.rules}")) }
+  if run.has_changed_rules() { lines.push(Line.of(:heading, "Changed rules: {run.rules}")) }
   lines + [Line {}]
 }
 
-fn show_figures(run: Run, show: fn([Line])) {
+fn show_trials(first: Run, count: TrialCount, show: fn([Line])) {
+  show(trials.table_heading(first.has_changed_rules()))
+  var summary = Summary.new()
+  for number in 0..count {
+    runs = first.trial(number)
+    outcomes = runs.map(run => Outcome.of(run.evolve((_, _) => {})))
+    show([trials.table_row(outcomes, "{runs[0].seed}")])
+    summary.add(outcomes)
+  }
+
+  show(summary.lines())
+}
+
+fn show_figures(first: Run, trial_count: TrialCount?, show: fn([Line])) {
   show([Line.of(:plain, figures.header)])
+  if trial_count is some(count) {
+    for number in 0..count {
+      for run in first.trial(number) { show_generations(run, show) }
+    }
+  } else {
+    show_generations(first, show)
+  }
+}
+
+fn show_generations(run: Run, show: fn([Line])) {
   _ = run.evolve((generation, stable) => {
     show([Line.of(:plain, figures.line(run, generation, stable))])
   })

@@ -2,6 +2,7 @@
 import server/scenarios { CommandResult, run_command }
 import ./junk
 import ./plain_race { plain_time }
+import ./stable { Stable }
 
 fn with_tool(scene: fn()) { scenarios.run(main, autostart: false, scene) }
 
@@ -15,7 +16,7 @@ test "a run prints its seed, and that seed repeats it" with scenarios {
 }
 
 test "the table has a row for each new champion, and no others" with scenarios {
-  var stable = stable.Stable.new(1, 20), expected: List<Text> = ["0"]
+  var stable = Stable.new(1, 20), expected: List<Text> = ["0"]
   for generation in 1..=10 {
     before = stable.champion().time
     stable.breed(usual_rules)
@@ -38,7 +39,7 @@ test "a row's figures are those of its own champion and generation" with scenari
     rows = output.lines().map(line => line.words().list().join(" "))
     crowned = champion_generations(output)
     expect crowned.size > 1
-    var stable = stable.Stable.new(1, 20)
+    var stable = Stable.new(1, 20)
     for generation in 0..=10 {
       if generation > 0 { stable.breed(usual_rules) }
       if not crowned.has("{generation}") { continue }
@@ -172,7 +173,9 @@ test "a refusal names the option" with scenarios {
     ("--mutations", "17"),
     ("--size-cost", "-1"),
     ("--size-cost", "501"),
+    ("--trials", "0"),
     ("--listings", "--csv"),
+    ("--listings", "--trials 2"),
   )
   with_tool(() => {
     result = run_command("--seed 1 {option} {rest}")
@@ -210,5 +213,103 @@ test "a CSV has no colors, even on a terminal" with scenarios {
   with_tool(() => {
     output = run_command("-s 1 -n 2 -g 1 --csv", has_terminal: true).stdout
     expect output.lines().size == 3 and not output.contains("\u{1b}")
+  })
+}
+
+test "trials compare the rules seed by seed, and then pool and tally them" with scenarios {
+  expected = """
+    Snail Racing Stable: 30 snails, 20 generations, seed 5
+    Changed rules: tournament 4, mutations 4, size cost 2
+
+             usual rules       changed rules
+        time  size  junk    time  size  junk  seed
+      393.50    19   77%  393.63    12   77%  5
+      373.63    21   86%  371.63     6   83%  6
+      380.06    22   87%  380.06     4   65%  7
+      375.19    12   74%  418.06     4   68%  8
+      384.25    20   82%  390.88     6   61%  9
+      381.33    19   82%  390.85     6   73%  all
+
+    With the changed rules:
+      champion: faster in 1, slower in 3, the same in 1
+      genomes: smaller in 5, larger in 0, the same in 0
+      junk share: lower in 5, higher in 0, the same in 0
+    """
+  expect_output("--seed 5 --snails 30 --generations 20 --size-cost 2 --trials 5", expected)
+}
+
+test "with no changed rule each seed runs once, and after the largest comes 0" with scenarios {
+  expected = """
+    Snail Racing Stable: 20 snails, 10 generations, seed 18446744073709551615
+
+             usual rules
+        time  size  junk  seed
+      373.50    14   90%  18446744073709551615
+      385.75    21   88%  0
+      379.63    18   89%  all
+    """
+  expect_output(
+    "--seed 18446744073709551615 --snails 20 --generations 10 --tournament 4 --trials 2",
+    expected,
+  )
+}
+
+test "a seed has the same founders under any rules" with scenarios {
+  expected = """
+    Snail Racing Stable: 20 snails, 0 generations, seed 9
+    Changed rules: tournament 16, mutations 16, size cost 500
+
+             usual rules       changed rules
+        time  size  junk    time  size  junk  seed
+      391.88     9   82%  391.88     9   82%  9
+      391.88     9   82%  391.88     9   82%  all
+
+    With the changed rules:
+      champion: faster in 0, slower in 0, the same in 1
+      genomes: smaller in 0, larger in 0, the same in 1
+      junk share: lower in 0, higher in 0, the same in 1
+    """
+  expect_output(
+    "--seed 9 --snails 20 --generations 0 --tournament 16 --mutations 16 --size-cost 500 --trials 1",
+    expected,
+  )
+}
+
+test "a CSV of trials has one header, and each seed's usual run first" with scenarios {
+  expected = """
+    seed,snails,tournament,mutations,size_cost,generation,champion_ticks,champion_working,champion_junk,stable_working,stable_junk
+    1,10,4,4,0,0,8884,2,11,19,67
+    1,10,4,4,0,1,8884,2,11,23,77
+    1,10,4,4,0,2,8884,2,11,28,104
+    1,10,1,0,0,0,8884,2,11,19,67
+    1,10,1,0,0,1,8884,2,11,13,46
+    1,10,1,0,0,2,8884,2,11,14,57
+    2,10,4,4,0,0,8983,5,7,25,70
+    2,10,4,4,0,1,8127,1,6,24,74
+    2,10,4,4,0,2,8127,1,6,18,55
+    2,10,1,0,0,0,8983,5,7,25,70
+    2,10,1,0,0,1,8983,5,7,20,79
+    2,10,1,0,0,2,8983,5,7,24,81
+    """
+  expect_output(
+    "--seed 1 --snails 10 --generations 2 --tournament 1 --mutations 0 --trials 2 --csv",
+    expected,
+  )
+}
+
+test "each run in a CSV of trials is the single run with its seed and options" with scenarios {
+  variants: List<Text> = each([""], ["", "--tournament 2 --size-cost 7"])
+  with_tool(() => {
+    var expected = "{figures.header}\n"
+    for seed in ["18446744073709551615", "0", "1"] {
+      for rules in variants {
+        single = run_command("-s {seed} -n 12 -g 4 {rules} --csv").stdout
+        expected.add(single.trim_prefix("{figures.header}\n"))
+      }
+    }
+
+    given = variants[variants.size - 1]
+    expect run_command("-s 18446744073709551615 -n 12 -g 4 {given} --csv --trials 3").stdout
+      == expected
   })
 }

@@ -1,0 +1,96 @@
+// The table that compares the usual rules with the changed ones, over several seeds.
+import ./census { Census }
+import ./ink { Line }
+import ./machine { heat_count }
+import ./stable { Stable }
+
+// The last generation of one run, or the totals of several. Nothing is rounded until it's shown.
+pub data Outcome { runs: Size, champion_ticks: Int, census: Census }
+
+pub fn Outcome.of(stable: Stable) -> Outcome {
+  Outcome { runs: 1, champion_ticks: stable.champion().time, census: Census.of(stable.snails) }
+}
+
+fn Outcome.add(edit self, other: Outcome) {
+  @runs += other.runs
+  @champion_ticks += other.champion_ticks
+  @census = Census.total([@census, other.census])
+}
+
+// A float would round some halves down, since a mean such as 381.325 isn't exact in binary.
+fn Outcome.figures(self) -> Text {
+  hundredths = census.rounded(100 * @champion_ticks, heat_count * @runs)
+  columns(
+    "{hundredths / 100}.{(hundredths % 100).zero_pad(2)}",
+    "{census.rounded(@census.size(), @census.snails)}",
+    "{@census.junk_percent()}%",
+  )
+}
+
+fn columns(time: Str, size: Str, junk: Str) -> Text {
+  "{time.pad_start(8)}{size.pad_start(6)}{junk.pad_start(6)}"
+}
+
+// In how many seeds the changed rules made a figure lower, higher or the same.
+data Tally { lower: Int = 0, higher: Int = 0, same: Int = 0 }
+
+fn Tally.add(edit self, usual: i128, changed: i128) {
+  if changed < usual { @lower += 1 } else if changed > usual { @higher += 1 } else { @same += 1 }
+}
+
+fn Tally.line(self, figure: Str, lower: Str, higher: Str) -> Line {
+  Line.of(:plain, "  {figure}: {lower} in {@lower}, {higher} in {@higher}, the same in {@same}")
+}
+
+data Tallies { time: Tally = Tally {}, size: Tally = Tally {}, junk: Tally = Tally {} }
+
+// Fractions are compared by cross-multiplying, which is exact.
+fn Tallies.add(edit self, usual: Outcome, changed: Outcome) {
+  (before, after) = (usual.census, changed.census)
+  @time.add(usual.champion_ticks, changed.champion_ticks)
+  @size.add(i128(before.size()) * after.snails, i128(after.size()) * before.snails)
+  @junk.add(i128(before.junk) * after.size(), i128(after.junk) * before.size())
+}
+
+pub fn table_heading(has_changed_rules: Bool) -> List<Line> {
+  names = columns("time", "size", "junk")
+  var titles: List<Text> = ["usual rules"]
+  if has_changed_rules { titles.push("changed rules") }
+  [
+    Line.of(:heading, titles.map(title => title.pad_start(names.size)).join("")),
+    Line.of(:plain, "{names.repeat(titles.size)}  seed"),
+  ]
+}
+
+pub fn table_row(outcomes: [Outcome], label: Str) -> Line {
+  figures = outcomes.map(outcome => outcome.figures()).join("")
+  Line.of(:plain, "{figures}  {label}")
+}
+
+// What goes below the seeds' rows. It keeps only totals, however many trials there are.
+pub type Summary { pooled: List<Outcome> = [], tallies: Tallies = Tallies {} }
+
+pub fn Summary.new() -> Summary { Summary {} }
+
+// A trial has the usual rules' outcome, and then that of any changed ones.
+pub fn Summary.add(edit self, trial: [Outcome]) {
+  if trial is [usual, changed] { @tallies.add(usual, changed) }
+  if @pooled.is_empty() {
+    @pooled.extend(trial)
+  } else {
+    for at, outcome in trial { @pooled[at].add(outcome) }
+  }
+}
+
+pub fn Summary.lines(self) -> List<Line> {
+  all = table_row(@pooled, "all")
+  if @pooled.size == 1 { return [all] }
+  [
+    all,
+    Line {},
+    Line.of(:heading, "With the changed rules:"),
+    @tallies.time.line("champion", "faster", "slower"),
+    @tallies.size.line("genomes", "smaller", "larger"),
+    @tallies.junk.line("junk share", "lower", "higher"),
+  ]
+}
