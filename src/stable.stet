@@ -62,6 +62,8 @@ pub fn Snail.junk_size(self) -> Int { @genome.size - @code.size }
 // The ticks that a tournament adds to its time, to give its score.
 inline fn Snail.handicap(self, size_cost: SizeCost) -> Int { size_cost * @genome.size }
 
+inline fn Snail.score(self, size_cost: SizeCost) -> Int { @time + @handicap(size_cost) }
+
 pub fn Snail.raced(take genome: Genome, meeting: Meeting) -> Snail {
   proved require heats.are_pars(meeting.pars, meeting.track.courses)
   claim result.genome == genome and result.unfinished is none
@@ -395,42 +397,34 @@ fn Stable.winner(self, stalls: [Size], size_cost: SizeCost, edit paddock: Paddoc
   claim never panics
   claim terminates
 
-  var room = [0; max_tournament_size]
-  edit scores = room[..stalls.size]
-  for at, stall in stalls {
-    scores[at] = @snails[stall].time + @snails[stall].handicap(size_cost)
+  leader = stalls.find_min_by(stall => @snails[stall].score(size_cost)) else panic("no entrants")
+  snail = @snails[stalls[leader]]
+  if snail.unfinished is none {
+    proof leader_wins(
+      self,
+      stalls,
+      size_cost,
+      stalls.map(stall => @snails[stall].score(size_cost)),
+      leader,
+    )
+    return Parent { stall: stalls[leader], time: snail.time }
   }
 
-  leader = first_lowest(scores)
-  if @snails[stalls[leader]].unfinished is none {
-    proof leader_wins(self, stalls, size_cost, scores, leader)
-    return Parent { stall: stalls[leader], time: @snails[stalls[leader]].time }
-  }
-
-  @race_off(stalls, size_cost, edit scores, edit paddock)
+  @race_off(stalls, size_cost, edit paddock)
 }
 
 // The winner has to finish, and the others only have to fall behind its score. So the first to go
 // on is the one that lasted longest before it was called off.
-fn Stable.race_off(
-  self,
-  stalls: [Size],
-  size_cost: SizeCost,
-  edit scores: [Int],
-  edit paddock: Paddock,
-) -> Parent {
+fn Stable.race_off(self, stalls: [Size], size_cost: SizeCost, edit paddock: Paddock) -> Parent {
   spec courses = @meeting.track.courses
   proved require paddock.is_true_to(courses) and @has_entrants(stalls)
-  proved require scores.size == stalls.size and every at, stall in stalls {
-    scores[at] == @snails[stall].time + @snails[stall].handicap(size_cost)
-  }
-
   claim result.stall == true_winner(stalls, @snails, courses, size_cost) and @has_parent(result)
   claim paddock.is_true_to(courses)
   claim never panics
   claim terminates
 
   spec true_scores = @true_scores(stalls, size_cost)
+  var scores = stalls.map(stall => @snails[stall].score(size_cost))
   var best = Int.max_value(), waiting = List<(Int, Race)>()
   for at, stall in stalls {
     invariant every done in 0..at {
@@ -464,21 +458,8 @@ fn Stable.race_off(
     best = min(best, scores[at])
   }
 
-  winner = first_lowest(scores)
+  winner = scores.find_min_by(score => score) else panic("no entrants")
   proof leader_wins(self, stalls, size_cost, scores, winner)
   stall = stalls[winner]
   Parent { stall, time: scores[winner] - @snails[stall].handicap(size_cost) }
-}
-
-inline fn first_lowest(scores: [Int]) -> Size {
-  require scores.size > 0
-  claim is_first_lowest(result, scores)
-
-  var lowest = scores[0], place = 0
-  for at in 1..scores.size {
-    place = if scores[at] < lowest { at } else { place }
-    lowest = min(lowest, scores[at])
-  }
-
-  place
 }
