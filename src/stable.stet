@@ -30,13 +30,16 @@ const snails_before_pars = 1000
 // There has to be room for the champion and a challenger.
 pub type Population = Int where it >= 2, "needs at least 2 snails"
 
+// A race keeps its time in 16 bits, so adding a handicap can't overflow.
+pub type Ticks = Int where i16.min_value() <= it <= i16.max_value()
+
 // The code is the genome without its junk, and the time is its total over all the heats. If its
 // race was called off, the time is the least that it could have come to.
 pub type Snail {
   pub readonly genome: Genome,
   pub readonly code: List<Instruction>,
   pub readonly program: Program,
-  pub readonly time: Int,
+  pub readonly time: Ticks,
   unfinished: Box<Race>?,
 }
   // Only the code that's marked as working is compiled, and that makes the whole genome's moves.
@@ -74,12 +77,13 @@ pub fn Snail.raced(take genome: Genome, meeting: Meeting) -> Snail {
   code = junk.strip(genome)
   program = race.compile(code)
   proof heats.same_time(meeting.track.courses, program, genome)
+  proof racing.time_bounds(meeting.track.courses, :whole(genome))
   time = race.full_time(meeting, program)
   Snail { genome, code, program, time, unfinished: none }
 }
 
 // A tournament's winner, with its exact time, which leaves out its handicap.
-data Parent { stall: Size, time: Int }
+data Parent { stall: Size, time: Ticks }
 
 // The courses never change, so times from different generations can be compared.
 pub type Stable {
@@ -379,10 +383,19 @@ spec fn true_winner(stalls: [Size], snails: [Snail], courses: [Course], size_cos
   require stalls.size > 0, every stall in stalls { stall < snails.size }
   claim result < snails.size
 
-  var best = stalls[0]
-  for stall in stalls {
-    score = true_score(snails[stall].genome, courses, size_cost)
-    if score < true_score(snails[best].genome, courses, size_cost) { best = stall }
+  scores = stalls.map(stall => true_score(snails[stall].genome, courses, size_cost))
+  stalls[first_lowest(scores)]
+}
+
+spec fn first_lowest(scores: [Int]) -> Int {
+  require scores.size > 0
+  claim is_first_lowest(result, scores)
+
+  var best = 0
+  for at in 1..scores.size {
+    invariant is_first_lowest(best, scores[..at])
+
+    if scores[at] < scores[best] { best = at }
   }
 
   best
@@ -400,13 +413,8 @@ fn Stable.winner(self, stalls: [Size], size_cost: SizeCost, edit paddock: Paddoc
   leader = stalls.find_min_by(stall => @snails[stall].score(size_cost)) else panic("no entrants")
   snail = @snails[stalls[leader]]
   if snail.unfinished is none {
-    proof leader_wins(
-      self,
-      stalls,
-      size_cost,
-      stalls.map(stall => @snails[stall].score(size_cost)),
-      leader,
-    )
+    spec scores = stalls.map(stall => @snails[stall].score(size_cost))
+    proof leader_wins(self, stalls, size_cost, scores, leader)
     return Parent { stall: stalls[leader], time: snail.time }
   }
 
@@ -461,5 +469,6 @@ fn Stable.race_off(self, stalls: [Size], size_cost: SizeCost, edit paddock: Padd
   winner = scores.find_min_by(score => score) else panic("no entrants")
   proof leader_wins(self, stalls, size_cost, scores, winner)
   stall = stalls[winner]
+  proof racing.time_bounds(courses, :whole(@snails[stall].genome))
   Parent { stall, time: scores[winner] - @snails[stall].handicap(size_cost) }
 }
