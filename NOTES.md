@@ -25,7 +25,6 @@ None.
 - Figures are only rounded for display, with halves going up. The tally of trials compares exact values, so it can count a difference between two figures that look the same.
 - The heading, each champion, each seed's row of trials and each line of a CSV are written at once, even to a file or a pipe. A closed pipe ends the run with 141 at its next write. After any other failed write it goes on, and exits with 101.
 - A swap that would pass 256 instructions takes less from the father, so in a long run the genomes level off just below that.
-- Neither stretch in a swap is longer than the shorter parent.
 - The stable's junk share is its junk instructions over all its instructions, so a long genome counts for more than a short one.
 - The chart of genome sizes rounds to whole rows, so working code of under half a row isn't drawn, and its bar looks like all junk.
 - A champion's marks wrap at 80 columns.

@@ -27,9 +27,57 @@ Average genome: from 8 to 125 instructions  █ working  ░ junk
 ```
 
 ## Why the junk piles up
-Nothing here rewards size, and a swap of code is as likely to shrink a genome as to grow it. But most changes to working code make a snail slower, and changes to junk seldom do. The usual explanation is that a snail with more junk has more children that are as fast as it is, so its junk spreads.
+Nothing in the usual rules rewards size, and a swap of code is as likely to shrink a genome as to grow it. But most changes to working code make a snail slower, and changes to junk seldom do. The usual explanation is that a snail with more junk has more children that are as fast as it is, so its junk spreads. You can test that with an experiment.
 
 Junk is code whose result can't flow to a move, in this tick or a later one. The real share of useless code is higher, since `pace = pace + 0` and `if 2 < 2` still count as working.
+
+## Experiments
+You can change three of the breeding rules.
+
+| Option | Range | Usually | Rule |
+|-|-|-|-|
+| `--tournament N` | 1 to 16 | 4 | Each parent is the winner among N snails drawn at random |
+| `--mutations N` | 0 to 16 | 4 | A child gets 0 to N mutations, each count equally likely |
+| `--size-cost N` | 0 to 500 | 0 | A tournament adds N ticks to a snail's total time over all 16 heats for each instruction in its genome, junk included |
+
+The title still goes by time alone, the champion is always kept, and no time that's shown includes the cost. A seed has the same courses and founders under any rules.
+
+`--trials N` runs N seeds, counting up from the run's seed, each by the usual rules and then by the changed ones. If no rule is changed, each seed runs once. Does the junk still pile up if a parent needn't be fast? A tournament of 1 picks the parents by luck. This takes about 5 seconds:
+
+```
+$ tmp/snails --seed 1 --trials 10 --tournament 1
+Snail Racing Stable: 300 snails, 300 generations, seed 1
+Changed rules: tournament 1, mutations 4, size cost 0
+
+         usual rules       changed rules
+    time  size  junk    time  size  junk  seed
+  224.19   173   74%  289.31    35   80%  1
+  207.63   110   71%  329.63    16   73%  2
+  218.44   151   84%  392.19     1   77%  3
+  226.88   131   70%  342.50     8   74%  4
+  220.00   169   87%  393.63    11   74%  5
+  210.06   127   76%  323.50    17   74%  6
+  212.50   125   88%  318.94    13   74%  7
+  221.38   173   83%  345.13    12   76%  8
+  255.31   144   82%  290.56    19   72%  9
+  227.06   149   67%  341.13     9   71%  10
+  222.34   145   79%  336.65    14   75%  all
+
+With the changed rules:
+  champion: faster in 0, slower in 10, the same in 0
+  genomes: smaller in 10, larger in 0, the same in 0
+  junk share: lower in 6, higher in 4, the same in 0
+```
+
+A row has each run's last generation: the champion's average time, and the stable's average genome size and junk share. The row `all` pools the seeds' times and instructions, and the tally compares exact values, not the rounded ones.
+
+**What it found:** selection is what makes the genomes grow. They averaged 145 instructions with it and 14 without, and were smaller in all ten seeds. But the junk's *share* hardly moved, from 79% to 75%, and it rose in four seeds. Random code is mostly junk to begin with, so selection explains how much junk there is, and not why most code is junk. A little selection remains even here, since the champion is kept.
+
+**Genomes can shrink to one instruction for good,** in a small stable (try `--seed 8 --snails 10`) or with tournaments of 1. Neither stretch in a swap is longer than the shorter parent, so once every genome has one instruction, none can grow.
+
+`--csv` prints only a header and a line of whole numbers for every generation, to plot. `champion_ticks` is the total over all 16 heats, and the stable's counts are totals over all its snails. It has one run, by the rules given, or with `--trials` all of their runs in order. Neither option can be used with `--listings`.
+
+    tmp/snails --seed 1 --trials 10 --tournament 1 --csv > tmp/figures.csv
 
 ## Brains
 A brain has 1 to 256 instructions, which run once per tick, from top to bottom.
@@ -52,7 +100,7 @@ The seed makes 16 courses, each 7 lanes wide and 64 columns long, at 256 steps t
 - A move costs `pace²` of its 400 energy, and it stalls if it hasn't enough. It regains 16 each tick, and 160 for each lettuce that it lands on.
 - After 400 ticks it's stopped, and charged a tick for every 64 steps that are left.
 
-Each generation keeps the champion, and replaces the rest with children. Each parent is the fastest of four snails drawn at random. A child is its mother's whole genome, with up to 6 instructions swapped for up to 6 of its father's, and up to 4 mutations.
+Each generation keeps the champion, and replaces the rest with children. By the usual rules, each parent is the fastest of four snails drawn at random, and a tie goes to the first drawn. A child is its mother's whole genome, with up to 6 instructions swapped for up to 6 of its father's, and up to 4 mutations.
 
 ## How it's made fast
 On four cores, 500 snails take about 1 to 5 seconds for 1,000 generations, depending on the seed, and about 10 MB. None of these shortcuts changes which snails are bred.
@@ -61,17 +109,18 @@ On four cores, 500 snails take about 1 to 5 seconds for 1,000 generations, depen
 - **Most children crawl just as an earlier snail did.** A form book keeps replays of the common ways (src/form_book.stet). A brain that remembers nothing between ticks is quizzed on a replay's situations, 128 at a time, and only races from where it first moves differently.
 
 ## What's proved, and what's tested
-The proofs compare the fast code with two plain definitions, which are never built: src/meaning.stet says what a genome does, and src/racing.stet says how a heat is run and timed. A snail's *true time* is what those give its whole genome, junk included.
+The proofs compare the fast code with two plain definitions, which are never built: src/meaning.stet says what a genome does, and src/racing.stet says how a heat is run and timed. A snail's *true time* is what those give its whole genome, junk included. Its *true score* is that plus any size cost.
 
-Proved, for every input:
+Proved, for every input and under any breeding rules:
 - **Junk changes no move.** The stripped code gives the same pace and turn as the whole genome, after any number of ticks and whatever it has sensed. The marks that the display is given are on just that code, even where an instruction has copies.
 - **A census counts each instruction once,** as working if it's in the stripped code and otherwise as junk.
 - **The compiler, the interpreter and the quizzes make the code's moves.** A compiled program is only right while each sense stays within its span, and every sense always does, until the snail finishes.
 - **Every child is a valid program that finishes its ticks.** Founding a stable and breeding a generation always end, and never crash, unless memory runs out. That covers stripping, compiling, pars, replays and races.
 - **A recorded time is the true time,** whether it was raced, followed from a replay or taken from the mother. If the race was called off, it's no more than the true time. No brain beats a par.
 - **The champion really is the fastest.** Its race was finished, and no snail in the stable has a lower true time. It keeps its title until one does, and the courses don't change.
-- **No shortcut changes who's bred.** Each tournament goes to the entrant with the lowest true time, or in a tie to the first drawn. So each generation's genomes are those that racing every snail to the end would give, for a stable of any size or age, and no shortcut uses up a later generation's random numbers.
-- **A child is its mother's whole genome,** with up to 6 instructions swapped for up to 6 of its father's, and then up to 4 changed.
+- **No shortcut changes who's bred.** Each tournament goes to the entrant with the lowest true score, or in a tie to the first drawn. So each generation's genomes are those that racing every snail to the end would give, for a stable of any size or age, and no shortcut uses up a later generation's random numbers.
+- **A child is its mother's whole genome,** with up to 6 instructions swapped for up to 6 of its father's, and then no more changed than the limit on mutations.
+- **A trial's runs differ only in their rules,** with the usual ones first, and its seed is the next in order, with 0 after the largest. The time that's taken for a run's row is the lowest true time in its stable.
 - **A trail** has the column and the lane that the rules give for each tick.
 
 Where the proofs stop:
@@ -82,10 +131,11 @@ Where the proofs stop:
 
 Only tested:
 - That all the junk is found, against a plain forward search. The proofs would allow junk to be marked as working.
-- That a tournament draws four snails, that swaps and mutations can fall anywhere, that mutation can bring in every operation, target and operand, and that swaps alone don't make genomes grow.
-- That a seed repeats its run, on one core or on many.
+- That a tournament draws as many snails as it's asked to, that a child can have any number of mutations up to the limit, that swaps and mutations can fall anywhere, that mutation can bring in every operation, target and operand, and that swaps alone don't make genomes grow.
+- That a seed repeats its run, on one core or on many, and has the same figures alone, in a trial and in a CSV.
+- That a seed has the same courses and founders under any rules. The code that makes them isn't given the rules.
 - That slow snails are called off and replays are followed, and the speed of 400 snails for 400 generations.
-- The options and the display: the rows and their percentages, the listings, map and charts, and that printing them doesn't crash.
-- That a run which is stopped has already written its seed and its champions so far, even to a file.
+- The options and the display: the rows and their percentages, the listings, map and charts, the trials' pooling and tally, the CSV, and that printing them doesn't crash.
+- That a run which is stopped has already written its seed and its champions, rows or lines so far, even to a file.
 
-The tests also compare breeding with plain breeding, past the form book's fresh start and with genomes of 256 instructions. None of the rules in NOTES.md is left to a check at run time.
+The tests also compare breeding with plain breeding, under changed rules, past the form book's fresh start and with genomes of 256 instructions. None of the rules in NOTES.md is left to a check at run time.

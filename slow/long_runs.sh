@@ -20,3 +20,11 @@ expect_sum "1714350960 26298" --seed 1 --snails 500 --generations 1000
 expect_sum "2591498482 42503" --seed 2 --snails 500 --generations 1000
 expect_sum "2146171741 33266" --seed 3 --snails 500 --generations 1000
 expect_sum "3326237111 5693" --seed 5 --snails 20000 --generations 10
+
+# README.md's experiment runs as it's shown there.
+experiment="--seed 1 --trials 10 --tournament 1"
+shown=$(sed -n "/^\\\$ tmp\/snails $experiment\$/,/^\`\`\`/p" "$(dirname "$0")/../README.md" | sed '1d;$d')
+if [ "$("$program" $experiment)" != "$shown" ]; then
+  echo "README.md doesn't show what its experiment prints"
+  exit 1
+fi
