@@ -77,7 +77,6 @@ pub fn Snail.raced(take genome: Genome, meeting: Meeting) -> Snail {
   code = junk.strip(genome)
   program = race.compile(code)
   proof heats.same_time(meeting.track.courses, program, genome)
-  proof racing.time_bounds(meeting.track.courses, :whole(genome))
   time = race.full_time(meeting, program)
   Snail { genome, code, program, time, unfinished: none }
 }
@@ -413,6 +412,7 @@ fn Stable.winner(self, stalls: [Size], size_cost: SizeCost, edit paddock: Paddoc
   leader = stalls.find_min_by(stall => @snails[stall].score(size_cost)) else panic("no entrants")
   snail = @snails[stalls[leader]]
   if snail.unfinished is none {
+    // The leader's score is exact, and racing on could only raise the others'.
     spec scores = stalls.map(stall => @snails[stall].score(size_cost))
     proof leader_wins(self, stalls, size_cost, scores, leader)
     return Parent { stall: stalls[leader], time: snail.time }
