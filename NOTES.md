@@ -1,7 +1,7 @@
 # Notes
 
 ## Open questions
-None.
+- **With `--prefer-small`, should a smaller snail that only ties the reigning champion take its title?** The ticket gives the title to the smallest of a generation's fastest snails. But rule 6 says that a champion has to be beaten, the ticket doesn't name that rule, and none of its cases has such a tie. So the champion keeps its title, and size decides every other tie: among the founders, and among snails that beat the champion. It matters, since the champion is kept to breed from. Over seeds 1 to 10, handing the title over would give an average time of 219.52 and size of 77, in place of 223.74 and 78. To allow it, loosen rule 6, drop the exception in `Stable.champion`, and have `show_champions` print a row for a new champion with the same time.
 
 ## Rules that must always hold
 1. A snail makes exactly the same moves with its junk stripped as with its whole brain, including around conditional skips and registers remembered between ticks.
@@ -9,11 +9,11 @@ None.
 3. Children inherit from their parents' whole genomes, junk included.
 4. Every child is a valid program that finishes its tick, whatever arithmetic it tries.
 5. The same seed and options breed the same champions, on any number of cores.
-6. A champion only loses its title to a snail that beats it on the same courses.
+6. A champion only loses its title to a snail that beats it on the same courses. A tie isn't enough, even with `--prefer-small`.
 7. A few hundred snails race for a few hundred generations in seconds.
-8. A shortcut never changes a result. Under any breeding rules, each tournament goes to the lowest true score and each title to the lowest true time, as if every snail raced to the end. Every time that's shown is exact, and has no size cost in it.
+8. A shortcut never changes a result. Under any breeding rules, each tournament goes to the lowest true score and each title to the lowest true time, as if every snail raced to the end. Preferring small only settles exact ties, and never gives a tournament to a higher score or a title to a higher time. Every time that's shown is exact, and has no size cost in it.
 9. An experiment is fair. A seed has the same courses and founders under any rules, and each run in a trial or a CSV has exactly the figures of the single run with its seed and options, on any number of cores.
-10. The options for experiments cost a run that doesn't use them nothing: not a byte of its output, and no speed.
+10. The options for experiments, including `--prefer-small`, cost a run that doesn't use them nothing: not a byte of its output, and no speed.
 
 ## Other rules
 - Without `--seed`, a random seed is chosen, and printed on the first line, or in a CSV's first column.
