@@ -19,6 +19,7 @@ pub data Rules {
   tournament: TournamentSize = 4,  // Each parent is the winner among this many snails.
   mutations: MutationLimit = 4,    // A child gets from none up to this many.
   size_cost: SizeCost = 0,         // A tournament adds this many ticks for each instruction.
+  prefer_small: Bool = false,      // A tie goes to the snail with the fewest instructions.
 }
 
 pub Rules is Shown {

@@ -34,7 +34,7 @@ pub fn Run.trial(self, number: Int) -> List<Run> {
   }
 
   claim result.size == if @rules == usual_rules { 1 } else { 2 }
-  claim result[0].rules == Rules { tournament: 4, mutations: 4, size_cost: 0 }
+  claim result[0].rules == Rules { tournament: 4, mutations: 4, size_cost: 0, prefer_small: false }
   claim result[result.size - 1].rules == @rules
 
   given = Run { ..self, seed: @seed +% u64(number) }

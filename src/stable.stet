@@ -67,6 +67,15 @@ inline fn Snail.handicap(self, size_cost: SizeCost) -> Int { size_cost * @genome
 
 inline fn Snail.score(self, size_cost: SizeCost) -> Int { @time + @handicap(size_cost) }
 
+// Of two snails that tie, the one for which this is lower wins.
+inline fn Snail.tie_break(self, rules: Rules) -> Int {
+  if rules.prefer_small { @genome.size } else { 0 }
+}
+
+inline fn Snail.rank(self, rules: Rules) -> (Int, Int) {
+  (@score(rules.size_cost), @tie_break(rules))
+}
+
 pub fn Snail.raced(take genome: Genome, meeting: Meeting) -> Snail {
   proved require heats.are_pars(meeting.pars, meeting.track.courses)
   claim result.genome == genome and result.unfinished is none
@@ -160,8 +169,8 @@ spec fn true_child(
   var rng = random.stream(brood_seed, stall)
   mothers = draw(parents.size, rules.tournament, edit rng)
   fathers = draw(parents.size, rules.tournament, edit rng)
-  mother = parents[true_winner(mothers[..rules.tournament], parents, courses, rules.size_cost)]
-  father = parents[true_winner(fathers[..rules.tournament], parents, courses, rules.size_cost)]
+  mother = parents[true_winner(mothers[..rules.tournament], parents, courses, rules)]
+  father = parents[true_winner(fathers[..rules.tournament], parents, courses, rules)]
   genome = breeding.child(mother.genome, father.genome, rules.mutations, edit rng)
   genome
 }
@@ -293,8 +302,8 @@ fn Stable.breed_batch(
     var rng = random.stream(brood_seed, first_stall + at)
     mothers = draw(@snails.size, rules.tournament, edit rng)
     fathers = draw(@snails.size, rules.tournament, edit rng)
-    mother = @winner(mothers[..rules.tournament], rules.size_cost, edit paddock)
-    father = @winner(fathers[..rules.tournament], rules.size_cost, edit paddock)
+    mother = @winner(mothers[..rules.tournament], rules, edit paddock)
+    father = @winner(fathers[..rules.tournament], rules, edit paddock)
     genome = breeding.child(
       @snails[mother.stall].genome,
       @snails[father.stall].genome,
@@ -376,61 +385,67 @@ spec fn true_score(genome: Genome, courses: [Course], size_cost: Int) -> Int {
   true_time(genome, courses) + size_cost * genome.size
 }
 
-// The stall that wins if all race to the end, with their whole genomes. A tie goes to the first
-// that was drawn.
-spec fn true_winner(stalls: [Size], snails: [Snail], courses: [Course], size_cost: Int) -> Size {
+// Scores are compared first. Size only counts if they're equal, and the rules prefer small.
+spec fn true_rank(genome: Genome, courses: [Course], rules: Rules) -> (Int, Int) {
+  (true_score(genome, courses, rules.size_cost), if rules.prefer_small { genome.size } else { 0 })
+}
+
+// The stall that wins if all race to the end, with their whole genomes. Of equal ranks, the first
+// that was drawn wins.
+spec fn true_winner(stalls: [Size], snails: [Snail], courses: [Course], rules: Rules) -> Size {
   require stalls.size > 0, every stall in stalls { stall < snails.size }
   claim result < snails.size
 
-  scores = stalls.map(stall => true_score(snails[stall].genome, courses, size_cost))
-  stalls[first_lowest(scores)]
+  ranks = stalls.map(stall => true_rank(snails[stall].genome, courses, rules))
+  stalls[first_lowest(ranks)]
 }
 
-spec fn first_lowest(scores: [Int]) -> Int {
-  require scores.size > 0
-  claim is_first_lowest(result, scores)
+spec fn first_lowest(ranks: [(Int, Int)]) -> Int {
+  require ranks.size > 0
+  claim is_first_lowest(result, ranks)
 
   var best = 0
-  for at in 1..scores.size {
-    invariant is_first_lowest(best, scores[..at])
+  for at in 1..ranks.size {
+    invariant is_first_lowest(best, ranks[..at])
 
-    if scores[at] < scores[best] { best = at }
+    if ranks[at] < ranks[best] { best = at }
   }
 
   best
 }
 
-// The lowest score wins. Without a size cost, size is neither rewarded nor punished.
-fn Stable.winner(self, stalls: [Size], size_cost: SizeCost, edit paddock: Paddock) -> Parent {
+// The lowest score wins. By the usual rules, size is neither rewarded nor punished.
+fn Stable.winner(self, stalls: [Size], rules: Rules, edit paddock: Paddock) -> Parent {
   spec courses = @meeting.track.courses
   proved require paddock.is_true_to(courses) and @has_entrants(stalls)
-  claim result.stall == true_winner(stalls, @snails, courses, size_cost) and @has_parent(result)
+  claim result.stall == true_winner(stalls, @snails, courses, rules) and @has_parent(result)
   claim paddock.is_true_to(courses)
   claim never panics
   claim terminates
 
-  leader = stalls.find_min_by(stall => @snails[stall].score(size_cost)) else panic("no entrants")
+  leader = stalls.find_min_by(stall => @snails[stall].rank(rules)) else panic("no entrants")
   snail = @snails[stalls[leader]]
   if snail.unfinished is none {
     // The leader's score is exact, and racing on could only raise the others'.
-    spec scores = stalls.map(stall => @snails[stall].score(size_cost))
-    proof leader_wins(self, stalls, size_cost, scores, leader)
+    spec ranks = stalls.map(stall => @snails[stall].rank(rules))
+    proof leader_wins(self, stalls, rules, ranks, leader)
     return Parent { stall: stalls[leader], time: snail.time }
   }
 
-  @race_off(stalls, size_cost, edit paddock)
+  @race_off(stalls, rules, edit paddock)
 }
 
 // The winner has to finish, and the others only have to fall behind its score. So the first to go
 // on is the one that lasted longest before it was called off.
-fn Stable.race_off(self, stalls: [Size], size_cost: SizeCost, edit paddock: Paddock) -> Parent {
+fn Stable.race_off(self, stalls: [Size], rules: Rules, edit paddock: Paddock) -> Parent {
   spec courses = @meeting.track.courses
   proved require paddock.is_true_to(courses) and @has_entrants(stalls)
-  claim result.stall == true_winner(stalls, @snails, courses, size_cost) and @has_parent(result)
+  claim result.stall == true_winner(stalls, @snails, courses, rules) and @has_parent(result)
   claim paddock.is_true_to(courses)
   claim never panics
   claim terminates
 
+  size_cost = rules.size_cost
   spec true_scores = @true_scores(stalls, size_cost)
   var scores = stalls.map(stall => @snails[stall].score(size_cost))
   var best = Int.max_value(), waiting = List<(Int, Race)>()
@@ -466,8 +481,9 @@ fn Stable.race_off(self, stalls: [Size], size_cost: SizeCost, edit paddock: Padd
     best = min(best, scores[at])
   }
 
-  winner = scores.find_min_by(score => score) else panic("no entrants")
-  proof leader_wins(self, stalls, size_cost, scores, winner)
+  ranks = List.filled_by(stalls.size, at => (scores[at], @snails[stalls[at]].tie_break(rules)))
+  winner = ranks.find_min_by(rank => rank) else panic("no entrants")
+  proof leader_wins(self, stalls, rules, ranks, winner)
   stall = stalls[winner]
   proof racing.time_bounds(courses, :whole(@snails[stall].genome))
   Parent { stall, time: scores[winner] - @snails[stall].handicap(size_cost) }

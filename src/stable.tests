@@ -2,6 +2,8 @@ import ./assembler { assemble }
 import ./breeding { usual_rules }
 import ./plain_race { plain_time }
 
+const preferring_small = Rules { prefer_small: true }
+
 fn bred(seed: u64, population: Population, generations: Int, rules: Rules = usual_rules) -> Stable {
   var stable = Stable.new(seed, population)
   for _ in 0..generations { stable.breed(rules) }
@@ -85,7 +87,15 @@ fn plain_generation(
 
 fn plain_winner(genomes: [Genome], times: [Int], rules: Rules, edit rng: Rng) -> Int {
   entrants = List.filled_by(rules.tournament, _ => rng.below(times.size))
-  entrants.min_by(stall => times[stall] + rules.size_cost * genomes[stall].size) else panic("none")
+  lowest(entrants, genomes, rules, stall => times[stall] + rules.size_cost * genomes[stall].size)
+}
+
+// Finds all the stalls that tie for the lowest figure, and then settles the tie.
+fn lowest(stalls: [Int], genomes: [Genome], rules: Rules, figure: fn(Int) -> Int) -> Int {
+  best = stalls.map(stall => figure(stall)).min()
+  tied = stalls.filter(stall => figure(stall) == best)
+  if not rules.prefer_small { return tied[0] }
+  tied.min_by(stall => genomes[stall].size) else panic("no stalls")
 }
 
 test "the shortcuts breed the snails that racing each to the end would" {
@@ -207,6 +217,8 @@ test "the shortcuts change nothing under changed rules" {
     Rules { tournament: 2, mutations: 0, size_cost: 40 },
     Rules { size_cost: 3 },
     Rules { tournament: 16, mutations: 16, size_cost: 500 },
+    Rules { prefer_small: true },
+    Rules { tournament: 2, mutations: 1, size_cost: 1, prefer_small: true },
   )
   var stable = seasoned(40), called_off = 0
   for _ in 0..10 {
@@ -223,9 +235,9 @@ test "a tournament charges for junk, and a tie goes to the first drawn" {
   stable.snails[0] = Snail.raced(assemble("a = damp + 1; pace = 4 + 0"), meeting)
   stable.snails[1] = Snail.raced(assemble("pace = 4 + 0"), meeting)
   time = stable.snails[0].time
-  expect stable.winner([0, 1], 0, edit paddock) == Parent { stall: 0, time }
-  expect stable.winner([1, 0], 0, edit paddock) == Parent { stall: 1, time }
-  expect stable.winner([0, 1], 1, edit paddock) == Parent { stall: 1, time }
+  expect stable.winner([0, 1], usual_rules, edit paddock) == Parent { stall: 0, time }
+  expect stable.winner([1, 0], usual_rules, edit paddock) == Parent { stall: 1, time }
+  expect stable.winner([0, 1], Rules { size_cost: 1 }, edit paddock) == Parent { stall: 1, time }
 }
 
 // The slower a snail is here, the less junk it has. All but the first have been called off.
@@ -252,9 +264,55 @@ test "a short snail that was called off can beat a faster one, but only by its t
   for size_cost in 0..=500 {
     stall = entrants.min_by(at => times[at] + size_cost * stable.snails[at].genome.size)
       else panic("none")
-    expect stable.winner(entrants, size_cost, edit paddock) == Parent { stall, time: times[stall] }
+    expect stable.winner(entrants, Rules { size_cost }, edit paddock)
+      == Parent { stall, time: times[stall] }
     winners.add(stall)
   }
 
   expect winners.size > 1
+}
+
+// It keeps to one pace, and the rest of it is junk. Up to 4, a higher pace is faster.
+fn steady(pace: Int, size: Int) -> Genome {
+  assemble("a = damp + 1;".repeat(size - 1) + "pace = {pace} + 0")
+}
+
+fn founded_by(genomes: [Genome]) -> Stable {
+  var stable = Stable.new(1, genomes.size)
+  meeting = copy stable.meeting
+  for stall, genome in genomes { stable.snails[stall] = Snail.raced(genome, meeting) }
+  stable
+}
+
+test "preferring small, a tournament goes to the fastest, then the smallest, then the first drawn" {
+  stable = founded_by([steady(4, 256), steady(4, 2), steady(4, 2), steady(3, 1)])
+  var paddock = Paddock {}
+  expect stable.winner([3, 0], preferring_small, edit paddock).stall == 0
+  expect stable.winner([3, 0, 1, 2], preferring_small, edit paddock).stall == 1
+  expect stable.winner([0, 2, 1, 3], preferring_small, edit paddock).stall == 2
+}
+
+test "preferring small settles a tie between snails that were called off" {
+  var stable = slower_and_shorter(), paddock = Paddock {}
+  mother = Parent { stall: 0, time: stable.snails[0].time }
+  time = plain_time(stable.meeting.track.courses, steady(3, 1))
+
+  // The later that the small one is called off, if at all, the slower it looks.
+  cutoff = each(Int(mother.time), (mother.time + time) / 2, time)
+  stable.snails[2] = stable.offspring(mother, steady(3, 1), cutoff, edit paddock)
+  expect called_off_in(stable) == if cutoff < time { 2 } else { 1 }
+  expect stable.winner([1, 2], usual_rules, edit paddock) == Parent { stall: 1, time }
+  expect stable.winner([1, 2], preferring_small, edit paddock) == Parent { stall: 2, time }
+  expect stable.winner([2, 1], preferring_small, edit paddock) == Parent { stall: 2, time }
+}
+
+test "preferring small settles a tie in the score, with its size cost, and not in the time" {
+  stable = founded_by([steady(4, 10), steady(3, 1)])
+
+  // The faster snail's junk costs exactly its lead.
+  size_cost = 97
+  expect stable.snails[1].time - stable.snails[0].time == 9 * size_cost
+  var paddock = Paddock {}
+  expect stable.winner([0, 1], Rules { size_cost }, edit paddock).stall == 0
+  expect stable.winner([0, 1], Rules { size_cost, prefer_small: true }, edit paddock).stall == 1
 }

@@ -1,6 +1,6 @@
-// Why the shortcuts change no result. A recorded time is never above the true one, and a handicap
-// is known without racing. So a snail whose score is exact, and is the lowest that's recorded,
-// would win if all raced to the end.
+// Why the shortcuts change no result. A recorded time is never above the true one, and a size is
+// known without racing. So a snail whose rank is exact, and is the lowest that's recorded, would
+// win if all raced to the end.
 part of stable
 
 // Its time is true, and it was only called off if it missed the cutoff.
@@ -46,9 +46,9 @@ spec fn Stable.true_scores(self, stalls: [Size], size_cost: Int) -> [Int] {
   stalls.map(stall => @true_score_of(stall, size_cost))
 }
 
-spec fn is_first_lowest(place: Int, scores: [Int]) -> Bool {
-  0 <= place < scores.size and every at in 0..scores.size {
-    scores[place] < scores[at] or (scores[place] == scores[at] and place <= at)
+spec fn is_first_lowest(place: Int, ranks: [(Int, Int)]) -> Bool {
+  0 <= place < ranks.size and every at in 0..ranks.size {
+    ranks[place] < ranks[at] or (ranks[place] == ranks[at] and place <= at)
   }
 }
 
@@ -69,10 +69,20 @@ spec fn is_waiting(entrant: Int, queue: [(Int, Race)], from: Int) -> Bool {
   any turn in max(from, 0)..queue.size { queue[turn].0 == entrant }
 }
 
-proof fn leader_wins(stable: Stable, stalls: [Size], size_cost: Int, scores: [Int], leader: Int) {
-  require stable.has_entrants(stalls), scores.size == stalls.size, is_first_lowest(leader, scores)
-  require scores[leader] == stable.true_score_of(stalls[leader], size_cost)
-  require every at, stall in stalls { scores[at] <= stable.true_score_of(stall, size_cost) }
-  claim stalls[leader]
-    == true_winner(stalls, stable.snails, stable.meeting.track.courses, size_cost)
+proof fn leader_wins(
+  stable: Stable,
+  stalls: [Size],
+  rules: Rules,
+  ranks: [(Int, Int)],
+  leader: Int,
+) {
+  spec courses = stable.meeting.track.courses
+
+  require stable.has_entrants(stalls), ranks.size == stalls.size, is_first_lowest(leader, ranks)
+  require ranks[leader] == true_rank(stable.snails[stalls[leader]].genome, courses, rules)
+  require every at, stall in stalls {
+    ranks[at] <= true_rank(stable.snails[stall].genome, courses, rules)
+  }
+
+  claim stalls[leader] == true_winner(stalls, stable.snails, courses, rules)
 }
