@@ -90,7 +90,7 @@ fn show_trials(first: Run, count: TrialCount, show: fn([Line])) {
   var summary = Summary.new()
   for number in 0..count {
     runs = first.trial(number)
-    outcomes = runs.map(run => Outcome.of(run.evolve((_, _) => {})))
+    outcomes = runs.map(run => Outcome.of(run.evolve((_, _) => {}), run.rules))
     show([trials.table_row(outcomes, "{runs[0].seed}")])
     summary.add(outcomes)
   }
@@ -122,7 +122,7 @@ fn show_champions(run: Run, listings: Bool, show: fn([Line])) {
   var record: Int? = none, crowned_in = 0, history = List<Census>()
   last = run.evolve((generation, stable) => {
     history.push(Census.of(stable.snails))
-    champion = stable.champion()
+    champion = stable.champion(run.rules)
     if champion.time != record {
       (record, crowned_in) = (champion.time, generation)
       show(champions.table_row(generation, champion, history[generation]))
@@ -131,10 +131,10 @@ fn show_champions(run: Run, listings: Bool, show: fn([Line])) {
   })
 
   if not listings {
-    show([Line {}] + champions.listing(crowned_in, last.champion()))
+    show([Line {}] + champions.listing(crowned_in, last.champion(run.rules)))
   }
 
-  trail = race.trail(last.meeting.track, last.champion().program, 0)
+  trail = race.trail(last.meeting.track, last.champion(run.rules).program, 0)
   show([Line {}, Line.of(:heading, "The last champion's trail in its first heat")])
   show(course_map.draw(last.meeting.track.courses[0], trail))
   show([Line {}] + charts.junk_share(history))

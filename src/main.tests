@@ -18,9 +18,9 @@ test "a run prints its seed, and that seed repeats it" with scenarios {
 test "the table has a row for each new champion, and no others" with scenarios {
   var stable = Stable.new(1, 20), expected: List<Text> = ["0"]
   for generation in 1..=10 {
-    before = stable.champion().time
+    before = stable.champion(usual_rules).time
     stable.breed(usual_rules)
-    if stable.champion().time < before { expected.push("{generation}") }
+    if stable.champion(usual_rules).time < before { expected.push("{generation}") }
   }
 
   expect 1 < expected.size < 11
@@ -43,7 +43,7 @@ test "a row's figures are those of its own champion and generation" with scenari
     for generation in 0..=10 {
       if generation > 0 { stable.breed(usual_rules) }
       if not crowned.has("{generation}") { continue }
-      genome = stable.champion().genome
+      genome = stable.champion(usual_rules).genome
       time = (F64(plain_time(stable.meeting.track.courses, genome)) / 16.0).to_fixed(2)
       (own, all) = (junk.mark(genome), stable.snails.flat_map(snail => junk.mark(snail.genome)))
       marks = own.map(works => if works { "█" } else { "░" }).join("")

@@ -102,6 +102,8 @@ pub type Stable {
   retired: List<Snail> = [],
   rng: Rng,
   snails_bred: Int = 0,
+  // Whether the first stall holds the last generation's champion. No founder has a title to defend.
+  has_defender: Bool = false,
 } where snails.size >= 2
   claim @retired.size <= @snails.size and 0 <= @meeting.book.age <= book_life
   claim @snails_bred < snails_before_pars or not @meeting.pars.is_empty()
@@ -114,7 +116,7 @@ pub type Stable {
 
 // It isn't told the breeding rules, so a seed has the same courses and founders under any of them.
 pub fn Stable.new(seed: u64, population: Population) -> Stable {
-  claim result.snails.size == population
+  claim result.snails.size == population and not result.has_defender
   claim never panics
   claim terminates
 
@@ -129,30 +131,47 @@ pub fn Stable.new(seed: u64, population: Population) -> Stable {
   Stable { meeting, snails, rng }
 }
 
-// No snail's whole genome is faster than this stall's, and no earlier one's is as fast.
-pub spec fn is_fastest(stall: Int, snails: [Snail], courses: [Course]) -> Bool {
+// No snail's whole genome is faster than this stall's. Of those that are as fast, it's the first,
+// or by size the first of the smallest.
+pub spec fn is_fastest(stall: Int, snails: [Snail], courses: [Course], by_size: Bool) -> Bool {
   0 <= stall < snails.size and every other in 0..snails.size {
-    (own, rival) =
-      (true_time(snails[stall].genome, courses), true_time(snails[other].genome, courses))
-    own < rival or (own == rival and stall <= other)
+    (own, rival) = (snails[stall].genome, snails[other].genome)
+    lead = true_time(rival, courses) - true_time(own, courses)
+    wins_tie = if by_size and own.size != rival.size {
+      own.size < rival.size
+    } else {
+      stall <= other
+    }
+
+    lead > 0 or (lead == 0 and wins_tie)
   }
 }
 
-// A tie goes to the earlier stall, and the last champion is in the first.
-pub fn Stable.champion(self) -> read Snail {
+// The last champion, in the first stall, wins any tie that it's in. Another tie goes to the
+// smallest snail if the rules prefer small, and then to the earlier stall.
+pub fn Stable.champion(self, rules: Rules) -> read Snail {
   claim @snails.has(result) and every snail in @snails { result.time <= snail.time }
-  claim result == @snails[0] or result.time < @snails[0].time
+  claim if @has_defender or not rules.prefer_small {
+    result == @snails[0] or result.time < @snails[0].time
+  }
 
   // Its race was finished, its time is exact, and it would win if every snail raced to the end.
   spec courses = @meeting.track.courses
   claim result.unfinished is none and result.time == true_time(result.genome, courses)
   claim any stall in 0..@snails.size {
-    result == @snails[stall] and is_fastest(stall, @snails, courses)
+    is_defended = @has_defender and stall == 0
+    result == @snails[stall]
+      and is_fastest(stall, @snails, courses, rules.prefer_small and not is_defended)
   }
 
+  // However a tie is settled, the title never goes to a slower snail.
+  claim every snail in @snails { result.time <= true_time(snail.genome, courses) }
   claim never panics
 
-  @snails.min_by(snail => snail.time) else panic("a stable is never empty")
+  fastest = @snails.min_by(snail => snail.time) else panic("a stable is never empty")
+  is_unbeaten = @has_defender and fastest.time == @snails[0].time
+  if is_unbeaten or not rules.prefer_small { return fastest }
+  @snails.min_by(snail => (snail.time, snail.genome.size)) else panic("a stable is never empty")
 }
 
 // The genome that a stall gets by README.md's rules, if every snail races to the end.
@@ -191,13 +210,14 @@ spec fn after_one_draw(rng: Rng) -> Rng {
 // result doesn't depend on which core breeds it.
 pub fn Stable.breed(edit self, rules: Rules) {
   // The champion stays the champion unless it's beaten, on the same courses.
-  claim @champion() == (old self).champion() or @champion().time < (old self).champion().time
+  spec defender = (old self).champion(rules)
+  claim @champion(rules) == defender or @champion(rules).time < defender.time
   claim @meeting.track == old @meeting.track
 
   // No shortcut changes who's bred.
   spec parents = old @snails
   spec courses = old @meeting.track.courses
-  claim @snails.size == parents.size and @snails[0] == (old self).champion()
+  claim @snails.size == parents.size and @snails[0] == defender and @has_defender
   claim every stall in 1..@snails.size {
     @snails[stall].genome == true_child(parents, courses, rules, next_seed(old @rng), stall)
   }
@@ -227,8 +247,9 @@ pub fn Stable.breed(edit self, rules: Rules) {
     @breed_wave(start, edit children[start..end], rules, brood_seed, cutoff)
   }
 
-  children[0] = @champion()
+  children[0] = @champion(rules)
   @retired = replace(edit @snails, children)
+  @has_defender = true
 }
 
 // The form book is only written between waves, so their size limits how much waits to go into it.
@@ -252,7 +273,7 @@ fn Stable.breed_wave(
   claim never panics
   claim terminates
 
-  if @meeting.book.age % book_life == 0 { @meeting.open_book(copy @champion().program) }
+  if @meeting.book.age % book_life == 0 { @meeting.open_book(copy @champion(rules).program) }
   var findings = List.filled(stalls.size.ceil_div(batch_size), List<Finding>())
   parallel.each_index(findings.size, batch => {
     invariant every at in 0..min(batch * batch_size, stalls.size) {
@@ -319,7 +340,7 @@ fn Stable.breed_batch(
 
 // It's never below the champion's time, so a snail that's called off can't be the next champion.
 fn Stable.cutoff(self) -> Int {
-  claim result >= @champion().time
+  claim every rules: Rules { result >= @champion(rules).time }
   claim never panics
 
   var times = @snails.first_items(cutoff_sample_size).map(snail => snail.time)

@@ -17,11 +17,11 @@ test "the same seed breeds the same snails, and another seed doesn't" {
 
 test "a champion keeps its title until it's beaten" {
   var stable = Stable.new(each(u64(1), 2, 3), each(2, 12))
-  rules = each(usual_rules, Rules { tournament: 1 }, Rules { size_cost: 500 })
+  rules = each(usual_rules, Rules { tournament: 1 }, Rules { size_cost: 500 }, preferring_small)
   for _ in 0..8 {
-    before = copy stable.champion()
+    before = copy stable.champion(rules)
     stable.breed(rules)
-    after = stable.champion()
+    after = stable.champion(rules)
     expect after == before or after.time < before.time
     expect stable.snails.all(snail => after.time <= snail.time)
   }
@@ -40,7 +40,7 @@ test "evolved snails have the times that their whole genomes get in the plain ra
 
     var resumed = copy race.value, paddock = Paddock {}
     resumed.run(stable.meeting, snail.program, Int.max_value(), edit paddock)
-    expect stable.champion().time < snail.time <= time and resumed.progress.time == time
+    expect stable.champion(usual_rules).time < snail.time <= time and resumed.progress.time == time
   }
 }
 
@@ -59,8 +59,8 @@ fn plainly_bred(
     breeding.founder(edit own_rng)
   })
 
-  for _ in 0..generations {
-    genomes = plain_generation(genomes, meeting, rules, rng.next())
+  for generation in 0..generations {
+    genomes = plain_generation(genomes, generation == 0, meeting, rules, rng.next())
   }
 
   genomes
@@ -68,6 +68,7 @@ fn plainly_bred(
 
 fn plain_generation(
   genomes: [Genome],
+  are_founders: Bool,
   meeting: Meeting,
   rules: Rules,
   brood_seed: u64,
@@ -75,7 +76,7 @@ fn plain_generation(
   times = genomes.map(genome => race.full_time(meeting, race.compile(genome)))
   List.filled_by(genomes.size, stall => {
     if stall == 0 {
-      return genomes[times.find_min_by(time => time) else panic("no snails")]
+      return genomes[plain_champion(genomes, are_founders, times, rules)]
     }
 
     var rng = random.stream(brood_seed, stall)
@@ -83,6 +84,11 @@ fn plain_generation(
     father = plain_winner(genomes, times, rules, edit rng)
     breeding.child(genomes[mother], genomes[father], rules.mutations, edit rng)
   })
+}
+
+fn plain_champion(genomes: [Genome], are_founders: Bool, times: [Int], rules: Rules) -> Int {
+  if not are_founders and times.all(time => time >= times[0]) { return 0 }
+  lowest(List.filled_by(times.size, stall => stall), genomes, rules, stall => times[stall])
 }
 
 fn plain_winner(genomes: [Genome], times: [Int], rules: Rules, edit rng: Rng) -> Int {
@@ -111,8 +117,8 @@ test "the shortcuts breed the snails that racing each to the end would" {
 
 test "selection makes the whole stable faster" {
   (first, later) = (bred(1, 40, 0), bred(1, 40, 10))
-  expect later.champion().time < first.champion().time
-  expect later.snails.count(snail => snail.time <= first.champion().time) >= 10
+  expect later.champion(usual_rules).time < first.champion(usual_rules).time
+  expect later.snails.count(snail => snail.time <= first.champion(usual_rules).time) >= 10
 }
 
 test "a child has its own time, whether it differs from its mother in junk or in working code" {
@@ -140,10 +146,11 @@ fn expect_plain_generation(edit stable: Stable, rules: Rules = usual_rules) {
   var rng = copy stable.rng
   track = copy stable.meeting.track
   genomes = stable.snails.map(snail => snail.genome)
+  are_founders = stable.retired.is_empty()
   stable.breed(rules)
   expect stable.snails.map(snail => snail.genome)
-    == plain_generation(genomes, Meeting { track }, rules, rng.next())
-  champion = stable.champion()
+    == plain_generation(genomes, are_founders, Meeting { track }, rules, rng.next())
+  champion = stable.champion(rules)
   expect champion.unfinished is none
   if champion.genome != genomes[0] {
     expect champion.time == plain_time(track.courses, champion.genome)
@@ -315,4 +322,19 @@ test "preferring small settles a tie in the score, with its size cost, and not i
   var paddock = Paddock {}
   expect stable.winner([0, 1], Rules { size_cost }, edit paddock).stall == 0
   expect stable.winner([0, 1], Rules { size_cost, prefer_small: true }, edit paddock).stall == 1
+}
+
+test "preferring small, a title goes to the fastest, then the smallest, then the earliest" {
+  var stable = founded_by([steady(3, 1), steady(4, 9), steady(4, 2), steady(4, 2).reversed()])
+  stable.has_defender = each(false, true)
+  expect stable.champion(usual_rules) == stable.snails[1]
+  expect stable.champion(preferring_small) == stable.snails[2]
+}
+
+test "a smaller snail wins a tie with the first founder, but not with a reigning champion" {
+  var stable = founded_by([steady(4, 9), steady(4, 5)])
+  expect stable.champion(preferring_small).genome == steady(4, 5)
+  stable.breed(preferring_small)
+  stable.snails[1] = Snail.raced(steady(4, 1), copy stable.meeting)
+  expect stable.champion(preferring_small).genome == steady(4, 5)
 }

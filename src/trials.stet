@@ -1,4 +1,5 @@
 // The table that compares the usual rules with the changed ones, over several seeds.
+import ./breeding { Rules }
 import ./census { Census }
 import ./ink { Line }
 import ./machine { heat_count }
@@ -7,13 +8,13 @@ import ./stable { Stable, true_time }
 // The last generation of one run, or the totals of several. Nothing is rounded until it's shown.
 pub data Outcome { runs: Size, champion_ticks: Int, census: Census }
 
-pub fn Outcome.of(stable: Stable) -> Outcome {
+pub fn Outcome.of(stable: Stable, rules: Rules) -> Outcome {
   // The time has no size cost in it, and no snail in the stable would beat it.
   spec courses = stable.meeting.track.courses
   claim any snail in stable.snails { result.champion_ticks == true_time(snail.genome, courses) }
   claim every snail in stable.snails { result.champion_ticks <= true_time(snail.genome, courses) }
 
-  Outcome { runs: 1, champion_ticks: stable.champion().time, census: Census.of(stable.snails) }
+  Outcome { runs: 1, champion_ticks: stable.champion(rules).time, census: Census.of(stable.snails) }
 }
 
 fn Outcome.add(edit self, other: Outcome) {
