@@ -24,7 +24,8 @@ pub data Rules {
 
 pub Rules is Shown {
   fn text(self) -> Text {
-    "tournament {@tournament}, mutations {@mutations}, size cost {@size_cost}"
+    ties = if @prefer_small { ", prefer small" } else { "" }
+    "tournament {@tournament}, mutations {@mutations}, size cost {@size_cost}{ties}"
   }
 }
 

@@ -1,5 +1,5 @@
 // snails [--seed N] [--snails N] [--generations N] [--listings]
-//        [--tournament N] [--mutations N] [--size-cost N] [--trials N] [--csv]
+//        [--tournament N] [--mutations N] [--size-cost N] [--prefer-small] [--trials N] [--csv]
 //
 // Breeds racing snails, and shows how much of each champion's code does nothing.
 import cli
@@ -10,7 +10,7 @@ import ./champions
 import ./charts
 import ./course_map
 import ./experiment { Generations, Run, TrialCount }
-import ./figures
+import ./figures { Columns }
 import ./ink { Line }
 import ./race
 import ./stable { Population }
@@ -28,6 +28,7 @@ data Options {
   mutations: MutationLimit = usual_rules.mutations,
   // a tournament adds N ticks per instruction
   size_cost: SizeCost = usual_rules.size_cost,
+  prefer_small: Bool,   // a tie goes to the smaller snail, but never unseats a champion
   trials: TrialCount?,  // compare with the usual rules, over N seeds
   csv: Bool,            // print only each generation's figures, to plot
 }
@@ -42,7 +43,13 @@ Options is cli.Cli {
 }
 
 fn Options.run(self, seed: u64) -> Run {
-  rules = Rules { tournament: @tournament, mutations: @mutations, size_cost: @size_cost }
+  rules = Rules {
+    tournament: @tournament,
+    mutations: @mutations,
+    size_cost: @size_cost,
+    prefer_small: @prefer_small,
+  }
+
   Run { seed, snails: @snails, generations: @generations, rules }
 }
 
@@ -99,19 +106,20 @@ fn show_trials(first: Run, count: TrialCount, show: fn([Line])) {
 }
 
 fn show_figures(first: Run, trial_count: TrialCount?, show: fn([Line])) {
-  show([Line.of(:plain, figures.header)])
+  columns = Columns { has_prefer_small: first.rules.prefer_small }
+  show([Line.of(:plain, columns.header())])
   if trial_count is some(count) {
     for number in 0..count {
-      for run in first.trial(number) { show_generations(run, show) }
+      for run in first.trial(number) { show_generations(run, columns, show) }
     }
   } else {
-    show_generations(first, show)
+    show_generations(first, columns, show)
   }
 }
 
-fn show_generations(run: Run, show: fn([Line])) {
+fn show_generations(run: Run, columns: Columns, show: fn([Line])) {
   _ = run.evolve((generation, stable) => {
-    show([Line.of(:plain, figures.line(run, generation, stable))])
+    show([Line.of(:plain, columns.line(run, generation, stable))])
   })
 }
 

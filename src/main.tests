@@ -300,16 +300,250 @@ test "a CSV of trials has one header, and each seed's usual run first" with scen
 test "each run in a CSV of trials is the single run with its seed and options" with scenarios {
   variants: List<Text> = each([""], ["", "--tournament 2 --size-cost 7"])
   with_tool(() => {
-    var expected = "{figures.header}\n"
+    header = Columns { has_prefer_small: false }.header()
+    var expected = "{header}\n"
     for seed in ["18446744073709551615", "0", "1"] {
       for rules in variants {
         single = run_command("-s {seed} -n 12 -g 4 {rules} --csv").stdout
-        expected.add(single.trim_prefix("{figures.header}\n"))
+        expected.add(single.trim_prefix("{header}\n"))
       }
     }
 
     given = variants[variants.size - 1]
     expect run_command("-s 18446744073709551615 -n 12 -g 4 {given} --csv --trials 3").stdout
       == expected
+  })
+}
+
+test "preferring small is named in the heading, and settles a tie among the founders"
+    with scenarios {
+  expected = """
+    Snail Racing Stable: 12 snails, 0 generations, seed 21
+    Changed rules: tournament 4, mutations 4, size cost 0, prefer small
+
+    Champions, with a mark for each instruction: █ working  ░ junk
+      gen    time size  junk stable  genome
+        0  522.44    2   50%    55%  ░█
+
+    Champion of generation 0: 1 working and 1 junk (left column first)
+    ░ f = 6 / damp_left                     █ pace = max(e, 20)
+
+    The last champion's trail in its first heat
+    slope  _\\_____\\__\\\\\\\\\\\\_\\___________////________\\_\\\\\\\\\\\\\\\\_\\\\______\\\\\\\\
+          |         .~~~~~~~~~......~~..                       .        ~..|
+          |         ~*.......*~~~~~~..~~            ..     ..  ~..   .  .~~|
+          |         .         ......  ..          ..~~.....~~.*.~~...~.  ..|
+     start|oooooooooooooooooooooooooooooooo ......~~..~~~~~..~~ ..~~~.~ *  |finish
+          |.......~~                    .. *~~*~~~..  .....  ..   ... *.   |
+          |~~~~~~~..            *       ~~.~......                     ~   |
+          |.......                      ..~. *                         .   |
+           o trail  * lettuce  @ eaten  ~ wet  . moist  / uphill  \\ downhill
+
+    Junk share of the whole stable: from 55% to 55%
+     100% │
+          │
+          │
+          │▃▃▃▃▃▃▃▃▃▃▃▃▃▃▃▃▃▃▃▃▃▃▃▃▃▃▃▃▃▃▃▃▃▃▃▃▃▃▃▃▃▃▃▃▃▃▃▃▃▃▃▃▃▃▃▃▃▃▃▃▃▃▃▃▃▃▃▃▃▃▃▃
+      50% │████████████████████████████████████████████████████████████████████████
+          │████████████████████████████████████████████████████████████████████████
+          │████████████████████████████████████████████████████████████████████████
+          │████████████████████████████████████████████████████████████████████████
+        0 └────────────────────────────────────────────────────────────────────────
+           0                                                           generation 0
+
+    Average genome: from 8 to 8 instructions  █ working  ░ junk
+        8 │░░░░░░░░░░░░░░░░░░░░░░░░░░░░░░░░░░░░░░░░░░░░░░░░░░░░░░░░░░░░░░░░░░░░░░░░
+          │░░░░░░░░░░░░░░░░░░░░░░░░░░░░░░░░░░░░░░░░░░░░░░░░░░░░░░░░░░░░░░░░░░░░░░░░
+          │░░░░░░░░░░░░░░░░░░░░░░░░░░░░░░░░░░░░░░░░░░░░░░░░░░░░░░░░░░░░░░░░░░░░░░░░
+          │░░░░░░░░░░░░░░░░░░░░░░░░░░░░░░░░░░░░░░░░░░░░░░░░░░░░░░░░░░░░░░░░░░░░░░░░
+        4 │░░░░░░░░░░░░░░░░░░░░░░░░░░░░░░░░░░░░░░░░░░░░░░░░░░░░░░░░░░░░░░░░░░░░░░░░
+          │████████████████████████████████████████████████████████████████████████
+          │████████████████████████████████████████████████████████████████████████
+          │████████████████████████████████████████████████████████████████████████
+        0 └────────────────────────────────────────────────────────────────────────
+           0                                                           generation 0
+    """
+  expect_output("--seed 21 --snails 12 --generations 0 --prefer-small", expected)
+}
+
+test "preferring small adds a column to the CSV" with scenarios {
+  expected = """
+    seed,snails,tournament,mutations,size_cost,generation,champion_ticks,champion_working,champion_junk,stable_working,stable_junk,prefer_small
+    2,20,4,4,0,0,6995,1,5,45,141,1
+    2,20,4,4,0,1,6995,1,5,60,139,1
+    2,20,4,4,0,2,6318,3,8,66,186,1
+    2,20,4,4,0,3,6318,3,8,49,187,1
+    2,20,4,4,0,4,6318,3,8,59,166,1
+    """
+  expect_output("--seed 2 --snails 20 --generations 4 --prefer-small --csv", expected)
+}
+
+test "preferring small, each champion gets its row and its listing" with scenarios {
+  expected = """
+    Snail Racing Stable: 30 snails, 4 generations, seed 80
+    Changed rules: tournament 4, mutations 4, size cost 0, prefer small
+
+    Champions, with a mark for each instruction: █ working  ░ junk
+      gen    time size  junk stable  genome
+        0  521.13   14   43%    77%  ██░░░░░████░██
+    Champion of generation 0: 8 working and 6 junk (left column first)
+    █ b = 8 * lane                          █ if lane == turn
+    █ pace = max(b, 100)                    █ and damp_left < damp_left
+    ░ if lettuce < d                        █ and scent == energy
+    ░   c = lane / f                        █   pace = lettuce - slope
+    ░ b = -2 + 20                           ░ e = b * 1
+    ░ b = min(scent, lane)                  █ if lettuce < turn
+    ░ a = lettuce / e                       █   pace = max(lane, 5)
+
+        1  512.63    8   75%    58%  ░░█░░░░█
+    Champion of generation 1: 2 working and 6 junk (left column first)
+    ░ if 4 < e                              ░   e = max(damp_left, slope)
+    ░   f = 20 - -3                         ░ f = max(b, damp_left)
+    █ pace = c + 3                          ░ e = 50 + e
+    ░ if b < -10                            █ turn = max(scent, a)
+
+        2  508.88   10   30%    54%  ██░█░░████
+    Champion of generation 2: 7 working and 3 junk (left column first)
+    █ b = 8 * 6                             ░ d = max(energy, f)
+    █ pace = max(b, 100)                    █ if lettuce < turn
+    ░ b = min(scent, lane)                  █   turn = max(energy, f)
+    █ turn = 6 + 3                          █ if lettuce < turn
+    ░ a = 100 / lettuce                     █   pace = max(2, 5)
+
+        3  500.69   14   64%    62%  ██░░░░░░░░█░██
+    Champion of generation 3: 5 working and 9 junk (left column first)
+    █ b = e / 4                             ░ c = damp_left + 1
+    █ pace = max(b, 100)                    ░ d = turn - damp_right
+    ░ if lettuce < d                        ░ b = 50 - 50
+    ░   c = lane / f                        █ e = 8 - 50
+    ░ if -2 == 20                           ░ c = 8 * 5
+    ░   b = min(scent, lane)                █ if 20 < energy
+    ░ a = lettuce / e                       █   pace = max(lane, 5)
+
+        4  456.56   17   94%    66%  ░░░░░░░░░░░░░░░░█
+    Champion of generation 4: 1 working and 16 junk (left column first)
+    ░ b = 8 * lane                          ░ and damp_left == 1
+    ░ pace = max(b, 100)                    ░   c = turn - 50
+    ░ if lettuce < d                        ░ b = 50 - 50
+    ░   c = lane * f                        ░ if lane == 50
+    ░ b = lettuce + 20                      ░   a = slope + d
+    ░ b = min(energy, lane)                 ░ d = min(a, energy)
+    ░ e = 8 - 50                            ░ a = max(pace, 1)
+    ░ c = 8 * 5                             █ pace = max(lane, 5)
+    ░ if 20 < b
+
+
+    The last champion's trail in its first heat
+    slope  _\\_\\___\\\\\\_\\\\\\\\\\\\\\\\_\\\\\\\\\\\\\\\\\\\\\\\\_\\\\____________/______\\_\\\\_\\___/
+          |    .~..                           ............~~.....   ....~~~|
+          |   .~.~~........             ......~~~~~~~~~~~~..~~~~~...~~~~...|
+          |...~. ..~~~~~~~~..       .  .~~~~~~............  .....~~~....   |
+     start|ooooooooooooooooooooooooooooooooooooooooooooooooooooooooooo@oooo|finish
+          |...             ..~~...~~.~~.                                   |
+          |                  ..~~*.. .. *             *                    |
+          |*                   ...                                         |
+           o trail  * lettuce  @ eaten  ~ wet  . moist  / uphill  \\ downhill
+
+    Junk share of the whole stable: from 77% to 66%
+     100% │
+          │▁▁▁▁▁▁▁▁▁▁▁▁▁▁▁
+          │███████████████                                           ▂▂▂▂▂▂▂▂▂▂▂▂▂▂
+          │███████████████▅▅▅▅▅▅▅▅▅▅▅▅▅▅▃▃▃▃▃▃▃▃▃▃▃▃▃▃▃████████████████████████████
+      50% │████████████████████████████████████████████████████████████████████████
+          │████████████████████████████████████████████████████████████████████████
+          │████████████████████████████████████████████████████████████████████████
+          │████████████████████████████████████████████████████████████████████████
+        0 └────────────────────────────────────────────────────────────────────────
+           0                                                           generation 4
+
+    Average genome: from 10 to 15 instructions  █ working  ░ junk
+       16 │
+          │                                            ░░░░░░░░░░░░░░░░░░░░░░░░░░░░
+          │                             ░░░░░░░░░░░░░░░░░░░░░░░░░░░░░░░░░░░░░░░░░░░
+          │░░░░░░░░░░░░░░░              ░░░░░░░░░░░░░░░░░░░░░░░░░░░░░░░░░░░░░░░░░░░
+        8 │░░░░░░░░░░░░░░░░░░░░░░░░░░░░░░░░░░░░░░░░░░░░░░░░░░░░░░░░░░░░░░░░░░░░░░░░
+          │░░░░░░░░░░░░░░░░░░░░░░░░░░░░░███████████████████████████████████████████
+          │░░░░░░░░░░░░░░░█████████████████████████████████████████████████████████
+          │████████████████████████████████████████████████████████████████████████
+        0 └────────────────────────────────────────────────────────────────────────
+           0                                                           generation 4
+    """
+  expect_output("--seed 80 --snails 30 --generations 4 --prefer-small --listings", expected)
+}
+
+test "preferring small works with the other changed rules" with scenarios {
+  expected = """
+    seed,snails,tournament,mutations,size_cost,generation,champion_ticks,champion_working,champion_junk,stable_working,stable_junk,prefer_small
+    191,60,8,2,1,0,7205,1,5,149,369,1
+    191,60,8,2,1,1,7195,1,2,201,442,1
+    191,60,8,2,1,2,7127,10,1,162,434,1
+    191,60,8,2,1,3,7127,10,1,126,327,1
+    """
+  expect_output(
+    "--seed 191 --snails 60 --generations 3 --tournament 8 --mutations 2 --size-cost 1 --prefer-small --csv",
+    expected,
+  )
+}
+
+test "trials compare preferring small with the usual rules, though nothing else is changed"
+    with scenarios {
+  expected = """
+    Snail Racing Stable: 16 snails, 3 generations, seed 4
+    Changed rules: tournament 4, mutations 4, size cost 0, prefer small
+
+             usual rules       changed rules
+        time  size  junk    time  size  junk  seed
+      452.69     9   77%  418.38     8   81%  4
+      399.31    10   73%  432.38    10   74%  5
+      516.56     9   73%  516.56     9   73%  6
+      456.19     9   74%  455.77     9   76%  all
+
+    With the changed rules:
+      champion: faster in 1, slower in 1, the same in 1
+      genomes: smaller in 2, larger in 0, the same in 1
+      junk share: lower in 0, higher in 2, the same in 1
+    """
+  expect_output("--seed 4 --snails 16 --generations 3 --trials 3 --prefer-small", expected)
+}
+
+test "a CSV of trials says which runs prefer small" with scenarios {
+  expected = """
+    seed,snails,tournament,mutations,size_cost,generation,champion_ticks,champion_working,champion_junk,stable_working,stable_junk,prefer_small
+    4,10,4,4,0,0,8455,2,3,26,60,0
+    4,10,4,4,0,1,6165,2,3,31,84,0
+    4,10,4,4,0,2,6165,2,3,19,50,0
+    4,10,4,4,0,0,8455,2,3,26,60,1
+    4,10,4,4,0,1,6165,2,3,22,71,1
+    4,10,4,4,0,2,6165,2,3,19,50,1
+    5,10,4,4,0,0,6918,2,4,7,55,0
+    5,10,4,4,0,1,6918,2,4,12,27,0
+    5,10,4,4,0,2,6918,2,4,16,36,0
+    5,10,4,4,0,0,6918,2,4,7,55,1
+    5,10,4,4,0,1,6918,2,4,12,27,1
+    5,10,4,4,0,2,6918,2,4,16,36,1
+    """
+  expect_output("--seed 4 --snails 10 --generations 2 --trials 2 --prefer-small --csv", expected)
+}
+
+test "a CSV of trials with a size cost has no column for preferring small" with scenarios {
+  expected = """
+    seed,snails,tournament,mutations,size_cost,generation,champion_ticks,champion_working,champion_junk,stable_working,stable_junk
+    3,10,4,4,0,0,7277,1,8,18,75
+    3,10,4,4,0,1,7277,1,8,14,74
+    3,10,4,4,0,2,6622,1,7,12,64
+    3,10,4,4,2,0,7277,1,8,18,75
+    3,10,4,4,2,1,7277,1,8,14,67
+    3,10,4,4,2,2,7277,1,8,11,64
+    """
+  expect_output("--seed 3 --snails 10 --generations 2 --trials 1 --size-cost 2 --csv", expected)
+}
+
+test "--prefer-small is in the help, and takes no value" with scenarios {
+  with_tool(() => {
+    expect run_command("--help").stdout.contains("--prefer-small  ")
+    result = run_command("--prefer-small=1")
+    expect result.exit_code == 2
+      and result.stdout == ""
+      and result.stderr.contains("--prefer-small")
   })
 }
