@@ -444,7 +444,14 @@ fn Stable.winner(self, stalls: [Size], rules: Rules, edit paddock: Paddock) -> P
   claim never panics
   claim terminates
 
-  leader = stalls.find_min_by(stall => @snails[stall].rank(rules)) else panic("no entrants")
+  // Ranks are slower to compare than scores, so only a run that prefers small pays for them.
+  found = if rules.prefer_small {
+    stalls.find_min_by(stall => @snails[stall].rank(rules))
+  } else {
+    stalls.find_min_by(stall => @snails[stall].score(rules.size_cost))
+  }
+
+  leader = found else panic("no entrants")
   snail = @snails[stalls[leader]]
   if snail.unfinished is none {
     // The leader's score is exact, and racing on could only raise the others'.
@@ -502,10 +509,20 @@ fn Stable.race_off(self, stalls: [Size], rules: Rules, edit paddock: Paddock) ->
     best = min(best, scores[at])
   }
 
-  ranks = List.filled_by(stalls.size, at => (scores[at], @snails[stalls[at]].tie_break(rules)))
-  winner = ranks.find_min_by(rank => rank) else panic("no entrants")
-  proof leader_wins(self, stalls, rules, ranks, winner)
+  found = if rules.prefer_small {
+    @ranks(stalls, scores, rules).find_min_by(rank => rank)
+  } else {
+    scores.find_min_by(score => score)
+  }
+
+  winner = found else panic("no entrants")
+  proof leader_wins(self, stalls, rules, @ranks(stalls, scores, rules), winner)
   stall = stalls[winner]
   proof racing.time_bounds(courses, :whole(@snails[stall].genome))
   Parent { stall, time: scores[winner] - @snails[stall].handicap(size_cost) }
+}
+
+// The entrants' ranks, if they have these scores.
+inline fn Stable.ranks(self, stalls: [Size], scores: [Int], rules: Rules) -> List<(Int, Int)> {
+  List.filled_by(stalls.size, at => (scores[at], @snails[stalls[at]].tie_break(rules)))
 }
