@@ -441,6 +441,12 @@ fn Stable.winner(self, stalls: [Size], rules: Rules, edit paddock: Paddock) -> P
   proved require paddock.is_true_to(courses) and @has_entrants(stalls)
   claim result.stall == true_winner(stalls, @snails, courses, rules) and @has_parent(result)
   claim paddock.is_true_to(courses)
+
+  // However a tie is settled, a tournament never goes to a higher score.
+  claim stalls.has(result.stall) and every stall in stalls {
+    @true_score_of(result.stall, rules.size_cost) <= @true_score_of(stall, rules.size_cost)
+  }
+
   claim never panics
   claim terminates
 
