@@ -12,6 +12,7 @@ changed() { snails --tournament 16 --mutations 16 --size-cost 5 "$@"; }
 
 changed --seed 3 --trials 2 --csv | tail -n +2 > together
 changed --seed 3 --trials 2 > table
+snails --seed 3 --trials 1 --prefer-small --csv | tail -n +2 > small_together
 
 export STET_CORES=1
 for seed in 3 4; do
@@ -20,6 +21,12 @@ for seed in 3 4; do
 done > apart
 [ "$(wc -l < apart)" -eq 164 ] || fail "a CSV lacks a line for each generation"
 cmp together apart || fail "the trials on all cores differ from single runs on one"
+
+# Alone, the usual run has no column for preferring small.
+head -n 41 apart | sed 's/$/,0/' > small_apart
+snails --seed 3 --prefer-small --csv | tail -n +2 >> small_apart
+[ "$(grep -c ',1$' small_apart)" -eq 41 ] || fail "a CSV that prefers small lacks a generation"
+cmp small_together small_apart || fail "a trial of preferring small differs from its single runs"
 
 # The table's rows, worked out from each run's last line.
 awk -F, '$6 == 40 {
