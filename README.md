@@ -32,15 +32,18 @@ Nothing in the usual rules rewards size, and a swap of code is as likely to shri
 Junk is code whose result can't flow to a move, in this tick or a later one. The real share of useless code is higher, since `pace = pace + 0` and `if 2 < 2` still count as working.
 
 ## Experiments
-You can change three of the breeding rules.
+You can change four of the breeding rules.
 
 | Option | Range | Usually | Rule |
 |-|-|-|-|
 | `--tournament N` | 1 to 16 | 4 | Each parent is the winner among N snails drawn at random |
 | `--mutations N` | 0 to 16 | 4 | A child gets 0 to N mutations, each count equally likely |
 | `--size-cost N` | 0 to 500 | 0 | A tournament adds N ticks to a snail's total time over all 16 heats for each instruction in its genome, junk included |
+| `--prefer-small` | No value | Off | A tie goes to the snail with the fewest instructions in its genome, junk included |
 
-The title still goes by time alone, the champion is always kept, and no time that's shown includes the cost. A seed has the same courses and founders under any rules.
+A size cost doesn't count for the title, the champion is always kept, and no time that's shown includes the cost. A seed has the same courses and founders under any rules.
+
+`--prefer-small` decides among a tournament's entrants with the lowest score, which includes any size cost. For the title, it decides among a generation's fastest snails, starting with the founders. But a reigning champion has to be beaten, so it keeps its title against a smaller snail with the same time. If the sizes are equal too, the tie is settled as usual.
 
 `--trials N` runs N seeds, counting up from the run's seed, each by the usual rules and then by the changed ones. If no rule is changed, each seed runs once. Does the junk still pile up if a parent needn't be fast? A tournament of 1 picks the parents by luck. This takes about 5 seconds:
 
@@ -73,9 +76,11 @@ A row has each run's last generation: the champion's average time, and the stabl
 
 **What it found:** selection is what makes the genomes grow. They averaged 145 instructions with it and 14 without, and were smaller in all ten seeds. But the junk's *share* hardly moved, from 79% to 75%, and it rose in four seeds. Random code is mostly junk to begin with, so selection explains how much junk there is, and not why most code is junk. A little selection remains even here, since the champion is kept.
 
+**Preferring small nearly halves the genomes, and costs little time.** Over seeds 1 to 10 (`--seed 1 --trials 10 --prefer-small`), they averaged 78 instructions in place of 145, and were smaller in all ten. The champions averaged 223.74 ticks in place of 222.34, and were slower in seven seeds and faster in three.
+
 **Genomes can shrink to one instruction for good,** in a small stable (try `--seed 8 --snails 10`) or with tournaments of 1. Neither stretch in a swap is longer than the shorter parent, so once every genome has one instruction, none can grow.
 
-`--csv` prints only a header and a line of whole numbers for every generation, to plot. `champion_ticks` is the total over all 16 heats, and the stable's counts are totals over all its snails. It has one run, by the rules given, or with `--trials` all of their runs in order. Neither option can be used with `--listings`.
+`--csv` prints only a header and a line of whole numbers for every generation, to plot. `champion_ticks` is the total over all 16 heats, and the stable's counts are totals over all its snails. It has one run, by the rules given, or with `--trials` all of their runs in order. With `--prefer-small` it has one more column at the end, `prefer_small`, which is 1, or 0 in a trial's usual run. Neither `--csv` nor `--trials` can be used with `--listings`.
 
     tmp/snails --seed 1 --trials 10 --tournament 1 --csv > tmp/figures.csv
 
@@ -117,8 +122,8 @@ Proved, for every input and under any breeding rules:
 - **The compiler, the interpreter and the quizzes make the code's moves.** A compiled program is only right while each sense stays within its span, and every sense always does, until the snail finishes.
 - **Every child is a valid program that finishes its ticks.** Founding a stable and breeding a generation always end, and never crash, unless memory runs out. That covers stripping, compiling, pars, replays and races.
 - **A recorded time is the true time,** whether it was raced, followed from a replay or taken from the mother. If the race was called off, it's no more than the true time. No brain beats a par.
-- **The champion really is the fastest.** Its race was finished, and no snail in the stable has a lower true time. It keeps its title until one does, and the courses don't change.
-- **No shortcut changes who's bred.** Each tournament goes to the entrant with the lowest true score, or in a tie to the first drawn. So each generation's genomes are those that racing every snail to the end would give, for a stable of any size or age, and no shortcut uses up a later generation's random numbers.
+- **The champion really is the fastest.** Its race was finished, and no snail in the stable has a lower true time. It keeps its title until one does, and the courses don't change. Preferring small, a new champion is the smallest of the fastest.
+- **No shortcut changes who's bred.** Each tournament goes to the entrant with the lowest true score. A tie goes to the smallest if the rules prefer small, and then to the first drawn. So each generation's genomes are those that racing every snail to the end would give, for a stable of any size or age, and no shortcut uses up a later generation's random numbers.
 - **A child is its mother's whole genome,** with up to 6 instructions swapped for up to 6 of its father's, and then no more changed than the limit on mutations.
 - **A trial's runs differ only in their rules,** with the usual ones first, and its seed is the next in order, with 0 after the largest. The time that's taken for a run's row is the lowest true time in its stable.
 - **A trail** has the column and the lane that the rules give for each tick.

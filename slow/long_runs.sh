@@ -28,3 +28,10 @@ if [ "$("$program" $experiment)" != "$shown" ]; then
   echo "README.md doesn't show what its experiment prints"
   exit 1
 fi
+
+# These are the figures that README.md gives for preferring small.
+pooled=$("$program" --seed 1 --trials 10 --prefer-small | grep '  all$')
+if [ "$pooled" != "  222.34   145   79%  223.74    78   68%  all" ]; then
+  echo "preferring small no longer does what README.md says: $pooled"
+  exit 1
+fi
