@@ -462,6 +462,7 @@ proof fn settled_is_floor(
     is_eaten = has_eaten and next / steps_per_patch == column
     is_floor(course, next, lane_after(lane, turn), is_eaten, window[lane][at] - price_of(pace))
   } by {
+    // A move goes from 1 to 243 steps, so it lands further on in this column, or in the next.
     faster_goes_farther(pace, glide)
     (to, beside) = (at + racing.steps(pace, turn, glide), lane_after(lane, turn))
     stays = has_eaten and to < steps_per_patch
