@@ -76,7 +76,7 @@ A row has each run's last generation: the champion's average time, and the stabl
 
 **What it found:** selection is what makes the genomes grow. They averaged 145 instructions with it and 14 without, and were smaller in all ten seeds. But the junk's *share* hardly moved, from 79% to 75%, and it rose in four seeds. Random code is mostly junk to begin with, so selection explains how much junk there is, and not why most code is junk. A little selection remains even here, since the champion is kept.
 
-**Preferring small nearly halves the genomes, and costs little time.** Over seeds 1 to 10 (`--seed 1 --trials 10 --prefer-small`), they averaged 78 instructions in place of 145, and were smaller in all ten. The champions averaged 223.74 ticks in place of 222.34, and were slower in seven seeds and faster in three.
+**Over 300 generations, preferring small nearly halves the genomes, and costs little time.** For seeds 1 to 10 (`--seed 1 --trials 10 --prefer-small`), they averaged 78 instructions in place of 145, and were smaller in all ten. The champions averaged 223.74 ticks in place of 222.34, and were slower in seven seeds and faster in three.
 
 **Genomes can shrink to one instruction for good,** in a small stable (try `--seed 8 --snails 10`) or with tournaments of 1. Neither stretch in a swap is longer than the shorter parent, so once every genome has one instruction, none can grow.
 
