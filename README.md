@@ -117,21 +117,23 @@ On four cores, 500 snails take about 1 to 5 seconds for 1,000 generations, depen
 The proofs compare the fast code with two plain definitions, which are never built: src/meaning.stet says what a genome does, and src/racing.stet says how a heat is run and timed. A snail's *true time* is what those give its whole genome, junk included. Its *true score* is that plus any size cost.
 
 Proved, for every input and under any breeding rules:
-- **Junk changes no move.** The stripped code gives the same pace and turn as the whole genome, after any number of ticks and whatever it has sensed. The marks that the display is given are on just that code, even where an instruction has copies.
-- **A census counts each instruction once,** as working if it's in the stripped code and otherwise as junk.
-- **The compiler, the interpreter and the quizzes make the code's moves.** A compiled program is only right while each sense stays within its span, and every sense always does, until the snail finishes.
+- **Junk changes no move.** The stripped code gives the same pace and turn as the whole genome, after any number of ticks and whatever it has sensed. Just that code is marked as working, even where an instruction has copies.
+- **The junk share's counts take each instruction once,** as working if it's in the stripped code and otherwise as junk.
+- **Compiled code makes the same moves as its genome,** in a race or in a quiz. The compiler relies on each sense staying within its range, and that's proved too.
 - **Every child is a valid program that finishes its ticks.** Founding a stable and breeding a generation always end, and never crash, unless memory runs out. That covers stripping, compiling, pars, replays and races.
 - **A recorded time is the true time,** whether it was raced, followed from a replay or taken from the mother. If the race was called off, it's no more than the true time. No brain beats a par.
-- **The champion really is the fastest.** Its race was finished, and no snail in the stable has a lower true time. It keeps its title until one does, and the courses don't change. Preferring small, a new champion is the smallest of the fastest.
+- **The champion really is the fastest.** Its race was finished, and no snail in the stable has a lower true time. It keeps its title until a snail is faster, and the courses don't change. With `--prefer-small`, a new champion is the smallest of the fastest.
 - **No shortcut changes who's bred.** Each tournament goes to the entrant with the lowest true score. A tie goes to the smallest if the rules prefer small, and then to the first drawn. So each generation's genomes are those that racing every snail to the end would give, for a stable of any size or age, and no shortcut uses up a later generation's random numbers.
-- **A child is its mother's whole genome,** with up to 6 instructions swapped for up to 6 of its father's, and then no more changed than the limit on mutations.
-- **A trial's runs differ only in their rules,** with the usual ones first, and its seed is the next in order, with 0 after the largest. The time that's taken for a run's row is the lowest true time in its stable.
+- **A child is its mother's whole genome,** with up to 6 instructions swapped for up to 6 of its father's, and then at most `--mutations` instructions changed.
+- **A trial gives its runs the same seed, number of snails and number of generations.** The usual rules go first, and the seeds count up, with 0 after the largest. That the runs then get the same courses and founders is only tested.
+- **A run's time in a trial** is the lowest true time in its stable, with no size cost in it.
 - **A trail** has the column and the lane that the rules give for each tick.
 
 Where the proofs stop:
-- The two definitions share some things with the fast code: the numbers in src/rules.stet and src/course.stet, the constants, and how an instruction's bits are read. That they say what this page does is only tested, by comparing the fast code with a separate plain interpreter and plain race, and on examples.
+- They cover founding a stable, and breeding one generation from any other. That a whole run uses the seed, rules and number of generations that you asked for, and prints the right figures, is only tested.
+- The two definitions share some things with the fast code: the numbers in src/rules.stet and src/course.stet, the constants, and how an instruction's bits are read. That the definitions match this page is only tested, by comparing the fast code with a separate plain interpreter and plain race, and on examples.
 - The proof about who's bred takes the drawing of entrants, swaps and mutations from the real code, so it doesn't show that they're random.
-- They say nothing of speed. A shortcut that was never taken would pass them.
+- The proofs say nothing of speed. A shortcut that was never taken would pass them.
 - They're about the source, and trust Stet to build the vector code. After `stet build`, slow/long_runs.sh checks the output of some longer runs.
 
 Only tested:
