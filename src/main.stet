@@ -3,6 +3,7 @@
 //
 // Breeds racing snails, and shows how much of each champion's code does nothing.
 import cli
+import io
 import terminal
 import ./breeding { MutationLimit, Rules, SizeCost, TournamentSize, usual_rules }
 import ./census { Census }
@@ -13,7 +14,7 @@ import ./experiment { Generations, Run, TrialCount }
 import ./figures { Columns }
 import ./ink { Line }
 import ./race
-import ./stable { Population }
+import ./stable { Population, Stable }
 import ./trials { Outcome, Summary }
 
 // Breeds racing snails, and shows how much of each champion's code does nothing.
@@ -52,6 +53,13 @@ fn Options.run(self, seed: u64) -> Run {
 
   Run { seed, snails: @snails, generations: @generations, rules }
 }
+
+// Apart from the help, all output goes by a call that fails if any of it is lost. Once one has
+// failed, nothing more is founded, bred or written.
+claim never uses Stdout except [io.write_stdout, cli.read, cli.report]
+claim before Stable.new(_, _) { io.write_stdout never failed }
+claim before Stable.breed(_, _) { io.write_stdout never failed }
+claim before io.write_stdout(_) { io.write_stdout never failed }
 
 fn main() -> u8 {
   options = cli.read<Options>("snails") catch e { return cli.report(e) }

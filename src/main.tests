@@ -1,8 +1,9 @@
 // These tests run the real main on a simulated machine.
+import system { FakeEnv, FakeLog, FsError }
+import unix { FakeTerminal }
 import server/scenarios { CommandResult, run_command }
 import ./junk
 import ./plain_race { plain_time }
-import ./stable { Stable }
 
 fn with_tool(scene: fn()) { scenarios.run(main, autostart: false, scene) }
 
@@ -546,4 +547,58 @@ test "--prefer-small is in the help, and takes no value" with scenarios {
       and result.stdout == ""
       and result.stderr.contains("--prefer-small")
   })
+}
+
+// One write fails, and then there's room again. A print is written at the next flush.
+shared type FlakyOutput { failing_write: Int, reason: FsError, writes: Int = 0 }
+
+fn FlakyOutput.is_next_write_lost(edit self) -> Bool {
+  @writes += 1
+  @writes == @failing_write
+}
+
+FlakyOutput is Console {
+  fn print(edit self, _text: Str) {}
+  fn line(edit self, _line: LogLine) {}
+}
+
+FlakyOutput is Stdout {
+  fn write(edit self, _data: [u8]) {}
+
+  fn flush(edit self) -> Stdout.flush {
+    if @is_next_write_lost() { :failed(@reason) } else { :done }
+  }
+
+  fn write_unbuffered(edit self, _data: [u8], _more_ms: Int) -> Stdout.write_unbuffered {
+    if @is_next_write_lost() { :failed(@reason) } else { :done }
+  }
+}
+
+// Runs main, and returns its exit code, how many writes it tried and what it logged.
+fn run_flaky(command: Str, failing_write: Int, reason: FsError) -> (u8, Int, List<Text>) {
+  with Env = FakeEnv { arguments: command.words().map(word => "{word}") },
+      Terminal = FakeTerminal { attached: false },
+      Log = FakeLog.new(),
+      Stdout, Console = FlakyOutput { failing_write, reason } {
+    code = main()
+    (code, Stdout.writes, copy Log.lines)
+  }
+}
+
+test "whichever write fails, in any kind of run, it's the last, and the run ends as a failure" {
+  set_time_limit(120s)
+  kind = each("", "--listings", "--csv", "--trials 2", "--trials 2 --size-cost 1 --csv")
+  command = "--seed 5 --snails 2 --generations 2 {kind}"
+  (0, writes, []) = run_flaky(command, 0, :full) else panic("it failed with nothing wrong")
+  expect writes >= 4
+  for failing in 1..=writes {
+    expect run_flaky(command, failing, :closed) == (141, failing, [])
+    for reason in [FsError.full, :too_large, :other] {
+      (code, tried, log) = run_flaky(command, failing, reason)
+      expect code == 101 and tried == failing
+      expect log is [line]
+        and line.contains("output couldn't be written")
+        and line.contains("last line may be cut short")
+    }
+  }
 }
