@@ -14,6 +14,7 @@
 8. A shortcut never changes a result. Under any breeding rules, each tournament goes to the lowest true score and each title to the lowest true time, as if every snail raced to the end. Preferring small only settles exact ties, and never gives a tournament to a higher score or a title to a higher time. Every time that's shown is exact, and has no size cost in it.
 9. An experiment is fair. A seed has the same courses and founders under any rules, and each run in a trial or a CSV has exactly the figures of the single run with its seed and options, on any number of cores.
 10. The options for experiments, including `--prefer-small`, cost a run that doesn't use them nothing: not a byte of its output, and no speed.
+11. After a failed write, a run breeds no further, and never exits with 0.
 
 ## Other rules
 - Without `--seed`, a random seed is chosen, and printed on the first line, or in a CSV's first column.
@@ -23,7 +24,8 @@
 - A bad option, or `--listings` with `--trials` or `--csv`, exits with 2, names the option and prints nothing on standard output.
 - A rule that's given at its usual value, such as `--tournament 4`, isn't a change.
 - Figures are only rounded for display, with halves going up. The tally of trials compares exact values, so it can count a difference between two figures that look the same.
-- The heading, each champion, each seed's row of trials and each line of a CSV are written at once, even to a file or a pipe. A closed pipe ends the run with 141 at its next write. After any other failed write it goes on, and exits with 101.
+- The heading, each champion, each seed's row of trials and each line of a CSV are written at once, even to a file or a pipe.
+- A failed write ends the run with 101, and standard error says that the output's last line may be cut short. A closed pipe ends it quietly with 141, and a slow reader is waited for. A run only finds out at its next write, which in a single run is its next champion.
 - A swap that would pass 256 instructions takes less from the father, so in a long run the genomes level off just below that.
 - The stable's junk share is its junk instructions over all its instructions, so a long genome counts for more than a short one.
 - The chart of genome sizes rounds to whole rows, so working code of under half a row isn't drawn, and its bar looks like all junk.

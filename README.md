@@ -84,6 +84,8 @@ A row has each run's last generation: the champion's average time, and the stabl
 
     tmp/snails --seed 1 --trials 10 --tournament 1 --csv > tmp/figures.csv
 
+If the output can't be written, as on a full disk, any kind of run stops there, says so and exits with 101. The last line that it saved may be cut short, even if it looks whole.
+
 ## Brains
 A brain has 1 to 256 instructions, which run once per tick, from top to bottom.
 - **Registers** are `pace`, `turn` and `a` to `f`. They hold 16-bit numbers, start a heat at 0, and are remembered between ticks. The snail moves by `pace` and `turn`.
@@ -128,6 +130,7 @@ Proved, for every input and under any breeding rules:
 - **A trial gives its runs the same seed, number of snails and number of generations.** The usual rules go first, and the seeds count up, with 0 after the largest. That the runs then get the same courses and founders is only tested.
 - **A run's time in a trial** is the lowest true time in its stable, with no size cost in it.
 - **A trail** has the column and the lane that the rules give for each tick.
+- **After a failed write, nothing more is bred or written,** in any kind of run.
 
 Where the proofs stop:
 - They cover founding a stable, and breeding one generation from any other. That a whole run uses the seed, rules and number of generations that you asked for, and prints the right figures, is only tested.
@@ -144,5 +147,6 @@ Only tested:
 - That slow snails are called off and replays are followed, and the speed of 400 snails for 400 generations.
 - The options and the display: the rows and their percentages, the listings, map and charts, the trials' pooling and tally, the CSV, and that printing them doesn't crash.
 - That a run which is stopped has already written its seed and its champions, rows or lines so far, even to a file.
+- The exit code and the message after a failed write, that a closed pipe ends a run quietly, and that a slow reader loses nothing.
 
 The tests also compare breeding with plain breeding, under changed rules, past the form book's fresh start and with genomes of 256 instructions. None of the rules in NOTES.md is left to a check at run time.

@@ -10,7 +10,8 @@ pub type TrialCount = Int where it >= 1, "needs at least 1 trial"
 pub data Run { seed: u64, snails: Population, generations: Generations, rules: Rules }
 
 // Visits each generation as soon as it's bred, starting with the founders, and returns the last.
-pub fn Run.evolve(self, visit: fn(Int, Stable)) -> Stable {
+// If a visit fails, it breeds no further.
+pub fn Run.evolve<E>(self, visit: fn(Int, Stable) fails E) -> Stable {
   var stable = Stable.new(@seed, @snails)
   for generation in 0..=@generations {
     if generation > 0 { stable.breed(@rules) }

@@ -65,18 +65,20 @@ fn main() -> u8 {
   options = cli.read<Options>("snails") catch e { return cli.report(e) }
   seed = options.seed else u64(Random.below(1_000_000))  // This is short enough to type again.
   palette = terminal.palette(:output)
-  report(options, seed, lines => {
-    Console.print(ink.render(lines, palette))
 
-    // A file or a pipe is buffered, and a signal would lose what's waiting. If the output can't be
-    // written, the runtime says so when main returns.
-    _ = Stdout.flush()
-  })
+  // Nothing waits in a buffer, where a signal would lose it.
+  report(options, seed, lines => io.write_stdout(ink.render(lines, palette) + "\n")) catch e {
+    if e.reason is :closed { return 141 }  // The reader has had enough, as with `| head`.
+    return io.report(
+      101,
+      "snails: the output couldn't be written, and its last line may be cut short: {e}",
+    )
+  }
 
   0
 }
 
-fn report(options: Options, seed: u64, show: fn([Line])) uses nothing {
+fn report(options: Options, seed: u64, show: fn([Line]) fails io.Error) uses nothing {
   run = options.run(seed)
   if options.csv {
     show_figures(run, options.trials, show)
@@ -100,7 +102,7 @@ fn heading(run: Run) -> List<Line> {
   lines + [Line {}]
 }
 
-fn show_trials(first: Run, count: TrialCount, show: fn([Line])) {
+fn show_trials(first: Run, count: TrialCount, show: fn([Line]) fails io.Error) {
   show(trials.table_heading(first.has_changed_rules()))
   var summary = Summary.new()
   for number in 0..count {
@@ -113,7 +115,7 @@ fn show_trials(first: Run, count: TrialCount, show: fn([Line])) {
   show(summary.lines())
 }
 
-fn show_figures(first: Run, trial_count: TrialCount?, show: fn([Line])) {
+fn show_figures(first: Run, trial_count: TrialCount?, show: fn([Line]) fails io.Error) {
   columns = Columns { has_prefer_small: first.rules.prefer_small }
   show([Line.of(:plain, columns.header())])
   if trial_count is some(count) {
@@ -125,14 +127,14 @@ fn show_figures(first: Run, trial_count: TrialCount?, show: fn([Line])) {
   }
 }
 
-fn show_generations(run: Run, columns: Columns, show: fn([Line])) {
+fn show_generations(run: Run, columns: Columns, show: fn([Line]) fails io.Error) {
   _ = run.evolve((generation, stable) => {
     show([Line.of(:plain, columns.line(run, generation, stable))])
   })
 }
 
 // Shows each champion as soon as it wins.
-fn show_champions(run: Run, listings: Bool, show: fn([Line])) {
+fn show_champions(run: Run, listings: Bool, show: fn([Line]) fails io.Error) {
   show(champions.table_heading())
 
   var record: Int? = none, crowned_in = 0, history = List<Census>()
