@@ -39,3 +39,33 @@ test "charts fit in 80 columns" {
     expect line.char_count() <= 80
   }
 }
+
+// What a generation's genomes can come to, in a stable of 100.
+data Counts { working: Size, junk: Size } where 100 <= working + junk <= 100 * 256
+
+fn expect_true_bars(history: [Census]) {
+  chart = genome_size(history)
+  for column in 0..width {
+    (drawn, own) = (bar(chart, column), pooled(history, column))
+    expect (drawn.contains("█") or drawn.contains("▒")) == (own.working > 0)
+    expect (drawn.contains("░") or drawn.contains("▒")) == (own.junk > 0)
+    expect drawn.count("▒") <= 1 and not drawn.contains(" ")
+  }
+}
+
+test "a bar shows working code just when its generations have some, and likewise junk" (
+  first: Counts,
+  rest: List<Counts>,
+) {
+  expect_true_bars(([first] + rest).map(counts => {
+    Census { snails: 100, working: counts.working, junk: counts.junk }
+  }))
+}
+
+test "no mix of working code and junk is hidden, on a short scale or a tall one" {
+  largest = census(0, each(8, 20, 256))
+  for size in 1..=20 {
+    mixes = List.filled_by(size + 1, working => census(working, size - working))
+    expect_true_bars(mixes + [largest])
+  }
+}
