@@ -15,6 +15,7 @@
 9. An experiment is fair. A seed has the same courses and founders under any rules, and each run in a trial or a CSV has exactly the figures of the single run with its seed and options, on any number of cores.
 10. The options for experiments, including `--prefer-small`, cost a run that doesn't use them nothing: not a byte of its output, and no speed.
 11. After a failed write, a run breeds no further, and never exits with 0.
+12. A bar in the chart of genome sizes shows working code exactly when its generations have some, and likewise junk, with `▒` showing both.
 
 ## Other rules
 - Without `--seed`, a random seed is chosen, and printed on the first line, or in a CSV's first column.
@@ -28,8 +29,7 @@
 - A failed write ends the run with 101, and standard error says that the output's last line may be cut short. A closed pipe ends it quietly with 141, and a slow reader is waited for. A run only finds out at its next write, which in a single run is its next champion.
 - A swap that would pass 256 instructions takes less from the father, so in a long run the genomes level off just below that.
 - The stable's junk share is its junk instructions over all its instructions, so a long genome counts for more than a short one.
-- The chart of genome sizes rounds to whole rows, so working code of under half a row isn't drawn, and its bar looks like all junk.
 - A champion's marks wrap at 80 columns.
 - A snail that turns against a wall stays in its lane, and still loses a quarter of its move.
 - The map marks a slope only if it's 2 or steeper.
-- Only a terminal gets colors, and `NO_COLOR` turns them off.
+- Only a terminal gets colors, and `NO_COLOR` turns them off. `▒` has the color of working code.

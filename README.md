@@ -23,8 +23,10 @@ Each new champion gets a row, with its average time in ticks, its size, its junk
       |ooooooo.       .  ...oooooo.... ..  .@oo.....oo  *   .  . ......|
       |...*..ooo......oo.@ooo*...ooooooooo.oo.ooooooooo.....oo.oooooooo|
 
-Average genome: from 8 to 125 instructions  █ working  ░ junk
+Average genome: from 8 to 125 instructions  █ working  ░ junk  ▒ both
 ```
+
+The chart of genome sizes stacks the junk on the working code, in whole rows, and every bar has at least one. If a bar has both and rounding leaves either without a row, it gets a `▒`: at the bottom for working code, or at the top for junk.
 
 ## Why the junk piles up
 Nothing in the usual rules rewards size, and a swap of code is as likely to shrink a genome as to grow it. But most changes to working code make a snail slower, and changes to junk seldom do. The usual explanation is that a snail with more junk has more children that are as fast as it is, so its junk spreads. You can test that with an experiment.

@@ -5,8 +5,8 @@ set -eu
 
 program=${PROGRAM:-tmp/main}
 
-# These sums are of what the program printed when it raced every snail to the end, an instruction at
-# a time.
+# These sums are of the runs that the program bred when it raced every snail to the end, an
+# instruction at a time.
 expect_sum() {
   expected=$1
   shift
@@ -16,10 +16,10 @@ expect_sum() {
   fi
 }
 
-expect_sum "1714350960 26298" --seed 1 --snails 500 --generations 1000
-expect_sum "2591498482 42503" --seed 2 --snails 500 --generations 1000
-expect_sum "2146171741 33266" --seed 3 --snails 500 --generations 1000
-expect_sum "3326237111 5693" --seed 5 --snails 20000 --generations 10
+expect_sum "4052991498 26310" --seed 1 --snails 500 --generations 1000
+expect_sum "3014675684 42515" --seed 2 --snails 500 --generations 1000
+expect_sum "2514021148 33278" --seed 3 --snails 500 --generations 1000
+expect_sum "1509018511 5703" --seed 5 --snails 20000 --generations 10
 
 # README.md's experiment runs as it's shown there.
 experiment="--seed 1 --trials 10 --tournament 1"

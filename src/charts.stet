@@ -27,7 +27,8 @@ pub fn genome_size(history: [Census]) -> List<Line> {
   (first, last) = (history[0], history[history.size - 1])
   title.add(:plain, ": from {mean_size(first)} to {mean_size(last)} instructions  ")
   title.add(:working, "█ working  ")
-  title.add(:junk, "░ junk")
+  title.add(:junk, "░ junk  ")
+  title.add(:working, "▒ both")
 
   var per_row = 1
   for census in history {
@@ -35,9 +36,27 @@ pub fn genome_size(history: [Census]) -> List<Line> {
   }
 
   [title] + plot(history, "{height * per_row}", "{height / 2 * per_row}", (census, row) => {
-    if row < rounded(census.working, per_row * census.snails) { return (:working, "█") }
-    if row < rounded(census.size(), per_row * census.snails) { (:junk, "░") } else { (:plain, " ") }
+    cell = size_cell(census, per_row, row)
+    (cell.ink, cell.drawn)
   })
+}
+
+table Cell | drawn: Literal | ink: Ink {
+  empty    | " "            | :plain
+  working  | "█"            | :working
+  junk     | "░"            | :junk
+  both     | "▒"            | :working
+}
+
+// If rounding leaves the working code or the junk with no row, it shares a cell with the other.
+fn size_cell(census: Census, per_row: Int, row: Int) -> Cell {
+  rows = max(rounded(census.size(), per_row * census.snails), 1)
+  working_rows = rounded(census.working, per_row * census.snails)
+  if row >= rows { return :empty }
+  if census.junk == 0 { return :working }
+  if census.working == 0 { return :junk }
+  if (working_rows == 0 and row == 0) or (working_rows == rows and row == rows - 1) { return :both }
+  if row < working_rows { :working } else { :junk }
 }
 
 fn mean_size(census: Census) -> Int { rounded(census.size(), census.snails) }

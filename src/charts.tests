@@ -27,6 +27,25 @@ test "junk is stacked on working code, on a scale that fits the largest genomes"
   expect lines[1].starts_with("   80 │") and lines[5].starts_with("   40 │")
 }
 
+test "what has no row of its own shares the bottom cell or the top one" {
+  (working, junk, expected) = each(
+    (1, 29, "▒░░"),
+    (29, 1, "██▒"),
+    (14, 4, "█░"),
+    (5, 9, "▒"),
+    (1, 1, "▒"),
+    (1, 0, "█"),
+    (0, 1, "░"),
+  )
+  expect bar(genome_size([census(working, junk), census(40, 40)]), 0) == expected
+}
+
+test "a shared cell has the color of working code, in the title and in a bar" {
+  runs = genome_size([census(1, 79)]).flat_map(line => line.runs)
+  expect runs.filter(run => run.text.contains("▒")).map(run => run.style)
+    == [Ink.working.style, Ink.working.style]
+}
+
 test "a long history has each generation in exactly one column" {
   history = List.filled_by(each(72, 73, 301, 1000), generation => census(1, generation))
   expect Census.total(List.filled_by(width, column => pooled(history, column)))

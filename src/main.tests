@@ -139,7 +139,7 @@ test "a size cost is named in the heading, and changes who's bred but no time th
         0 └────────────────────────────────────────────────────────────────────────
            0                                                          generation 40
 
-    Average genome: from 9 to 4 instructions  █ working  ░ junk
+    Average genome: from 9 to 4 instructions  █ working  ░ junk  ▒ both
        16 │
           │    ░░░░░
           │    ░░░░░░░
@@ -147,7 +147,7 @@ test "a size cost is named in the heading, and changes who's bred but no time th
         8 │░░░░░░░░░░░░░░░░░░░░░░
           │░░░░░░░░░░░░░░░░░░░░░░░░░  ░░░
           │░░███████░░░░░░░░░░░░░░░░░░░░░░░░░░░░░░     ░░░░░░       ░░░░░░░░░░░░░░░
-          │████████████████████████████████████░░░████░░░░░██░██░░█████████████████
+          │████████████████████████████████████▒▒▒▒▒▒▒▒▒▒▒▒██▒▒▒▒▒▒▒███████████████
         0 └────────────────────────────────────────────────────────────────────────
            0                                                          generation 40
     """
@@ -352,7 +352,7 @@ test "preferring small is named in the heading, and settles a tie among the foun
         0 └────────────────────────────────────────────────────────────────────────
            0                                                           generation 0
 
-    Average genome: from 8 to 8 instructions  █ working  ░ junk
+    Average genome: from 8 to 8 instructions  █ working  ░ junk  ▒ both
         8 │░░░░░░░░░░░░░░░░░░░░░░░░░░░░░░░░░░░░░░░░░░░░░░░░░░░░░░░░░░░░░░░░░░░░░░░░
           │░░░░░░░░░░░░░░░░░░░░░░░░░░░░░░░░░░░░░░░░░░░░░░░░░░░░░░░░░░░░░░░░░░░░░░░░
           │░░░░░░░░░░░░░░░░░░░░░░░░░░░░░░░░░░░░░░░░░░░░░░░░░░░░░░░░░░░░░░░░░░░░░░░░
@@ -457,7 +457,7 @@ test "preferring small, each champion gets its row and its listing" with scenari
         0 └────────────────────────────────────────────────────────────────────────
            0                                                           generation 4
 
-    Average genome: from 10 to 15 instructions  █ working  ░ junk
+    Average genome: from 10 to 15 instructions  █ working  ░ junk  ▒ both
        16 │
           │                                            ░░░░░░░░░░░░░░░░░░░░░░░░░░░░
           │                             ░░░░░░░░░░░░░░░░░░░░░░░░░░░░░░░░░░░░░░░░░░░

@@ -24,8 +24,8 @@ tail -n 1 champions | awk '{ exit !($2 < 250 && $3 > 50 && $4 + 0 > 50) }' ||
 
 grep -q '^Junk share of the whole stable' all_cores || fail "the chart is missing"
 
-# These sums are of what the program printed when it raced every snail to the end, an instruction at
-# a time. The second stable is bred in several waves.
-[ "$(cksum < all_cores)" = "1246050846 16781" ] || fail "seed 3 bred other snails than it used to"
-[ "$("$PROGRAM" --seed 5 --snails 2000 --generations 8 | cksum)" = "1801858333 5150" ] ||
+# These sums are of the runs that the program bred when it raced every snail to the end, an
+# instruction at a time. The second stable is bred in several waves.
+[ "$(cksum < all_cores)" = "2741167971 16793" ] || fail "seed 3 bred other snails than it used to"
+[ "$("$PROGRAM" --seed 5 --snails 2000 --generations 8 | cksum)" = "2619521695 5160" ] ||
   fail "seed 5 bred other snails than it used to"
