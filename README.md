@@ -132,6 +132,7 @@ Proved, for every input and under any breeding rules:
 - **A trial gives its runs the same seed, number of snails and number of generations.** The usual rules go first, and the seeds count up, with 0 after the largest. That the runs then get the same courses and founders is only tested.
 - **A run's time in a trial** is the lowest true time in its stable, with no size cost in it.
 - **A trail** has the column and the lane that the rules give for each tick.
+- **A bar of genome sizes hides nothing.** Its bottom cell shows any working code in its counts, its top cell shows any junk, and no cell shows what isn't there. Adding up its generations, fitting it to the scale and drawing its cells are only tested.
 - **After a failed write, nothing more is bred or written,** in any kind of run.
 
 Where the proofs stop:

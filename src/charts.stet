@@ -49,7 +49,19 @@ table Cell | drawn: Literal | ink: Ink {
 }
 
 // If rounding leaves the working code or the junk with no row, it shares a cell with the other.
-fn size_cell(census: Census, per_row: Int, row: Int) -> Cell {
+fn size_cell(census: Census, per_row: Int, row: Size) -> Cell {
+  require census.size() > 0
+
+  // No cell shows what the bar's generations don't have.
+  claim if result is :working | :both { census.working > 0 }
+  claim if result is :junk | :both { census.junk > 0 }
+
+  // The bottom cell shows any working code that they do have, and the top cell any junk.
+  spec top = max(rounded(census.size(), per_row * census.snails) - 1, 0)
+  claim (result is :empty) == (row > top)
+  claim if row == 0 and census.working > 0 { result is :working | :both }
+  claim if row == top and census.junk > 0 { result is :junk | :both }
+
   rows = max(rounded(census.size(), per_row * census.snails), 1)
   working_rows = rounded(census.working, per_row * census.snails)
   if row >= rows { return :empty }
