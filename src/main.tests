@@ -694,6 +694,180 @@ test "the chart of genome sizes shows working code that is too little for a row"
   expect_output("--seed 8 --snails 30 --generations 200", expected)
 }
 
+test "a run that gets stuck breeds to its end, and then says since when" with scenarios {
+  expected = """
+    Snail Racing Stable: 3 snails, 70 generations, seed 111
+
+    Champions, with a mark for each instruction: █ working  ░ junk
+      gen    time size  junk stable  genome
+        0  656.00    2  100%   100%  ░░
+        5  593.94    2   50%    83%  ░█
+        8  492.56    2   50%    57%  ░█
+       10  414.25    2   50%    71%  ░█
+       33  396.63    1    0%    29%  █
+       58  378.19    1    0%     0%  █
+
+    Champion of generation 58: 1 working and 0 junk (left column first)
+    █ pace = energy + -2
+
+    The last champion's trail in its first heat
+    slope  __\\\\\\\\\\\\\\\\\\\\\\\\\\\\\\_____\\\\________////////////////////////////////
+          |                          ~..*                        *         |
+          |          ... ....        .~~      **              .....  .     |
+          |.....    .~~~.~~~~..       ..             ...      ~~~~~..~. ...|
+     start|@ooooooooooooooooooooooooooooooooooooooooooooooo   .....~~.~.~~~|finish
+          |.....~~~~.   .    ..~~~~~.     .....~~*..~...*          .. .~...|
+          |     ....           .....~   ..~~~~~...~~.   ......         .   |
+          |             *     *     .   ~~.....   ..    ~~~~~~             |
+           o trail  * lettuce  @ eaten  ~ wet  . moist  / uphill  \\ downhill
+
+    Junk share of the whole stable: from 100% to 33%
+     100% │██████
+          │██████▅       ▃            ▅ ▅ █
+          │████████▃ ▆▆  █▃     █▃  ▃ █▆█ █    ▃ ▃▃▃       ▃    ▃▃       ▃▃   ▃▃
+          │█████████▅██ ▆██ ▆ ▆ ██▅▅█▅███▅█▅   █ ███       █    ██       ██   ██
+      50% │████████████ █████▂██████████████▃ ▂█ ███       █    ██       ██   ██
+          │████████████▂█████████████████████▂██▅███ ▅▅▅ ▅ █  ▅▅██▅▅▅▅ ▅▅██▅▅ ██▅ ▅
+          │█████████████████████████████████████████ ███ █ █  ████████ ██████ ███ █
+          │█████████████████████████████████████████ ███ █ █  ████████ ██████ ███ █
+        0 └────────────────────────────────────────────────────────────────────────
+           0                                                          generation 70
+
+    Average genome: from 5 to 1 instructions  █ working  ░ junk  ▒ both
+        8 │
+          │
+          │
+          │░░
+        4 │░░░░░
+          │░░░░░                          ░
+          │░░░░░░░ ░░░░▒░░░░░░░░ ░░░░░░░░░░░░▒░
+          │░░░░░░▒▒██████▒██████▒█████▒█▒█▒████▒▒▒▒▒█▒▒▒█▒█▒██▒▒▒▒▒▒▒▒█▒▒▒▒▒▒█▒▒▒█▒
+        0 └────────────────────────────────────────────────────────────────────────
+           0                                                          generation 70
+
+    Stuck at one instruction since generation 35, so no genome can grow.
+    """
+  expect_output("--seed 111 --snails 3 --generations 70", expected)
+}
+
+test "the founders can be stuck" with scenarios {
+  expected = """
+    Snail Racing Stable: 2 snails, 0 generations, seed 5
+
+    Champions, with a mark for each instruction: █ working  ░ junk
+      gen    time size  junk stable  genome
+        0  651.75    1    0%    50%  █
+
+    Champion of generation 0: 1 working and 0 junk (left column first)
+    █ pace = lane / lettuce
+
+    The last champion's trail in its first heat
+    slope  _______//////_/_/_____\\\\\\\\\\\\_____/_________/______\\_____\\\\\\\\\\\\\\\\
+          |      *      .~*~~~~~~...                  ..    *              |
+          |           ..~........~~~.                 ~~.                  |
+          |.          ~~.        ...~     . *         ..~            ......|
+     start|oo..      *..            ......~........ ..  .         ...~~~~~~|finish
+          |.~~~                      ~~~~~.~~~~~~~~.~~          ..~~~......|
+          | ..........               ..... ........~.*   .......~~...      |
+          | *  ~~~~*~~                             .     ~~~~~~~..         |
+           o trail  * lettuce  @ eaten  ~ wet  . moist  / uphill  \\ downhill
+
+    Junk share of the whole stable: from 50% to 50%
+     100% │
+          │
+          │
+          │
+      50% │████████████████████████████████████████████████████████████████████████
+          │████████████████████████████████████████████████████████████████████████
+          │████████████████████████████████████████████████████████████████████████
+          │████████████████████████████████████████████████████████████████████████
+        0 └────────────────────────────────────────────────────────────────────────
+           0                                                           generation 0
+
+    Average genome: from 1 to 1 instructions  █ working  ░ junk  ▒ both
+        8 │
+          │
+          │
+          │
+        4 │
+          │
+          │
+          │▒▒▒▒▒▒▒▒▒▒▒▒▒▒▒▒▒▒▒▒▒▒▒▒▒▒▒▒▒▒▒▒▒▒▒▒▒▒▒▒▒▒▒▒▒▒▒▒▒▒▒▒▒▒▒▒▒▒▒▒▒▒▒▒▒▒▒▒▒▒▒▒
+        0 └────────────────────────────────────────────────────────────────────────
+           0                                                           generation 0
+
+    Stuck at one instruction since generation 0, so no genome can grow.
+    """
+  expect_output("--seed 5 --snails 2 --generations 0", expected)
+}
+
+test "a table of trials counts the stuck runs of each kind" with scenarios {
+  expected = """
+    Snail Racing Stable: 30 snails, 5 generations, seed 1
+    Changed rules: tournament 16, mutations 4, size cost 500
+
+             usual rules       changed rules
+        time  size  junk    time  size  junk  seed
+      472.00    12   87%  417.44     1   43%  1
+      420.25    11   74%  396.56     2   69%  2
+      401.31     6   80%  426.44     1   53%  3
+      396.63     8   78%  385.19     2   53%  4
+      422.55     9   80%  406.41     1   57%  all
+
+    With the changed rules:
+      champion: faster in 3, slower in 1, the same in 0
+      genomes: smaller in 4, larger in 0, the same in 0
+      junk share: lower in 4, higher in 0, the same in 0
+
+    Runs stuck at one instruction: 0 usual, 2 changed
+    """
+  expect_output(
+    "--seed 1 --snails 30 --generations 5 --trials 4 --size-cost 500 --tournament 16",
+    expected,
+  )
+}
+
+test "with no changed rule only usual runs are counted, even if stuck at the very end"
+    with scenarios {
+  expected = """
+    Snail Racing Stable: 10 snails, 26 generations, seed 7
+
+             usual rules
+        time  size  junk  seed
+      388.06    20   86%  7
+      427.50     1   30%  8
+      391.88     5   83%  9
+      402.48     9   83%  all
+
+    Runs stuck at one instruction: 1 usual
+    """
+  expect_output("--seed 7 --snails 10 --generations 26 --trials 3", expected)
+}
+
+test "a run that would get stuck one generation later isn't counted" with scenarios {
+  expected = """
+    Snail Racing Stable: 10 snails, 25 generations, seed 7
+
+             usual rules
+        time  size  junk  seed
+      388.06    20   89%  7
+      427.50     1   42%  8
+      391.88     7   67%  9
+      402.48     9   82%  all
+    """
+  expect_output("--seed 7 --snails 10 --generations 25 --trials 3", expected)
+}
+
+test "a CSV has no warning of a stuck run" with scenarios {
+  expected = """
+    seed,snails,tournament,mutations,size_cost,generation,champion_ticks,champion_working,champion_junk,stable_working,stable_junk
+    5,2,4,4,0,0,10428,1,0,1,1
+    5,2,4,4,0,1,10428,1,0,1,1
+    5,2,4,4,0,2,10428,1,0,1,1
+    """
+  expect_output("--seed 5 --snails 2 --generations 2 --csv", expected)
+}
+
 // One write fails, and then there's room again. A print is written at the next flush.
 shared type FlakyOutput { failing_write: Int, reason: FsError, writes: Int = 0 }
 
