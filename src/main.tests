@@ -868,6 +868,68 @@ test "a CSV has no warning of a stuck run" with scenarios {
   expect_output("--seed 5 --snails 2 --generations 2 --csv", expected)
 }
 
+// Looks at the genomes themselves, in every generation.
+fn first_stuck(seed: u64, snails: Population, generations: Int, rules: Rules) -> Int? {
+  var stable = Stable.new(seed, snails)
+  for generation in 0..=generations {
+    if generation > 0 { stable.breed(rules) }
+    if stable.snails.all(snail => snail.genome.size == 1) { return generation }
+  }
+
+  none
+}
+
+// Returns the lines that speak of being stuck.
+fn warnings(command: Str) -> List<Text> {
+  output = run_command(command).stdout
+  found = output.lines().filter(line => line.lower_ascii().contains("stuck")).map(line => "{line}")
+  if found is [line] { expect output.ends_with("\n\n{line}\n") }
+  found
+}
+
+fn expect_true_warnings(seed: u64, snails: Population, generations: Int, rules: Rules) {
+  ties = if rules.prefer_small { "--prefer-small" } else { "" }
+  command = "-s {seed} -n {snails} -g {generations} --tournament {rules.tournament} "
+    + "--mutations {rules.mutations} --size-cost {rules.size_cost} {ties}"
+  var alone = List<Text>(), in_trials = List<Text>()
+  if first_stuck(seed, snails, generations, rules) is some(since) {
+    alone.push("Stuck at one instruction since generation {since}, so no genome can grow.")
+  }
+
+  seeds = [seed, seed +% 1]
+  usual = seeds.count(own => first_stuck(own, snails, generations, usual_rules) is not none)
+  changed = seeds.count(own => first_stuck(own, snails, generations, rules) is not none)
+  if usual + changed > 0 {
+    ending = if rules == usual_rules { "" } else { ", {changed} changed" }
+    in_trials.push("Runs stuck at one instruction: {usual} usual{ending}")
+  }
+
+  with_tool(() => {
+    expect warnings("{command} --listings") == alone
+    expect warnings("{command} --trials 2") == in_trials
+    expect warnings("{command} --trials 2 --csv").is_empty()
+  })
+}
+
+// Stables this small often get stuck, and often don't.
+type FewSnails = Int where 2 <= it <= 5
+type FewGenerations = Int where 0 <= it <= 20
+
+test "a run is reported as stuck exactly when it is, alone or in trials" (
+  seed: u64,
+  snails: FewSnails,
+  generations: FewGenerations,
+  rules: Rules,
+) with scenarios {
+  set_time_limit(120s)
+  expect_true_warnings(seed, snails, generations, rules)
+}
+
+test "a run is reported as stuck from its very first stuck generation" with scenarios {
+  expect first_stuck(17, 2, 3, usual_rules) == 2
+  expect_true_warnings(17, 2, each(1, 2, 3), each(usual_rules, Rules { size_cost: 500 }))
+}
+
 // One write fails, and then there's room again. A print is written at the next flush.
 shared type FlakyOutput { failing_write: Int, reason: FsError, writes: Int = 0 }
 
