@@ -16,6 +16,7 @@
 10. The options for experiments, including `--prefer-small`, cost a run that doesn't use them nothing: not a byte of its output, and no speed.
 11. After a failed write, a run breeds no further, and never exits with 0.
 12. A bar in the chart of genome sizes shows working code exactly when its generations have some, and likewise junk, with `▒` showing both.
+13. A run is reported as stuck exactly when it is: from the first generation, counting the founders and the last, in which every genome has exactly one instruction. It still breeds to its end. A CSV gets no warning.
 
 ## Other rules
 - Without `--seed`, a random seed is chosen, and printed on the first line, or in a CSV's first column.

@@ -80,7 +80,7 @@ A row has each run's last generation: the champion's average time, and the stabl
 
 **Over 300 generations, preferring small nearly halves the genomes, and costs little time.** For seeds 1 to 10 (`--seed 1 --trials 10 --prefer-small`), they averaged 78 instructions in place of 145, and were smaller in all ten. The champions averaged 223.74 ticks in place of 222.34, and were slower in seven seeds and faster in three.
 
-**Genomes can shrink to one instruction for good,** in a small stable (try `--seed 8 --snails 10`) or with tournaments of 1. Neither stretch in a swap is longer than the shorter parent, so once every genome has one instruction, none can grow.
+**Genomes can shrink to one instruction for good,** in a small stable (try `--seed 8 --snails 10`) or with tournaments of 1. A full stable can get stuck too: 18 of the changed runs do in `--seed 1 --trials 20 --size-cost 500 --tournament 16`. Neither stretch in a swap is longer than the shorter parent, so once every genome has one instruction, none can grow, and the figures show that dead end as well as the rule that you're trying. A stuck run still breeds to its end, and then says since which generation it was stuck. A table of trials counts its stuck runs, if it has any. A CSV gets no warning.
 
 `--csv` prints only a header and a line of whole numbers for every generation, to plot. `champion_ticks` is the total over all 16 heats, and the stable's counts are totals over all its snails. It has one run, by the rules given, or with `--trials` all of their runs in order. With `--prefer-small` it has one more column at the end, `prefer_small`, which is 1, or 0 in a trial's usual run. Neither `--csv` nor `--trials` can be used with `--listings`.
 

@@ -157,4 +157,8 @@ fn show_champions(run: Run, listings: Bool, show: fn([Line]) fails io.Error) {
   show(course_map.draw(last.meeting.track.courses[0], trail))
   show([Line {}] + charts.junk_share(history))
   show([Line {}] + charts.genome_size(history))
+  if history.find_where(census => census.is_stuck()) is some(since) {
+    warning = "Stuck at one instruction since generation {since}, so no genome can grow."
+    show([Line {}, Line.of(:plain, warning)])
+  }
 }

@@ -911,6 +911,13 @@ fn expect_true_warnings(seed: u64, snails: Population, generations: Int, rules: 
   })
 }
 
+test "the generation in a warning has no commas" with scenarios {
+  with_tool(() => {
+    expect warnings("-s 114 -n 2 -g 1156")
+      == ["Stuck at one instruction since generation 1156, so no genome can grow."]
+  })
+}
+
 // Stables this small often get stuck, and often don't.
 type FewSnails = Int where 2 <= it <= 5
 type FewGenerations = Int where 0 <= it <= 20

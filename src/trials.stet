@@ -6,7 +6,7 @@ import ./machine { heat_count }
 import ./stable { Stable, true_time }
 
 // The last generation of one run, or the totals of several. Nothing is rounded until it's shown.
-pub data Outcome { runs: Size, champion_ticks: Int, census: Census }
+pub data Outcome { runs: Size, stuck_runs: Size, champion_ticks: Int, census: Census }
 
 pub fn Outcome.of(stable: Stable, rules: Rules) -> Outcome {
   // The time has no size cost in it, and no snail in the stable would beat it.
@@ -14,11 +14,19 @@ pub fn Outcome.of(stable: Stable, rules: Rules) -> Outcome {
   claim any snail in stable.snails { result.champion_ticks == true_time(snail.genome, courses) }
   claim every snail in stable.snails { result.champion_ticks <= true_time(snail.genome, courses) }
 
-  Outcome { runs: 1, champion_ticks: stable.champion(rules).time, census: Census.of(stable.snails) }
+  // A run that gets stuck stays stuck, so its last generation tells.
+  counts = Census.of(stable.snails)
+  Outcome {
+    runs: 1,
+    stuck_runs: Int(counts.is_stuck()),
+    champion_ticks: stable.champion(rules).time,
+    census: counts,
+  }
 }
 
 fn Outcome.add(edit self, other: Outcome) {
   @runs += other.runs
+  @stuck_runs += other.stuck_runs
   @champion_ticks += other.champion_ticks
   @census = Census.total([@census, other.census])
 }
@@ -89,14 +97,22 @@ pub fn Summary.add(edit self, trial: [Outcome]) {
 }
 
 pub fn Summary.lines(self) -> List<Line> {
-  all = table_row(@pooled, "all")
-  if @pooled.size == 1 { return [all] }
-  [
-    all,
-    Line {},
-    Line.of(:heading, "With the changed rules:"),
-    @tallies.time.line("champion", "faster", "slower"),
-    @tallies.size.line("genomes", "smaller", "larger"),
-    @tallies.junk.line("junk share", "lower", "higher"),
-  ]
+  var lines: List<Line> = [table_row(@pooled, "all")]
+  if @pooled.size > 1 {
+    lines += [
+      Line {},
+      Line.of(:heading, "With the changed rules:"),
+      @tallies.time.line("champion", "faster", "slower"),
+      @tallies.size.line("genomes", "smaller", "larger"),
+      @tallies.junk.line("junk share", "lower", "higher"),
+    ]
+  }
+
+  if @pooled.any(outcome => outcome.stuck_runs > 0) {
+    var warning = "Runs stuck at one instruction: {@pooled[0].stuck_runs} usual"
+    if @pooled is [_, changed] { warning.add(", {changed.stuck_runs} changed") }
+    lines += [Line {}, Line.of(:plain, warning)]
+  }
+
+  lines
 }

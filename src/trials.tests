@@ -1,5 +1,5 @@
 fn outcome(champion_ticks: Int, snails: Size, working: Size, junk: Size) -> Outcome {
-  Outcome { runs: 1, champion_ticks, census: Census { snails, working, junk } }
+  Outcome { runs: 1, stuck_runs: 0, champion_ticks, census: Census { snails, working, junk } }
 }
 
 fn summarized(trials: [List<Outcome>]) -> List<Text> {
@@ -16,7 +16,7 @@ test "the last row pools the instructions, and doesn't average the seeds' shares
 test "halves go up, even those that a float can't hold" {
   census = Census { snails: 80, working: 171, junk: 29 }
   for whole in 100..=655 {
-    pooled = Outcome { runs: 5, champion_ticks: 80 * whole + 2, census }
+    pooled = Outcome { runs: 5, stuck_runs: 0, champion_ticks: 80 * whole + 2, census }
     expect pooled.figures() == "  {whole}.03     3   15%"
   }
 }
@@ -38,4 +38,11 @@ test "the tally sees differences that are too small to show, in a stable of any 
 test "equal shares of different totals are the same" {
   lines = summarized([[outcome(6000, 2, 1, 2), outcome(6000, 2, 7, 14)]])
   expect lines[5] == "  junk share: lower in 0, higher in 0, the same in 1"
+}
+
+test "a stuck usual run is counted, though no changed run is stuck" {
+  stuck = Outcome { ..outcome(6000, 2, 1, 1), stuck_runs: 1 }
+  free = outcome(6000, 2, 1, 2)
+  expect summarized([[stuck, free], [free, free], [stuck, free]]).last_items(2)
+    == ["", "Runs stuck at one instruction: 2 usual, 0 changed"]
 }
