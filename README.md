@@ -131,6 +131,7 @@ Proved, for every input and under any breeding rules:
 - **A child is its mother's whole genome,** with up to 6 instructions swapped for up to 6 of its father's, and then at most `--mutations` instructions changed.
 - **A trial gives its runs the same seed, number of snails and number of generations.** The usual rules go first, and the seeds count up, with 0 after the largest. That the runs then get the same courses and founders is only tested.
 - **A run's time in a trial** is the lowest true time in its stable, with no size cost in it.
+- **A stuck stable stays stuck,** and its census says that it's stuck exactly when every genome has one instruction. A trial counts a run as stuck just when its last generation is. Finding the first such generation, adding up the stuck runs and printing the warnings are only tested.
 - **A trail** has the column and the lane that the rules give for each tick.
 - **A bar of genome sizes hides nothing.** Its bottom cell shows any working code in its counts, its top cell shows any junk, and no cell shows what isn't there. Adding up its generations, fitting it to the scale and drawing its cells are only tested.
 - **After a failed write, nothing more is bred or written,** in any kind of run.

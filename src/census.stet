@@ -10,6 +10,7 @@ pub fn Census.of(snails: [Snail]) -> Census {
   claim result.snails == snails.size
   claim result.working == snails.sum(snail => junk.working_code(snail.genome).size)
   claim result.working + result.junk == snails.sum(snail => snail.genome.size)
+  claim result.is_stuck() == stable.is_stuck(snails)
 
   Census {
     snails: snails.size,

@@ -60,6 +60,10 @@ pub spec fn Snail.is_true_to(self, courses: [Course]) -> Bool {
   }
 }
 
+pub spec fn is_stuck(snails: [Snail]) -> Bool {
+  every snail in snails { snail.genome.size == 1 }
+}
+
 pub fn Snail.junk_size(self) -> Int { @genome.size - @code.size }
 
 // The ticks that a tournament adds to its time, to give its score.
@@ -224,6 +228,9 @@ pub fn Stable.breed(edit self, rules: Rules) {
 
   // Nor does one use up random numbers, which would change the generations after this.
   claim @rng == after_one_draw(old @rng)
+
+  // Once every genome has one instruction, none can grow.
+  claim if is_stuck(parents) { is_stuck(@snails) }
   claim never panics
   claim terminates
 

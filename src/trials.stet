@@ -3,7 +3,7 @@ import ./breeding { Rules }
 import ./census { Census }
 import ./ink { Line }
 import ./machine { heat_count }
-import ./stable { Stable, true_time }
+import ./stable { Stable, is_stuck, true_time }
 
 // The last generation of one run, or the totals of several. Nothing is rounded until it's shown.
 pub data Outcome { runs: Size, stuck_runs: Size, champion_ticks: Int, census: Census }
@@ -15,6 +15,8 @@ pub fn Outcome.of(stable: Stable, rules: Rules) -> Outcome {
   claim every snail in stable.snails { result.champion_ticks <= true_time(snail.genome, courses) }
 
   // A run that gets stuck stays stuck, so its last generation tells.
+  claim result.stuck_runs == Int(is_stuck(stable.snails))
+
   counts = Census.of(stable.snails)
   Outcome {
     runs: 1,
