@@ -76,9 +76,35 @@ With the changed rules:
 
 A row has each run's last generation: the champion's average time, and the stable's average genome size and junk share. The row `all` pools the seeds' times and instructions, and the tally compares exact values, not the rounded ones.
 
-**What it found:** selection is what makes the genomes grow. They averaged 145 instructions with it and 14 without, and were smaller in all ten seeds. But the junk's *share* hardly moved, from 79% to 75%, and it rose in four seeds. Random code is mostly junk to begin with, so selection explains how much junk there is, and not why most code is junk. A little selection remains even here, since the champion is kept.
+**Ten seeds can't settle a small difference.** These ten have the junk share falling with tournaments of 1, and with `--prefer-small` they have slower champions, at 223.74 ticks against 222.34. A hundred seeds reverse both. So the findings below are from seeds 11 to 110, and each takes about a minute to repeat.
 
-**Over 300 generations, preferring small nearly halves the genomes, and costs little time.** For seeds 1 to 10 (`--seed 1 --trials 10 --prefer-small`), they averaged 78 instructions in place of 145, and were smaller in all ten. The champions averaged 223.74 ticks in place of 222.34, and were slower in seven seeds and faster in three.
+**Selection is what makes the genomes grow.** They averaged 147 instructions with it and 15 without, and were smaller without it in every seed. But the junk's *share* rose without it, from 70% to 75%, and in 75 seeds. Random code is mostly junk to begin with, so selection explains how much junk there is, and not why most code is junk. A little selection remains even here, since the champion is kept. Leaving out the 11 seeds that got stuck (see below) gives the same two shares.
+
+```
+$ tmp/snails --seed 11 --trials 100 --tournament 1
+...
+  227.18   147   70%  337.82    15   75%  all
+
+With the changed rules:
+  champion: faster in 0, slower in 100, the same in 0
+  genomes: smaller in 100, larger in 0, the same in 0
+  junk share: lower in 25, higher in 75, the same in 0
+
+Runs stuck at one instruction: 0 usual, 11 changed
+```
+
+**Over 300 generations, preferring small nearly halves the genomes, and costs no time.** They averaged 82 instructions in place of 147, and were smaller in 96 seeds. The champions were a little faster, at 222.90 ticks against 227.18: faster in 57 seeds, and slower in 42.
+
+```
+$ tmp/snails --seed 11 --trials 100 --prefer-small
+...
+  227.18   147   70%  222.90    82   68%  all
+
+With the changed rules:
+  champion: faster in 57, slower in 42, the same in 1
+  genomes: smaller in 96, larger in 4, the same in 0
+  junk share: lower in 59, higher in 41, the same in 0
+```
 
 **Genomes can shrink to one instruction for good,** in a small stable (try `--seed 8 --snails 10`) or with tournaments of 1. A full stable can get stuck too: 18 of the changed runs do in `--seed 1 --trials 20 --size-cost 500 --tournament 16`. Neither stretch in a swap is longer than the shorter parent, so once every genome has one instruction, none can grow, and the figures show that dead end as well as the rule that you're trying. A stuck run still breeds to its end, and then says since which generation it was stuck. A table of trials counts its stuck runs, if it has any. A CSV gets no warning.
 
@@ -112,7 +138,7 @@ The seed makes 16 courses, each 7 lanes wide and 64 columns long, at 256 steps t
 Each generation keeps the champion, and replaces the rest with children. By the usual rules, each parent is the fastest of four snails drawn at random, and a tie goes to the first drawn. A child is its mother's whole genome, with up to 6 instructions swapped for up to 6 of its father's, and up to 4 mutations.
 
 ## How it's made fast
-On four cores, 500 snails take about 1 to 5 seconds for 1,000 generations, depending on the seed, and about 10 MB. None of these shortcuts changes which snails are bred.
+On four cores, 500 snails take about 1 to 7 seconds for 1,000 generations, depending on the seed (13 is a slow one), and about 10 MB. None of these shortcuts changes which snails are bred.
 - **Only working code runs,** after a compiler has folded its constants and settled what conditions it can (src/compiler.stet). A child whose program is its mother's gets her time. The interpreter runs all 16 heats at once, in vectors (src/machine.stet).
 - **A slow snail's race is called off.** Each course has a par, which no snail can beat from a given place (src/par.stet). Once a snail is sure to be among the slowest, it only crawls on if a tournament can't be decided without it (src/stable.stet).
 - **Most children crawl just as an earlier snail did.** A form book keeps replays of the common ways (src/form_book.stet). A brain that remembers nothing between ticks is quizzed on a replay's situations, 128 at a time, and only races from where it first moves differently.
@@ -141,7 +167,7 @@ Where the proofs stop:
 - The two definitions share some things with the fast code: the numbers in src/rules.stet and src/course.stet, the constants, and how an instruction's bits are read. That the definitions match this page is only tested, by comparing the fast code with a separate plain interpreter and plain race, and on examples.
 - The proof about who's bred takes the drawing of entrants, swaps and mutations from the real code, so it doesn't show that they're random.
 - The proofs say nothing of speed. A shortcut that was never taken would pass them.
-- They're about the source, and trust Stet to build the vector code. After `stet build`, slow/long_runs.sh checks the output of some longer runs.
+- They're about the source, and trust Stet to build the vector code. After `stet build`, slow/long_runs.sh checks the output of some longer runs, and slow/findings.sh the hundred-seed tables above.
 
 Only tested:
 - That all the junk is found, against a plain forward search. The proofs would allow junk to be marked as working.
