@@ -1,7 +1,7 @@
 # Notes
 
 ## Open questions
-- **With `--prefer-small`, should a smaller snail that only ties the reigning champion take its title?** The ticket gives the title to the smallest of a generation's fastest snails. But rule 6 says that a champion has to be beaten, the ticket doesn't name that rule, and none of its cases has such a tie. So the champion keeps its title, and size decides every other tie: among the founders, and among snails that beat the champion. It matters, since the champion is kept to breed from. Over seeds 1 to 10, handing the title over would give an average time of 219.52 and size of 77, in place of 223.74 and 78. To allow it, loosen rule 6, drop the exception in `Stable.champion`, and have `show_champions` print a row for a new champion with the same time.
+None.
 
 ## Rules that must always hold
 1. A snail makes exactly the same moves with its junk stripped as with its whole brain, including around conditional skips and registers remembered between ticks.
