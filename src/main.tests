@@ -99,59 +99,25 @@ fn expect_output(command: Str, lines: Str) {
   })
 }
 
+const screens = embed "screens/"
+
+// Compares a run's whole output with a file in screens/, and returns its lines, so that a test can
+// point at those that it's about.
+fn expect_screen(command: Str, file: Str) -> List<Text> {
+  (_, bytes) = screens.first_where(((name, _)) => name == file) else panic("no such screen")
+  screen = bytes.utf8() else panic("a screen is text")
+  expect_output(command, screen.trim_suffix("\n"))
+  screen.lines().map(line => "{line}")
+}
+
 test "a size cost is named in the heading, and changes who's bred but no time that's shown"
     with scenarios {
-  expected = """
-    Snail Racing Stable: 60 snails, 40 generations, seed 7
-    Changed rules: tournament 4, mutations 4, size cost 3
+  lines = expect_screen("--seed 7 --snails 60 --generations 40 --size-cost 3", "size_cost.txt")
+  expect lines[1] == "Changed rules: tournament 4, mutations 4, size cost 3"
 
-    Champions, with a mark for each instruction: █ working  ░ junk
-      gen    time size  junk stable  genome
-        0  380.13   16   69%    66%  ░░░░░░░░█████░░░
-       12  380.06    3   67%    77%  ░░█
-       27  380.00    3   33%    62%  █░█
-       34  376.75    3   67%    65%  ░░█
-
-    Champion of generation 34: 1 working and 2 junk (left column first)
-    ░ pace = energy - slope                 █ pace = min(energy, 5)
-    ░ pace = e / lane
-
-    The last champion's trail in its first heat
-    slope  ______\\\\\\\\\\\\\\\\\\\\\\_\\_\\\\\\_____\\\\\\\\\\\\\\\\_\\_\\\\\\\\________\\\\______/////
-          |      *          *                                              |
-          |                                                                |
-          |                                                                |
-     start|ooooooooooooooooooo@ooo@ooooo@oooooooooo@ooooooooooooooooooooooo|finish
-          |~~~~~~..       .  ...~~~~~..... ..  .*~......~.  *   .  . ......|
-          |...*..~~.......~..*~~.*...~~~~~.~~..~..~~~~~~.~......~..~.~~~~~~|
-          |      ..~~~~~~~.~~...     .....~..~~.  ...... .~~~~~~.~~.~......|
-           o trail  * lettuce  @ eaten  ~ wet  . moist  / uphill  \\ downhill
-
-    Junk share of the whole stable: from 66% to 72%
-     100% │
-          │        ▁▄▄▂▂▄▄▄▇▇██▅▅▂▃▃▂▂▂▂▁▂▂▁▁
-          │▂▂  ▄▄▆▆██████████████████████████▅▅▆▄▄    ▆▄▄▅▅  ▃▁▁▂▂   ▂▂▁▁▂▂▅▆▆▇▇▅▅▆
-          │███████████████████████████████████████▇▇███████▇▇█████▇▇▄██████████████
-      50% │████████████████████████████████████████████████████████████████████████
-          │████████████████████████████████████████████████████████████████████████
-          │████████████████████████████████████████████████████████████████████████
-          │████████████████████████████████████████████████████████████████████████
-        0 └────────────────────────────────────────────────────────────────────────
-           0                                                          generation 40
-
-    Average genome: from 9 to 4 instructions  █ working  ░ junk  ▒ both
-       16 │
-          │    ░░░░░
-          │    ░░░░░░░
-          │  ░░░░░░░░░░░░░░  ░░
-        8 │░░░░░░░░░░░░░░░░░░░░░░
-          │░░░░░░░░░░░░░░░░░░░░░░░░░  ░░░
-          │░░███████░░░░░░░░░░░░░░░░░░░░░░░░░░░░░░     ░░░░░░       ░░░░░░░░░░░░░░░
-          │████████████████████████████████████▒▒▒▒▒▒▒▒▒▒▒▒██▒▒▒▒▒▒▒███████████████
-        0 └────────────────────────────────────────────────────────────────────────
-           0                                                          generation 40
-    """
-  expect_output("--seed 7 --snails 60 --generations 40 --size-cost 3", expected)
+  // By the usual rules this founder has the same time, and the genomes grow to 39.
+  expect lines.has("    0  380.13   16   69%    66%  ░░░░░░░░█████░░░")
+  expect lines.has("Average genome: from 9 to 4 instructions  █ working  ░ junk  ▒ both")
 }
 
 test "a rule at its usual value is no change, and any other gets a second line" with scenarios {
@@ -318,53 +284,11 @@ test "each run in a CSV of trials is the single run with its seed and options" w
 
 test "preferring small is named in the heading, and settles a tie among the founders"
     with scenarios {
-  expected = """
-    Snail Racing Stable: 12 snails, 0 generations, seed 21
-    Changed rules: tournament 4, mutations 4, size cost 0, prefer small
+  lines = expect_screen("--seed 21 --snails 12 --generations 0 --prefer-small", "tied_founders.txt")
+  expect lines[1] == "Changed rules: tournament 4, mutations 4, size cost 0, prefer small"
 
-    Champions, with a mark for each instruction: █ working  ░ junk
-      gen    time size  junk stable  genome
-        0  522.44    2   50%    55%  ░█
-
-    Champion of generation 0: 1 working and 1 junk (left column first)
-    ░ f = 6 / damp_left                     █ pace = max(e, 20)
-
-    The last champion's trail in its first heat
-    slope  _\\_____\\__\\\\\\\\\\\\_\\___________////________\\_\\\\\\\\\\\\\\\\_\\\\______\\\\\\\\
-          |         .~~~~~~~~~......~~..                       .        ~..|
-          |         ~*.......*~~~~~~..~~            ..     ..  ~..   .  .~~|
-          |         .         ......  ..          ..~~.....~~.*.~~...~.  ..|
-     start|oooooooooooooooooooooooooooooooo ......~~..~~~~~..~~ ..~~~.~ *  |finish
-          |.......~~                    .. *~~*~~~..  .....  ..   ... *.   |
-          |~~~~~~~..            *       ~~.~......                     ~   |
-          |.......                      ..~. *                         .   |
-           o trail  * lettuce  @ eaten  ~ wet  . moist  / uphill  \\ downhill
-
-    Junk share of the whole stable: from 55% to 55%
-     100% │
-          │
-          │
-          │▃▃▃▃▃▃▃▃▃▃▃▃▃▃▃▃▃▃▃▃▃▃▃▃▃▃▃▃▃▃▃▃▃▃▃▃▃▃▃▃▃▃▃▃▃▃▃▃▃▃▃▃▃▃▃▃▃▃▃▃▃▃▃▃▃▃▃▃▃▃▃▃
-      50% │████████████████████████████████████████████████████████████████████████
-          │████████████████████████████████████████████████████████████████████████
-          │████████████████████████████████████████████████████████████████████████
-          │████████████████████████████████████████████████████████████████████████
-        0 └────────────────────────────────────────────────────────────────────────
-           0                                                           generation 0
-
-    Average genome: from 8 to 8 instructions  █ working  ░ junk  ▒ both
-        8 │░░░░░░░░░░░░░░░░░░░░░░░░░░░░░░░░░░░░░░░░░░░░░░░░░░░░░░░░░░░░░░░░░░░░░░░░
-          │░░░░░░░░░░░░░░░░░░░░░░░░░░░░░░░░░░░░░░░░░░░░░░░░░░░░░░░░░░░░░░░░░░░░░░░░
-          │░░░░░░░░░░░░░░░░░░░░░░░░░░░░░░░░░░░░░░░░░░░░░░░░░░░░░░░░░░░░░░░░░░░░░░░░
-          │░░░░░░░░░░░░░░░░░░░░░░░░░░░░░░░░░░░░░░░░░░░░░░░░░░░░░░░░░░░░░░░░░░░░░░░░
-        4 │░░░░░░░░░░░░░░░░░░░░░░░░░░░░░░░░░░░░░░░░░░░░░░░░░░░░░░░░░░░░░░░░░░░░░░░░
-          │████████████████████████████████████████████████████████████████████████
-          │████████████████████████████████████████████████████████████████████████
-          │████████████████████████████████████████████████████████████████████████
-        0 └────────────────────────────────────────────────────────────────────────
-           0                                                           generation 0
-    """
-  expect_output("--seed 21 --snails 12 --generations 0 --prefer-small", expected)
+  // By the usual rules, an earlier founder of 8 instructions wins with the same time.
+  expect lines.has("    0  522.44    2   50%    55%  ░█")
 }
 
 test "preferring small adds a column to the CSV" with scenarios {
@@ -380,96 +304,12 @@ test "preferring small adds a column to the CSV" with scenarios {
 }
 
 test "preferring small, each champion gets its row and its listing" with scenarios {
-  expected = """
-    Snail Racing Stable: 30 snails, 4 generations, seed 80
-    Changed rules: tournament 4, mutations 4, size cost 0, prefer small
-
-    Champions, with a mark for each instruction: █ working  ░ junk
-      gen    time size  junk stable  genome
-        0  521.13   14   43%    77%  ██░░░░░████░██
-    Champion of generation 0: 8 working and 6 junk (left column first)
-    █ b = 8 * lane                          █ if lane == turn
-    █ pace = max(b, 100)                    █ and damp_left < damp_left
-    ░ if lettuce < d                        █ and scent == energy
-    ░   c = lane / f                        █   pace = lettuce - slope
-    ░ b = -2 + 20                           ░ e = b * 1
-    ░ b = min(scent, lane)                  █ if lettuce < turn
-    ░ a = lettuce / e                       █   pace = max(lane, 5)
-
-        1  512.63    8   75%    58%  ░░█░░░░█
-    Champion of generation 1: 2 working and 6 junk (left column first)
-    ░ if 4 < e                              ░   e = max(damp_left, slope)
-    ░   f = 20 - -3                         ░ f = max(b, damp_left)
-    █ pace = c + 3                          ░ e = 50 + e
-    ░ if b < -10                            █ turn = max(scent, a)
-
-        2  508.88   10   30%    54%  ██░█░░████
-    Champion of generation 2: 7 working and 3 junk (left column first)
-    █ b = 8 * 6                             ░ d = max(energy, f)
-    █ pace = max(b, 100)                    █ if lettuce < turn
-    ░ b = min(scent, lane)                  █   turn = max(energy, f)
-    █ turn = 6 + 3                          █ if lettuce < turn
-    ░ a = 100 / lettuce                     █   pace = max(2, 5)
-
-        3  500.69   14   64%    62%  ██░░░░░░░░█░██
-    Champion of generation 3: 5 working and 9 junk (left column first)
-    █ b = e / 4                             ░ c = damp_left + 1
-    █ pace = max(b, 100)                    ░ d = turn - damp_right
-    ░ if lettuce < d                        ░ b = 50 - 50
-    ░   c = lane / f                        █ e = 8 - 50
-    ░ if -2 == 20                           ░ c = 8 * 5
-    ░   b = min(scent, lane)                █ if 20 < energy
-    ░ a = lettuce / e                       █   pace = max(lane, 5)
-
-        4  456.56   17   94%    66%  ░░░░░░░░░░░░░░░░█
-    Champion of generation 4: 1 working and 16 junk (left column first)
-    ░ b = 8 * lane                          ░ and damp_left == 1
-    ░ pace = max(b, 100)                    ░   c = turn - 50
-    ░ if lettuce < d                        ░ b = 50 - 50
-    ░   c = lane * f                        ░ if lane == 50
-    ░ b = lettuce + 20                      ░   a = slope + d
-    ░ b = min(energy, lane)                 ░ d = min(a, energy)
-    ░ e = 8 - 50                            ░ a = max(pace, 1)
-    ░ c = 8 * 5                             █ pace = max(lane, 5)
-    ░ if 20 < b
-
-
-    The last champion's trail in its first heat
-    slope  _\\_\\___\\\\\\_\\\\\\\\\\\\\\\\_\\\\\\\\\\\\\\\\\\\\\\\\_\\\\____________/______\\_\\\\_\\___/
-          |    .~..                           ............~~.....   ....~~~|
-          |   .~.~~........             ......~~~~~~~~~~~~..~~~~~...~~~~...|
-          |...~. ..~~~~~~~~..       .  .~~~~~~............  .....~~~....   |
-     start|ooooooooooooooooooooooooooooooooooooooooooooooooooooooooooo@oooo|finish
-          |...             ..~~...~~.~~.                                   |
-          |                  ..~~*.. .. *             *                    |
-          |*                   ...                                         |
-           o trail  * lettuce  @ eaten  ~ wet  . moist  / uphill  \\ downhill
-
-    Junk share of the whole stable: from 77% to 66%
-     100% │
-          │▁▁▁▁▁▁▁▁▁▁▁▁▁▁▁
-          │███████████████                                           ▂▂▂▂▂▂▂▂▂▂▂▂▂▂
-          │███████████████▅▅▅▅▅▅▅▅▅▅▅▅▅▅▃▃▃▃▃▃▃▃▃▃▃▃▃▃▃████████████████████████████
-      50% │████████████████████████████████████████████████████████████████████████
-          │████████████████████████████████████████████████████████████████████████
-          │████████████████████████████████████████████████████████████████████████
-          │████████████████████████████████████████████████████████████████████████
-        0 └────────────────────────────────────────────────────────────────────────
-           0                                                           generation 4
-
-    Average genome: from 10 to 15 instructions  █ working  ░ junk  ▒ both
-       16 │
-          │                                            ░░░░░░░░░░░░░░░░░░░░░░░░░░░░
-          │                             ░░░░░░░░░░░░░░░░░░░░░░░░░░░░░░░░░░░░░░░░░░░
-          │░░░░░░░░░░░░░░░              ░░░░░░░░░░░░░░░░░░░░░░░░░░░░░░░░░░░░░░░░░░░
-        8 │░░░░░░░░░░░░░░░░░░░░░░░░░░░░░░░░░░░░░░░░░░░░░░░░░░░░░░░░░░░░░░░░░░░░░░░░
-          │░░░░░░░░░░░░░░░░░░░░░░░░░░░░░███████████████████████████████████████████
-          │░░░░░░░░░░░░░░░█████████████████████████████████████████████████████████
-          │████████████████████████████████████████████████████████████████████████
-        0 └────────────────────────────────────────────────────────────────────────
-           0                                                           generation 4
-    """
-  expect_output("--seed 80 --snails 30 --generations 4 --prefer-small --listings", expected)
+  lines = expect_screen(
+    "--seed 80 --snails 30 --generations 4 --prefer-small --listings",
+    "every_listing.txt",
+  )
+  expect champion_generations(lines.join("\n")) == ["0", "1", "2", "3", "4"]
+  expect listed_generations(lines.join("\n")) == ["0", "1", "2", "3", "4"]
 }
 
 test "preferring small works with the other changed rules" with scenarios {
@@ -552,308 +392,25 @@ test "--prefer-small is in the help, and takes no value" with scenarios {
 // Generation 2 has a snail of 3 instructions with the champion's time.
 test "preferring small, a smaller snail that only ties the champion doesn't take its title"
     with scenarios {
-  expected = """
-    Snail Racing Stable: 20 snails, 2 generations, seed 1
-    Changed rules: tournament 4, mutations 4, size cost 0, prefer small
-
-    Champions, with a mark for each instruction: █ working  ░ junk
-      gen    time size  junk stable  genome
-        0  555.25   13   85%    74%  ░░█░░░░░█░░░░
-        1  534.00    6   50%    85%  ░█░██░
-
-    Champion of generation 1: 3 working and 3 junk (left column first)
-    ░ e = slope / damp_left                 █ f = -1 - lane
-    █ pace = min(20, 10)                    █ turn = 2 / f
-    ░ f = scent * lane                      ░ b = damp + pace
-
-    The last champion's trail in its first heat
-    slope  ____\\\\__\\__\\\\\\\\\\\\\\\\\\_________/_____________\\\\\\\\\\\\\\\\\\\\\\\\\\\\\\\\\\\\\\\\\\
-          |                        ~. .               *    .~.             |
-          |   ....                 .~.*     ....     .... .~.~....         |
-          |...~~~~.*. *             .~.     ~~~~.....~~~~.~. .~~~~         |
-     start|ooooooooooooooooooooooooooooooooooooooooooooooooooo..*.         |finish
-          |...    ...~~~* .~~~~~...    ~~~~~    .....    .  *       ...    |
-          |          ...~.~.....~~~    .....                      ..~~~....|
-          |          *  .~.     ...          *                    ~~...~~~~|
-           o trail  * lettuce  @ eaten  ~ wet  . moist  / uphill  \\ downhill
-
-    Junk share of the whole stable: from 74% to 83%
-     100% │
-          │                        ▆▆▆▆▆▆▆▆▆▆▆▆▆▆▆▆▆▆▆▆▆▆▆▆▅▅▅▅▅▅▅▅▅▅▅▅▅▅▅▅▅▅▅▅▅▅▅▅
-          │▇▇▇▇▇▇▇▇▇▇▇▇▇▇▇▇▇▇▇▇▇▇▇▇████████████████████████████████████████████████
-          │████████████████████████████████████████████████████████████████████████
-      50% │████████████████████████████████████████████████████████████████████████
-          │████████████████████████████████████████████████████████████████████████
-          │████████████████████████████████████████████████████████████████████████
-          │████████████████████████████████████████████████████████████████████████
-        0 └────────────────────────────────────────────────────────────────────────
-           0                                                           generation 2
-
-    Average genome: from 8 to 8 instructions  █ working  ░ junk  ▒ both
-       16 │
-          │
-          │
-          │
-        8 │░░░░░░░░░░░░░░░░░░░░░░░░░░░░░░░░░░░░░░░░░░░░░░░░░░░░░░░░░░░░░░░░░░░░░░░░
-          │░░░░░░░░░░░░░░░░░░░░░░░░░░░░░░░░░░░░░░░░░░░░░░░░░░░░░░░░░░░░░░░░░░░░░░░░
-          │░░░░░░░░░░░░░░░░░░░░░░░░░░░░░░░░░░░░░░░░░░░░░░░░░░░░░░░░░░░░░░░░░░░░░░░░
-          │████████████████████████████████████████████████████████████████████████
-        0 └────────────────────────────────────────────────────────────────────────
-           0                                                           generation 2
-    """
-  expect_output("--seed 1 --snails 20 --generations 2 --prefer-small", expected)
+  lines = expect_screen("--seed 1 --snails 20 --generations 2 --prefer-small", "tied_champion.txt")
+  expect lines.has("Champion of generation 1: 3 working and 3 junk (left column first)")
 }
 
 test "the chart of genome sizes shows working code that is too little for a row" with scenarios {
-  expected = """
-    Snail Racing Stable: 30 snails, 200 generations, seed 8
-
-    Champions, with a mark for each instruction: █ working  ░ junk
-      gen    time size  junk stable  genome
-        0  536.50    8   88%    70%  ░░█░░░░░
-        2  501.63    3   67%    83%  █░░
-        3  462.88    3   67%    84%  █░░
-        5  457.00    2   50%    82%  █░
-       12  427.50   10   90%    89%  █░░░░░░░░░
-       17  375.19   13   85%    87%  ░░░░░░░█░░░█░
-       23  367.94   15   80%    75%  ░░░░░░░█░░░░██░
-       25  367.50   21   86%    80%  ░░░░░░░░░░░█░░░░█░░█░
-       27  365.56   15   73%    82%  ░░░█░░░░██░░░█░
-       33  363.50   15   73%    74%  ░█░░░░█░░░░░██░
-       37  360.56   19   68%    71%  ░░░███░░░██░░░░░░█░
-       42  357.44   30   77%    79%  ░░░░░░░░░░░█░░░░█░░░░░░░█████░
-       55  355.38   36   53%    73%  █████░██░░░░░░███░█░░░█░░░░░░░█████░
-       56  355.25   38   47%    73%  █████░██░░░░░░███░██░░█░░░░░███░░████░
-       63  355.06   52   52%    57%  █░░░░░██████░░░░░░░░████░████░░░░░░░░░█░█████░░
-                                     ████░
-       75  354.63   62   71%    70%  █░░░░██████░░░░░░██░░░██░░░██░░░░░░░░░░░░░░░░░░
-                                     ░░░░░░░░░░█████
-       82  354.56   62   73%    73%  ░░░░░█░███░█░░░░██░░██░░░██░░░██░░░░░░░░░░░░░░░
-                                     ░░░░░░░░░░████░
-       88  354.38   60   73%    72%  ░░░░░█░███░█░░░░███░░░░█░░░░░░░█░░░██░░░░░░░░░░
-                                     ░░░░░░░░████░
-       97  315.31   64   81%    79%  ░░░░█░░░█░░░░█░░░█░░█░░░░░░░░█░░░░░░░░█░░░░░░░░
-                                     ░░░░░░░░░░░░█████
-      100  312.50   64   86%    81%  ░░░░░░░░░░░░░░░░░░░░█░█░░░░░░█░░░░░░░░█░░░░░░░░
-                                     ░░░░░░░░░░░░█████
-      105  311.69   65   86%    86%  ░░░░░░░░░░░░░░░░░░█░░░░█░░░░░░░░█░░░░░░░░█░░░░░
-                                     ░░░░░░░░░░░░░█████
-      112  310.88   68   87%    84%  ░░░░░░░░░░░░░░░░█░░░░█░░░░░░░░█░░░░░░░░█░░░░░░░
-                                     ░░░░░░░░░░░░░░░░█████
-      122  310.81   67   78%    86%  ░░░░░░░░░░░░░░░░░█░░░░░░░░░░░░░█░░░░░░░░█░░░░░░
-                                     ░░░████░█░██░░░█████
-      125  310.50   83   88%    81%  ░░░░░░░░░░░░░░░░░░░░░░█░░░░░░░░░░░░░░░░░░█░█░░░
-                                     ░░█░░░░░░░░░░░░░░░░░░░░█░░░░░░░█████
-      137  310.31   95   77%    88%  ░░░█░██░░░███░░░░░░░░░░░░░░██░░░░░░░░█░░░░░░░██
-                                     █░█░░█░░░░██░░░░░░░░░░░░░░░░░░░░░░░█░░░░░░░████
-                                     █
-      145  309.56   99   92%    81%  ░░░░░░█░░░░░█░░░░░░░░░░░░░░░█░░░░░░░░░░░░░░░░░░
-                                     ░░░░░░░░░░░░░░░░░░░░░░░░░░░░░░░░░░░░░░░█░░░░░░░
-                                     ████░
-      148  308.63  101   91%    87%  ░█░░░░░█░░░░░░░░░░█░░░░░░█░░░░░░░░░░░░░░░░░░░░░
-                                     ░░░░░░░░░░░░░░░░░░░░░░░░░░░░░░░░░░░░░░█░░░░░███
-                                     █░░░░░░
-      157  304.38  104   98%    91%  ░░░░░░░░░░░░░░░░░░░░░░░░░░░░░░░░░░░░░░░░░░░█░░░
-                                     ░░░░░░░░░░░░░░░░░░░░░░░░░░░░░░░░░░░░░░░░░░░░░░░
-                                     ░█░░░░░░░░
-
-    Champion of generation 157: 2 working and 102 junk (left column first)
-    ░ b = energy - d                        ░   turn = min(2, damp_left)
-    ░ d = -2 + energy                       ░ f = damp_left / slope
-    ░ a = max(a, 4)                         ░ c = c / energy
-    ░ turn = 4 + e                          ░ d = max(8, b)
-    ░ turn = max(c, b)                      ░ f = damp_left / slope
-    ░ if f == energy                        ░ if b < 20
-    ░   c = max(damp_left, -2)              ░ and f == energy
-    ░ a = d - pace                          ░   c = max(energy, a)
-    ░ turn = 2 - damp_left                  ░ a = 6 - pace
-    ░ if damp_right < -2                    ░ turn = 2 - damp_left
-    ░   b = max(d, pace)                    ░ e = damp_right - slope
-    ░ e = -1 * b                            ░ if d == 100
-    ░ pace = max(6, 4)                      ░   b = min(lane, lettuce)
-    ░ turn = slope - a                      ░ if 3 < a
-    ░ b = min(-1, lettuce)                  ░   b = c / lettuce
-    ░ d = -2 + energy                       ░ e = -1 * b
-    ░ a = max(a, 4)                         ░ e = -1 * b
-    ░ turn = 4 + e                          ░ if 1 == 1
-    ░ b = 2 - d                             ░ and f == energy
-    ░ if lettuce < damp_right               ░   c = max(damp_left, -2)
-    ░ and pace == a                         ░ a = d - -1
-    ░   b = c / lettuce                     ░ d = max(10, 6)
-    ░ pace = damp_right + f                 ░ b = 20 / lettuce
-    ░ b = c / lettuce                       ░ b = slope - 4
-    ░ pace = max(50, 4)                     ░ b = c / lettuce
-    ░ a = min(d, 20)                        ░ e = -1 - energy
-    ░ turn = 2 - damp_left                  ░ turn = 2 - damp_left
-    ░ d = lane + -10                        ░ e = d - 20
-    ░ d = -2 + energy                       ░ turn = min(2, damp_left)
-    ░ e = 100 - slope                       ░ b = -2 + turn
-    ░ d = -2 + energy                       ░ a = max(a, lettuce)
-    ░ e = 100 - d                           ░ d = damp_right + -10
-    ░ e = damp_right - slope                ░ d = slope + energy
-    ░ d = -2 + energy                       ░ e = 100 - slope
-    ░ e = 100 - slope                       ░ f = damp_left / -2
-    ░ f = damp_left / slope                 ░ turn = damp_right - 20
-    ░ c = damp_right - c                    ░ f = scent - pace
-    ░ if f == energy                        ░ b = min(-1, lettuce)
-    ░   c = max(damp_left, -2)              ░ c = max(damp_left, -2)
-    ░ a = -2 - pace                         ░ a = d - pace
-    ░ turn = 2 - 0                          ░ turn = 2 - damp_left
-    ░ if damp_right < -2                    ░ a = max(a, 4)
-    ░   d = -2 + energy                     ░ a = scent * pace
-    █ pace = min(5, energy)                 █ turn = damp_right - damp_left
-    ░ e = -1 * b                            ░ if f == a
-    ░ b = energy - d                        ░   b = max(-10, lane)
-    ░ if 3 < a                              ░ d = -10 - 3
-    ░   b = c / lettuce                     ░ b = 20 / lettuce
-    ░ e = -1 * b                            ░ f = min(3, energy)
-    ░ e = -1 * b                            ░ f = -2 * b
-    ░ if 1 == 1                             ░ d = -2 / energy
-    ░ and f == energy                       ░ a = max(a, 4)
-
-    The last champion's trail in its first heat
-    slope  ____\\\\\\\\\\\\\\\\\\\\________\\\\\\\\\\____\\\\\\\\___\\________\\____///////////_
-          |           .oo.ooooo.                       ooo       *         |
-          |           ooooooooooo                   .ooooo                 |
-          |.          o o.     .o                .. oooo.o.                |
-     start|oo...      o         o        ......o.oooo.. *ooo             o.|finish
-          |.ooooo....oo         o        ooooooooo.o      oooo...o....oo.oo|
-          | ooo.oooooo          ooooooooooo.oooo.  .       .oooooooooooooo.|
-          |     ooo...          .ooooooooo            *     ...oo....o...  |
-           o trail  * lettuce  @ eaten  ~ wet  . moist  / uphill  \\ downhill
-
-    Junk share of the whole stable: from 70% to 98%
-     100% │                                                 ▁    ▁▂▂▅▆▆▇▆▆▅▅▆▆▇▆▇▆▇
-          │ ▅▄▆██▆▁▁▂▅    ▂▁ ▁              ▁▂▂▄▆▆▅▇▇▇▆▆▅▇████▆▄███████████████████
-          │▅██████████▇▇▆███▇█▇▄    ▂▃▅▅▇█▇▇███████████████████████████████████████
-          │█████████████████████▄▄▄▅███████████████████████████████████████████████
-      50% │████████████████████████████████████████████████████████████████████████
-          │████████████████████████████████████████████████████████████████████████
-          │████████████████████████████████████████████████████████████████████████
-          │████████████████████████████████████████████████████████████████████████
-        0 └────────────────────────────────────────────────────────────────────────
-           0                                                         generation 200
-
-    Average genome: from 8 to 108 instructions  █ working  ░ junk  ▒ both
-      120 │                                                                   ░
-          │                                                     ░░░░░░░░░░░░░░░░░░░
-          │                                               ░░░░░░░░░░░░░░░░░░░░░░░░░
-          │                                        ░░░░░░░░░░░░░░░░░░░░░░░░░░░░░░░░
-       60 │                         ░░░░░░░░░░░░░░░░░░░░░░░░░░░░░░░░░░░░░░░░░░░░░░░
-          │                      ░░░░░░░░░░░░░░░░░░░░░░░░░░░░░░░░░░░░░░░░░░░░░░░░░░
-          │               ░░░░░░░░░░░░░░░░░░░░░░░░░░░░░░░░░░░░░░░░░░░░░░░░░░░░░░░░░
-          │▒▒▒▒▒▒▒▒▒▒▒▒▒▒▒▒▒████████████████████████████████████████▒▒▒▒▒▒▒▒▒▒▒▒▒▒▒
-        0 └────────────────────────────────────────────────────────────────────────
-           0                                                         generation 200
-    """
-  expect_output("--seed 8 --snails 30 --generations 200", expected)
+  lines = expect_screen("--seed 8 --snails 30 --generations 200", "little_working_code.txt")
+  bottom_row = lines[lines.size - 3]
+  expect bottom_row == "      │" + "▒".repeat(17) + "█".repeat(40) + "▒".repeat(15)
 }
 
 test "a run that gets stuck breeds to its end, and then says since when" with scenarios {
-  expected = """
-    Snail Racing Stable: 3 snails, 70 generations, seed 111
-
-    Champions, with a mark for each instruction: █ working  ░ junk
-      gen    time size  junk stable  genome
-        0  656.00    2  100%   100%  ░░
-        5  593.94    2   50%    83%  ░█
-        8  492.56    2   50%    57%  ░█
-       10  414.25    2   50%    71%  ░█
-       33  396.63    1    0%    29%  █
-       58  378.19    1    0%     0%  █
-
-    Champion of generation 58: 1 working and 0 junk (left column first)
-    █ pace = energy + -2
-
-    The last champion's trail in its first heat
-    slope  __\\\\\\\\\\\\\\\\\\\\\\\\\\\\\\_____\\\\________////////////////////////////////
-          |                          ~..*                        *         |
-          |          ... ....        .~~      **              .....  .     |
-          |.....    .~~~.~~~~..       ..             ...      ~~~~~..~. ...|
-     start|@ooooooooooooooooooooooooooooooooooooooooooooooo   .....~~.~.~~~|finish
-          |.....~~~~.   .    ..~~~~~.     .....~~*..~...*          .. .~...|
-          |     ....           .....~   ..~~~~~...~~.   ......         .   |
-          |             *     *     .   ~~.....   ..    ~~~~~~             |
-           o trail  * lettuce  @ eaten  ~ wet  . moist  / uphill  \\ downhill
-
-    Junk share of the whole stable: from 100% to 33%
-     100% │██████
-          │██████▅       ▃            ▅ ▅ █
-          │████████▃ ▆▆  █▃     █▃  ▃ █▆█ █    ▃ ▃▃▃       ▃    ▃▃       ▃▃   ▃▃
-          │█████████▅██ ▆██ ▆ ▆ ██▅▅█▅███▅█▅   █ ███       █    ██       ██   ██
-      50% │████████████ █████▂██████████████▃ ▂█ ███       █    ██       ██   ██
-          │████████████▂█████████████████████▂██▅███ ▅▅▅ ▅ █  ▅▅██▅▅▅▅ ▅▅██▅▅ ██▅ ▅
-          │█████████████████████████████████████████ ███ █ █  ████████ ██████ ███ █
-          │█████████████████████████████████████████ ███ █ █  ████████ ██████ ███ █
-        0 └────────────────────────────────────────────────────────────────────────
-           0                                                          generation 70
-
-    Average genome: from 5 to 1 instructions  █ working  ░ junk  ▒ both
-        8 │
-          │
-          │
-          │░░
-        4 │░░░░░
-          │░░░░░                          ░
-          │░░░░░░░ ░░░░▒░░░░░░░░ ░░░░░░░░░░░░▒░
-          │░░░░░░▒▒██████▒██████▒█████▒█▒█▒████▒▒▒▒▒█▒▒▒█▒█▒██▒▒▒▒▒▒▒▒█▒▒▒▒▒▒█▒▒▒█▒
-        0 └────────────────────────────────────────────────────────────────────────
-           0                                                          generation 70
-
-    Stuck at one instruction since generation 35, so no genome can grow.
-    """
-  expect_output("--seed 111 --snails 3 --generations 70", expected)
+  lines = expect_screen("--seed 111 --snails 3 --generations 70", "stuck_midway.txt")
+  expect lines[lines.size - 3].ends_with(" generation 70")
+  expect lines.last() == "Stuck at one instruction since generation 35, so no genome can grow."
 }
 
 test "the founders can be stuck" with scenarios {
-  expected = """
-    Snail Racing Stable: 2 snails, 0 generations, seed 5
-
-    Champions, with a mark for each instruction: █ working  ░ junk
-      gen    time size  junk stable  genome
-        0  651.75    1    0%    50%  █
-
-    Champion of generation 0: 1 working and 0 junk (left column first)
-    █ pace = lane / lettuce
-
-    The last champion's trail in its first heat
-    slope  _______//////_/_/_____\\\\\\\\\\\\_____/_________/______\\_____\\\\\\\\\\\\\\\\
-          |      *      .~*~~~~~~...                  ..    *              |
-          |           ..~........~~~.                 ~~.                  |
-          |.          ~~.        ...~     . *         ..~            ......|
-     start|oo..      *..            ......~........ ..  .         ...~~~~~~|finish
-          |.~~~                      ~~~~~.~~~~~~~~.~~          ..~~~......|
-          | ..........               ..... ........~.*   .......~~...      |
-          | *  ~~~~*~~                             .     ~~~~~~~..         |
-           o trail  * lettuce  @ eaten  ~ wet  . moist  / uphill  \\ downhill
-
-    Junk share of the whole stable: from 50% to 50%
-     100% │
-          │
-          │
-          │
-      50% │████████████████████████████████████████████████████████████████████████
-          │████████████████████████████████████████████████████████████████████████
-          │████████████████████████████████████████████████████████████████████████
-          │████████████████████████████████████████████████████████████████████████
-        0 └────────────────────────────────────────────────────────────────────────
-           0                                                           generation 0
-
-    Average genome: from 1 to 1 instructions  █ working  ░ junk  ▒ both
-        8 │
-          │
-          │
-          │
-        4 │
-          │
-          │
-          │▒▒▒▒▒▒▒▒▒▒▒▒▒▒▒▒▒▒▒▒▒▒▒▒▒▒▒▒▒▒▒▒▒▒▒▒▒▒▒▒▒▒▒▒▒▒▒▒▒▒▒▒▒▒▒▒▒▒▒▒▒▒▒▒▒▒▒▒▒▒▒▒
-        0 └────────────────────────────────────────────────────────────────────────
-           0                                                           generation 0
-
-    Stuck at one instruction since generation 0, so no genome can grow.
-    """
-  expect_output("--seed 5 --snails 2 --generations 0", expected)
+  lines = expect_screen("--seed 5 --snails 2 --generations 0", "stuck_founders.txt")
+  expect lines.last() == "Stuck at one instruction since generation 0, so no genome can grow."
 }
 
 test "a table of trials counts the stuck runs of each kind" with scenarios {
