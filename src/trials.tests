@@ -1,3 +1,6 @@
+import server/scenarios
+import ./main { expect_output }
+
 fn outcome(champion_ticks: Int, snails: Size, working: Size, junk: Size) -> Outcome {
   Outcome { runs: 1, stuck_runs: 0, champion_ticks, census: Census { snails, working, junk } }
 }
@@ -6,6 +9,86 @@ fn summarized(trials: [List<Outcome>]) -> List<Text> {
   var summary = Summary.new()
   for trial in trials { summary.add(trial) }
   summary.lines().map(line => ink.render([line], :plain))
+}
+
+test "trials compare the rules seed by seed, and then pool and tally them" with scenarios {
+  expected = """
+    Snail Racing Stable: 30 snails, 20 generations, seed 5
+    Changed rules: tournament 4, mutations 4, size cost 2
+
+             usual rules       changed rules
+        time  size  junk    time  size  junk  seed
+      393.50    19   77%  393.63    12   77%  5
+      373.63    21   86%  371.63     6   83%  6
+      380.06    22   87%  380.06     4   65%  7
+      375.19    12   74%  418.06     4   68%  8
+      384.25    20   82%  390.88     6   61%  9
+      381.33    19   82%  390.85     6   73%  all
+
+    With the changed rules:
+      champion: faster in 1, slower in 3, the same in 1
+      genomes: smaller in 5, larger in 0, the same in 0
+      junk share: lower in 5, higher in 0, the same in 0
+    """
+  expect_output("--seed 5 --snails 30 --generations 20 --size-cost 2 --trials 5", expected)
+}
+
+test "with no changed rule each seed runs once, and after the largest comes 0" with scenarios {
+  expected = """
+    Snail Racing Stable: 20 snails, 10 generations, seed 18446744073709551615
+
+             usual rules
+        time  size  junk  seed
+      373.50    14   90%  18446744073709551615
+      385.75    21   88%  0
+      379.63    18   89%  all
+    """
+  expect_output(
+    "--seed 18446744073709551615 --snails 20 --generations 10 --tournament 4 --trials 2",
+    expected,
+  )
+}
+
+test "a seed has the same founders under any rules" with scenarios {
+  expected = """
+    Snail Racing Stable: 20 snails, 0 generations, seed 9
+    Changed rules: tournament 16, mutations 16, size cost 500
+
+             usual rules       changed rules
+        time  size  junk    time  size  junk  seed
+      391.88     9   82%  391.88     9   82%  9
+      391.88     9   82%  391.88     9   82%  all
+
+    With the changed rules:
+      champion: faster in 0, slower in 0, the same in 1
+      genomes: smaller in 0, larger in 0, the same in 1
+      junk share: lower in 0, higher in 0, the same in 1
+    """
+  expect_output(
+    "--seed 9 --snails 20 --generations 0 --tournament 16 --mutations 16 --size-cost 500 --trials 1",
+    expected,
+  )
+}
+
+test "trials compare preferring small with the usual rules, though nothing else is changed"
+    with scenarios {
+  expected = """
+    Snail Racing Stable: 16 snails, 3 generations, seed 4
+    Changed rules: tournament 4, mutations 4, size cost 0, prefer small
+
+             usual rules       changed rules
+        time  size  junk    time  size  junk  seed
+      452.69     9   77%  418.38     8   81%  4
+      399.31    10   73%  432.38    10   74%  5
+      516.56     9   73%  516.56     9   73%  6
+      456.19     9   74%  455.77     9   76%  all
+
+    With the changed rules:
+      champion: faster in 1, slower in 1, the same in 1
+      genomes: smaller in 2, larger in 0, the same in 1
+      junk share: lower in 0, higher in 2, the same in 1
+    """
+  expect_output("--seed 4 --snails 16 --generations 3 --trials 3 --prefer-small", expected)
 }
 
 test "the last row pools the instructions, and doesn't average the seeds' shares" {
