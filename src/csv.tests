@@ -1,7 +1,7 @@
 // The CSV, as the real main prints it.
 import server/scenarios { run_command }
 import ./figures { Columns }
-import ./main { expect_output, with_tool }
+import ./main { expect_output, expect_screen, with_tool }
 
 test "--csv prints a header, and a line for every generation" with scenarios {
   expected = """
@@ -62,6 +62,24 @@ test "preferring small works with the other changed rules" with scenarios {
   )
 }
 
+test "a longer run with every rule changed has a line for each generation" with scenarios {
+  rules = "--tournament 2 --mutations 1 --size-cost 1 --prefer-small"
+  lines =
+    expect_screen("--seed 3 --snails 60 --generations 40 {rules} --csv", "every_rule_changed.csv")
+  expect lines.size == 42 and lines.last() == "3,60,2,1,1,40,5115,2,10,191,669,1"
+}
+
+test "a stable that's bred in several waves has all its snails counted" with scenarios {
+  expected = """
+    seed,snails,tournament,mutations,size_cost,generation,champion_ticks,champion_working,champion_junk,stable_working,stable_junk
+    6,1000,4,4,0,0,5800,1,11,2252,6222
+    6,1000,4,4,0,1,5735,1,3,2666,6850
+    6,1000,4,4,0,2,5735,1,3,2723,7867
+    6,1000,4,4,0,3,5536,6,8,2622,8471
+    """
+  expect_output("--seed 6 --snails 1000 --generations 3 --csv", expected)
+}
+
 test "a CSV of trials has one header, and each seed's usual run first" with scenarios {
   expected = """
     seed,snails,tournament,mutations,size_cost,generation,champion_ticks,champion_working,champion_junk,stable_working,stable_junk
@@ -82,6 +100,17 @@ test "a CSV of trials has one header, and each seed's usual run first" with scen
     "--seed 1 --snails 10 --generations 2 --tournament 1 --mutations 0 --trials 2 --csv",
     expected,
   )
+}
+
+test "in a CSV of trials, the largest seed is followed by 0" with scenarios {
+  expected = """
+    seed,snails,tournament,mutations,size_cost,generation,champion_ticks,champion_working,champion_junk,stable_working,stable_junk
+    18446744073709551615,6,4,4,0,0,7682,8,5,23,22
+    18446744073709551615,6,4,4,0,1,7682,8,5,41,16
+    0,6,4,4,0,0,10496,1,5,9,28
+    0,6,4,4,0,1,10496,1,5,4,40
+    """
+  expect_output("--seed 18446744073709551615 --snails 6 --generations 1 --trials 2 --csv", expected)
 }
 
 test "each run in a CSV of trials is the single run with its seed and options" with scenarios {

@@ -33,6 +33,7 @@ test "a bad option is refused before anything is bred" with scenarios {
 
 test "a refusal names the option" with scenarios {
   (option, rest) = each(
+    ("--snails", "1"),
     ("--tournament", "0"),
     ("--tournament", "17"),
     ("--mutations", "-1"),
@@ -46,6 +47,13 @@ test "a refusal names the option" with scenarios {
   with_tool(() => {
     result = run_command("--seed 1 {option} {rest}")
     expect result.exit_code == 2 and result.stdout == "" and result.stderr.contains(option)
+  })
+}
+
+test "--listings is the option that's blamed, even if it comes after --csv" with scenarios {
+  with_tool(() => {
+    result = run_command("--seed 1 --csv --listings")
+    expect result.exit_code == 2 and result.stdout == "" and result.stderr.contains("--listings")
   })
 }
 

@@ -69,6 +69,12 @@ test "the last champion is listed, or with --listings each of them" with scenari
   })
 }
 
+test "with -l, the listing comes straight after its champion's row" with scenarios {
+  lines = expect_screen("-s 7 -n 8 -g 1 -l", "short_options.txt")
+  expect lines[4] == "    0  502.88   16   81%    74%  ██░░░░░░░░░░░█░░"
+  expect lines[5] == "Champion of generation 0: 3 working and 13 junk (left column first)"
+}
+
 test "the chart of genome sizes shows working code that is too little for a row" with scenarios {
   lines = expect_screen("--seed 8 --snails 30 --generations 200", "little_working_code.txt")
   bottom_row = lines[lines.size - 3]

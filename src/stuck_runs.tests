@@ -91,6 +91,43 @@ test "a table of trials counts the stuck runs of each kind" with scenarios {
   )
 }
 
+test "usual and changed runs can both be stuck" with scenarios {
+  expected = """
+    Snail Racing Stable: 4 snails, 30 generations, seed 46
+    Changed rules: tournament 4, mutations 1, size cost 0
+
+             usual rules       changed rules
+        time  size  junk    time  size  junk  seed
+      503.13    11   90%  521.56    13   76%  46
+      319.25     1   25%  407.88     3   67%  47
+      403.38     7   69%  403.38     9   83%  48
+      455.31     1   25%  377.81     1    0%  49
+      420.27     5   76%  427.66     6   75%  all
+
+    With the changed rules:
+      champion: faster in 1, slower in 2, the same in 1
+      genomes: smaller in 0, larger in 3, the same in 1
+      junk share: lower in 2, higher in 2, the same in 0
+
+    Runs stuck at one instruction: 2 usual, 1 changed
+    """
+  expect_output("--seed 46 --snails 4 --generations 30 --trials 4 --mutations 1", expected)
+}
+
+test "a single trial counts its stuck run" with scenarios {
+  expected = """
+    Snail Racing Stable: 2 snails, 1,000 generations, seed 5
+
+             usual rules
+        time  size  junk  seed
+      393.63     1   50%  5
+      393.63     1   50%  all
+
+    Runs stuck at one instruction: 1 usual
+    """
+  expect_output("--seed 5 --snails 2 --generations 1000 --trials 1", expected)
+}
+
 test "with no changed rule only usual runs are counted, even if stuck at the very end"
     with scenarios {
   expected = """
