@@ -167,7 +167,7 @@ Where the proofs stop:
 - The two definitions share some things with the fast code: the numbers in src/rules.stet and src/course.stet, the constants, and how an instruction's bits are read. That the definitions match this page is only tested, by comparing the fast code with a separate plain interpreter and plain race, and on examples.
 - The proof about who's bred takes the drawing of entrants, swaps and mutations from the real code, so it doesn't show that they're random.
 - The proofs say nothing of speed. A shortcut that was never taken would pass them.
-- They're about the source, and trust Stet to build the vector code. After `stet build`, slow/long_runs.sh checks the output of some longer runs, and slow/findings.sh the hundred-seed tables above.
+- They're about the source, and trust Stet to build the vector code. After `stet build`, slow/long_runs.sh checks the output of some longer runs, and slow/readme.sh the tables above.
 
 Only tested:
 - That all the junk is found, against a plain forward search. The proofs would allow junk to be marked as working.

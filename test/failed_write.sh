@@ -1,11 +1,7 @@
 #!/bin/sh
 # Gives the built program, $PROGRAM, outputs that fill up, close or lag.
 set -eu
-
-fail() {
-  echo "$1"
-  exit 1
-}
+. "$(dirname "$0")/helpers.sh"
 
 # A run that didn't stop would take days, and `timeout` would end it with 124.
 endless="--generations 1000000000"

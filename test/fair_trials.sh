@@ -1,11 +1,7 @@
 #!/bin/sh
 # Runs an experiment through the built program, $PROGRAM, with a stable that takes every shortcut.
 set -eu
-
-fail() {
-  echo "$1"
-  exit 1
-}
+. "$(dirname "$0")/helpers.sh"
 
 snails() { "$PROGRAM" --snails 300 --generations 40 "$@"; }
 changed() { snails --tournament 16 --mutations 16 --size-cost 5 "$@"; }
@@ -36,5 +32,5 @@ awk -F, '$6 == 40 {
 }' apart > rows
 sed -n 6,7p table | cmp - rows || fail "the table of trials differs from the CSV"
 
-shown=$(changed --seed 4 | awk '$4 ~ /%$/ && $5 ~ /%$/ { time = $2 } END { print time }')
+shown=$(changed --seed 4 | champion_rows | awk '{ time = $2 } END { print time }')
 [ "$shown" = "$(tail -n 1 rows | awk '{ print $4 }')" ] || fail "a trial differs from its display"

@@ -1,11 +1,7 @@
 #!/bin/sh
 # Runs the built program, $PROGRAM, at the size that SPEC.md speaks of.
 set -eu
-
-fail() {
-  echo "$1"
-  exit 1
-}
+. "$(dirname "$0")/helpers.sh"
 
 # This takes half a second on four cores. The limit leaves room for a slow or busy machine.
 start=$(date +%s)
@@ -16,8 +12,7 @@ seconds=$(($(date +%s) - start))
 STET_CORES=1 "$PROGRAM" --seed 3 --snails 400 --generations 400 > one_core
 cmp all_cores one_core || fail "the same seed bred other champions on one core"
 
-# The rows of the table of champions are: generation, time, size, junk, the stable's junk, genome.
-awk '$4 ~ /%$/ && $5 ~ /%$/' all_cores > champions
+champion_rows < all_cores > champions
 awk 'NR > 1 && $2 >= best { exit 1 } { best = $2 }' champions || fail "a slower snail took the title"
 tail -n 1 champions | awk '{ exit !($2 < 250 && $3 > 50 && $4 + 0 > 50) }' ||
   fail "the last champion should be fast, long and mostly junk: $(tail -n 1 champions)"

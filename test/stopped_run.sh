@@ -1,30 +1,11 @@
 #!/bin/sh
-# Stops a long run of the built program, $PROGRAM, whose output goes to a file. The file has to have
-# the seed and the champions so far, or nobody could repeat the run.
+# Stops long runs of the built program, $PROGRAM, whose output goes to a file. The file has to have
+# the seed and the results so far, or nobody could repeat the run.
 set -eu
+. "$(dirname "$0")/helpers.sh"
 
-rows() { awk '$4 ~ /%$/ && $5 ~ /%$/'; }
-
-# Two snails seldom have a new champion, so no buffer is written just because it's full.
-: > stopped
-timeout 60 "$PROGRAM" --seed 5 --snails 2 --generations 1000000000 >> stopped &
-run=$!
-for _ in $(seq 200); do
-  [ -z "$(rows < stopped)" ] || break
-  sleep 0.1
-done
-kill "$run"
-wait "$run" || true
-
-first_row=$("$PROGRAM" --seed 5 --snails 2 --generations 0 | rows)
-if ! grep -q 'seed 5$' stopped || [ "$(rows < stopped | head -n 1)" != "$first_row" ]; then
-  echo "a stopped run lost its seed or its first champion, and left $(wc -c < stopped) bytes"
-  exit 1
-fi
-
-# Stops an experiment once it has written this many lines, which have to be those in `expected`.
-# Its last line has to be whole.
-expect_kept() {
+# Starts a run, and kills it once the file `stopped` has this many lines.
+stop_after() {
   count=$1
   shift
   : > stopped
@@ -36,11 +17,23 @@ expect_kept() {
   done
   kill "$run"
   wait "$run" || true
+}
 
-  if [ "$(head -n "$count" stopped)" != "$(head -n "$count" expected)" ] || [ -n "$(tail -c 1 stopped)" ]; then
-    echo "a stopped run lost what it had finished: $*"
-    exit 1
-  fi
+# Two snails seldom have a new champion, so no buffer is written just because it's full. The first
+# champion is on line 5.
+stop_after 5 --seed 5 --snails 2 --generations 1000000000
+first_row=$("$PROGRAM" --seed 5 --snails 2 --generations 0 | champion_rows)
+grep -q 'seed 5$' stopped && [ "$(champion_rows < stopped | head -n 1)" = "$first_row" ] ||
+  fail "a stopped run lost its seed or its first champion, and left $(wc -c < stopped) bytes"
+
+# Stops an experiment once it has written this many lines, which have to be those in `expected`.
+# Its last line has to be whole.
+expect_kept() {
+  stop_after "$@"
+  count=$1
+  shift
+  [ "$(head -n "$count" stopped)" = "$(head -n "$count" expected)" ] && [ -z "$(tail -c 1 stopped)" ] ||
+    fail "a stopped run lost what it had finished: $*"
 }
 
 "$PROGRAM" --seed 5 --snails 3000 --generations 1 --csv > expected
