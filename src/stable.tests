@@ -1,5 +1,6 @@
 import ./assembler { assemble }
 import ./breeding { usual_rules }
+import ./plain_breeding { plain_generation, plainly_bred }
 import ./plain_race { plain_time }
 
 const preferring_small = Rules { prefer_small: true }
@@ -8,6 +9,39 @@ fn bred(seed: u64, population: Population, generations: Int, rules: Rules = usua
   var stable = Stable.new(seed, population)
   for _ in 0..generations { stable.breed(rules) }
   stable
+}
+
+// It keeps to one pace, and the rest of it is junk. Up to 4, a higher pace is faster.
+fn steady(pace: Int, size: Int) -> Genome {
+  assemble("a = damp + 1;".repeat(size - 1) + "pace = {pace} + 0")
+}
+
+fn founded_by(genomes: [Genome]) -> Stable {
+  var stable = Stable.new(1, genomes.size)
+  meeting = copy stable.meeting
+  for stall, genome in genomes { stable.snails[stall] = Snail.raced(genome, meeting) }
+  stable
+}
+
+fn called_off_in(stable: Stable) -> Int {
+  stable.snails.count(snail => snail.unfinished is not none)
+}
+
+// Breeds one generation, and compares it and its champion's time with the plain ones.
+fn expect_plain_generation(edit stable: Stable, rules: Rules = usual_rules) {
+  var rng = copy stable.rng
+  track = copy stable.meeting.track
+  genomes = stable.snails.map(snail => snail.genome)
+  are_founders = not stable.has_defender
+  stable.breed(rules)
+  expect stable.has_defender
+  expect stable.snails.map(snail => snail.genome)
+    == plain_generation(genomes, are_founders, Meeting { track }, rules, rng.next())
+  champion = stable.champion(rules)
+  expect champion.unfinished is none
+  if champion.genome != genomes[0] {
+    expect champion.time == plain_time(track.courses, champion.genome)
+  }
 }
 
 test "the same seed breeds the same snails, and another seed doesn't" {
@@ -44,66 +78,6 @@ test "evolved snails have the times that their whole genomes get in the plain ra
   }
 }
 
-// Breeds as README.md says, and races every snail to the end. Returns the last generation.
-fn plainly_bred(
-  seed: u64,
-  population: Population,
-  generations: Int,
-  rules: Rules = usual_rules,
-) -> List<Genome> {
-  var rng = random.new(seed)
-  meeting = Meeting { track: Track.new(List.filled_by(heat_count, _ => Course.random(edit rng))) }
-  founders_seed = rng.next()
-  var genomes = List.filled_by(population, stall => {
-    var own_rng = random.stream(founders_seed, stall)
-    breeding.founder(edit own_rng)
-  })
-
-  for generation in 0..generations {
-    genomes = plain_generation(genomes, generation == 0, meeting, rules, rng.next())
-  }
-
-  genomes
-}
-
-fn plain_generation(
-  genomes: [Genome],
-  are_founders: Bool,
-  meeting: Meeting,
-  rules: Rules,
-  brood_seed: u64,
-) -> List<Genome> {
-  times = genomes.map(genome => race.full_time(meeting, race.compile(genome)))
-  List.filled_by(genomes.size, stall => {
-    if stall == 0 {
-      return genomes[plain_champion(genomes, are_founders, times, rules)]
-    }
-
-    var rng = random.stream(brood_seed, stall)
-    mother = plain_winner(genomes, times, rules, edit rng)
-    father = plain_winner(genomes, times, rules, edit rng)
-    breeding.child(genomes[mother], genomes[father], rules.mutations, edit rng)
-  })
-}
-
-fn plain_champion(genomes: [Genome], are_founders: Bool, times: [Int], rules: Rules) -> Int {
-  if not are_founders and times.all(time => time >= times[0]) { return 0 }
-  lowest(List.filled_by(times.size, stall => stall), genomes, rules, stall => times[stall])
-}
-
-fn plain_winner(genomes: [Genome], times: [Int], rules: Rules, edit rng: Rng) -> Int {
-  entrants = List.filled_by(rules.tournament, _ => rng.below(times.size))
-  lowest(entrants, genomes, rules, stall => times[stall] + rules.size_cost * genomes[stall].size)
-}
-
-// Finds all the stalls that tie for the lowest figure, and then settles the tie.
-fn lowest(stalls: [Int], genomes: [Genome], rules: Rules, figure: fn(Int) -> Int) -> Int {
-  best = stalls.map(stall => figure(stall)).min()
-  tied = stalls.filter(stall => figure(stall) == best)
-  if not rules.prefer_small { return tied[0] }
-  tied.min_by(stall => genomes[stall].size) else panic("no stalls")
-}
-
 test "the shortcuts breed the snails that racing each to the end would" {
   set_time_limit(120s)
   (seed, population, generations) = each((u64(1), 2, 30), (2, 5, 30), (3, 60, 25))
@@ -122,43 +96,18 @@ test "selection makes the whole stable faster" {
 }
 
 test "a child has its own time, whether it differs from its mother in junk or in working code" {
-  var stable = Stable.new(1, 2), paddock = Paddock {}
-  meeting = copy stable.meeting
-  mother = Snail.raced(assemble("a = damp + 1; pace = 4 + 0"), meeting)
+  stable = founded_by([steady(4, 2), steady(4, 2)])
+  mother = Parent { stall: 0, time: stable.snails[0].time }
   genome = assemble(each("b = lane * lane; pace = 4 + 0", "a = damp + 1; pace = 3 + 0"))
-  stable.snails[0] = mother
-  expect stable.offspring(
-    Parent { stall: 0, time: mother.time },
-    genome,
-    Int.max_value(),
-    edit paddock,
-  ) == Snail.raced(genome, meeting)
+  var paddock = Paddock {}
+  expect stable.offspring(mother, genome, Int.max_value(), edit paddock)
+    == Snail.raced(genome, stable.meeting)
 }
 
 test "a stable that takes several waves breeds the same snails" {
   set_time_limit(120s)
   stable = bred(4, wave_size + 7, 1)
   expect stable.snails.map(snail => snail.genome) == plainly_bred(4, wave_size + 7, 1)
-}
-
-// Breeds one generation, and compares it and its champion's time with the plain ones.
-fn expect_plain_generation(edit stable: Stable, rules: Rules = usual_rules) {
-  var rng = copy stable.rng
-  track = copy stable.meeting.track
-  genomes = stable.snails.map(snail => snail.genome)
-  are_founders = stable.retired.is_empty()
-  stable.breed(rules)
-  expect stable.snails.map(snail => snail.genome)
-    == plain_generation(genomes, are_founders, Meeting { track }, rules, rng.next())
-  champion = stable.champion(rules)
-  expect champion.unfinished is none
-  if champion.genome != genomes[0] {
-    expect champion.time == plain_time(track.courses, champion.genome)
-  }
-}
-
-fn called_off_in(stable: Stable) -> Int {
-  stable.snails.count(snail => snail.unfinished is not none)
 }
 
 test "the shortcuts change nothing when the form book starts again" {
@@ -185,14 +134,12 @@ fn padded(code: [Instruction], size: Int, edit rng: Rng) -> Genome {
 // second ending reads the other registers, which brings much of the random code to life.
 test "the shortcuts change nothing when the genomes are full" {
   set_time_limit(120s)
-  var stable = Stable.new(1, 24), rng = random.new(1), full = 0, called_off = 0
-  meeting = copy stable.meeting
+  var rng = random.new(1), full = 0, called_off = 0
   ending = each("", "if a < b; pace = pace - 1; if c == d; turn = e + f")
   code = assemble("pace = energy / 10; turn = damp_right - damp_left; {ending}")
-  for stall, edit snail in stable.snails {
-    snail = Snail.raced(padded(code, breeding.max_genome_size - stall % 3, edit rng), meeting)
-  }
-
+  genomes =
+    List.filled_by(24, stall => padded(code, breeding.max_genome_size - stall % 3, edit rng))
+  var stable = founded_by(genomes)
   rules = each(usual_rules, Rules { tournament: 3, mutations: 16, size_cost: 1 })
   for _ in 0..12 {
     expect_plain_generation(edit stable, rules)
@@ -237,10 +184,8 @@ test "the shortcuts change nothing under changed rules" {
 }
 
 test "a tournament charges for junk, and a tie goes to the first drawn" {
-  var stable = Stable.new(1, 2), paddock = Paddock {}
-  meeting = copy stable.meeting
-  stable.snails[0] = Snail.raced(assemble("a = damp + 1; pace = 4 + 0"), meeting)
-  stable.snails[1] = Snail.raced(assemble("pace = 4 + 0"), meeting)
+  stable = founded_by([steady(4, 2), steady(4, 1)])
+  var paddock = Paddock {}
   time = stable.snails[0].time
   expect stable.winner([0, 1], usual_rules, edit paddock) == Parent { stall: 0, time }
   expect stable.winner([1, 0], usual_rules, edit paddock) == Parent { stall: 1, time }
@@ -249,14 +194,12 @@ test "a tournament charges for junk, and a tie goes to the first drawn" {
 
 // The slower a snail is here, the less junk it has. All but the first have been called off.
 fn slower_and_shorter() -> Stable {
-  var stable = Stable.new(1, 3), paddock = Paddock {}
+  genomes = [steady(4, 21), steady(3, 9), steady(2, 1)]
+  var stable = founded_by(genomes), paddock = Paddock {}
   stable.meeting.pars = stable.meeting.track.pars()
-  padding = "a = damp + 1;"
-  fastest = Snail.raced(assemble(padding.repeat(20) + "pace = 4 + 0"), copy stable.meeting)
-  stable.snails[0] = fastest
-  mother = Parent { stall: 0, time: fastest.time }
-  for at, source in [padding.repeat(8) + "pace = 3 + 0", "pace = 2 + 0"] {
-    stable.snails[at + 1] = stable.offspring(mother, assemble(source), mother.time, edit paddock)
+  mother = Parent { stall: 0, time: stable.snails[0].time }
+  for stall in 1..genomes.size {
+    stable.snails[stall] = stable.offspring(mother, genomes[stall], mother.time, edit paddock)
   }
 
   stable
@@ -277,18 +220,6 @@ test "a short snail that was called off can beat a faster one, but only by its t
   }
 
   expect winners.size > 1
-}
-
-// It keeps to one pace, and the rest of it is junk. Up to 4, a higher pace is faster.
-fn steady(pace: Int, size: Int) -> Genome {
-  assemble("a = damp + 1;".repeat(size - 1) + "pace = {pace} + 0")
-}
-
-fn founded_by(genomes: [Genome]) -> Stable {
-  var stable = Stable.new(1, genomes.size)
-  meeting = copy stable.meeting
-  for stall, genome in genomes { stable.snails[stall] = Snail.raced(genome, meeting) }
-  stable
 }
 
 test "preferring small, a tournament goes to the fastest, then the smallest, then the first drawn" {
