@@ -1,6 +1,7 @@
 // Counts instructions, in one snail or in many.
 import ./junk
-import ./stable { Snail }
+import ./snail { Snail }
+import ./stable
 
 pub data Census { snails: Size, working: Size, junk: Size }
 

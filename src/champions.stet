@@ -4,7 +4,7 @@ import ./ink { Ink, Line }
 import ./instruction { Instruction }
 import ./junk
 import ./machine { heat_count }
-import ./stable { Snail }
+import ./snail { Snail }
 
 const line_width = 80
 const listing_column_width = line_width / 2

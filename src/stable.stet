@@ -12,11 +12,10 @@ import ./course { Course }
 import ./form_book { Finding }
 import ./heats
 import ./instruction { Instruction }
-import ./junk
 import ./machine { heat_count }
-import ./program { Program }
 import ./race { Meeting, Paddock, Race }
 import ./racing
+import ./snail { Snail, Ticks, true_time }
 import ./track { Track }
 
 // These only affect how long breeding takes.
@@ -30,68 +29,8 @@ const snails_before_pars = 1000
 // There has to be room for the champion and a challenger.
 pub type Population = Int where it >= 2, "needs at least 2 snails"
 
-// A race keeps its time in 16 bits, so adding a handicap can't overflow.
-pub type Ticks = Int where i16.min_value() <= it <= i16.max_value()
-
-// The code is the genome without its junk, and the time is its total over all the heats. If its
-// race was called off, the time is the least that it could have come to.
-pub type Snail {
-  pub readonly genome: Genome,
-  pub readonly code: List<Instruction>,
-  pub readonly program: Program,
-  pub readonly time: Ticks,
-  unfinished: Box<Race>?,
-}
-  // Only the code that's marked as working is compiled, and that makes the whole genome's moves.
-  claim @code == junk.working_code(@genome) and @program.acts_like(@code, heats.sense_spans)
-  claim @program.acts_like(@genome, heats.sense_spans)
-
-// The time that a genome gets by the rules, with all its junk and no shortcuts.
-pub spec fn true_time(genome: Genome, courses: [Course]) -> Int {
-  racing.time(courses, :whole(genome))
-}
-
-// Its recorded time is its whole genome's. If its race was called off, it's no more than that.
-pub spec fn Snail.is_true_to(self, courses: [Course]) -> Bool {
-  if @unfinished is some(race) {
-    @time <= true_time(@genome, courses) and race.value.is_of(courses, @program)
-  } else {
-    @time == true_time(@genome, courses)
-  }
-}
-
 pub spec fn is_stuck(snails: [Snail]) -> Bool {
   every snail in snails { snail.genome.size == 1 }
-}
-
-pub fn Snail.junk_size(self) -> Int { @genome.size - @code.size }
-
-// The ticks that a tournament adds to its time, to give its score.
-inline fn Snail.handicap(self, size_cost: SizeCost) -> Int { size_cost * @genome.size }
-
-inline fn Snail.score(self, size_cost: SizeCost) -> Int { @time + @handicap(size_cost) }
-
-// Of two snails that tie, the one for which this is lower wins.
-inline fn Snail.tie_break(self, rules: Rules) -> Int {
-  if rules.prefer_small { @genome.size } else { 0 }
-}
-
-inline fn Snail.rank(self, rules: Rules) -> (Int, Int) {
-  (@score(rules.size_cost), @tie_break(rules))
-}
-
-pub fn Snail.raced(take genome: Genome, meeting: Meeting) -> Snail {
-  proved require heats.are_pars(meeting.pars, meeting.track.courses)
-  claim result.genome == genome and result.unfinished is none
-  claim result.time == true_time(genome, meeting.track.courses)
-  claim never panics
-  claim terminates
-
-  code = junk.strip(genome)
-  program = race.compile(code)
-  proof heats.same_time(meeting.track.courses, program, genome)
-  time = race.full_time(meeting, program)
-  Snail { genome, code, program, time, unfinished: none }
 }
 
 // A tournament's winner, with its exact time, which leaves out its handicap.
@@ -246,7 +185,7 @@ pub fn Stable.breed(edit self, rules: Rules) {
   for wave in 0..(children.size - 1).ceil_div(wave_size) {
     invariant children.size == @snails.size and @retired.is_empty()
     invariant every stall in 1..min(1 + wave * wave_size, children.size) {
-      children[stall].is_child(parents, courses, rules, brood_seed, stall, cutoff)
+      is_child(children[stall], parents, courses, rules, brood_seed, stall, cutoff)
     }
 
     start = 1 + wave * wave_size
@@ -274,7 +213,7 @@ fn Stable.breed_wave(
   claim @snails == old @snails and @retired == old @retired and @meeting.track == old @meeting.track
   claim @rng == old @rng
   claim every at, snail in stalls {
-    snail.is_child(parents, courses, rules, brood_seed, first_stall + at, cutoff)
+    is_child(snail, parents, courses, rules, brood_seed, first_stall + at, cutoff)
   }
 
   claim never panics
@@ -284,7 +223,7 @@ fn Stable.breed_wave(
   var findings = List.filled(stalls.size.ceil_div(batch_size), List<Finding>())
   parallel.each_index(findings.size, batch => {
     invariant every at in 0..min(batch * batch_size, stalls.size) {
-      stalls[at].is_child(parents, courses, rules, brood_seed, first_stall + at, cutoff)
+      is_child(stalls[at], parents, courses, rules, brood_seed, first_stall + at, cutoff)
     }
 
     invariant every found in findings { are_true(found, courses) }
@@ -318,7 +257,7 @@ fn Stable.breed_batch(
   spec courses = @meeting.track.courses
   proved require first_stall >= 1 and first_stall + stalls.size <= @snails.size
   claim every at, snail in stalls {
-    snail.is_child(@snails, courses, rules, brood_seed, first_stall + at, cutoff)
+    is_child(snail, @snails, courses, rules, brood_seed, first_stall + at, cutoff)
   }
 
   claim are_true(result, courses)
@@ -339,7 +278,8 @@ fn Stable.breed_batch(
       edit rng,
     )
     prove genome == true_child(@snails, courses, rules, brood_seed, first_stall + at)
-    stalls[at] = @offspring(mother, genome, cutoff, edit paddock)
+    stalls[at] =
+      @snails[mother.stall].offspring(mother.time, genome, @meeting, cutoff, edit paddock)
   }
 
   take paddock.findings
@@ -353,45 +293,6 @@ fn Stable.cutoff(self) -> Int {
   var times = @snails.first_items(cutoff_sample_size).map(snail => snail.time)
   times.sort()
   times[times.size * cutoff_percentile / 100]
-}
-
-// Many children differ from their mother only in junk, or in code that compiles to nothing. They
-// would make her moves, so they get her time without racing.
-fn Stable.offspring(
-  self,
-  parent: Parent,
-  take genome: Genome,
-  cutoff: Int,
-  edit paddock: Paddock,
-) -> Snail {
-  spec courses = @meeting.track.courses
-  proved require @has_parent(parent) and paddock.is_true_to(courses)
-  claim result.genome == genome and result.is_recorded(courses, cutoff)
-  claim paddock.is_true_to(courses)
-
-  // Every child finishes its ticks, whatever arithmetic it tries.
-  claim never panics
-  claim terminates
-
-  mother = @snails[parent.stall]
-  code = junk.strip(genome)
-  program = if code == mother.code { copy mother.program } else { race.compile(code) }
-  proof heats.same_time(courses, mother.program, mother.genome)
-  proof race.starts_true(courses, program)
-  if program == mother.program {
-    return Snail { genome, code, program, time: parent.time, unfinished: none }
-  }
-
-  var race = Race.new()
-  race.run(@meeting, program, cutoff, edit paddock)
-  time = Int(race.progress.time)
-  Snail {
-    genome,
-    code,
-    program,
-    time,
-    unfinished: if race.progress.is_over { none } else { Box.of(race) },
-  }
 }
 
 // The stalls that are in a tournament are the first `count` of these. An array saves allocating.

@@ -95,15 +95,6 @@ test "selection makes the whole stable faster" {
   expect later.snails.count(snail => snail.time <= first.champion(usual_rules).time) >= 10
 }
 
-test "a child has its own time, whether it differs from its mother in junk or in working code" {
-  stable = founded_by([steady(4, 2), steady(4, 2)])
-  mother = Parent { stall: 0, time: stable.snails[0].time }
-  genome = assemble(each("b = lane * lane; pace = 4 + 0", "a = damp + 1; pace = 3 + 0"))
-  var paddock = Paddock {}
-  expect stable.offspring(mother, genome, Int.max_value(), edit paddock)
-    == Snail.raced(genome, stable.meeting)
-}
-
 test "a stable that takes several waves breeds the same snails" {
   set_time_limit(120s)
   stable = bred(4, wave_size + 7, 1)
@@ -197,9 +188,10 @@ fn slower_and_shorter() -> Stable {
   genomes = [steady(4, 21), steady(3, 9), steady(2, 1)]
   var stable = founded_by(genomes), paddock = Paddock {}
   stable.meeting.pars = stable.meeting.track.pars()
-  mother = Parent { stall: 0, time: stable.snails[0].time }
+  mother = copy stable.snails[0]
   for stall in 1..genomes.size {
-    stable.snails[stall] = stable.offspring(mother, genomes[stall], mother.time, edit paddock)
+    stable.snails[stall] =
+      mother.offspring(mother.time, genomes[stall], stable.meeting, mother.time, edit paddock)
   }
 
   stable
@@ -232,12 +224,13 @@ test "preferring small, a tournament goes to the fastest, then the smallest, the
 
 test "preferring small settles a tie between snails that were called off" {
   var stable = slower_and_shorter(), paddock = Paddock {}
-  mother = Parent { stall: 0, time: stable.snails[0].time }
+  mother = copy stable.snails[0]
   time = plain_time(stable.meeting.track.courses, steady(3, 1))
 
   // The later that the small one is called off, if at all, the slower it looks.
   cutoff = each(Int(mother.time), (mother.time + time) / 2, time)
-  stable.snails[2] = stable.offspring(mother, steady(3, 1), cutoff, edit paddock)
+  stable.snails[2] =
+    mother.offspring(mother.time, steady(3, 1), stable.meeting, cutoff, edit paddock)
   expect called_off_in(stable) == if cutoff < time { 2 } else { 1 }
   expect stable.winner([1, 2], usual_rules, edit paddock) == Parent { stall: 1, time }
   expect stable.winner([1, 2], preferring_small, edit paddock) == Parent { stall: 2, time }

@@ -3,13 +3,8 @@
 // win if all raced to the end.
 part of stable
 
-// Its time is true, and it was only called off if it missed the cutoff.
-spec fn Snail.is_recorded(self, courses: [Course], cutoff: Int) -> Bool {
-  @is_true_to(courses) and (@unfinished is none or @time > cutoff)
-}
-
-spec fn Snail.is_child(
-  self,
+spec fn is_child(
+  snail: Snail,
   parents: [Snail],
   courses: [Course],
   rules: Rules,
@@ -17,8 +12,8 @@ spec fn Snail.is_child(
   stall: Int,
   cutoff: Int,
 ) -> Bool {
-  @is_recorded(courses, cutoff)
-    and @genome == true_child(parents, courses, rules, brood_seed, stall)
+  snail.is_recorded(courses, cutoff)
+    and snail.genome == true_child(parents, courses, rules, brood_seed, stall)
 }
 
 spec fn are_true(findings: [Finding], courses: [Course]) -> Bool {

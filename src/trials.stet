@@ -3,7 +3,8 @@ import ./breeding { Rules }
 import ./census { Census }
 import ./ink { Line }
 import ./machine { heat_count }
-import ./stable { Stable, is_stuck, true_time }
+import ./snail { true_time }
+import ./stable { Stable, is_stuck }
 
 // The last generation of one run, or the totals of several. Nothing is rounded until it's shown.
 pub data Outcome { runs: Size, stuck_runs: Size, champion_ticks: Int, census: Census }
