@@ -1,5 +1,5 @@
 // One snail: its genome, the program that's compiled from it, and its time.
-import ./breeding { Genome, Rules, SizeCost }
+import ./breeding { Genome, SizeCost }
 import ./course { Course }
 import ./heats
 import ./instruction { Instruction }
@@ -7,6 +7,7 @@ import ./junk
 import ./program { Program }
 import ./race { Meeting, Paddock, Race }
 import ./racing
+import ./standing { Standing }
 
 // A race keeps its time in 16 bits, so adding a handicap can't overflow.
 pub type Ticks = Int where i16.min_value() <= it <= i16.max_value()
@@ -48,15 +49,8 @@ pub fn Snail.junk_size(self) -> Int { @genome.size - @code.size }
 // The ticks that a tournament adds to its time, to give its score.
 pub inline fn Snail.handicap(self, size_cost: SizeCost) -> Int { size_cost * @genome.size }
 
-pub inline fn Snail.score(self, size_cost: SizeCost) -> Int { @time + @handicap(size_cost) }
-
-// Of two snails that tie, the one for which this is lower wins.
-pub inline fn Snail.tie_break(self, rules: Rules) -> Int {
-  if rules.prefer_small { @genome.size } else { 0 }
-}
-
-pub inline fn Snail.rank(self, rules: Rules) -> (Int, Int) {
-  (@score(rules.size_cost), @tie_break(rules))
+pub inline fn Snail.standing(self, size_cost: SizeCost) -> Standing {
+  Standing { score: @time + @handicap(size_cost), size: @genome.size }
 }
 
 pub fn Snail.raced(take genome: Genome, meeting: Meeting) -> Snail {

@@ -16,6 +16,7 @@ import ./machine { heat_count }
 import ./race { Meeting, Paddock, Race }
 import ./racing
 import ./snail { Snail, Ticks, true_time }
+import ./standing { Standing, leader }
 import ./track { Track }
 
 // These only affect how long breeding takes.
@@ -111,10 +112,9 @@ pub fn Stable.champion(self, rules: Rules) -> read Snail {
   claim every snail in @snails { result.time <= true_time(snail.genome, courses) }
   claim never panics
 
-  fastest = @snails.min_by(snail => snail.time) else panic("a stable is never empty")
-  is_unbeaten = @has_defender and fastest.time == @snails[0].time
-  if is_unbeaten or not rules.prefer_small { return fastest }
-  @snails.min_by(snail => (snail.time, snail.genome.size)) else panic("a stable is never empty")
+  best = leader(@snails, rules.prefer_small, snail => snail.standing(size_cost: 0))
+  is_unbeaten = @has_defender and @snails[best].time == @snails[0].time
+  @snails[if is_unbeaten { 0 } else { best }]
 }
 
 // The genome that a stall gets by README.md's rules, if every snail races to the end.
@@ -358,20 +358,13 @@ fn Stable.winner(self, stalls: [Size], rules: Rules, edit paddock: Paddock) -> P
   claim never panics
   claim terminates
 
-  // Ranks are slower to compare than scores, so only a run that prefers small pays for them.
-  found = if rules.prefer_small {
-    stalls.find_min_by(stall => @snails[stall].rank(rules))
-  } else {
-    stalls.find_min_by(stall => @snails[stall].score(rules.size_cost))
-  }
-
-  leader = found else panic("no entrants")
-  snail = @snails[stalls[leader]]
+  best = leader(stalls, rules.prefer_small, stall => @snails[stall].standing(rules.size_cost))
+  snail = @snails[stalls[best]]
   if snail.unfinished is none {
     // The leader's score is exact, and racing on could only raise the others'.
-    spec ranks = stalls.map(stall => @snails[stall].rank(rules))
-    proof leader_wins(self, stalls, rules, ranks, leader)
-    return Parent { stall: stalls[leader], time: snail.time }
+    spec standings = stalls.map(stall => @snails[stall].standing(rules.size_cost))
+    proof leader_wins(self, stalls, rules, standings, best)
+    return Parent { stall: stalls[best], time: snail.time }
   }
 
   @race_off(stalls, rules, edit paddock)
@@ -389,17 +382,17 @@ fn Stable.race_off(self, stalls: [Size], rules: Rules, edit paddock: Paddock) ->
 
   size_cost = rules.size_cost
   spec true_scores = @true_scores(stalls, size_cost)
-  var scores = stalls.map(stall => @snails[stall].score(size_cost))
+  var standings = stalls.map(stall => @snails[stall].standing(size_cost))
   var best = Int.max_value(), waiting = List<(Int, Race)>()
   for at, stall in stalls {
     invariant every done in 0..at {
-      scores[done] == true_scores[done] or is_waiting(done, waiting, 0)
+      standings[done].score == true_scores[done] or is_waiting(done, waiting, 0)
     }
 
     if @snails[stall].unfinished is some(race) {
       waiting.push((at, race.value))
     } else {
-      best = min(best, scores[at])
+      best = min(best, standings[at].score)
     }
   }
 
@@ -407,11 +400,11 @@ fn Stable.race_off(self, stalls: [Size], rules: Rules, edit paddock: Paddock) ->
   spec queue = waiting
   prove every entry in queue { @is_paused(stalls, entry) }
   for turn, (at, paused) in take waiting {
-    invariant paddock.is_true_to(courses) and is_best(best, scores, true_scores)
+    invariant paddock.is_true_to(courses) and is_best(best, standings, true_scores)
     invariant every entrant in 0..stalls.size {
-      scores[entrant] <= true_scores[entrant]
-        and (scores[entrant] == true_scores[entrant]
-          or scores[entrant] > best
+      standings[entrant].score <= true_scores[entrant]
+        and (standings[entrant].score == true_scores[entrant]
+          or standings[entrant].score > best
           or is_waiting(entrant, queue, turn))
     }
 
@@ -419,24 +412,13 @@ fn Stable.race_off(self, stalls: [Size], rules: Rules, edit paddock: Paddock) ->
     proof heats.same_time(courses, snail.program, snail.genome)
     var race = copy paused
     race.run(@meeting, snail.program, best - snail.handicap(size_cost), edit paddock)
-    scores[at] = race.progress.time + snail.handicap(size_cost)
-    best = min(best, scores[at])
+    standings[at].score = race.progress.time + snail.handicap(size_cost)
+    best = min(best, standings[at].score)
   }
 
-  found = if rules.prefer_small {
-    @ranks(stalls, scores, rules).find_min_by(rank => rank)
-  } else {
-    scores.find_min_by(score => score)
-  }
-
-  winner = found else panic("no entrants")
-  proof leader_wins(self, stalls, rules, @ranks(stalls, scores, rules), winner)
+  winner = leader(standings, rules.prefer_small, standing => standing)
+  proof leader_wins(self, stalls, rules, standings, winner)
   stall = stalls[winner]
   proof racing.time_bounds(courses, :whole(@snails[stall].genome))
-  Parent { stall, time: scores[winner] - @snails[stall].handicap(size_cost) }
-}
-
-// The entrants' ranks, if they have these scores.
-inline fn Stable.ranks(self, stalls: [Size], scores: [Int], rules: Rules) -> List<(Int, Int)> {
-  List.filled_by(stalls.size, at => (scores[at], @snails[stalls[at]].tie_break(rules)))
+  Parent { stall, time: standings[winner].score - @snails[stall].handicap(size_cost) }
 }

@@ -48,9 +48,9 @@ spec fn is_first_lowest(place: Int, ranks: [(Int, Int)]) -> Bool {
 }
 
 // It's an entrant's exact score, unless none is known yet.
-spec fn is_best(best: Int, scores: [Int], true_scores: [Int]) -> Bool {
-  best == Int.max_value() or any at in 0..min(scores.size, true_scores.size) {
-    scores[at] == best and true_scores[at] == best
+spec fn is_best(best: Int, standings: [Standing], true_scores: [Int]) -> Bool {
+  best == Int.max_value() or any at in 0..min(standings.size, true_scores.size) {
+    standings[at].score == best and true_scores[at] == best
   }
 }
 
@@ -68,16 +68,17 @@ proof fn leader_wins(
   stable: Stable,
   stalls: [Size],
   rules: Rules,
-  ranks: [(Int, Int)],
-  leader: Int,
+  standings: [Standing],
+  best: Int,
 ) {
   spec courses = stable.meeting.track.courses
+  spec ranks = standings.map(own => (own.score, if rules.prefer_small { own.size } else { 0 }))
 
-  require stable.has_entrants(stalls), ranks.size == stalls.size, is_first_lowest(leader, ranks)
-  require ranks[leader] == true_rank(stable.snails[stalls[leader]].genome, courses, rules)
+  require stable.has_entrants(stalls), ranks.size == stalls.size, is_first_lowest(best, ranks)
+  require ranks[best] == true_rank(stable.snails[stalls[best]].genome, courses, rules)
   require every at, stall in stalls {
     ranks[at] <= true_rank(stable.snails[stall].genome, courses, rules)
   }
 
-  claim stalls[leader] == true_winner(stalls, stable.snails, courses, rules)
+  claim stalls[best] == true_winner(stalls, stable.snails, courses, rules)
 }
