@@ -1,9 +1,10 @@
 // Shows champions, with their junk marked.
 import ./census { Census }
-import ./ink { Ink, Line }
+import ./ink { Line }
 import ./instruction { Instruction }
 import ./junk
 import ./machine { heat_count }
+import ./marks { Mark, with_legend }
 import ./snail { Snail }
 
 const line_width = 80
@@ -12,9 +13,10 @@ const listing_column_width = line_width / 2
 pub fn table_heading() -> List<Line> {
   var title = Line.of(:heading, "Champions")
   title.add(:plain, ", with a mark for each instruction: ")
-  title.add(:working, "█ working  ")
-  title.add(:junk, "░ junk")
-  [title, Line.of(:plain, figures("gen", "time", "size", "junk", "stable") + "genome")]
+  [
+    with_legend(title, [:working, :junk]),
+    Line.of(:plain, figures("gen", "time", "size", "junk", "stable") + "genome"),
+  ]
 }
 
 // The champion's junk share is shown beside that of the whole stable.
@@ -27,11 +29,10 @@ pub fn table_row(generation: Int, champion: Snail, stable: Census) -> List<Line>
     "{own.junk_percent()}%",
     "{stable.junk_percent()}%",
   )
-  is_working = junk.mark(champion.genome)
   var lines = List<Line>()
-  for marks in is_working.chunks(line_width - label.size) {
+  for marks in marks_of(champion).chunks(line_width - label.size) {
     var line = Line.of(:plain, if lines.is_empty() { label } else { " ".repeat(label.size) })
-    for works in marks { line.add(ink_for(works), mark_for(works)) }
+    for mark in marks { line.add(mark.ink, mark.drawn) }
     lines.push(line)
   }
 
@@ -45,12 +46,8 @@ fn figures(generation: Str, time: Str, size: Str, own_share: Str, stable_share: 
 // Two places are enough to show a gain of one tick in one heat.
 fn mean_time(snail: Snail) -> Text { (F64(snail.time) / F64(heat_count)).to_fixed(2) }
 
-fn ink_for(works: Bool) -> Ink {
-  if works { :working } else { :junk }
-}
-
-fn mark_for(works: Bool) -> Str {
-  if works { "█" } else { "░" }
+fn marks_of(snail: Snail) -> List<Mark> {
+  junk.mark(snail.genome).map(works => if works { Mark.working } else { Mark.junk })
 }
 
 // Lists the whole genome in two columns, which are read down the left and then down the right.
@@ -59,19 +56,16 @@ pub fn listing(generation: Int, champion: Snail) -> List<Line> {
   var title = Line.of(:heading, "Champion of generation {generation}")
   title.add(:plain, ": {own.working} working and {own.junk} junk (left column first)")
 
-  is_working = junk.mark(champion.genome)
-  entries = List.filled_by(
-    own.size(),
-    at => "{mark_for(is_working[at])} {source_line(champion.genome, at)}",
-  )
+  marks = marks_of(champion)
+  entries = List.filled_by(own.size(), at => "{marks[at].drawn} {source_line(champion.genome, at)}")
   height = entries.size.ceil_div(2)
   var lines: List<Line> = [title]
   for left in 0..height {
-    var line = Line.of(ink_for(is_working[left]), entries[left])
+    var line = Line.of(marks[left].ink, entries[left])
     right = left + height
     if right < entries.size {
       line.add(:plain, " ".repeat(listing_column_width - entries[left].char_count()))
-      line.add(ink_for(is_working[right]), entries[right])
+      line.add(marks[right].ink, entries[right])
     }
 
     lines.push(line)

@@ -1,6 +1,7 @@
 // Charts of the stable's history, which has a census for each generation.
 import ./census { Census, rounded }
 import ./ink { Ink, Line }
+import ./marks { Mark, with_legend }
 
 const width = 72
 const height = 8
@@ -26,30 +27,22 @@ pub fn genome_size(history: [Census]) -> List<Line> {
   var title = Line.of(:heading, "Average genome")
   (first, last) = (history[0], history[history.size - 1])
   title.add(:plain, ": from {mean_size(first)} to {mean_size(last)} instructions  ")
-  title.add(:working, "█ working  ")
-  title.add(:junk, "░ junk  ")
-  title.add(:working, "▒ both")
 
   var per_row = 1
   for census in history {
     per_row = max(per_row, census.size().ceil_div(height * census.snails))
   }
 
-  [title] + plot(history, "{height * per_row}", "{height / 2 * per_row}", (census, row) => {
-    cell = size_cell(census, per_row, row)
-    (cell.ink, cell.drawn)
+  bars = plot(history, "{height * per_row}", "{height / 2 * per_row}", (census, row) => {
+    mark = size_cell(census, per_row, row)
+    (mark.ink, mark.drawn)
   })
-}
 
-table Cell | drawn: Literal | ink: Ink {
-  empty    | " "            | :plain
-  working  | "█"            | :working
-  junk     | "░"            | :junk
-  both     | "▒"            | :working
+  [with_legend(title, [:working, :junk, :both])] + bars
 }
 
 // If rounding leaves the working code or the junk with no row, it shares a cell with the other.
-fn size_cell(census: Census, per_row: Int, row: Size) -> Cell {
+fn size_cell(census: Census, per_row: Int, row: Size) -> Mark {
   require census.size() > 0
 
   // No cell shows what the bar's generations don't have.
