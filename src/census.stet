@@ -33,6 +33,8 @@ pub fn Census.size(self) -> Int { @working + @junk }
 // Whether every genome has exactly one instruction, given that none can have fewer.
 pub fn Census.is_stuck(self) -> Bool { @size() == @snails }
 
+pub fn Census.mean_size(self) -> Int { rounded(@size(), @snails) }
+
 pub fn Census.junk_percent(self) -> Int { rounded(100 * @junk, @size()) }
 
 // Divides, and rounds to the nearest whole number.

@@ -1,5 +1,5 @@
 // Shows champions, with their junk marked.
-import ./census { Census }
+import ./census { Census, rounded }
 import ./ink { Line }
 import ./instruction { Instruction }
 import ./junk
@@ -24,7 +24,7 @@ pub fn table_row(generation: Int, champion: Snail, stable: Census) -> List<Line>
   own = Census.of([champion])
   label = figures(
     "{generation}",
-    mean_time(champion),
+    mean_time(champion.time, races: 1),
     "{own.size()}",
     "{own.junk_percent()}%",
     "{stable.junk_percent()}%",
@@ -43,8 +43,13 @@ fn figures(generation: Str, time: Str, size: Str, own_share: Str, stable_share: 
   "{generation.pad_start(5)} {time.pad_start(7)} {size.pad_start(4)} {own_share.pad_start(5)} {stable_share.pad_start(6)}  "
 }
 
-// Two places are enough to show a gain of one tick in one heat.
-fn mean_time(snail: Snail) -> Text { (F64(snail.time) / F64(heat_count)).to_fixed(2) }
+// Shows the time for one heat, given the total ticks of this many races. Two places are enough to
+// show a gain of one tick in one heat. A float would round some halves down, since a mean such as
+// 381.325 isn't exact in binary.
+pub fn mean_time(ticks: Int, races: Int) -> Text {
+  hundredths = rounded(100 * ticks, heat_count * races)
+  "{hundredths / 100}.{(hundredths % 100).zero_pad(2)}"
+}
 
 fn marks_of(snail: Snail) -> List<Mark> {
   junk.mark(snail.genome).map(works => if works { Mark.working } else { Mark.junk })

@@ -16,6 +16,15 @@ test "a champion's row has its figures, and a mark for each instruction" {
   expect ink.render(row, :plain) == "   12  196.00    3   67%    63%  ░█░"
 }
 
+// A sixteenth is exact in binary, so a float can check the time of a single race.
+test "the mean time of any one race is rounded to hundredths, with halves going up" {
+  for ticks in 0..=i16.max_value() {
+    expect mean_time(ticks, races: 1) == (F64(ticks) / 16.0).to_fixed(2)
+  }
+
+  expect mean_time(6082, races: 1) == "380.13"
+}
+
 test "a long genome goes on below, within 80 columns" {
   row = table_row(0, snail("a = damp + 1;".repeat(48) + "pace = 4 + 0"), stable_census)
   expect ink.render(row, :plain).lines()

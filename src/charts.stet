@@ -26,7 +26,7 @@ pub fn genome_size(history: [Census]) -> List<Line> {
 
   var title = Line.of(:heading, "Average genome")
   (first, last) = (history[0], history[history.size - 1])
-  title.add(:plain, ": from {mean_size(first)} to {mean_size(last)} instructions  ")
+  title.add(:plain, ": from {first.mean_size()} to {last.mean_size()} instructions  ")
 
   var per_row = 1
   for census in history {
@@ -63,8 +63,6 @@ fn size_cell(census: Census, per_row: Int, row: Size) -> Mark {
   if (working_rows == 0 and row == 0) or (working_rows == rows and row == rows - 1) { return :both }
   if row < working_rows { :working } else { :junk }
 }
-
-fn mean_size(census: Census) -> Int { rounded(census.size(), census.snails) }
 
 // Draws the axes, and asks `cell` what goes in each row of each column. Row 0 is at the bottom.
 fn plot(

@@ -1,8 +1,8 @@
 // The table that compares the usual rules with the changed ones, over several seeds.
 import ./breeding { Rules }
 import ./census { Census }
+import ./champions { mean_time }
 import ./ink { Line }
-import ./machine { heat_count }
 import ./snail { true_time }
 import ./stable { Stable, is_stuck }
 
@@ -34,14 +34,8 @@ fn Outcome.add(edit self, other: Outcome) {
   @census = Census.total([@census, other.census])
 }
 
-// A float would round some halves down, since a mean such as 381.325 isn't exact in binary.
 fn Outcome.figures(self) -> Text {
-  hundredths = census.rounded(100 * @champion_ticks, heat_count * @runs)
-  columns(
-    "{hundredths / 100}.{(hundredths % 100).zero_pad(2)}",
-    "{census.rounded(@census.size(), @census.snails)}",
-    "{@census.junk_percent()}%",
-  )
+  columns(mean_time(@champion_ticks, @runs), "{@census.mean_size()}", "{@census.junk_percent()}%")
 }
 
 fn columns(time: Str, size: Str, junk: Str) -> Text {
