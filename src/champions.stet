@@ -15,14 +15,14 @@ pub fn table_heading() -> List<Line> {
   title.add(:plain, ", with a mark for each instruction: ")
   [
     with_legend(title, [:working, :junk]),
-    Line.of(:plain, figures("gen", "time", "size", "junk", "stable") + "genome"),
+    Line.of(:plain, row_label("gen", "time", "size", "junk", "stable") + "genome"),
   ]
 }
 
 // The champion's junk share is shown beside that of the whole stable.
 pub fn table_row(generation: Int, champion: Snail, stable: Census) -> List<Line> {
   own = Census.of([champion])
-  label = figures(
+  label = row_label(
     "{generation}",
     mean_time(champion.time, races: 1),
     "{own.size()}",
@@ -39,7 +39,8 @@ pub fn table_row(generation: Int, champion: Snail, stable: Census) -> List<Line>
   lines
 }
 
-fn figures(generation: Str, time: Str, size: Str, own_share: Str, stable_share: Str) -> Text {
+// The columns that come before the marks.
+fn row_label(generation: Str, time: Str, size: Str, own_share: Str, stable_share: Str) -> Text {
   "{generation.pad_start(5)} {time.pad_start(7)} {size.pad_start(4)} {own_share.pad_start(5)} {stable_share.pad_start(6)}  "
 }
 

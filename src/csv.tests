@@ -1,6 +1,5 @@
 // The CSV, as the real main prints it.
 import server/scenarios { run_command }
-import ./figures { Columns }
 import ./main { expect_output, expect_screen, with_tool }
 
 test "--csv prints a header, and a line for every generation" with scenarios {

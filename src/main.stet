@@ -10,8 +10,8 @@ import ./census { Census }
 import ./champions
 import ./charts
 import ./course_map
+import ./csv { Columns }
 import ./experiment { Generations, Run, TrialCount }
-import ./figures { Columns }
 import ./ink { Line }
 import ./race
 import ./stable { Population, Stable }
@@ -81,7 +81,7 @@ fn main() -> u8 {
 fn report(options: Options, seed: u64, show: fn([Line]) fails io.Error) uses nothing {
   run = options.run(seed)
   if options.csv {
-    show_figures(run, options.trials, show)
+    show_csv(run, options.trials, show)
     return
   }
 
@@ -115,7 +115,7 @@ fn show_trials(first: Run, count: TrialCount, show: fn([Line]) fails io.Error) {
   show(summary.lines())
 }
 
-fn show_figures(first: Run, trial_count: TrialCount?, show: fn([Line]) fails io.Error) {
+fn show_csv(first: Run, trial_count: TrialCount?, show: fn([Line]) fails io.Error) {
   columns = Columns { has_prefer_small: first.rules.prefer_small }
   show([Line.of(:plain, columns.header())])
   if trial_count is some(count) {

@@ -34,11 +34,11 @@ fn Outcome.add(edit self, other: Outcome) {
   @census = Census.total([@census, other.census])
 }
 
-fn Outcome.figures(self) -> Text {
-  columns(mean_time(@champion_ticks, @runs), "{@census.mean_size()}", "{@census.junk_percent()}%")
+fn Outcome.cells(self) -> Text {
+  aligned(mean_time(@champion_ticks, @runs), "{@census.mean_size()}", "{@census.junk_percent()}%")
 }
 
-fn columns(time: Str, size: Str, junk: Str) -> Text {
+fn aligned(time: Str, size: Str, junk: Str) -> Text {
   "{time.pad_start(8)}{size.pad_start(6)}{junk.pad_start(6)}"
 }
 
@@ -64,7 +64,7 @@ fn Tallies.add(edit self, usual: Outcome, changed: Outcome) {
 }
 
 pub fn table_heading(has_changed_rules: Bool) -> List<Line> {
-  names = columns("time", "size", "junk")
+  names = aligned("time", "size", "junk")
   var titles: List<Text> = ["usual rules"]
   if has_changed_rules { titles.push("changed rules") }
   [
@@ -74,8 +74,8 @@ pub fn table_heading(has_changed_rules: Bool) -> List<Line> {
 }
 
 pub fn table_row(outcomes: [Outcome], label: Str) -> Line {
-  figures = outcomes.map(outcome => outcome.figures()).join("")
-  Line.of(:plain, "{figures}  {label}")
+  cells = outcomes.map(outcome => outcome.cells()).join("")
+  Line.of(:plain, "{cells}  {label}")
 }
 
 // What goes below the seeds' rows. It keeps only totals, however many trials there are.

@@ -100,7 +100,7 @@ test "halves go up, even those that a float can't hold" {
   census = Census { snails: 80, working: 171, junk: 29 }
   for whole in 100..=655 {
     pooled = Outcome { runs: 5, stuck_runs: 0, champion_ticks: 80 * whole + 2, census }
-    expect pooled.figures() == "  {whole}.03     3   15%"
+    expect pooled.cells() == "  {whole}.03     3   15%"
   }
 }
 

@@ -1,4 +1,5 @@
-// The figures to plot, as lines of CSV. They're all whole numbers, so none needs quoting.
+// The CSV, which has a line to plot for each generation. Its values are all whole numbers, so none
+// needs quoting.
 import ./census { Census }
 import ./experiment { Run }
 import ./stable { Stable }
