@@ -1,5 +1,6 @@
 // Lines of colored text. A picture has to make sense without its colors, which a pipe doesn't get.
 import colors { ColorSupport }
+import io
 import extra/tui { Run, Style }
 
 pub table Ink | style: Style {
@@ -24,6 +25,9 @@ pub fn Line.add(edit self, ink: Ink, text: Str) {
     @runs.push(Run { text, style: ink.style })
   }
 }
+
+// Writes some lines at once. If it fails, the run has to stop.
+pub type Show = fn([Line]) fails io.Error
 
 pub fn render(lines: [Line], palette: ColorSupport) -> Text {
   lines.map(line => tui.format_runs(line.runs, palette)).join("\n")

@@ -6,14 +6,10 @@ import cli
 import io
 import terminal
 import ./breeding { MutationLimit, Rules, SizeCost, TournamentSize, usual_rules }
-import ./census { Census }
-import ./champions
-import ./charts
-import ./course_map
 import ./csv { Columns }
 import ./experiment { Generations, Run, TrialCount }
-import ./ink { Line }
-import ./race
+import ./ink { Line, Show }
+import ./single_run
 import ./stable { Population, Stable }
 import ./trials { Outcome, Summary }
 
@@ -78,7 +74,7 @@ fn main() -> u8 {
   0
 }
 
-fn report(options: Options, seed: u64, show: fn([Line]) fails io.Error) uses nothing {
+fn report(options: Options, seed: u64, show: Show) uses nothing {
   run = options.run(seed)
   if options.csv {
     show_csv(run, options.trials, show)
@@ -89,7 +85,7 @@ fn report(options: Options, seed: u64, show: fn([Line]) fails io.Error) uses not
   if options.trials is some(count) {
     show_trials(run, count, show)
   } else {
-    show_champions(run, options.listings, show)
+    single_run.report(run, options.listings, show)
   }
 }
 
@@ -102,7 +98,7 @@ fn heading(run: Run) -> List<Line> {
   lines + [Line {}]
 }
 
-fn show_trials(first: Run, count: TrialCount, show: fn([Line]) fails io.Error) {
+fn show_trials(first: Run, count: TrialCount, show: Show) {
   show(trials.table_heading(first.has_changed_rules()))
   var summary = Summary.new()
   for number in 0..count {
@@ -115,7 +111,7 @@ fn show_trials(first: Run, count: TrialCount, show: fn([Line]) fails io.Error) {
   show(summary.lines())
 }
 
-fn show_csv(first: Run, trial_count: TrialCount?, show: fn([Line]) fails io.Error) {
+fn show_csv(first: Run, trial_count: TrialCount?, show: Show) {
   columns = Columns { has_prefer_small: first.rules.prefer_small }
   show([Line.of(:plain, columns.header())])
   if trial_count is some(count) {
@@ -127,38 +123,8 @@ fn show_csv(first: Run, trial_count: TrialCount?, show: fn([Line]) fails io.Erro
   }
 }
 
-fn show_generations(run: Run, columns: Columns, show: fn([Line]) fails io.Error) {
+fn show_generations(run: Run, columns: Columns, show: Show) {
   _ = run.evolve((generation, stable) => {
     show([Line.of(:plain, columns.line(run, generation, stable))])
   })
-}
-
-// Shows each champion as soon as it wins.
-fn show_champions(run: Run, listings: Bool, show: fn([Line]) fails io.Error) {
-  show(champions.table_heading())
-
-  var record: Int? = none, crowned_in = 0, history = List<Census>()
-  last = run.evolve((generation, stable) => {
-    history.push(Census.of(stable.snails))
-    champion = stable.champion(run.rules)
-    if champion.time != record {
-      (record, crowned_in) = (champion.time, generation)
-      show(champions.table_row(generation, champion, history[generation]))
-      if listings { show(champions.listing(generation, champion) + [Line {}]) }
-    }
-  })
-
-  if not listings {
-    show([Line {}] + champions.listing(crowned_in, last.champion(run.rules)))
-  }
-
-  trail = race.trail(last.meeting.track, last.champion(run.rules).program, 0)
-  show([Line {}, Line.of(:heading, "The last champion's trail in its first heat")])
-  show(course_map.draw(last.meeting.track.courses[0], trail))
-  show([Line {}] + charts.junk_share(history))
-  show([Line {}] + charts.genome_size(history))
-  if history.find_where(census => census.is_stuck()) is some(since) {
-    warning = "Stuck at one instruction since generation {since}, so no genome can grow."
-    show([Line {}, Line.of(:plain, warning)])
-  }
 }
