@@ -7,7 +7,7 @@ import io
 import terminal
 import ./breeding { MutationLimit, Rules, SizeCost, TournamentSize, usual_rules }
 import ./csv { Columns }
-import ./experiment { Generations, Run, TrialCount }
+import ./experiment { Generations, Run, Trial, TrialCount }
 import ./ink { Line, Show }
 import ./single_run
 import ./stable { Population, Stable }
@@ -103,12 +103,16 @@ fn show_trials(first: Run, count: TrialCount, show: Show) {
   var summary = Summary.new()
   for number in 0..count {
     runs = first.trial(number)
-    outcomes = runs.map(run => Outcome.of(run.evolve((_, _) => {}), run.rules))
-    show([trials.table_row(outcomes, "{runs[0].seed}")])
+    outcomes = Trial { usual: outcome_of(runs.usual), changed: runs.changed.map(outcome_of) }
+    show([trials.table_row(outcomes, "{runs.usual.seed}")])
     summary.add(outcomes)
   }
 
   show(summary.lines())
+}
+
+fn outcome_of(run: Run) -> Outcome {
+  Outcome.of(run.evolve((_, _) => {}), run.rules)
 }
 
 fn show_csv(first: Run, trial_count: TrialCount?, show: Show) {
@@ -116,7 +120,7 @@ fn show_csv(first: Run, trial_count: TrialCount?, show: Show) {
   show([Line.of(:plain, columns.header())])
   if trial_count is some(count) {
     for number in 0..count {
-      for run in first.trial(number) { show_generations(run, columns, show) }
+      for run in first.trial(number).in_order() { show_generations(run, columns, show) }
     }
   } else {
     show_generations(first, columns, show)

@@ -2,6 +2,7 @@
 import ./breeding { Rules }
 import ./census { Census }
 import ./champions { mean_time }
+import ./experiment { Trial }
 import ./ink { Line }
 import ./snail { true_time }
 import ./stable { Stable, is_stuck }
@@ -27,11 +28,20 @@ pub fn Outcome.of(stable: Stable, rules: Rules) -> Outcome {
   }
 }
 
-fn Outcome.add(edit self, other: Outcome) {
-  @runs += other.runs
-  @stuck_runs += other.stuck_runs
-  @champion_ticks += other.champion_ticks
-  @census = Census.total([@census, other.census])
+const no_runs = Outcome {
+  runs: 0,
+  stuck_runs: 0,
+  champion_ticks: 0,
+  census: Census { snails: 0, working: 0, junk: 0 },
+}
+
+fn Outcome.plus(self, other: Outcome) -> Outcome {
+  Outcome {
+    runs: @runs + other.runs,
+    stuck_runs: @stuck_runs + other.stuck_runs,
+    champion_ticks: @champion_ticks + other.champion_ticks,
+    census: Census.total([@census, other.census]),
+  }
 }
 
 fn Outcome.cells(self) -> Text {
@@ -63,6 +73,15 @@ fn Tallies.add(edit self, usual: Outcome, changed: Outcome) {
   @junk.add(i128(before.junk) * after.size(), i128(after.junk) * before.size())
 }
 
+fn Tallies.lines(self) -> List<Line> {
+  [
+    Line.of(:heading, "With the changed rules:"),
+    @time.line("champion", "faster", "slower"),
+    @size.line("genomes", "smaller", "larger"),
+    @junk.line("junk share", "lower", "higher"),
+  ]
+}
+
 pub fn table_heading(has_changed_rules: Bool) -> List<Line> {
   names = aligned("time", "size", "junk")
   var titles: List<Text> = ["usual rules"]
@@ -73,41 +92,36 @@ pub fn table_heading(has_changed_rules: Bool) -> List<Line> {
   ]
 }
 
-pub fn table_row(outcomes: [Outcome], label: Str) -> Line {
-  cells = outcomes.map(outcome => outcome.cells()).join("")
+pub fn table_row(outcomes: Trial<Outcome>, label: Str) -> Line {
+  cells = outcomes.in_order().map(outcome => outcome.cells()).join("")
   Line.of(:plain, "{cells}  {label}")
 }
 
 // What goes below the seeds' rows. It keeps only totals, however many trials there are.
-pub type Summary { pooled: List<Outcome> = [], tallies: Tallies = Tallies {} }
+pub type Summary {
+  pooled: Trial<Outcome> = Trial { usual: no_runs, changed: none },
+  tallies: Tallies = Tallies {},
+}
 
 pub fn Summary.new() -> Summary { Summary {} }
 
-// A trial has the usual rules' outcome, and then that of any changed ones.
-pub fn Summary.add(edit self, trial: [Outcome]) {
-  if trial is [usual, changed] { @tallies.add(usual, changed) }
-  if @pooled.is_empty() {
-    @pooled.extend(trial)
-  } else {
-    for at, outcome in trial { @pooled[at].add(outcome) }
+pub fn Summary.add(edit self, trial: Trial<Outcome>) {
+  @pooled.usual = @pooled.usual.plus(trial.usual)
+  if trial.changed is some(changed) {
+    @pooled.changed = (@pooled.changed else no_runs).plus(changed)
+    @tallies.add(trial.usual, changed)
   }
 }
 
 pub fn Summary.lines(self) -> List<Line> {
   var lines: List<Line> = [table_row(@pooled, "all")]
-  if @pooled.size > 1 {
-    lines += [
-      Line {},
-      Line.of(:heading, "With the changed rules:"),
-      @tallies.time.line("champion", "faster", "slower"),
-      @tallies.size.line("genomes", "smaller", "larger"),
-      @tallies.junk.line("junk share", "lower", "higher"),
-    ]
+  var warning = "Runs stuck at one instruction: {@pooled.usual.stuck_runs} usual"
+  if @pooled.changed is some(changed) {
+    lines += [Line {}] + @tallies.lines()
+    warning.add(", {changed.stuck_runs} changed")
   }
 
-  if @pooled.any(outcome => outcome.stuck_runs > 0) {
-    var warning = "Runs stuck at one instruction: {@pooled[0].stuck_runs} usual"
-    if @pooled is [_, changed] { warning.add(", {changed.stuck_runs} changed") }
+  if @pooled.in_order().any(outcome => outcome.stuck_runs > 0) {
     lines += [Line {}, Line.of(:plain, warning)]
   }
 

@@ -5,9 +5,10 @@ fn outcome(champion_ticks: Int, snails: Size, working: Size, junk: Size) -> Outc
   Outcome { runs: 1, stuck_runs: 0, champion_ticks, census: Census { snails, working, junk } }
 }
 
-fn summarized(trials: [List<Outcome>]) -> List<Text> {
+// Takes each trial's usual outcome, and any changed one.
+fn summarized(trials: [(Outcome, Outcome?)]) -> List<Text> {
   var summary = Summary.new()
-  for trial in trials { summary.add(trial) }
+  for (usual, changed) in trials { summary.add(Trial { usual, changed }) }
   summary.lines().map(line => ink.render([line], :plain))
 }
 
@@ -92,7 +93,7 @@ test "trials compare preferring small with the usual rules, though nothing else 
 }
 
 test "the last row pools the instructions, and doesn't average the seeds' shares" {
-  expect summarized([[outcome(1600, 2, 2, 0)], [outcome(3200, 2, 8, 90)]])
+  expect summarized([(outcome(1600, 2, 2, 0), none), (outcome(3200, 2, 8, 90), none)])
     == ["  150.00    25   90%  all"]
 }
 
@@ -108,7 +109,7 @@ test "the tally sees differences that are too small to show, in a stable of any 
   snails = each(1000, 1 << 40)
   usual = outcome(6000, snails, 10 * snails, 90 * snails)
   changed = outcome(6001, snails, 10 * snails - 1, 90 * snails)
-  expect summarized([[usual, changed]]) == [
+  expect summarized([(usual, changed)]) == [
     "  375.00   100   90%  375.06   100   90%  all",
     "",
     "With the changed rules:",
@@ -119,13 +120,13 @@ test "the tally sees differences that are too small to show, in a stable of any 
 }
 
 test "equal shares of different totals are the same" {
-  lines = summarized([[outcome(6000, 2, 1, 2), outcome(6000, 2, 7, 14)]])
+  lines = summarized([(outcome(6000, 2, 1, 2), outcome(6000, 2, 7, 14))])
   expect lines[5] == "  junk share: lower in 0, higher in 0, the same in 1"
 }
 
 test "a stuck usual run is counted, though no changed run is stuck" {
   stuck = Outcome { ..outcome(6000, 2, 1, 1), stuck_runs: 1 }
   free = outcome(6000, 2, 1, 2)
-  expect summarized([[stuck, free], [free, free], [stuck, free]]).last_items(2)
+  expect summarized([(stuck, free), (free, free), (stuck, free)]).last_items(2)
     == ["", "Runs stuck at one instruction: 2 usual, 0 changed"]
 }
