@@ -6,12 +6,12 @@ import cli
 import io
 import terminal
 import ./breeding { MutationLimit, Rules, SizeCost, TournamentSize, usual_rules }
-import ./csv { Columns }
-import ./experiment { Generations, Run, Trial, TrialCount }
+import ./csv
+import ./experiment { Generations, Run, TrialCount }
 import ./ink { Line, Show }
 import ./single_run
 import ./stable { Population, Stable }
-import ./trials { Outcome, Summary }
+import ./trials
 
 // Breeds racing snails, and shows how much of each champion's code does nothing.
 data Options {
@@ -77,13 +77,13 @@ fn main() -> u8 {
 fn report(options: Options, seed: u64, show: Show) uses nothing {
   run = options.run(seed)
   if options.csv {
-    show_csv(run, options.trials, show)
+    csv.report(run, options.trials, show)
     return
   }
 
   show(heading(run))
   if options.trials is some(count) {
-    show_trials(run, count, show)
+    trials.report(run, count, show)
   } else {
     single_run.report(run, options.listings, show)
   }
@@ -96,39 +96,4 @@ fn heading(run: Run) -> List<Line> {
   ]
   if run.has_changed_rules() { lines.push(Line.of(:heading, "Changed rules: {run.rules}")) }
   lines + [Line {}]
-}
-
-fn show_trials(first: Run, count: TrialCount, show: Show) {
-  show(trials.table_heading(first.has_changed_rules()))
-  var summary = Summary.new()
-  for number in 0..count {
-    runs = first.trial(number)
-    outcomes = Trial { usual: outcome_of(runs.usual), changed: runs.changed.map(outcome_of) }
-    show([trials.table_row(outcomes, "{runs.usual.seed}")])
-    summary.add(outcomes)
-  }
-
-  show(summary.lines())
-}
-
-fn outcome_of(run: Run) -> Outcome {
-  Outcome.of(run.evolve((_, _) => {}), run.rules)
-}
-
-fn show_csv(first: Run, trial_count: TrialCount?, show: Show) {
-  columns = Columns { has_prefer_small: first.rules.prefer_small }
-  show([Line.of(:plain, columns.header())])
-  if trial_count is some(count) {
-    for number in 0..count {
-      for run in first.trial(number).in_order() { show_generations(run, columns, show) }
-    }
-  } else {
-    show_generations(first, columns, show)
-  }
-}
-
-fn show_generations(run: Run, columns: Columns, show: Show) {
-  _ = run.evolve((generation, stable) => {
-    show([Line.of(:plain, columns.line(run, generation, stable))])
-  })
 }

@@ -2,15 +2,33 @@
 import ./breeding { Rules }
 import ./census { Census }
 import ./champions { mean_time }
-import ./experiment { Trial }
-import ./ink { Line }
+import ./experiment { Run, Trial, TrialCount }
+import ./ink { Line, Show }
 import ./snail { true_time }
 import ./stable { Stable, is_stuck }
 
-// The last generation of one run, or the totals of several. Nothing is rounded until it's shown.
-pub data Outcome { runs: Size, stuck_runs: Size, champion_ticks: Int, census: Census }
+// Shows each seed's row as soon as its runs are over.
+pub fn report(first: Run, count: TrialCount, show: Show) {
+  show(table_heading(first.has_changed_rules()))
+  var summary = Summary {}
+  for number in 0..count {
+    runs = first.trial(number)
+    outcomes = Trial { usual: outcome_of(runs.usual), changed: runs.changed.map(outcome_of) }
+    show([table_row(outcomes, "{runs.usual.seed}")])
+    summary.add(outcomes)
+  }
 
-pub fn Outcome.of(stable: Stable, rules: Rules) -> Outcome {
+  show(summary.lines())
+}
+
+fn outcome_of(run: Run) -> Outcome {
+  Outcome.of(run.evolve((_, _) => {}), run.rules)
+}
+
+// The last generation of one run, or the totals of several. Nothing is rounded until it's shown.
+data Outcome { runs: Size, stuck_runs: Size, champion_ticks: Int, census: Census }
+
+fn Outcome.of(stable: Stable, rules: Rules) -> Outcome {
   // The time has no size cost in it, and no snail in the stable would beat it.
   spec courses = stable.meeting.track.courses
   claim any snail in stable.snails { result.champion_ticks == true_time(snail.genome, courses) }
@@ -82,7 +100,7 @@ fn Tallies.lines(self) -> List<Line> {
   ]
 }
 
-pub fn table_heading(has_changed_rules: Bool) -> List<Line> {
+fn table_heading(has_changed_rules: Bool) -> List<Line> {
   names = aligned("time", "size", "junk")
   var titles: List<Text> = ["usual rules"]
   if has_changed_rules { titles.push("changed rules") }
@@ -92,20 +110,18 @@ pub fn table_heading(has_changed_rules: Bool) -> List<Line> {
   ]
 }
 
-pub fn table_row(outcomes: Trial<Outcome>, label: Str) -> Line {
+fn table_row(outcomes: Trial<Outcome>, label: Str) -> Line {
   cells = outcomes.in_order().map(outcome => outcome.cells()).join("")
   Line.of(:plain, "{cells}  {label}")
 }
 
 // What goes below the seeds' rows. It keeps only totals, however many trials there are.
-pub type Summary {
+type Summary {
   pooled: Trial<Outcome> = Trial { usual: no_runs, changed: none },
   tallies: Tallies = Tallies {},
 }
 
-pub fn Summary.new() -> Summary { Summary {} }
-
-pub fn Summary.add(edit self, trial: Trial<Outcome>) {
+fn Summary.add(edit self, trial: Trial<Outcome>) {
   @pooled.usual = @pooled.usual.plus(trial.usual)
   if trial.changed is some(changed) {
     @pooled.changed = (@pooled.changed else no_runs).plus(changed)
@@ -113,7 +129,7 @@ pub fn Summary.add(edit self, trial: Trial<Outcome>) {
   }
 }
 
-pub fn Summary.lines(self) -> List<Line> {
+fn Summary.lines(self) -> List<Line> {
   var lines: List<Line> = [table_row(@pooled, "all")]
   var warning = "Runs stuck at one instruction: {@pooled.usual.stuck_runs} usual"
   if @pooled.changed is some(changed) {

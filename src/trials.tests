@@ -7,7 +7,7 @@ fn outcome(champion_ticks: Int, snails: Size, working: Size, junk: Size) -> Outc
 
 // Takes each trial's usual outcome, and any changed one.
 fn summarized(trials: [(Outcome, Outcome?)]) -> List<Text> {
-  var summary = Summary.new()
+  var summary = Summary {}
   for (usual, changed) in trials { summary.add(Trial { usual, changed }) }
   summary.lines().map(line => ink.render([line], :plain))
 }
