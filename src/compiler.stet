@@ -5,6 +5,7 @@
 // it lies in. It then keeps only the values that a move depends on.
 part compiler_proof, layout_proof
 
+import ./hashing { bucket }
 import ./instruction {
   Instruction, Operation, constants, first_constant, first_sense, max_code_size, pace_register,
   register_count, sense_count, slot_count, turn_register,
@@ -137,7 +138,7 @@ inline fn Tick.start(edit self, senses: [Span; sense_count]) {
   for at, sense in senses { @spans[first_sense + at] = sense }
   for at, constant in constants {
     @spans[first_constant + at] = Span.of(constant)
-    @recent[bucket(u64.wrap(constant))] = Cell(first_constant + at)
+    @recent[bucket(u64.wrap(constant), bucket_bits)] = Cell(first_constant + at)
   }
 }
 
@@ -245,7 +246,7 @@ inline fn Tick.constant(edit self, value: i16) -> Cell {
 
   claim never panics
 
-  at = bucket(u64.wrap(value))
+  at = bucket(u64.wrap(value), bucket_bits)
   if not @spans[@recent[at]].is_just(value) { @recent[at] = @push(no_step, Span.of(value)) }
   @recent[at]
 }
@@ -261,7 +262,7 @@ inline fn Tick.add(edit self, step: Step, bounds: Span) -> Cell {
 
   operands =
     u64(step.left) | u64(step.right) << 16 | u64(step.chosen) << 32 | u64(step.otherwise) << 48
-  at = bucket(operands +% (u64(Int(step.kind)) << 10))
+  at = bucket(operands +% (u64(Int(step.kind)) << 10), bucket_bits)
   known = @recent[at]
   if known < slot_count or @steps[known] != step or @spans[known] != bounds {
     @recent[at] = @push(step, bounds)
@@ -281,8 +282,6 @@ inline fn Tick.push(edit self, step: Step, bounds: Span) -> Cell {
   @size += 1
   cell
 }
-
-inline fn bucket(key: u64) -> Size { Int((key *% 0x9e37_79b9_7f4a_7c15) >> (64 - bucket_bits)) }
 
 // For each value, whether the program keeps it.
 type Needs = [Bool; cell_count]

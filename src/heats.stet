@@ -3,6 +3,7 @@
 part heats_proof, times_proof
 
 import ./course { Course, lane_count, max_damp, max_slope, scent_range }
+import ./hashing
 import ./instruction { Instruction, Sense, sense_count }
 import ./machine { Machine, Row, heat_count, row }
 import ./par { Par }
@@ -147,12 +148,13 @@ pub inline fn Snapshot.restored(self) -> Heats {
   heats
 }
 
+// Each heat has an odd multiplier of its own, so that the same place counts differently in each.
 pub inline fn Snapshot.hash(self) -> u64 {
   var sum: u32 = 0
   for heat in 0..heat_count {
-    sum = sum
-      +% (u32(@position[heat]) << 16 | u32(u16.wrap(@state[heat])))
-        *% (0x9e37_79b1 *% u32(2 * heat + 1))
+    sum = sum +% (u32(@position[heat]) << 16 | u32(u16.wrap(@state[heat]))) *% (
+      hashing.golden_multiplier_32 *% u32(2 * heat + 1)
+    )
   }
 
   u64(sum) << 16 | u64(u16.wrap(@ticks))

@@ -6,6 +6,7 @@ import cpu/simd512
 import ./compiler
 import ./course { Course }
 import ./form_book { Finding, FormBook, Key }
+import ./hashing
 import ./heats { Heats, Tick }
 import ./instruction { Instruction }
 import ./machine { Machine, Registers, heat_count }
@@ -118,8 +119,9 @@ fn key_for(progress: Progress, answers: [u8]) -> Key {
   key
 }
 
+// Multiplying only carries bits upward, so the rotation brings the well-mixed ones back down.
 inline fn mixed(key: Key, word: u64) -> Key {
-  (key.rotate_left(29) ^ word) *% 0x9e37_79b9_7f4a_7c15
+  (key.rotate_left(29) ^ word) *% hashing.golden_multiplier
 }
 
 // Runs a tick at a time.

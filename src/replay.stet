@@ -6,6 +6,7 @@ part replay_proof
 import masks
 import cpu/simd512
 import ./course { Course }
+import ./hashing
 import ./heats { Snapshot, Tick }
 import ./machine { heat_count }
 import ./patch
@@ -171,7 +172,7 @@ inline fn Recorder.add_situation(edit self, ground: u16, status: u16, answer: u8
   claim never panics
 
   word = word_for(ground, status, answer)
-  edit known = @recent[Int((word *% 0x9e37_79b9_7f4a_7c15) >> (64 - recent_bits))]
+  edit known = @recent[hashing.bucket(word, recent_bits)]
   if known == word or patch.energy_in(status) == 0 { return }
   known = word
 
