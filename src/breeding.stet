@@ -150,8 +150,11 @@ fn random_instruction(edit rng: Rng) -> Instruction {
   )
 }
 
-// A register, a sense and a constant are equally likely. Their slots start at 0, 8 and 16.
+// The kind is drawn first, so that a register, a sense and a constant are equally likely.
 inline fn random_operand(edit rng: Rng) -> Slot {
-  first = 8 * rng.below(3)
-  Slot(first + rng.below(max(first, 8)))
+  // The 8 registers start at slot 0, the 8 senses at 8, and the 16 constants at 16. So apart from
+  // the registers, a kind's count is its first slot, which is quicker than looking it up.
+  first = register_count * rng.below(3)
+  count = max(first, register_count)
+  Slot(first + rng.below(count))
 }

@@ -260,6 +260,7 @@ inline fn Tick.add(edit self, step: Step, bounds: Span) -> Cell {
 
   claim never panics
 
+  // A cell needs less than 10 of its 16 bits, which leaves a gap in the key for the kind.
   operands =
     u64(step.left) | u64(step.right) << 16 | u64(step.chosen) << 32 | u64(step.otherwise) << 48
   at = bucket(operands +% (u64(Int(step.kind)) << 10), bucket_bits)

@@ -17,6 +17,9 @@ const fork_slots = 1024
 // A replay is dropped if nobody follows it for this many waves of births.
 const shelf_life = 8
 
+// Looking for those visits every replay, so it's only done once in this many waves.
+const waves_per_sweep = 4
+
 data Entry { replay: Replay, last_used: Int }
 
 data Visits { tag: u16 = 0, count: u16 = 0 }
@@ -81,5 +84,5 @@ pub fn FormBook.end_wave(edit self) {
 
   @age += 1
   oldest = @age - shelf_life
-  if @age % 4 == 0 { @entries.retain((_, entry) => entry.last_used >= oldest) }
+  if @age % waves_per_sweep == 0 { @entries.retain((_, entry) => entry.last_used >= oldest) }
 }

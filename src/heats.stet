@@ -93,11 +93,18 @@ pub type Heats {
 
 pub inline fn Heats.new() -> Heats { Heats {} }
 
+// A snapshot packs a snail's state into 16 bits. From the lowest bit up, it has the energy, the
+// lane, and whether this column's lettuce is eaten.
+const energy_bits = 9
+const lane_bits = 3
+const energy_mask = (1 << energy_bits) - 1
+const lane_mask = (1 << lane_bits) - 1
+const eaten_flag = 1 << (energy_bits + lane_bits)  // It's the top field, so `>=` can test it.
+
 // The heats in less than half the space, for keeping. Of their ticks, it only has the total.
 pub type Snapshot {
   position: [Position; heat_count] = [0; heat_count],
-  // From the lowest bit up: the energy, the lane, and whether this column's lettuce is eaten.
-  state: Row = [full_energy | (lane_count / 2) << 9; heat_count],
+  state: Row = [full_energy | (lane_count / 2) << energy_bits; heat_count],
   ticks: i16 = 0,
 }
   claim @ticks >= 0 and every heat in 0..heat_count { is_state(@state[heat]) }
@@ -122,10 +129,12 @@ pub inline fn Heats.snapshot(self) -> Snapshot {
 }
 
 inline fn packed(energy: Energy, lane: TrackLane, has_eaten: Bool) -> i16 {
-  claim is_state(result) and result & 511 == energy and (result >> 9) & 7 == lane
-  claim (result >= 4096) == has_eaten
+  claim is_state(result)
+    and result & energy_mask == energy
+    and (result >> energy_bits) & lane_mask == lane
+  claim (result >= eaten_flag) == has_eaten
 
-  energy | lane << 9 | if has_eaten { 4096 } else { 0 }
+  energy | lane << energy_bits | if has_eaten { eaten_flag } else { 0 }
 }
 
 pub inline fn Snapshot.restored(self) -> Heats {
@@ -135,9 +144,9 @@ pub inline fn Snapshot.restored(self) -> Heats {
 
   var heats = Heats { position: @position }
   for heat in 0..heat_count {
-    heats.energy[heat] = Energy(@state[heat] & 511)
-    heats.lane[heat] = TrackLane((@state[heat] >> 9) & 7)
-    heats.last_meal[heat] = if @state[heat] >= 4096 {
+    heats.energy[heat] = Energy(@state[heat] & energy_mask)
+    heats.lane[heat] = TrackLane((@state[heat] >> energy_bits) & lane_mask)
+    heats.last_meal[heat] = if @state[heat] >= eaten_flag {
       @position[heat] / steps_per_patch
     } else {
       -1

@@ -27,7 +27,7 @@ pub spec fn Heats.snail(self, heat: Int) -> Crawler? {
 pub spec fn Heats.ticks_taken(self) -> Int { @ticks.sum() }
 
 spec fn is_state(state: i16) -> Bool {
-  state & 511 <= full_energy and (state >> 9) & 7 < lane_count
+  state & energy_mask <= full_energy and (state >> energy_bits) & lane_mask < lane_count
 }
 
 pub spec fn Snapshot.snail(self, heat: Int) -> Crawler? {
@@ -35,9 +35,9 @@ pub spec fn Snapshot.snail(self, heat: Int) -> Crawler? {
   if not is_state(@state[heat]) { return none }
   Crawler {
     position: @position[heat],
-    lane: (@state[heat] >> 9) & 7,
-    energy: @state[heat] & 511,
-    has_eaten: @state[heat] >= 4096,
+    lane: (@state[heat] >> energy_bits) & lane_mask,
+    energy: @state[heat] & energy_mask,
+    has_eaten: @state[heat] >= eaten_flag,
   }
 }
 
