@@ -22,14 +22,14 @@ pub fn compile(code: [Instruction], senses: [Span; sense_count]) -> Program {
   claim never panics
   claim terminates
 
-  var tick = Tick {}
-  tick.start(senses)
+  var graph = Graph {}
+  graph.start(senses)
   at_start = held_at_start(code)
-  held = tick.follow(code, at_start)
+  held = graph.follow(code, at_start)
   var is_needed = [false; cell_count]
-  remembered = tick.mark_needs(held, edit is_needed)
-  compiled = tick.program(held, is_needed, remembered)
-  proof same_moves(tick, code, senses, at_start, held, is_needed, compiled)
+  remembered = graph.mark_needs(held, edit is_needed)
+  compiled = graph.program(held, is_needed, remembered)
+  proof same_moves(graph, code, senses, at_start, held, is_needed, compiled)
   compiled
 }
 
@@ -37,7 +37,7 @@ pub fn compile(code: [Instruction], senses: [Span; sense_count]) -> Program {
 type Held = [Cell; slot_count]
 
 // Adds the code's values, and returns those that the slots are left with.
-inline fn Tick.follow(edit self, code: [Instruction], at_start: Held) -> Held {
+inline fn Graph.follow(edit self, code: [Instruction], at_start: Held) -> Held {
   proved require @is_sound() and @has_all(at_start) and @size + code.size <= cell_count
   claim @extends(old self, code.size) and @has_all(result) and @follows(code, at_start, result)
   claim never panics
@@ -63,7 +63,7 @@ inline fn Tick.follow(edit self, code: [Instruction], at_start: Held) -> Held {
 }
 
 // Returns the value that an assignment leaves in its target, if it has these conditions.
-inline fn Tick.assigned(
+inline fn Graph.assigned(
   edit self,
   assignment: Instruction,
   conditions: [Instruction],
@@ -120,9 +120,9 @@ const unused = Cell(first_sense)
 const no_step = Step { kind: :add, left: unused, right: unused, chosen: unused, otherwise: unused }
 const bucket_bits = 8
 
-// The values of one tick. The first are those of the slots. A value whose span is fixed is a
-// constant, and has no step.
-type Tick {
+// The values of one tick, each with the step that makes it from earlier ones. The first are those
+// of the slots. A value whose span is fixed is a constant, and has no step.
+type Graph {
   size: Size = slot_count,
   steps: [Step; cell_count] = [no_step; cell_count],
   spans: [Span; cell_count] = [Span.of(0); cell_count],
@@ -130,8 +130,8 @@ type Tick {
   recent: [Cell; 1 << bucket_bits] = [0; 1 << bucket_bits],
 }
 
-inline fn Tick.start(edit self, senses: [Span; sense_count]) {
-  proved require self == Tick {} and every sense in senses { sense.is_valid() }
+inline fn Graph.start(edit self, senses: [Span; sense_count]) {
+  proved require self == Graph {} and every sense in senses { sense.is_valid() }
   claim @is_sound() and @size == slot_count and @has_slots(senses)
 
   for register in 0..register_count { @spans[register] = span.anything }
@@ -142,7 +142,7 @@ inline fn Tick.start(edit self, senses: [Span; sense_count]) {
   }
 }
 
-inline fn Tick.calculate(edit self, operation: Operation, left: Cell, right: Cell) -> Cell {
+inline fn Graph.calculate(edit self, operation: Operation, left: Cell, right: Cell) -> Cell {
   proved require @has_room() and left < @size and right < @size and not operation.is_condition
   claim @extends(old self, 1) and result < @size
   claim every cells: Cells {
@@ -185,7 +185,7 @@ inline fn is_small_division(dividend: Span, divisor: Span) -> Bool {
     or (dividend.reach() <= small_dividend and divisor.reach() <= small_divisor)
 }
 
-inline fn Tick.choose(
+inline fn Graph.choose(
   edit self,
   condition: Operation,
   left: Cell,
@@ -237,7 +237,7 @@ inline fn test_alike(a: Step, b: Step) -> Bool {
   (a.kind == b.kind) & (a.left == b.left) & (a.right == b.right)
 }
 
-inline fn Tick.constant(edit self, value: i16) -> Cell {
+inline fn Graph.constant(edit self, value: i16) -> Cell {
   proved require @has_room()
   claim @extends(old self, 1) and result < @size
   claim every cells: Cells {
@@ -251,7 +251,7 @@ inline fn Tick.constant(edit self, value: i16) -> Cell {
   @recent[at]
 }
 
-inline fn Tick.add(edit self, step: Step, bounds: Span) -> Cell {
+inline fn Graph.add(edit self, step: Step, bounds: Span) -> Cell {
   proved require @has_room() and @can_add(step, bounds, @size) and not bounds.is_fixed()
   claim @extends(old self, 1) and result < @size
   claim every cells: Cells {
@@ -272,7 +272,7 @@ inline fn Tick.add(edit self, step: Step, bounds: Span) -> Cell {
   @recent[at]
 }
 
-inline fn Tick.push(edit self, step: Step, bounds: Span) -> Cell {
+inline fn Graph.push(edit self, step: Step, bounds: Span) -> Cell {
   proved require @has_room() and @can_add(step, bounds, @size)
   claim @extends(old self, 1) and result == old @size and @size == old @size + 1
   claim @steps[result] == step and @spans[result] == bounds
@@ -289,7 +289,7 @@ type Needs = [Bool; cell_count]
 
 // Marks the values that a move depends on, in this tick or a later one. Returns a bit for each
 // register that has to be remembered.
-inline fn Tick.mark_needs(self, held: Held, edit is_needed: Needs) -> u32 {
+inline fn Graph.mark_needs(self, held: Held, edit is_needed: Needs) -> u32 {
   proved require @is_sound() and @has_all(held)
   claim @is_closed(held, is_needed) and are_remembered(result, is_needed)
   claim never panics
@@ -333,7 +333,7 @@ inline fn Tick.mark_needs(self, held: Held, edit is_needed: Needs) -> u32 {
 }
 
 // Keeps the values that are needed, and gives them cells with no gaps.
-inline fn Tick.program(self, held: Held, is_needed: Needs, remembered: u32) -> Program {
+inline fn Graph.program(self, held: Held, is_needed: Needs, remembered: u32) -> Program {
   proved require @is_sound() and @has_constants() and @has_all(held)
   proved require @is_closed(held, is_needed) and are_remembered(remembered, is_needed)
   claim @is_laid_out(held, is_needed, result)

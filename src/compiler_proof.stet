@@ -9,12 +9,12 @@ spec fn step_in(cells: Cells, step: Step) -> i16 {
   step.kind.of(cells[step.left], cells[step.right], cells[step.chosen], cells[step.otherwise])
 }
 
-spec fn Tick.has_step(self, cell: Int) -> Bool {
+spec fn Graph.has_step(self, cell: Int) -> Bool {
   slot_count <= cell < cell_count and not @spans[cell].is_fixed()
 }
 
 // Each number is within its span, and is what its step gives.
-spec fn Tick.fits(self, cells: Cells) -> Bool {
+spec fn Graph.fits(self, cells: Cells) -> Bool {
   every cell in 0..min(@size, cell_count) {
     @spans[cell].has(cells[cell])
       and (not @has_step(cell) or cells[cell] == step_in(cells, @steps[cell]))
@@ -30,7 +30,7 @@ spec fn stays_within(kind: Kind, a: Span, b: Span, c: Span, d: Span, bounds: Spa
 }
 
 // The value in this cell can have this step and span.
-spec fn Tick.can_add(self, step: Step, bounds: Span, cell: Int) -> Bool {
+spec fn Graph.can_add(self, step: Step, bounds: Span, cell: Int) -> Bool {
   bounds.is_valid()
     and if cell < slot_count or bounds.is_fixed() {
       step == no_step
@@ -47,19 +47,19 @@ spec fn Tick.can_add(self, step: Step, bounds: Span, cell: Int) -> Bool {
     }
 }
 
-spec fn Tick.is_sound(self) -> Bool {
+spec fn Graph.is_sound(self) -> Bool {
   slot_count <= @size <= cell_count
     and (every cell in 0..@size { @can_add(@steps[cell], @spans[cell], cell) })
     and every at in 0..1 << bucket_bits { @recent[at] < @size }
 }
 
-spec fn Tick.has_room(self) -> Bool { @is_sound() and @size < cell_count }
+spec fn Graph.has_room(self) -> Bool { @is_sound() and @size < cell_count }
 
-spec fn Tick.has_all(self, held: Held) -> Bool {
+spec fn Graph.has_all(self, held: Held) -> Bool {
   every slot in 0..slot_count { held[slot] < @size }
 }
 
-spec fn Tick.has_slots(self, senses: [Span; sense_count]) -> Bool {
+spec fn Graph.has_slots(self, senses: [Span; sense_count]) -> Bool {
   every slot in 0..slot_count {
     @spans[slot]
       == if slot < first_sense {
@@ -72,8 +72,8 @@ spec fn Tick.has_slots(self, senses: [Span; sense_count]) -> Bool {
   }
 }
 
-// It's the earlier tick, with at most this many more values.
-spec fn Tick.extends(self, earlier: Tick, most: Int) -> Bool {
+// It's the earlier graph, with at most this many more values.
+spec fn Graph.extends(self, earlier: Graph, most: Int) -> Bool {
   @is_sound()
     and earlier.size <= @size <= earlier.size + most
     and (every slot in 0..slot_count { @spans[slot] == earlier.spans[slot] })
@@ -87,7 +87,7 @@ spec fn holds(cells: Cells, held: Held, values: Values) -> Bool {
 }
 
 // If the slots start with the numbers of `at_start`, the code leaves them with those of `held`.
-spec fn Tick.follows(self, code: [Instruction], at_start: Held, held: Held) -> Bool {
+spec fn Graph.follows(self, code: [Instruction], at_start: Held, held: Held) -> Bool {
   every cells: Cells, start: Values {
     if @fits(cells) and holds(cells, at_start, start) {
       holds(cells, held, meaning.run(code, start).values)
@@ -142,8 +142,8 @@ proof fn run_of_chain(
 }
 
 proof fn follows_assignment(
-  before: Tick,
-  after: Tick,
+  before: Graph,
+  after: Graph,
   code: [Instruction],
   from: Int,
   at: Int,
@@ -177,7 +177,7 @@ spec fn with_held(held: Held, slot: u8, value: Cell) -> Held {
   next
 }
 
-proof fn follows_to_end(tick: Tick, code: [Instruction], from: Int, at_start: Held, held: Held) {
-  require is_chain(code, from, code.size), tick.follows(code[..from], at_start, held)
-  claim tick.follows(code, at_start, held)
+proof fn follows_to_end(graph: Graph, code: [Instruction], from: Int, at_start: Held, held: Held) {
+  require is_chain(code, from, code.size), graph.follows(code[..from], at_start, held)
+  claim graph.follows(code, at_start, held)
 }

@@ -21,7 +21,7 @@ spec fn are_remembered(remembered: u32, is_needed: Needs) -> Bool {
 }
 
 // Each needed value from this one on has its operands.
-spec fn Tick.has_operands(self, is_needed: Needs, from: Int) -> Bool {
+spec fn Graph.has_operands(self, is_needed: Needs, from: Int) -> Bool {
   every cell in max(from, slot_count)..min(@size, cell_count) {
     step = @steps[cell]
     if is_needed[cell] {
@@ -34,7 +34,7 @@ spec fn Tick.has_operands(self, is_needed: Needs, from: Int) -> Bool {
 }
 
 // The move is needed, and so is all that a needed value depends on.
-spec fn Tick.is_closed(self, held: Held, is_needed: Needs) -> Bool {
+spec fn Graph.is_closed(self, held: Held, is_needed: Needs) -> Bool {
   is_needed[held[pace_register]]
     and is_needed[held[turn_register]]
     and @has_operands(is_needed, slot_count)
@@ -44,14 +44,14 @@ spec fn Tick.is_closed(self, held: Held, is_needed: Needs) -> Bool {
 }
 
 // It becomes one of the program's constants if `fixed` is true, and otherwise one of its steps.
-spec fn Tick.keeps(self, is_needed: Needs, fixed: Bool, cell: Int) -> Bool {
+spec fn Graph.keeps(self, is_needed: Needs, fixed: Bool, cell: Int) -> Bool {
   first_constant <= cell < min(@size, cell_count)
     and is_needed[cell]
     and @spans[cell].is_fixed() == fixed
 }
 
 // How many such values come before this one.
-spec fn Tick.rank(self, is_needed: Needs, fixed: Bool, cell: Int) -> Int {
+spec fn Graph.rank(self, is_needed: Needs, fixed: Bool, cell: Int) -> Int {
   decreases cell
   claim result >= 0
 
@@ -60,7 +60,7 @@ spec fn Tick.rank(self, is_needed: Needs, fixed: Bool, cell: Int) -> Int {
 }
 
 // The first `count` of the cells are such values, up to `end`.
-spec fn Tick.lists(
+spec fn Graph.lists(
   self,
   is_needed: Needs,
   fixed: Bool,
@@ -81,18 +81,18 @@ spec fn Tick.lists(
 }
 
 // Where a needed value is in the program.
-spec fn Tick.place(self, is_needed: Needs, cell: Cell) -> Int {
+spec fn Graph.place(self, is_needed: Needs, cell: Cell) -> Int {
   if cell < first_constant { return cell }
   if @spans[cell].is_fixed() { return first_constant + @rank(is_needed, true, cell) }
   first_constant + @rank(is_needed, true, @size) + @rank(is_needed, false, cell)
 }
 
-spec fn Tick.has_place(self, is_needed: Needs, cell: Cell) -> Bool {
+spec fn Graph.has_place(self, is_needed: Needs, cell: Cell) -> Bool {
   cell < @size and is_needed[cell]
 }
 
 // Each value whose place is below `end` has been given it.
-spec fn Tick.has_renamed(self, is_needed: Needs, renamed: [Cell; cell_count], end: Int) -> Bool {
+spec fn Graph.has_renamed(self, is_needed: Needs, renamed: [Cell; cell_count], end: Int) -> Bool {
   every cell: Cell {
     if @has_place(is_needed, cell) and @place(is_needed, cell) < end {
       renamed[cell] == @place(is_needed, cell)
@@ -100,24 +100,24 @@ spec fn Tick.has_renamed(self, is_needed: Needs, renamed: [Cell; cell_count], en
   }
 }
 
-spec fn Tick.comes_first(self, is_needed: Needs, operand: Cell, cell: Cell) -> Bool {
+spec fn Graph.comes_first(self, is_needed: Needs, operand: Cell, cell: Cell) -> Bool {
   operand < cell
     and @has_place(is_needed, operand)
     and @place(is_needed, operand) < @place(is_needed, cell)
 }
 
-proof fn operands_come_first(tick: Tick, held: Held, is_needed: Needs, cell: Cell) {
-  require tick.is_sound(), tick.is_closed(held, is_needed), tick.keeps(is_needed, false, cell)
+proof fn operands_come_first(graph: Graph, held: Held, is_needed: Needs, cell: Cell) {
+  require graph.is_sound(), graph.is_closed(held, is_needed), graph.keeps(is_needed, false, cell)
   require cell >= slot_count
 
-  spec step = tick.steps[cell]
-  claim tick.comes_first(is_needed, step.left, cell)
-  claim tick.comes_first(is_needed, step.right, cell)
-  claim tick.comes_first(is_needed, step.chosen, cell)
-  claim tick.comes_first(is_needed, step.otherwise, cell)
+  spec step = graph.steps[cell]
+  claim graph.comes_first(is_needed, step.left, cell)
+  claim graph.comes_first(is_needed, step.right, cell)
+  claim graph.comes_first(is_needed, step.chosen, cell)
+  claim graph.comes_first(is_needed, step.otherwise, cell)
 }
 
-spec fn Tick.is_moved(self, is_needed: Needs, step: Step, moved: Step) -> Bool {
+spec fn Graph.is_moved(self, is_needed: Needs, step: Step, moved: Step) -> Bool {
   moved.kind == step.kind
     and moved.left == @place(is_needed, step.left)
     and moved.right == @place(is_needed, step.right)
@@ -125,7 +125,7 @@ spec fn Tick.is_moved(self, is_needed: Needs, step: Step, moved: Step) -> Bool {
     and moved.otherwise == @place(is_needed, step.otherwise)
 }
 
-spec fn Tick.has_values(self, is_needed: Needs, compiled: Program) -> Bool {
+spec fn Graph.has_values(self, is_needed: Needs, compiled: Program) -> Bool {
   compiled.constants.size == @rank(is_needed, true, @size)
     and (every cell: Cell {
       at = @rank(is_needed, true, cell)
@@ -141,7 +141,7 @@ spec fn Tick.has_values(self, is_needed: Needs, compiled: Program) -> Bool {
     }
 }
 
-spec fn Tick.is_laid_out(self, held: Held, is_needed: Needs, compiled: Program) -> Bool {
+spec fn Graph.is_laid_out(self, held: Held, is_needed: Needs, compiled: Program) -> Bool {
   @has_values(is_needed, compiled)
     and compiled.pace == @place(is_needed, held[pace_register])
     and compiled.turn == @place(is_needed, held[turn_register])
@@ -153,7 +153,7 @@ spec fn Tick.is_laid_out(self, held: Held, is_needed: Needs, compiled: Program) 
 }
 
 // A value's number, in a tick that starts with these slots.
-spec fn Tick.number(self, start: Values, cell: Cell) -> i16 {
+spec fn Graph.number(self, start: Values, cell: Cell) -> i16 {
   opaque
 
   decreases cell
@@ -169,7 +169,7 @@ spec fn Tick.number(self, start: Values, cell: Cell) -> i16 {
   )
 }
 
-spec fn Tick.numbers(self, start: Values) -> Cells {
+spec fn Graph.numbers(self, start: Values) -> Cells {
   opaque
 
   claim every cell in 0..cell_count { result[cell] == @number(start, Cell(cell)) }
@@ -179,13 +179,13 @@ spec fn Tick.numbers(self, start: Values) -> Cells {
   cells
 }
 
-spec fn Tick.allows(self, start: Values) -> Bool {
+spec fn Graph.allows(self, start: Values) -> Bool {
   every slot in 0..slot_count { @spans[slot].has(start[slot]) }
 }
 
-proof fn numbers_fit(tick: Tick, start: Values) {
-  require tick.is_sound(), tick.allows(start)
-  claim tick.fits(tick.numbers(start))
+proof fn numbers_fit(graph: Graph, start: Values) {
+  require graph.is_sound(), graph.allows(start)
+  claim graph.fits(graph.numbers(start))
 }
 
 // The program has these senses, and the registers that it needs.
@@ -200,7 +200,7 @@ spec fn starts_alike(is_needed: Needs, memory: Memory, senses: Senses, start: Va
 }
 
 proof fn same_value(
-  tick: Tick,
+  graph: Graph,
   held: Held,
   is_needed: Needs,
   compiled: Program,
@@ -210,25 +210,25 @@ proof fn same_value(
   cell: Cell,
   place: Cell,
 ) {
-  require tick.is_sound(), tick.has_constants(), tick.is_closed(held, is_needed)
-  require tick.has_values(is_needed, compiled)
-  require tick.allows(start), starts_alike(is_needed, memory, senses, start)
-  require tick.has_place(is_needed, cell), place == tick.place(is_needed, cell)
+  require graph.is_sound(), graph.has_constants(), graph.is_closed(held, is_needed)
+  require graph.has_values(is_needed, compiled)
+  require graph.allows(start), starts_alike(is_needed, memory, senses, start)
+  require graph.has_place(is_needed, cell), place == graph.place(is_needed, cell)
   decreases cell
-  claim compiled.value(memory, senses, place) == tick.number(start, cell)
+  claim compiled.value(memory, senses, place) == graph.number(start, cell)
 
-  if tick.keeps(is_needed, false, cell) {
-    (step, moved) = (tick.steps[cell], compiled.steps[tick.rank(is_needed, false, cell)])
-    same_value(tick, held, is_needed, compiled, memory, senses, start, step.left, moved.left)
-    same_value(tick, held, is_needed, compiled, memory, senses, start, step.right, moved.right)
-    same_value(tick, held, is_needed, compiled, memory, senses, start, step.chosen, moved.chosen)
+  if graph.keeps(is_needed, false, cell) {
+    (step, moved) = (graph.steps[cell], compiled.steps[graph.rank(is_needed, false, cell)])
+    same_value(graph, held, is_needed, compiled, memory, senses, start, step.left, moved.left)
+    same_value(graph, held, is_needed, compiled, memory, senses, start, step.right, moved.right)
+    same_value(graph, held, is_needed, compiled, memory, senses, start, step.chosen, moved.chosen)
     same_value(
-      tick, held, is_needed, compiled, memory, senses, start, step.otherwise, moved.otherwise,
+      graph, held, is_needed, compiled, memory, senses, start, step.otherwise, moved.otherwise,
     )
   }
 }
 
-spec fn Tick.has_constants(self) -> Bool {
+spec fn Graph.has_constants(self) -> Bool {
   every slot in first_constant..slot_count { @spans[slot].is_fixed() }
 }
 
@@ -264,7 +264,7 @@ proof fn life_keeps(code: [Instruction], history: [Senses], slot: Int) {
 }
 
 // All that the compiler's stages have shown.
-spec fn Tick.is_compiled(
+spec fn Graph.is_compiled(
   self,
   code: [Instruction],
   spans: [Span; sense_count],
@@ -284,7 +284,7 @@ spec fn Tick.is_compiled(
 
 // After a tick, each slot has the number of the value that it holds.
 proof fn tick_is_run(
-  tick: Tick,
+  graph: Graph,
   code: [Instruction],
   spans: [Span; sense_count],
   at_start: Held,
@@ -292,13 +292,13 @@ proof fn tick_is_run(
   earlier: [Senses],
   senses: Senses,
 ) {
-  require tick.is_sound(), tick.has_slots(spans), is_start(code, at_start)
-  require tick.follows(code, at_start, held), span.are_within(senses, spans)
+  require graph.is_sound(), graph.has_slots(spans), is_start(code, at_start)
+  require graph.follows(code, at_start, held), span.are_within(senses, spans)
 
   spec start = meaning.sensed(meaning.lived(code, meaning.fresh(), earlier), senses)
-  claim tick.allows(start)
+  claim graph.allows(start)
   claim every slot in 0..slot_count {
-    meaning.run(code, start).values[slot] == tick.number(start, held[slot])
+    meaning.run(code, start).values[slot] == graph.number(start, held[slot])
   }
 
   prove every slot in first_constant..slot_count {
@@ -307,16 +307,16 @@ proof fn tick_is_run(
     life_keeps(code, earlier, slot)
   }
 
-  numbers_fit(tick, start)
-  cells = tick.numbers(start)
+  numbers_fit(graph, start)
+  cells = graph.numbers(start)
   prove every slot in 0..slot_count { cells[at_start[slot]] == start[slot] } by {
-    unfold tick.number(start, at_start[slot])
+    unfold graph.number(start, at_start[slot])
     if at_start[slot] != slot { life_keeps(code, earlier, slot) }
   }
 }
 
 proof fn same_after_ticks(
-  tick: Tick,
+  graph: Graph,
   code: [Instruction],
   spans: [Span; sense_count],
   at_start: Held,
@@ -325,7 +325,7 @@ proof fn same_after_ticks(
   compiled: Program,
   history: [Senses],
 ) {
-  require tick.is_compiled(code, spans, at_start, held, is_needed, compiled)
+  require graph.is_compiled(code, spans, at_start, held, is_needed, compiled)
   require every senses in history { span.are_within(senses, spans) }
   decreases history.size
 
@@ -338,13 +338,13 @@ proof fn same_after_ticks(
 
   if history.last() is some(senses) {
     earlier = history[..history.size - 1]
-    same_after_ticks(tick, code, spans, at_start, held, is_needed, compiled, earlier)
-    tick_is_run(tick, code, spans, at_start, held, earlier, senses)
+    same_after_ticks(graph, code, spans, at_start, held, is_needed, compiled, earlier)
+    tick_is_run(graph, code, spans, at_start, held, earlier, senses)
     start = meaning.sensed(meaning.lived(code, meaning.fresh(), earlier), senses)
     memory = compiled.memory_after(earlier)
     (pace, turn) = (held[pace_register], held[turn_register])
-    same_value(tick, held, is_needed, compiled, memory, senses, start, pace, compiled.pace)
-    same_value(tick, held, is_needed, compiled, memory, senses, start, turn, compiled.turn)
+    same_value(graph, held, is_needed, compiled, memory, senses, start, pace, compiled.pace)
+    same_value(graph, held, is_needed, compiled, memory, senses, start, turn, compiled.turn)
     prove every register in 0..register_count {
       if is_needed[register] {
         compiled.next_memory(memory, senses)[register] == values[register]
@@ -352,14 +352,14 @@ proof fn same_after_ticks(
     } by {
       if compiled.memory is some(sources) {
         (cell, place) = (held[register], sources[register])
-        same_value(tick, held, is_needed, compiled, memory, senses, start, cell, place)
+        same_value(graph, held, is_needed, compiled, memory, senses, start, cell, place)
       }
     }
   }
 }
 
 proof fn same_moves(
-  tick: Tick,
+  graph: Graph,
   code: [Instruction],
   spans: [Span; sense_count],
   at_start: Held,
@@ -367,7 +367,7 @@ proof fn same_moves(
   is_needed: Needs,
   compiled: Program,
 ) {
-  require tick.is_compiled(code, spans, at_start, held, is_needed, compiled)
+  require graph.is_compiled(code, spans, at_start, held, is_needed, compiled)
   claim compiled.acts_like(code, spans)
 
   prove every history: List<Senses> {
@@ -375,6 +375,6 @@ proof fn same_moves(
       compiled.last_move(history) == meaning.move(code, meaning.fresh(), history)
     }
   } by {
-    same_after_ticks(tick, code, spans, at_start, held, is_needed, compiled, history)
+    same_after_ticks(graph, code, spans, at_start, held, is_needed, compiled, history)
   }
 }
