@@ -187,12 +187,12 @@ pub inline fn Heats.tick(edit self, track: Track, edit brain: Machine, program: 
 
   columns = @columns()
   here = track.patches_at(columns, @lane)
-  var grounds = [u16(0); heat_count], highs = [u16(0); heat_count], statuses = [u16(0); heat_count]
-  for heat in 0..heat_count { grounds[heat] = here[heat].low_half() }
-  for heat in 0..heat_count { highs[heat] = here[heat].high_half() }
-  @eat(columns, highs)
+  var grounds = [u16(0); heat_count], sites = [u16(0); heat_count], statuses = [u16(0); heat_count]
+  for heat in 0..heat_count { grounds[heat] = here[heat].ground() }
+  for heat in 0..heat_count { sites[heat] = here[heat].site() }
+  @eat(columns, sites)
   for heat in 0..heat_count {
-    statuses[heat] = patch.with_energy(highs[heat], @energy[heat])
+    statuses[heat] = patch.with_energy(sites[heat], @energy[heat])
   }
 
   prove every heat in 0..heat_count { patch.energy_in(statuses[heat]) == @energy[heat] }
@@ -210,7 +210,7 @@ pub inline fn Heats.tick(edit self, track: Track, edit brain: Machine, program: 
   }
 
   spec fed = self
-  @crawl(highs, paces, turns)
+  @crawl(sites, paces, turns)
   tick = Tick { grounds, statuses, paces, turns }
   prove every heat in 0..heat_count { @follows(old self, track.courses[heat], tick, heat) } by {
     follows_rules(old self, fed, self, track.courses[heat], here[heat], tick, heat)
@@ -238,13 +238,13 @@ inline fn feel(
 }
 
 // A snail that has finished is left with no energy, and so makes no more moves.
-inline fn Heats.eat(edit self, columns: [TrackColumn; heat_count], highs: [u16; heat_count]) {
+inline fn Heats.eat(edit self, columns: [TrackColumn; heat_count], sites: [u16; heat_count]) {
   proved require every heat in 0..heat_count { columns[heat] == @position[heat] / steps_per_patch }
-  claim every heat in 0..heat_count { @has_eaten(old self, highs[heat], heat) }
+  claim every heat in 0..heat_count { @has_eaten(old self, sites[heat], heat) }
   claim @position == old @position and @lane == old @lane and @ticks == old @ticks
 
   for heat in 0..heat_count {
-    eats = patch.has_lettuce(highs[heat]) & (@last_meal[heat] != columns[heat])
+    eats = patch.has_lettuce(sites[heat]) & (@last_meal[heat] != columns[heat])
     @last_meal[heat] = if eats { columns[heat] } else { @last_meal[heat] }
     most = if @position[heat] < finish_line { i16(full_energy) } else { 0 }
     @energy[heat] = min(@energy[heat] + if eats { energy_per_lettuce } else { 0 }, most)
@@ -253,12 +253,12 @@ inline fn Heats.eat(edit self, columns: [TrackColumn; heat_count], highs: [u16; 
 
 inline fn Heats.crawl(
   edit self,
-  highs: [u16; heat_count],
+  sites: [u16; heat_count],
   paces: [Pace; heat_count],
   turns: [Turn; heat_count],
 ) {
   claim every heat in 0..heat_count {
-    @has_crawled(old self, highs[heat], paces[heat], turns[heat], heat)
+    @has_crawled(old self, sites[heat], paces[heat], turns[heat], heat)
   }
 
   claim @last_meal == old @last_meal
@@ -268,7 +268,7 @@ inline fn Heats.crawl(
     @ticks[heat] = @ticks[heat].saturating_add(if @position[heat] < finish_line { 1 } else { 0 })
 
     // Turning costs a quarter of a move, even if the wall is in the way.
-    steps = pace * patch.glide(highs[heat])
+    steps = pace * patch.glide(sites[heat])
     @position[heat] =
       min(@position[heat] + if turn == 0 { steps } else { steps - (steps >> 2) }, finish_line)
     @lane[heat] = (@lane[heat] + turn).clamp(0, lane_count - 1)

@@ -43,11 +43,11 @@ pub spec fn Snapshot.snail(self, heat: Int) -> Crawler? {
 
 pub spec fn Snapshot.ticks_taken(self) -> Int { @ticks }
 
-spec fn Heats.has_eaten(self, before: Heats, high: u16, heat: Int) -> Bool {
+spec fn Heats.has_eaten(self, before: Heats, site: u16, heat: Int) -> Bool {
   require 0 <= heat < heat_count
 
   column = before.position[heat] / steps_per_patch
-  eats = patch.has_lettuce(high) and before.last_meal[heat] != column
+  eats = patch.has_lettuce(site) and before.last_meal[heat] != column
   energy = min(before.energy[heat] + if eats { energy_per_lettuce } else { 0 }, full_energy)
   @last_meal[heat] == (if eats { column } else { before.last_meal[heat] })
     and @energy[heat] == if before.position[heat] < finish_line { energy } else { 0 }
@@ -56,14 +56,14 @@ spec fn Heats.has_eaten(self, before: Heats, high: u16, heat: Int) -> Bool {
 spec fn Heats.has_crawled(
   self,
   before: Heats,
-  high: u16,
+  site: u16,
   pace: Pace,
   turn: Turn,
   heat: Int,
 ) -> Bool {
   require 0 <= heat < heat_count
 
-  position = before.position[heat] + racing.steps(pace, turn, patch.glide(high))
+  position = before.position[heat] + racing.steps(pace, turn, patch.glide(site))
   energy = before.energy[heat] - pace * pace + energy_per_tick
   ticks = before.ticks[heat] + Int(before.position[heat] < finish_line)
   @position[heat] == min(position, finish_line)
@@ -105,11 +105,11 @@ proof fn follows_rules(
     here.describes(course, snail.column(), snail.lane)
   }
 
-  require fed.has_eaten(before, here.high_half(), heat)
+  require fed.has_eaten(before, here.site(), heat)
   require fed.position == before.position, fed.lane == before.lane, fed.ticks == before.ticks
-  require tick.grounds[heat] == here.low_half()
-  require tick.statuses[heat] == patch.with_energy(here.high_half(), fed.energy[heat])
-  require after.has_crawled(fed, here.high_half(), tick.paces[heat], tick.turns[heat], heat)
+  require tick.grounds[heat] == here.ground()
+  require tick.statuses[heat] == patch.with_energy(here.site(), fed.energy[heat])
+  require after.has_crawled(fed, here.site(), tick.paces[heat], tick.turns[heat], heat)
   require after.last_meal == fed.last_meal
   claim after.follows(before, course, tick, heat)
 

@@ -73,7 +73,7 @@ fn find_costs(edit window: Window, course: Course, column: Size) {
   step_back(edit window, column)
   var glides: Glides = [1; lane_count]
   for lane in 0..lane_count {
-    glides[lane] = patch.glide(Patch.at(course, column, lane).high_half())
+    glides[lane] = patch.glide(Patch.at(course, column, lane).site())
   }
 
   // First find the costs once the column's lettuce is eaten, and then let the other lanes go to it.

@@ -7,8 +7,8 @@ test "a patch gives back what was packed into it" (seed: u64) {
     for lane in 0..lane_count {
       (patch, scent, energy) =
         (Patch.at(garden, at, lane), garden.scent(at, lane), i16(rng.below(401)))
-      status = with_energy(patch.high_half(), energy)
-      expect Sense.all.map(sense => Int(reading(sense, patch.low_half(), status))) == [
+      status = with_energy(patch.site(), energy)
+      expect Sense.all.map(sense => Int(reading(sense, patch.ground(), status))) == [
         column.slope,
         column.damp[lane],
         if lane == 0 { 0 } else { column.damp[lane - 1] },
@@ -19,8 +19,8 @@ test "a patch gives back what was packed into it" (seed: u64) {
         lane,
       ]
       expect energy_in(status) == energy
-      expect has_lettuce(patch.high_half()) == (column.lettuce == lane)
-      expect glide(patch.high_half()) == 7 + 2 * (column.damp[lane] - column.slope)
+      expect has_lettuce(patch.site()) == (column.lettuce == lane)
+      expect glide(patch.site()) == 7 + 2 * (column.damp[lane] - column.slope)
     }
   }
 }

@@ -19,7 +19,7 @@ test "a quiz gets the moves that the plain brain makes in each situation" (seed:
     (here, energy) =
       (Patch.at(garden, rng.below(column_count), rng.below(lane_count)), rng.between(16, 400))
     (quiz.grounds[at], quiz.statuses[at]) =
-      (here.low_half(), patch.with_energy(here.high_half(), i16(energy)))
+      (here.ground(), patch.with_energy(here.site(), i16(energy)))
     var brain = PlainBrain {}, senses = [i16(0); 8]
     for sense in Sense.all {
       senses[Int(sense)] = patch.reading(sense, quiz.grounds[at], quiz.statuses[at])
