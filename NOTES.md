@@ -13,9 +13,8 @@
 10. A run is reported as stuck exactly when it is: from the first generation, counting the founders and the last, in which every genome has exactly one instruction. It still breeds to its end. A CSV gets no warning.
 
 ## Other rules
-- Without `--seed`, a random seed is chosen, and printed on the first line, or in a CSV's first column.
+- A seed that's chosen at random is printed on the first line, or in a CSV's first column.
 - A seed's champions depend on `--snails` too. More `--generations` only carry the same run further.
-- The founders are generation 0, and have 1 to 16 random instructions.
 - A stable needs at least 2 snails. Only memory limits `--snails`, and a run that can't get enough exits with 102, after its heading.
 - A bad option, or `--listings` with `--trials` or `--csv`, exits with 2, names the option and prints nothing on standard output.
 - A rule that's given at its usual value, such as `--tournament 4`, isn't a change.

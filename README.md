@@ -1,37 +1,78 @@
 # Snail Racing Stable
 
-Evolves small register-machine programs to steer racing snails, and shows how much of each champion's inherited code does nothing.
+This program is for anyone who's curious about why evolved programs fill up with junk. It breeds racing snails in your terminal. Each snail is steered by a short program, called its *genome*, and the faster snails pass theirs on. As each new champion appears, you see how much of its inherited code does nothing.
+
+## Build and run it
+You need the Stet toolchain. Build the program in this folder:
 
     stet build -o tmp/snails
-    tmp/snails                                  # 300 snails for 300 generations, in a second or less
-    tmp/snails --seed 7                         # the same seed breeds the same champions
-    tmp/snails --snails 500 --generations 1000
-    tmp/snails --seed 7 --listings              # list every champion's code, not just the last one's
 
-Each new champion gets a row, with its average time in ticks, its size, its junk share and the whole stable's. Then come the last champion's code, its trail, and charts of the junk share and of the genomes' size. These are parts of seed 7's output:
+Then try a small stable. The same seed and options always print the same thing.
 
 ```
+$ tmp/snails --seed 7 --snails 20 --generations 10
+Snail Racing Stable: 20 snails, 10 generations, seed 7
+
+Champions, with a mark for each instruction: █ working  ░ junk
   gen    time size  junk stable  genome
     0  380.13   16   69%    72%  ░░░░░░░░█████░░░
-   34  328.75   25   92%    83%  ░░░░░░░░░░░░░░█░░░░░░░░░█
+    6  380.00   10   80%    78%  ░░█░░░░░░█
+    9  376.75    7   86%    86%  ░░░░░░█
 
-░ b = min(lettuce, 20)                  █   b = 4 - -10
-░ a = pace * damp                       █ if lettuce < b
-░ if pace < 20                          █ and damp_left < c
+Champion of generation 9: 1 working and 6 junk (left column first)
+░ pace = turn + e                       ░ if f < slope
+░ f = min(energy, turn)                 ░   f = min(energy, turn)
+░ pace = energy / 5                     █ pace = min(energy, 5)
+░ c = a * b
 
- start|o.....             * ..*..   *       .. *    .                  |finish
-      |ooooooo.       .  ...oooooo.... ..  .@oo.....oo  *   .  . ......|
-      |...*..ooo......oo.@ooo*...ooooooooo.oo.ooooooooo.....oo.oooooooo|
+The last champion's trail in its first heat
+slope  ______\\\\\\\\\\\_\_\\\_____\\\\\\\\_\_\\\\________\\______/////
+      |      *          *                                              |
+      |                                                                |
+      |                                                                |
+ start|ooooooooooooooooooo@ooo@ooooo@oooooooooo@ooooooooooooooooooooooo|finish
+      |~~~~~~..       .  ...~~~~~..... ..  .*~......~.  *   .  . ......|
+      |...*..~~.......~..*~~.*...~~~~~.~~..~..~~~~~~.~......~..~.~~~~~~|
+      |      ..~~~~~~~.~~...     .....~..~~.  ...... .~~~~~~.~~.~......|
+       o trail  * lettuce  @ eaten  ~ wet  . moist  / uphill  \ downhill
 
-Average genome: from 8 to 125 instructions  █ working  ░ junk  ▒ both
+Junk share of the whole stable: from 72% to 84%
+ 100% │                                              ▂▂▂▂▂▂▂
+      │                                        ▂▂▂▂▂▂███████▆▆▆▆▆▆▇▇▇▇▇▇▇▆▆▆▆▆▆
+      │▆▆▆▆▆▆▆▂▂▂▂▂▂▂▆▆▆▆▆▆▆▆▆▆▆▆▆▃▃▃▃▃▃▇▇▇▇▇▇▇████████████████████████████████
+      │████████████████████████████████████████████████████████████████████████
+  50% │████████████████████████████████████████████████████████████████████████
+      │████████████████████████████████████████████████████████████████████████
+      │████████████████████████████████████████████████████████████████████████
+      │████████████████████████████████████████████████████████████████████████
+    0 └────────────────────────────────────────────────────────────────────────
+       0                                                          generation 10
+
+Average genome: from 8 to 12 instructions  █ working  ░ junk  ▒ both
+   24 │
+      │
+      │                    ░░░░░░░░░░░░░
+      │              ░░░░░░░░░░░░░░░░░░░░░░░░░░░░░░░░░░░░░░░░░░░░░
+   12 │       ░░░░░░░░░░░░░░░░░░░░░░░░░░░░░░░░░░░░░░░░░░░░░░░░░░░░░░░░░░░░░░░░░
+      │░░░░░░░░░░░░░░░░░░░░░░░░░░░░░░░░░░░░░░░░░░░░░░░░░░░░░░░░░░░░░░░░░░░░░░░░
+      │░░░░░░░░░░░░░░░░░░░░█████████████░░░░░░░░░░░░░░░░░░░░░░░░░░░░░░░░░░░░░░░
+      │██████████████████████████████████████████████▒▒▒▒▒▒▒███████████████████
+    0 └────────────────────────────────────────────────────────────────────────
+       0                                                          generation 10
 ```
 
-The chart of genome sizes stacks the junk on the working code, in whole rows, and every bar has at least one. If a bar has both and rounding leaves either without a row, it gets a `▒`: at the bottom for working code, or at the top for junk.
+With no options, `tmp/snails` breeds 300 snails for 300 generations, in about a second. It prints its random seed, so that you can repeat the run. `--help` lists all the options.
+
+### Reading the output
+- **The table** has a row for each new champion, starting with the founders in generation 0. `time` is its average over 16 heats, in ticks of the race clock, so lower is better. `size` is its number of instructions, and `junk` is the share of them that are junk. `stable` is that share for all the snails together.
+- **The listing** is the last champion's code. Here only the last of its seven instructions works, since that overwrites `pace` and nothing sets `turn`. To list every champion, add `--listings`.
+- **The map** shows the first course from above, with that champion's trail. This one never turns.
+- **The two charts** follow the whole stable through the generations. The second stacks the junk on the working code, in whole rows, and every bar has at least one. If a bar has both and rounding leaves either without a row, it gets a `▒`: at the bottom for working code, or at the top for junk.
+
+*Junk* is code whose result can't flow to a move, in this tick or a later one. The real share of useless code is higher, since `pace = pace + 0` and `if 2 < 2` still count as working.
 
 ## Why the junk piles up
 Nothing in the usual rules rewards size, and a swap of code is as likely to shrink a genome as to grow it. But most changes to working code make a snail slower, and changes to junk seldom do. The usual explanation is that a snail with more junk has more children that are as fast as it is, so its junk spreads. You can test that with an experiment.
-
-Junk is code whose result can't flow to a move, in this tick or a later one. The real share of useless code is higher, since `pace = pace + 0` and `if 2 < 2` still count as working.
 
 ## Experiments
 You can change four of the breeding rules.
@@ -47,6 +88,7 @@ A size cost doesn't count for the title, the champion is always kept, and no tim
 
 `--prefer-small` decides among a tournament's entrants with the lowest score, which includes any size cost. For the title, it decides among a generation's fastest snails, starting with the founders. But a reigning champion has to be beaten, so it keeps its title against a smaller snail with the same time. If the sizes are equal too, the tie is settled as usual.
 
+### Comparing rules
 `--trials N` runs N seeds, counting up from the run's seed, each by the usual rules and then by the changed ones. If no rule is changed, each seed runs once. Does the junk still pile up if a parent needn't be fast? A tournament of 1 picks the parents by luck. This takes about 5 seconds:
 
 ```
@@ -76,6 +118,7 @@ With the changed rules:
 
 A row has each run's last generation: the champion's average time, and the stable's average genome size and junk share. The row `all` pools the seeds' times and instructions, and the tally compares exact values, not the rounded ones.
 
+### Findings
 **Ten seeds can't settle a small difference.** These ten have the junk share falling with tournaments of 1, and with `--prefer-small` they have slower champions, at 223.74 ticks against 222.34. A hundred seeds reverse both. So the findings below are from seeds 11 to 110, and each takes about a minute to repeat.
 
 **Selection is what makes the genomes grow.** They averaged 147 instructions with it and 15 without, and were smaller without it in every seed. But the junk's *share* rose without it, from 70% to 75%, and in 75 seeds. Random code is mostly junk to begin with, so selection explains how much junk there is, and not why most code is junk. A little selection remains even here, since the champion is kept. Leaving out the 11 seeds that got stuck (see below) gives the same two shares.
@@ -108,14 +151,16 @@ With the changed rules:
 
 **Genomes can shrink to one instruction for good,** in a small stable (try `--seed 8 --snails 10`) or with tournaments of 1. A full stable can get stuck too: 18 of the changed runs do in `--seed 1 --trials 20 --size-cost 500 --tournament 16`. Neither stretch in a swap is longer than the shorter parent, so once every genome has one instruction, none can grow, and the figures show that dead end as well as the rule that you're trying. A stuck run still breeds to its end, and then says since which generation it was stuck. A table of trials counts its stuck runs, if it has any. A CSV gets no warning.
 
+### Saving a run to plot
 `--csv` prints only a header and a line of whole numbers for every generation, to plot. `champion_ticks` is the total over all 16 heats, and the stable's counts are totals over all its snails. It has one run, by the rules given, or with `--trials` all of their runs in order. With `--prefer-small` it has one more column at the end, `prefer_small`, which is 1, or 0 in a trial's usual run. Neither `--csv` nor `--trials` can be used with `--listings`.
 
-    tmp/snails --seed 1 --trials 10 --tournament 1 --csv > tmp/figures.csv
+    tmp/snails --seed 1 --trials 10 --tournament 1 --csv > tmp/runs.csv
 
 If the output can't be written, as on a full disk, any kind of run stops there, says so and exits with 101. The last line that it saved may be cut short, even if it looks whole.
 
-## Brains
-A brain has 1 to 256 instructions, which run once per tick, from top to bottom.
+## The rules of the game
+### Brains
+A snail's genome is its brain. It has 1 to 256 instructions, which run once per tick, from top to bottom.
 - **Registers** are `pace`, `turn` and `a` to `f`. They hold 16-bit numbers, start a heat at 0, and are remembered between ticks. The snail moves by `pace` and `turn`.
 - **Assignments** apply `+`, `-`, `*`, `/`, `min` or `max` to two registers, senses or constants. Results stop at -32,768 and 32,767. Division rounds toward 0, and dividing by 0 gives 0.
 - **Conditions** are `if x < y` and `if x == y`. The next assignment is skipped unless all the conditions just before it hold.
@@ -129,54 +174,48 @@ A brain has 1 to 256 instructions, which run once per tick, from top to bottom.
 | `energy` | 0 to 100 percent |
 | `lane` | 0 (left) to 6 (right) |
 
-## Races and breeding
+### Races
 The seed makes 16 courses, each 7 lanes wide and 64 columns long, at 256 steps to a column. A snail crawls each alone, from the middle lane, and the lowest total time wins.
 - In a tick it goes `pace × (7 + 2 × damp − 2 × slope)` steps, at a pace of 0 to 9. If it's moving and `turn` isn't 0, it changes lane (right for positive), and loses a quarter of those steps.
 - A move costs `pace²` of its 400 energy, and it stalls if it hasn't enough. It regains 16 each tick, and 160 for each lettuce that it lands on.
 - After 400 ticks it's stopped, and charged a tick for every 64 steps that are left.
 
-Each generation keeps the champion, and replaces the rest with children. By the usual rules, each parent is the fastest of four snails drawn at random, and a tie goes to the first drawn. A child is its mother's whole genome, with up to 6 instructions swapped for up to 6 of its father's, and up to 4 mutations.
+### Breeding
+The founders have 1 to 16 random instructions. Each later generation keeps the champion, and replaces the rest with children. By the usual rules, each parent is the fastest of four snails drawn at random, and a tie goes to the first drawn. A child is its mother's whole genome, with up to 6 instructions swapped for up to 6 of its father's, and up to 4 mutations.
 
-## How it's made fast
-On four cores, 500 snails take about 1 to 7 seconds for 1,000 generations, depending on the seed (13 is a slow one), and about 10 MB. None of these shortcuts changes which snails are bred.
-- **Only working code runs,** after a compiler has folded its constants and settled what conditions it can (src/compiler.stet). A child whose program is its mother's gets her time. The interpreter runs all 16 heats at once, in vectors (src/machine.stet).
-- **A slow snail's race is called off.** Each course has a par, which no snail can beat from a given place (src/par.stet). Once a snail is sure to be among the slowest, it only crawls on if a tournament can't be decided without it (src/stable.stet).
-- **Most children crawl just as an earlier snail did.** A form book keeps replays of the common ways (src/form_book.stet). A brain that remembers nothing between ticks is quizzed on a replay's situations, 128 at a time, and only races from where it first moves differently.
+## What's proved, and what's only tested
+These are proved for every input, under any breeding rules. A snail's *true time* is what it would get by racing to the end with all its code.
+- **Junk changes no move.** A snail moves just the same without the code that's marked as junk.
+- **Every child is a valid program that finishes its ticks.** Founding a stable and breeding a generation always end, and never crash unless memory runs out.
+- **A child is its mother's whole genome,** apart from one swap and its mutations.
+- **The champion has the lowest true time,** and keeps its title until a snail is faster. With `--prefer-small`, a new champion is the smallest of the fastest.
+- **Each tournament goes to the lowest true time plus any size cost,** with ties settled as above. So the shortcuts that make the program fast don't change who's bred.
+- **A stuck stable stays stuck.**
+- **After a failed write, nothing more is bred or written.**
 
-## What's proved, and what's tested
-The proofs compare the fast code with two plain definitions, which are never built: src/meaning.stet says what a genome does, and src/racing.stet says how a heat is run and timed. A snail's *true time* is what those give its whole genome, junk included. Its *true score* is that plus any size cost.
+These are only tested:
+- All the junk is found. The proofs would allow some to be marked as working.
+- The rules that the proofs start from are the ones on this page.
+- A whole run uses the seed and options that you gave.
+- A seed repeats its run on any number of cores, whether alone, in a trial or in a CSV. It has the same courses and founders under any rules.
+- Tournaments have the size that you asked for, swaps and mutations can fall anywhere, and swaps alone don't make genomes grow.
+- The tables, listings, map, charts, CSV, warnings and exit codes are right, and printing them doesn't crash.
+- The program is fast.
 
-Proved, for every input and under any breeding rules:
-- **Junk changes no move.** The stripped code gives the same pace and turn as the whole genome, after any number of ticks and whatever it has sensed. Just that code is marked as working, even where an instruction has copies.
-- **The junk share's counts take each instruction once,** as working if it's in the stripped code and otherwise as junk.
-- **Compiled code makes the same moves as its genome,** in a race or in a quiz. The compiler relies on each sense staying within its range, and that's proved too.
-- **Every child is a valid program that finishes its ticks.** Founding a stable and breeding a generation always end, and never crash, unless memory runs out. That covers stripping, compiling, pars, replays and races.
-- **A recorded time is the true time,** whether it was raced, followed from a replay or taken from the mother. If the race was called off, it's no more than the true time. No brain beats a par.
-- **The champion really is the fastest.** Its race was finished, and no snail in the stable has a lower true time. It keeps its title until a snail is faster, and the courses don't change. With `--prefer-small`, a new champion is the smallest of the fastest.
-- **No shortcut changes who's bred.** Each tournament goes to the entrant with the lowest true score. A tie goes to the smallest if the rules prefer small, and then to the first drawn. So each generation's genomes are those that racing every snail to the end would give, for a stable of any size or age, and no shortcut uses up a later generation's random numbers.
-- **A child is its mother's whole genome,** with up to 6 instructions swapped for up to 6 of its father's, and then at most `--mutations` instructions changed.
-- **A trial gives its runs the same seed, number of snails and number of generations.** The usual rules go first, and the seeds count up, with 0 after the largest. That the runs then get the same courses and founders is only tested.
-- **A run's time in a trial** is the lowest true time in its stable, with no size cost in it.
-- **A stuck stable stays stuck,** and its census says that it's stuck exactly when every genome has one instruction. A trial counts a run as stuck just when its last generation is. Finding the first such generation, adding up the stuck runs and printing the warnings are only tested.
-- **A trail** has the column and the lane that the rules give for each tick.
-- **A bar of genome sizes hides nothing.** Its bottom cell shows any working code in its counts, its top cell shows any junk, and no cell shows what isn't there. Adding up its generations, fitting it to the scale and drawing its cells are only tested.
-- **After a failed write, nothing more is bred or written,** in any kind of run.
+## For programmers
+NOTES.md has the rules that a change must keep. To check a change, run `stet prove --thorough` and `stet test --thorough --scripts`. After a plain `stet build`, slow/long_runs.sh checks some longer runs, and slow/readme.sh checks this page's examples.
 
-Where the proofs stop:
-- They cover founding a stable, and breeding one generation from any other. That a whole run uses the seed, rules and number of generations that you asked for, and prints the right figures, is only tested.
-- The two definitions share some things with the fast code: the numbers in src/rules.stet and src/course.stet, the constants, and how an instruction's bits are read. That the definitions match this page is only tested, by comparing the fast code with a separate plain interpreter and plain race, and on examples.
-- The proof about who's bred takes the drawing of entrants, swaps and mutations from the real code, so it doesn't show that they're random.
-- The proofs say nothing of speed. A shortcut that was never taken would pass them.
-- They're about the source, and trust Stet to build the vector code. After `stet build`, slow/long_runs.sh checks the output of some longer runs, and slow/readme.sh the tables above.
+In src/, main.stet reads the options, and single_run.stet, trials.stet and csv.stet each print one kind of output. stable.stet breeds the snails, junk.stet finds their junk, and race.stet races them. Tests are beside their modules, and the whole screens that they expect are in src/screens.
 
-Only tested:
-- That all the junk is found, against a plain forward search. The proofs would allow junk to be marked as working.
-- That a tournament draws as many snails as it's asked to, that a child can have any number of mutations up to the limit, that swaps and mutations can fall anywhere, that mutation can bring in every operation, target and operand, and that swaps alone don't make genomes grow.
-- That a seed repeats its run, on one core or on many, and has the same figures alone, in a trial and in a CSV.
-- That a seed has the same courses and founders under any rules. The code that makes them isn't given the rules.
-- That slow snails are called off and replays are followed, and the speed of 400 snails for 400 generations.
-- The options and the display: the rows and their percentages, the listings, map and charts, the trials' pooling and tally, the CSV, and that printing them doesn't crash.
-- That a run which is stopped has already written its seed and its champions, rows or lines so far, even to a file.
-- The exit code and the message after a failed write, that a closed pipe ends a run quietly, and that a slow reader loses nothing.
+### How it's made fast
+On four cores, 500 snails take 1 to 7 seconds for 1,000 generations, and about 10 MB.
+- **Only working code runs.** compiler.stet simplifies it, and machine.stet runs all 16 heats at once, in vectors.
+- **A slow snail's race is called off.** par.stet gives each course a *par*, which no snail can beat from a given place. A snail that's sure to be slow only crawls on if a tournament can't be decided without it.
+- **Most children crawl just as an earlier snail did.** form_book.stet keeps *replays* of the common ways, and a child that remembers nothing between ticks only races from where it would first move differently.
 
-The tests also compare breeding with plain breeding, under changed rules, past the form book's fresh start and with genomes of 256 instructions. None of the rules in NOTES.md is left to a check at run time.
+### Where the proofs stop
+The proofs compare the fast code with plain definitions, in meaning.stet, racing.stet and true_breeding.stet. The tests have their own models, in the plain_*.tests files. Keep both apart from the code that they check, so that one slip can't change both.
+
+The definitions do share the numbers in rules.stet and course.stet, the constants, and how an instruction's bits are read. They also use the real code to draw entrants, swaps and mutations, so nothing proves that those are random. The proofs trust Stet to build the vector code, and would pass a shortcut that was never taken.
+
+Some pieces of the output are proved too: a generation's counts and whether it's stuck, a trial's seeds and times, the places in a trail, and that a bar's cells show just what's in its counts. Adding those up and printing them is only tested. `stet prove --list-claims` lists every claim.

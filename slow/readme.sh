@@ -22,6 +22,7 @@ expect_shown() {
   [ "$("$PROGRAM" "$@" | "$filter")" = "$(shown "$@")" ] || fail "README.md doesn't show what $* prints"
 }
 
+expect_shown cat --seed 7 --snails 20 --generations 10
 expect_shown cat --seed 1 --trials 10 --tournament 1
 expect_shown ending --seed 11 --trials 100 --tournament 1
 expect_shown ending --seed 11 --trials 100 --prefer-small
