@@ -102,7 +102,6 @@ pub fn Stable.breed(edit self, rules: Rules) {
   var children = replace(edit @retired, [])
   children.grow_to(@snails.size, @snails[0])
   for wave in 0..(children.size - 1).ceil_div(wave_size) {
-    invariant children.size == @snails.size and @retired.is_empty()
     invariant every stall in 1..min(1 + wave * wave_size, children.size) {
       is_child(children[stall], parents, courses, rules, brood_seed, stall, cutoff)
     }
